@@ -1,0 +1,56 @@
+// What's known before the day starts: the rooms to let, who cleans them and who is coming.
+import time
+import unicode
+import ./minutes { Minute }
+
+// These are positions in a Plan's lists.
+pub type RoomId = Size
+pub type AttendantId = Size
+pub type PartyId = Size
+
+// Words of the hotel's choosing, such as king or accessible.
+pub type Features = List<Text>
+
+// `due_out` is none if nobody slept in the room.
+pub data Room { number: Text, features: Features, due_out: Minute? }
+
+pub data Attendant { name: Text, rooms: List<RoomId> }
+
+// A party that has a `second` needs two connecting rooms.
+pub data Need { first: Features, second: Features? = none }
+
+pub data Party { name: Text, expected: Minute, need: Need }
+
+pub data Plan {
+  day: time.Date,
+  rooms: List<Room> = [],
+  doors: List<(RoomId, RoomId)> = [],
+  attendants: List<Attendant> = [],
+  parties: List<Party> = [],
+  // These two are assumed until the log shows today's pace.
+  cleaning_minutes: Int = 30,
+  inspection_minutes: Int = 10,
+}
+
+pub fn Plan.find_room(self, number: Str) -> RoomId? {
+  @rooms.find_where(room => room.number.equals_no_case_ascii(number))
+}
+
+pub fn Plan.find_attendant(self, name: Str) -> AttendantId? {
+  @attendants.find_where(attendant => is_same_name(attendant.name, name))
+}
+
+pub fn Plan.find_party(self, name: Str) -> PartyId? {
+  @parties.find_where(party => is_same_name(party.name, name))
+}
+
+fn is_same_name(a: Str, b: Str) -> Bool { unicode.name_key(a) == unicode.name_key(b) }
+
+pub fn Need.describe(self) -> Text {
+  second = @second else return describe_features(@first)
+  "{describe_features(@first)} + {describe_features(second)}"
+}
+
+fn describe_features(features: [Text]) -> Text {
+  if features.is_empty() { "any" } else { features.join(" ") }
+}
