@@ -43,7 +43,7 @@ pub fn Rota.put_first(edit self, job: Job) {
 }
 
 // Moves a room, which needn't be on a list yet. Returns false if there's no such place.
-pub fn Rota.apply(edit self, move: Move) -> Bool {
+fn Rota.apply(edit self, move: Move) -> Bool {
   // The room is then listed once, and every other room keeps its attendant and its order.
   claim if result { @jobs.count(job => job.room == move.room) == 1 } else { @jobs == old @jobs }
   claim @jobs.filter(job => job.room != move.room)
@@ -60,6 +60,22 @@ pub fn Rota.apply(edit self, move: Move) -> Bool {
 
   @jobs = others[..at] + [Job { room: move.room, attendant }] + others[at..]
   true
+}
+
+// Returns none unless all the moves can be made.
+pub fn Rota.after(self, moves: [Move]) -> Rota? {
+  claim if result is some(changed) {
+    every job in @jobs { changed.has(job.room) }
+  }
+
+  var changed = copy self
+  for move in moves {
+    invariant every job in @jobs { changed.has(job.room) }
+
+    if not changed.apply(move) { return none }
+  }
+
+  changed
 }
 
 test "a room moves within a list, between lists or on to one" {

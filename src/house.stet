@@ -1,0 +1,218 @@
+// What has happened today, and the state that it has left the rooms, lists and guests in.
+import ./minutes { Minute }
+import ./plan { AttendantId, PartyId, Plan, RoomId }
+import ./rota { Job, Move, Rota }
+
+pub type Event =
+  | departed(RoomId)
+  | started(RoomId, AttendantId?)  // by whoever has it on their list, if nobody is named
+  | inspected(RoomId)
+  | failed(RoomId)
+  | arrived(PartyId)
+  | checked_in(CheckIn)
+  | moved(List<Move>)
+
+// `party` is none for a walk-in.
+pub data CheckIn { rooms: List<RoomId>, name: Text, party: PartyId? }
+
+pub data Entry { at: Minute, event: Event }
+
+// The attendant is none if a room on nobody's list was started, and the log didn't say by whom.
+pub type Status =
+  | occupied(due_out: Minute)
+  | dirty
+  | cleaning(attendant: AttendantId?, since: Minute)
+  | cleaned(attendant: AttendantId?, since: Minute)
+  | ready(since: Minute)
+  | taken(name: Text)
+
+pub type Presence = expected | in_lobby(since: Minute) | checked_in(List<RoomId>)
+
+// How long one cleaning took.
+pub data Timing { attendant: AttendantId, minutes: Int }
+
+pub table Refusal | message: Str {
+  occupied        | "a guest is in that room"
+  not_waiting     | "that room isn't waiting to be cleaned"
+  no_such_place   | "the room to go before isn't on a list"
+  already_here    | "that guest is already here"
+}
+
+pub type House {
+  pub readonly rooms: List<Status>,
+  pub readonly parties: List<Presence>,
+  pub readonly rota: Rota,
+  // Rooms that failed inspection, and only need touching up.
+  pub readonly sent_back: Set<RoomId> = Set(),
+  pub readonly cleanings: List<Timing> = [],
+  // The minutes from the end of each cleaning to its inspection.
+  pub readonly inspection_delays: List<Int> = [],
+}
+
+// Whether the room has passed an inspection, and nothing has happened in it since.
+pub spec fn has_passed(entries: [Entry], room: RoomId) -> Bool {
+  last = entries.last() else return false
+  if is_about(last.event, room) { return last.event is :inspected(_) }
+  has_passed(entries[..entries.size - 1], room)
+}
+
+// Whether somebody has checked in to the room, and hasn't left.
+pub spec fn is_let(entries: [Entry], room: RoomId) -> Bool {
+  last = entries.last() else return false
+  if is_about(last.event, room) and last.event is :checked_in(_) { return true }
+  if is_about(last.event, room) and last.event is :departed(_) { return false }
+  is_let(entries[..entries.size - 1], room)
+}
+
+spec fn is_about(event: Event, room: RoomId) -> Bool {
+  match event {
+    :departed(named) | :started(named, _) | :inspected(named) | :failed(named) => named == room
+    :checked_in(check_in) => check_in.rooms.has(room)
+    :arrived(_) | :moved(_) => false
+  }
+}
+
+// Returns the house after these entries, and for each one the reason if it made no sense.
+pub fn replay(plan: Plan, entries: [Entry]) -> (House, List<Refusal?>) {
+  claim result.0.rooms.size == plan.rooms.size and follows(result.0.rooms, entries)
+
+  var house = House {
+    rooms: plan.rooms.map(room => room.due_out.map(due => Status.occupied(due)) else :dirty),
+    parties: List.filled(plan.parties.size, Presence.expected),
+    rota: Rota(plan.attendants),
+  }
+
+  var refusals = List<Refusal?>()
+  for at, entry in entries {
+    invariant house.rooms.size == plan.rooms.size and follows(house.rooms, entries[..at])
+
+    refusals.push(house.apply(entry))
+  }
+
+  (house, refusals)
+}
+
+pub spec fn follows(rooms: [Status], entries: [Entry]) -> Bool {
+  every room, status in rooms {
+    (if status is :ready(_) { has_passed(entries, room) })
+      and (if is_let(entries, room) { status is :taken(_) })
+  }
+}
+
+// Says why an entry couldn't come next, if it couldn't. A departure or a check-in is always
+// believed, since doubting one could send a guest to a room that's dirty or in use.
+pub fn House.refusal(self, event: Event) -> Refusal? {
+  match event {
+    :started(room, _) if @rooms[room] is :taken(_) => :occupied
+    :inspected(room) | :failed(room) if @rooms[room] is :occupied(_) | :taken(_) => :occupied
+    :arrived(party) if @parties[party] is not :expected => :already_here
+    :moved(moves) if not moves.all(move => @needs_cleaning(move.room)) => :not_waiting
+    :moved(moves) if @rota.after(moves) is none => :no_such_place
+    else => none
+  }
+}
+
+pub fn House.needs_cleaning(self, room: RoomId) -> Bool { @rooms[room] is :occupied(_) | :dirty }
+
+pub fn House.attendant_for(self, room: RoomId) -> AttendantId? {
+  match @rooms[room] {
+    :cleaning(attendant, _) | :cleaned(attendant, _) => attendant
+    else => @rota.attendant_for(room)
+  }
+}
+
+pub fn House.room_in_hand(self, attendant: AttendantId) -> RoomId? {
+  @rooms.find_where(status => status is :cleaning(cleaner, _) and cleaner == attendant)
+}
+
+fn House.apply(edit self, entry: Entry) -> Refusal? {
+  claim @rooms.size == (old @rooms).size
+  claim every room, status in @rooms { is_step((old @rooms)[room], status, entry.event, room) }
+
+  if @refusal(entry.event) is some(reason) { return reason }
+  match entry.event {
+    :departed(room) => @depart(room)
+    :started(room, named) => @start(room, named else @attendant_for(room), entry.at)
+    :inspected(room) => @pass(room, entry.at)
+    :failed(room) => @send_back(room, entry.at)
+    :arrived(party) => @parties[party] = :in_lobby(entry.at)
+    :checked_in(check_in) => @check_in(check_in)
+    :moved(moves) => @rota = @rota.after(moves) else panic("it would have been refused")
+  }
+
+  none
+}
+
+spec fn is_step(before: Status, after: Status, event: Event, room: RoomId) -> Bool {
+  if not is_about(event, room) {
+    return (after is :ready(_)) == (before is :ready(_))
+      and (after is :taken(_)) == (before is :taken(_))
+  }
+
+  (if after is :ready(_) { event is :inspected(_) })
+    and (after is :taken(_))
+      == (event is :checked_in(_) or (before is :taken(_) and event is not :departed(_)))
+}
+
+fn House.depart(edit self, room: RoomId) {
+  // The desk often logs a departure after the attendant has found the room empty and begun.
+  if @rooms[room] is :cleaning(_, _) | :cleaned(_, _) { return }
+  @rooms[room] = :dirty
+}
+
+fn House.start(edit self, room: RoomId, attendant: AttendantId?, now: Minute) {
+  if attendant is some(known) and @room_in_hand(known) is some(previous) {
+    if previous == room { return }
+    @end_cleaning(previous, now)
+  }
+
+  @rota.remove(room)
+  @rooms[room] = :cleaning(attendant, now)
+}
+
+fn House.end_cleaning(edit self, room: RoomId, now: Minute) {
+  :cleaning(attendant, since) = @rooms[room] else return
+  @rooms[room] = :cleaned(attendant, now)
+
+  // Neither a touch-up nor entries that were keyed in together say anything about the pace.
+  if attendant is some(known) and now > since and not @sent_back.has(room) {
+    @cleanings.push(Timing { attendant: known, minutes: now - since })
+  }
+}
+
+fn House.time_inspection(edit self, room: RoomId, now: Minute) {
+  @end_cleaning(room, now)
+  if @rooms[room] is :cleaned(_, since) { @inspection_delays.push(now - since) }
+}
+
+fn House.pass(edit self, room: RoomId, now: Minute) {
+  @time_inspection(room, now)
+  @close(room, :ready(now))
+}
+
+fn House.send_back(edit self, room: RoomId, now: Minute) {
+  @time_inspection(room, now)
+  if @attendant_for(room) is some(attendant) { @rota.put_first(Job { room, attendant }) }
+  @sent_back.add(room)
+  @rooms[room] = :dirty
+}
+
+fn House.check_in(edit self, check_in: CheckIn) {
+  for at, room in check_in.rooms {
+    invariant @rooms.size == (old @rooms).size
+    invariant every id, status in @rooms {
+      if check_in.rooms[..at].has(id) { status is :taken(_) } else { status == (old @rooms)[id] }
+    }
+
+    @close(room, :taken(check_in.name))
+  }
+
+  if check_in.party is some(party) { @parties[party] = :checked_in(check_in.rooms) }
+}
+
+// Housekeeping has no more to do in this room.
+fn House.close(edit self, room: RoomId, take status: Status) {
+  @rota.remove(room)
+  @sent_back.swap_remove(room)
+  @rooms[room] = status
+}

@@ -1,0 +1,63 @@
+import ./plan_file
+
+const hotel = """
+  day 2027-01-08
+  room 0 out 11:00: king
+  room 1: king
+  room 2: king
+  room 3: king
+  attendant Ana: 0 1 2
+  guest 13:00 Lee: king
+  """
+
+// The events are ten minutes apart.
+fn after(events: [Event]) -> House {
+  entries = List.filled_by(events.size, at => Entry { at: at * 10, event: events[at] })
+  (house, refusals) = replay(plan_file.parse(hotel), entries)
+  expect refusals.all(refusal => refusal is none)
+  house
+}
+
+fn walk_in(room: RoomId) -> Event {
+  :checked_in(CheckIn { rooms: [room], name: "Walk-in", party: none })
+}
+
+test "a cleaning ends at the next start, but only an inspection makes the room ready" {
+  expect after([:started(1, none), :started(2, none)]).rooms
+    == [:occupied(660), :cleaned(0, 10), :cleaning(0, 10), :dirty]
+
+  house = after([:started(1, none), :departed(0), :started(2, none), :inspected(1)])
+  expect house.rooms[1] == :ready(30) and house.rota.list(0) == [0]
+  expect house.cleanings == [Timing { attendant: 0, minutes: 20 }]
+  expect house.inspection_delays == [10]
+}
+
+test "whatever happens in a ready room, it needs another inspection" {
+  event = each(Event.departed(1), Event.started(1, none), Event.failed(1), walk_in(1))
+  expect after([:inspected(1), event]).rooms[1] is not :ready(_)
+}
+
+test "a room that fails is done next, and the touch-up isn't timed" {
+  expect after([:started(2, none), :failed(2)]).rota.list(0) == [2, 0, 1]
+  house = after([:started(2, none), :failed(2), :started(2, none), :inspected(2)])
+  expect house.cleanings.size == 1 and house.sent_back.is_empty()
+}
+
+test "a late departure or a repeated start doesn't disturb a cleaning" {
+  expect after([:started(0, none), :departed(0), :started(0, none)]).rooms[0] == :cleaning(0, 0)
+}
+
+test "a check-in takes a room off the lists, even if it wasn't ready" {
+  house = after([:checked_in(CheckIn { rooms: [1], name: "Lee", party: 0 })])
+  expect house.rooms[1] == :taken("Lee") and house.rota.list(0) == [0, 2]
+  expect house.parties == [:checked_in([1])]
+}
+
+test "what can't have happened is refused" {
+  house = after([walk_in(1), :arrived(0)])
+  expect house.refusal(:inspected(each(0, 1))) == :occupied
+  expect house.refusal(:started(1, 0)) == :occupied
+  expect house.refusal(:arrived(0)) == :already_here
+  expect house.refusal(:moved([Move { room: 1, place: :end_of(0) }])) == :not_waiting
+  expect house.refusal(:moved([Move { room: 2, place: :before(3) }])) == :no_such_place
+}
