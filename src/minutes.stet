@@ -8,12 +8,16 @@ pub type Minute = Int
 
 // Reads a time such as 9:05 or 13:30. One after midnight is written as 00:30+1.
 pub fn parse(text: Str) -> Minute? {
-  days = if text.ends_with("+1") { 1 } else { 0 }
-  (hours, some(minutes)) = text.trim_suffix("+1").cut(':') else return none
+  if text.strip_suffix("+1") is some(tomorrow) { return per_day + try parse_time_of_day(tomorrow) }
+  parse_time_of_day(text)
+}
+
+pub fn parse_time_of_day(text: Str) -> Int? {
+  (hours, some(minutes)) = text.cut(':') else return none
   if hours.size > 2 or minutes.size != 2 { return none }
   hour = try time.Hour.of(try hours.parse_digits(10))
   minute = try time.MinuteOrSecond.of(try minutes.parse_digits(10))
-  days * per_day + hour * 60 + minute
+  hour * 60 + minute
 }
 
 pub fn show(minute: Minute) -> Text {

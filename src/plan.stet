@@ -32,6 +32,10 @@ pub data Plan {
   inspection_minutes: Int = 10,
 }
 
+pub fn Plan.number(self, room: RoomId) -> Str { @rooms[room].number }
+
+pub fn Plan.numbers(self, rooms: [RoomId]) -> Text { rooms.map(room => @number(room)).join("+") }
+
 pub fn Plan.find_room(self, number: Str) -> RoomId? {
   @rooms.find_where(room => room.number.equals_no_case_ascii(number))
 }

@@ -1,0 +1,59 @@
+import ./plan_file
+
+fn hotel() -> Plan {
+  plan_file.parse("day 2027-01-08\nroom 10:\nroom 101:\nattendant Ana B:\nguest 13:00 Ms Lee: any")
+}
+
+fn events(text: Str) -> List<Event> {
+  parse(hotel(), text).records.map(record => record.entry.event)
+}
+
+test "each kind of line is written as it was read" {
+  text = each("2027-01-08 09:05 ", "2027-01-09 00:30 ", "9999-12-31 23:59 ") + each(
+    "departed 10",
+    "started 10",
+    "started 101 Ana B",
+    "inspected 101",
+    "failed 10",
+    "arrived Ms Lee",
+    "checked-in 10+101 Ms Lee",
+    "checked-in 10 A walk-in",
+    "moved 10 before 101 + 101 to Ana B",
+  )
+  expect parse(hotel(), text + "\n").records.map(record => line(hotel(), record.entry)) == [text]
+}
+
+test "lines are put in order of time, and those of one minute keep their order" {
+  log = "2027-01-08 12:00 inspected 10\n2027-01-08 12:00 failed 10\n2027-01-08 9:00 departed 10\n"
+  expect events(log) == [:departed(0), :inspected(0), :failed(0)]
+}
+
+test "an undo strikes out one line" {
+  passed = "2027-01-08 12:00 inspected 10\n"
+  expect events(passed + "2027-01-08 12:00 failed 10\n" + passed + undo_line(passed))
+    == [:inspected(0), :failed(0)]
+}
+
+test "half a line doesn't pass the wrong room" {
+  expect events("2027-01-08 12:00 inspected 10" + each("", " [cut off]\n")).is_empty()
+}
+
+test "a bad line is set aside with its reason, and the rest are read" {
+  (text, reason) = each(
+    ("12:00 departed 10", "it doesn't begin with a date and a time"),
+    ("2027-01-07 12:00 inspected 10", "it's from before the plan's day"),
+    ("2027-01-08 12:00 departed 11", "the plan has no room 11"),
+    ("2027-01-08 12:00 started 10 Bo", "the plan has no attendant Bo"),
+    ("2027-01-08 12:00 arrived Bo", "Bo isn't expected"),
+    ("2027-01-08 12:00", "it isn't an event that the board knows"),
+    ("2027-01-08 12:00 moved +", "expected `moved 204 before 201` or `moved 204 to Maria`"),
+    ("undo 2027-01-08 12:00 departed 10", "there's no such line to undo"),
+  )
+  journal = parse(hotel(), "# a comment\n{text}\n2027-01-08 12:00 departed 10\r\n")
+  expect journal.skipped == [Skipped { line_number: 2, text, reason }]
+  expect journal.records.map(record => record.line_number) == [3]
+}
+
+test "no line makes the reader panic" (text: Text) {
+  _ = events("{each("", "2027-01-08 12:00 ")}{each("", "moved ", "checked-in ")}{text}\n")
+}
