@@ -1,0 +1,32 @@
+import ./house
+import ./log_file
+import ./minutes { Minute }
+import ./pace
+import ./plan { Plan }
+import ./plan_file
+import ./schedule { Situation }
+
+pub fn at(clock: Str) -> Minute { minutes.parse(clock) else panic("not a time") }
+
+// Tests put a semicolon between lines, and leave out the date.
+pub fn plan_text(lines: Str) -> Text { "day 2027-01-08\n{lines.replace(";", "\n")}\n" }
+
+pub fn log_text(lines: Str) -> Text {
+  lines.split(';')
+    .filter(line => not line.is_blank())
+    .map(line => "2027-01-08 {line.trim()}\n")
+    .join("")
+}
+
+pub fn hotel(lines: Str) -> Plan { plan_file.parse(plan_text(lines)) }
+
+pub fn at_noon(plan: Plan, log: Str) -> Situation {
+  journal = log_file.parse(plan, log_text(log))
+  (today, refusals) = house.replay(plan, journal.records.map(record => record.entry))
+  expect journal.skipped.is_empty() and refusals.all(refusal => refusal is none)
+  Situation {
+    house: today,
+    pace: pace.learn(plan, today.cleanings, today.inspection_delays),
+    now: at("12:00"),
+  }
+}

@@ -1,0 +1,91 @@
+// Projects when each room will be ready.
+import ./house { House, Status }
+import ./minutes { Minute }
+import ./pace { Pace }
+import ./plan { AttendantId, RoomId }
+import ./rota { Rota }
+
+// A guest who is still in a room is assumed to need at least this many minutes to leave.
+const minutes_to_leave = 10
+
+// All that a projection depends on, apart from the order of cleaning.
+pub data Situation { house: House, pace: Pace, now: Minute }
+
+pub data Finish { room: RoomId, at: Minute }
+
+// Returns when each room can be let. That's none if it's taken, or if nobody is going to clean it.
+pub fn Situation.ready_times(self, rota: Rota) -> List<Minute?> {
+  claim result.size == @house.rooms.size
+  claim every room, ready in result { is_honest(ready, @house.rooms[room], @now) }
+
+  finishes = @finish_times(rota)
+  List.filled_by(@house.rooms.size, room => @ready_time(@house.rooms[room], finishes[room]))
+}
+
+// A room that hasn't passed inspection is always still to come, however overdue it is.
+pub spec fn is_honest(ready: Minute?, status: Status, now: Minute) -> Bool {
+  at = ready else return status is not :ready(_)
+  status is not :taken(_) and (at <= now) == (status is :ready(_))
+}
+
+fn Situation.ready_time(self, status: Status, finish: Minute?) -> Minute? {
+  match status {
+    :taken(_) => none
+    :ready(_) => @now
+    else => @inspection_time(try finish)
+  }
+}
+
+pub fn Situation.inspection_time(self, finish: Minute) -> Minute {
+  max(finish + @pace.inspection, @now + 1)
+}
+
+fn Situation.finish_times(self, rota: Rota) -> List<Minute?> {
+  var finishes = List.filled_by(@house.rooms.size, room => @finish_if_started(room))
+  for attendant in 0..@pace.cleaning.size {
+    for finish in @work_through(attendant, @free_at(attendant), rota.list(attendant)) {
+      finishes[finish.room] = finish.at
+    }
+  }
+
+  finishes
+}
+
+fn Situation.finish_if_started(self, room: RoomId) -> Minute? {
+  match @house.rooms[room] {
+    :cleaning(attendant, since) => max(since + @minutes_to_clean(room, attendant), @now + 1)
+    :cleaned(_, since) => since
+    else => none
+  }
+}
+
+pub fn Situation.free_at(self, attendant: AttendantId) -> Minute {
+  room = @house.room_in_hand(attendant) else return @now
+  @finish_if_started(room) else panic("a room in hand has been started")
+}
+
+// An attendant takes the first room on the list that's empty, and waits only if none is.
+pub fn Situation.work_through(
+  self,
+  attendant: AttendantId,
+  start: Minute,
+  take rooms: List<RoomId>,
+) -> List<Finish> {
+  var clock = start, finishes = List<Finish>()
+  while rooms.find_min_by(room => max(@vacant_at(room), clock)) is some(next) {
+    room = rooms.remove(next)
+    clock = max(@vacant_at(room), clock) + @minutes_to_clean(room, attendant)
+    finishes.push(Finish { room, at: clock })
+  }
+
+  finishes
+}
+
+fn Situation.vacant_at(self, room: RoomId) -> Minute {
+  if @house.rooms[room] is :occupied(due) { max(due, @now + minutes_to_leave) } else { @now }
+}
+
+fn Situation.minutes_to_clean(self, room: RoomId, attendant: AttendantId?) -> Int {
+  usual = if attendant is some(known) { @pace.cleaning[known] } else { @pace.overall }
+  if @house.sent_back.has(room) { usual.ceil_div(2) } else { usual }
+}
