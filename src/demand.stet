@@ -1,0 +1,78 @@
+// Who still needs a room, in the order that they're served, and what each could be given.
+import ./house { Presence }
+import ./minutes { Minute }
+import ./offers { Offer, Rooms }
+import ./plan { Need, PartyId, Plan }
+
+// A position in the queue of requests.
+pub type Turn = Size
+
+// `due` is when a wait would begin, which is never in the past.
+pub data Request { party: PartyId, due: Minute, kind: Size }
+
+// Most guests ask for one of a few things, so those with the same need share a list of choices.
+pub data Kind { need: Need, choices: List<Rooms> }
+
+pub data Demand { requests: List<Request>, kinds: List<Kind> }
+
+// The demand under one order of cleaning. `offers` has a list for each kind, soonest first.
+pub data Market { requests: List<Request>, offers: List<List<Offer>>, room_count: Size }
+
+pub fn Demand.new(plan: Plan, presences: [Presence], now: Minute) -> Demand {
+  claim result.is_for(plan)
+
+  var demand = Demand { requests: [], kinds: [] }
+  for party in queue(plan, presences) {
+    invariant demand.is_for(plan)
+
+    (need, expected) = (plan.parties[party].need, plan.parties[party].expected)
+    kind = demand.kinds.find_where(known => known.need == need) else demand.kinds.size
+    if kind == demand.kinds.size {
+      demand.kinds.push(Kind { need, choices: offers.suitable(plan, need) })
+    }
+
+    due = if presences[party] is :in_lobby(_) { now } else { max(expected, now) }
+    demand.requests.push(Request { party, due, kind })
+  }
+
+  demand
+}
+
+// Whether each request's choices are exactly the rooms that suit its party.
+pub spec fn Demand.is_for(self, plan: Plan) -> Bool {
+  (every request in @requests {
+    request.party < plan.parties.size
+      and request.kind < @kinds.size
+      and @kinds[request.kind].need == plan.parties[request.party].need
+  })
+    and every kind in @kinds {
+      every rooms: Rooms {
+        kind.choices.has(rooms) == offers.suits(plan, kind.need, rooms)
+      }
+    }
+}
+
+// Guests in the lobby come first, in the order that they came, and then the rest as they're due.
+fn queue(plan: Plan, presences: [Presence]) -> List<PartyId> {
+  parties: List<PartyId> = List.filled_by(presences.size, party => party)
+  parties.filter(party => presences[party] is not :checked_in(_)).sorted_by(party => {
+    if presences[party] is :in_lobby(since) {
+      (0, since)
+    } else {
+      (1, plan.parties[party].expected)
+    }
+  })
+}
+
+pub fn Demand.market(self, ready: [Minute?]) -> Market {
+  Market {
+    requests: @requests,
+    offers: @kinds.map(kind => offers.timed(kind.choices, ready)),
+    room_count: ready.size,
+  }
+}
+
+pub fn Market.offers_for(self, turn: Turn) -> [Offer] { @offers[@requests[turn].kind] }
+
+// Returns when the party would get its keys.
+pub fn Request.served_at(self, offer: Offer) -> Minute { max(@due, offer.ready) }
