@@ -74,5 +74,11 @@ pub fn Demand.market(self, ready: [Minute?]) -> Market {
 
 pub fn Market.offers_for(self, turn: Turn) -> [Offer] { @offers[@requests[turn].kind] }
 
+pub spec fn Market.is_offered(self, turn: Int, offer: Offer) -> Bool {
+  @requests.get(turn) is some(request)
+    and @offers.get(request.kind) is some(list)
+    and list.has(offer)
+}
+
 // Returns when the party would get its keys.
 pub fn Request.served_at(self, offer: Offer) -> Minute { max(@due, offer.ready) }

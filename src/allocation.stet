@@ -1,0 +1,56 @@
+// Which rooms are promised to whom.
+import ./demand { Market, Turn }
+import ./offers { Offer, Rooms }
+
+// `promises` has an item for each request, and `holders` one for each room.
+pub type Allocation { pub readonly promises: List<Offer?>, pub readonly holders: List<Turn?> }
+  // A promised room is held by that party. A room has one holder, so it can't be promised to two.
+  claim every turn, promise in @promises {
+    if promise is some(offer) { are_held_by(@holders, offer.rooms, turn) }
+  }
+  // No room is held back without a promise.
+  claim every room, holder in @holders {
+    if holder is some(turn) {
+      @promises.get(turn) is some(some(offer)) and offer.rooms.has(room)
+    }
+  }
+
+spec fn are_held_by(holders: [Turn?], rooms: Rooms, turn: Int) -> Bool {
+  (holders.get(rooms.first) is some(some(holder)) and holder == turn)
+    and if rooms.second is some(second) {
+      holders.get(second) is some(some(other)) and other == turn
+    }
+}
+
+// Whether every promise is one of the offers that its party could take.
+pub spec fn Allocation.is_from(self, market: Market) -> Bool {
+  @promises.size == market.requests.size and every turn, promise in @promises {
+    if promise is some(offer) { market.is_offered(turn, offer) }
+  }
+}
+
+pub fn Allocation.new(market: Market) -> Allocation {
+  Allocation {
+    promises: List.filled(market.requests.size, none),
+    holders: List.filled(market.room_count, none),
+  }
+}
+
+pub fn Allocation.are_free(self, rooms: Rooms) -> Bool {
+  @holders[rooms.first] is none and not (rooms.second is some(room) and @holders[room] is not none)
+}
+
+pub fn Allocation.promise(edit self, turn: Turn, offer: Offer) {
+  require @promises[turn] is none and @are_free(offer.rooms)
+
+  @promises[turn] = offer
+  @holders[offer.rooms.first] = turn
+  if offer.rooms.second is some(second) { @holders[second] = turn }
+}
+
+pub fn Allocation.release(edit self, turn: Turn) {
+  offer = @promises[turn] else return
+  @holders[offer.rooms.first] = none
+  if offer.rooms.second is some(second) { @holders[second] = none }
+  @promises[turn] = none
+}

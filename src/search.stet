@@ -1,0 +1,182 @@
+// Matches guests to rooms.
+//
+// Each party has a slot for each room that it needs, and slots are matched to rooms along
+// augmenting paths: take a room, move its holder to another, and so on until one is free. That
+// ignores whether a family's two rooms connect. When they don't, the search pins the family to each
+// of its pairs in turn, and backtracks.
+import ./allocation { Allocation }
+import ./demand { Market, Turn }
+import ./minutes { Minute }
+import ./offers { Offer, Rooms }
+import ./plan { RoomId }
+
+// Backtracking can take exponential time, so one attempt to place a party tries this many pairs.
+const pairs_per_attempt = 200
+
+// A request's slots are 2 * turn and, for a family, the one after it.
+type Slot = Size
+
+// The offers that a request will accept, as a range of its list.
+data Window { start: Size = 0, end: Size }
+
+type Search { room_of: List<RoomId?>, slot_in: List<Slot?>, windows: List<Window> }
+
+// First each party in turn gets a room if it can, however late. Then each in turn gets in as early
+// as it can without delaying those ahead of it, or leaving anybody with no room.
+pub fn allocate(market: Market) -> Allocation {
+  claim result.is_from(market)
+
+  search = Search.run(market)
+  var allocation = Allocation(market)
+  for turn in 0..market.requests.size {
+    invariant allocation.is_from(market)
+
+    rooms = search.rooms(turn) else continue
+    offer = market.offers_for(turn).first_where(listed => listed.rooms == rooms)
+      else panic("the search only keeps rooms that were offered")
+    allocation.promise(turn, offer)
+  }
+
+  allocation
+}
+
+fn Search.run(market: Market) -> Search {
+  var search = Search {
+    room_of: List.filled(2 * market.requests.size, none),
+    slot_in: List.filled(market.room_count, none),
+    windows: List.filled(market.requests.size, Window { end: 0 }),
+  }
+
+  for turn in 0..market.requests.size { _ = search.place(market, turn, Minute.max_value()) }
+  for turn in 0..market.requests.size { search.hurry(market, turn) }
+  search
+}
+
+// Gets a party in as early as possible, and holds later searches to that time.
+fn Search.hurry(edit self, market: Market, turn: Turn) {
+  request = market.requests[turn]
+  while @offer(market, turn) is some(offer) {
+    @windows[turn] = ready_by(market, turn, request.served_at(offer))
+    if offer.ready <= request.due or not @place(market, turn, offer.ready - 1) { return }
+  }
+}
+
+fn ready_by(market: Market, turn: Turn, deadline: Minute) -> Window {
+  Window { end: market.offers_for(turn).partition_point(offer => offer.ready <= deadline) }
+}
+
+fn Search.place(edit self, market: Market, turn: Turn, deadline: Minute) -> Bool {
+  var pairs_left = pairs_per_attempt
+  @confine(market, turn, ready_by(market, turn, deadline), edit pairs_left)
+}
+
+// Gives a party one of the offers in a window, or else changes nothing.
+fn Search.confine(
+  edit self,
+  market: Market,
+  turn: Turn,
+  window: Window,
+  edit pairs_left: Int,
+) -> Bool {
+  if window.start == window.end { return false }
+  before = copy self
+  is_family = market.offers_for(turn)[window.start].rooms.second is not none
+  @windows[turn] = window
+  @vacate(2 * turn)
+  @vacate(2 * turn + 1)
+  is_placed = @fill(market, 2 * turn)
+    and (not is_family or @fill(market, 2 * turn + 1))
+    and @reunite_families(market, edit pairs_left)
+  if not is_placed { self = before }
+  is_placed
+}
+
+fn Search.reunite_families(edit self, market: Market, edit pairs_left: Int) -> Bool {
+  turn = @split_family(market) else return true
+  window = @windows[turn]
+  offers = market.offers_for(turn)
+  positions: List<Size> = List.filled_by(window.end, at => at)
+  for at in positions[window.start..].sorted_by(at => @disruption(turn, offers[at].rooms)) {
+    if pairs_left == 0 { return false }
+    pairs_left -= 1
+    if @confine(market, turn, Window { start: at, end: at + 1 }, edit pairs_left) {
+      @windows[turn] = window
+      return true
+    }
+  }
+
+  false
+}
+
+fn Search.split_family(self, market: Market) -> Turn? {
+  for turn in 0..@windows.size {
+    if @room_of[2 * turn + 1] is not none and @offer(market, turn) is none { return turn }
+  }
+
+  none
+}
+
+// Estimates how hard it would be to clear these rooms. A family is harder to move than two guests.
+fn Search.disruption(self, turn: Turn, rooms: Rooms) -> Int {
+  rooms.list().sum(room => match @slot_in[room] {
+    none => 0
+    some(slot) if slot / 2 == turn => 0
+    some(slot) => if @room_of[slot | 1] is none { 1 } else { 3 }
+  })
+}
+
+// Fills a slot by the shortest chain of moves that ends in a free room.
+fn Search.fill(edit self, market: Market, empty: Slot) -> Bool {
+  var wanted_by: List<Slot?> = List.filled(market.room_count, none), queue: List<Slot> = [empty]
+
+  // Parties of a kind share a list, so each carries on from where the others got to in it.
+  var scanned: List<Size> = List.filled(2 * market.offers.size, 0), next = 0
+  while queue.get(next) is some(slot) {
+    next += 1
+    (turn, side) = (slot / 2, slot % 2)
+    (window, list) = (@windows[turn], 2 * market.requests[turn].kind + side)
+    offers = market.offers_for(turn)
+    for at in max(window.start, scanned[list])..window.end {
+      room = room_on_side(offers[at].rooms, side)
+      if wanted_by[room] is not none { continue }
+      wanted_by[room] = slot
+      holder = @slot_in[room] else {
+        @move_along(wanted_by, room)
+        return true
+      }
+
+      queue.push(holder)
+    }
+
+    if window.start == 0 { scanned[list] = max(scanned[list], window.end) }
+  }
+
+  false
+}
+
+fn room_on_side(rooms: Rooms, side: Int) -> RoomId {
+  if side == 0 { rooms.first } else { rooms.second else panic("only a family has a second slot") }
+}
+
+fn Search.move_along(edit self, wanted_by: [Slot?], free_room: RoomId) {
+  var vacated: RoomId? = free_room
+  while vacated is some(room) {
+    slot = wanted_by[room] else panic("the chain only has rooms that were reached")
+    @slot_in[room] = slot
+    vacated = replace(edit @room_of[slot], room)
+  }
+}
+
+fn Search.vacate(edit self, slot: Slot) {
+  if @room_of[slot].take() is some(room) { @slot_in[room] = none }
+}
+
+fn Search.rooms(self, turn: Turn) -> Rooms? {
+  Rooms { first: try @room_of[2 * turn], second: @room_of[2 * turn + 1] }
+}
+
+// Returns none if the party has no rooms, or has two that aren't a pair that it will accept.
+fn Search.offer(self, market: Market, turn: Turn) -> Offer? {
+  (rooms, window) = (try @rooms(turn), @windows[turn])
+  market.offers_for(turn)[window.start..window.end].first_where(offer => offer.rooms == rooms)
+}
