@@ -1,0 +1,156 @@
+// A flexible guest never keeps another waiting if an equally early alternative exists.
+//
+// The search normally leaves nothing to do here. But it may give up on a tangle of families, and
+// the rule has to hold then too.
+import ./allocation { Allocation }
+import ./demand { Market, Turn }
+import ./offers { Offer, Rooms }
+
+data Change { turn: Turn, offer: Offer }
+
+// One party gets in sooner, and another may move to make way.
+data Swap { gain: Change, make_way: Change? }
+
+// No party could get in sooner by taking free rooms, or by having one other party move to rooms
+// that are as early for it.
+pub spec fn is_fair(market: Market, given: Allocation) -> Bool {
+  every waiting: Turn {
+    every better: Offer {
+      if is_sooner(market, given, waiting, better) {
+        is_out_of_reach(market, given, waiting, better)
+      }
+    }
+  }
+}
+
+spec fn is_out_of_reach(market: Market, given: Allocation, waiting: Turn, better: Offer) -> Bool {
+  not are_shared_by(given, better.rooms, waiting, waiting) and every flexible: Turn {
+    every alternative: Offer {
+      not (flexible != waiting
+        and is_as_early(market, given, flexible, alternative)
+        and not alternative.rooms.overlaps(better.rooms)
+        and are_shared_by(given, better.rooms, waiting, flexible)
+        and are_shared_by(given, alternative.rooms, waiting, flexible))
+    }
+  }
+}
+
+// Any room is sooner than none.
+spec fn is_sooner(market: Market, given: Allocation, turn: Turn, offer: Offer) -> Bool {
+  if not market.is_offered(turn, offer) { return false }
+  some(some(current)) = given.promises.get(turn) else return true
+  offer.ready < current.ready and market.requests[turn].due < current.ready
+}
+
+spec fn is_as_early(market: Market, given: Allocation, turn: Turn, offer: Offer) -> Bool {
+  if not market.is_offered(turn, offer) { return false }
+  some(some(current)) = given.promises.get(turn) else return false
+  offer.ready <= current.ready or offer.ready <= market.requests[turn].due
+}
+
+// Whether nobody but these two has been promised any of the rooms.
+spec fn are_shared_by(given: Allocation, rooms: Rooms, a: Turn, b: Turn) -> Bool {
+  is_shared_by(given, rooms.first, a, b)
+    and if rooms.second is some(second) { is_shared_by(given, second, a, b) }
+}
+
+spec fn is_shared_by(given: Allocation, room: Int, a: Turn, b: Turn) -> Bool {
+  if given.holders.get(room) is some(some(holder)) { holder == a or holder == b }
+}
+
+// Each swap helps one party and delays none, so they run out.
+pub fn settle(market: Market, edit given: Allocation) {
+  proved require given.is_from(market)
+  claim given.is_from(market) and is_fair(market, given)
+
+  while find_swap(market, given) is some(swap) {
+    invariant given.is_from(market)
+
+    given.release(swap.gain.turn)
+    if swap.make_way is some(change) {
+      given.release(change.turn)
+      given.promise(change.turn, change.offer)
+    }
+
+    given.promise(swap.gain.turn, swap.gain.offer)
+  }
+}
+
+spec fn Swap.is_from(self, market: Market) -> Bool {
+  market.is_offered(@gain.turn, @gain.offer)
+    and if @make_way is some(change) { market.is_offered(change.turn, change.offer) }
+}
+
+fn find_swap(market: Market, given: Allocation) -> Swap? {
+  claim if result is some(swap) { swap.is_from(market) } else { is_fair(market, given) }
+
+  for turn in 0..market.requests.size {
+    invariant every waiting: Turn {
+      every better: Offer {
+        if waiting < turn and is_sooner(market, given, waiting, better) {
+          is_out_of_reach(market, given, waiting, better)
+        }
+      }
+    }
+
+    if swap_to_help(market, given, turn) is some(swap) { return swap }
+  }
+
+  none
+}
+
+fn swap_to_help(market: Market, given: Allocation, turn: Turn) -> Swap? {
+  claim if result is some(swap) {
+    swap.is_from(market)
+  } else {
+    every better: Offer {
+      if is_sooner(market, given, turn, better) { is_out_of_reach(market, given, turn, better) }
+    }
+  }
+
+  (request, promise, offers) =
+    (market.requests[turn], given.promises[turn], market.offers_for(turn))
+  for at, offer in offers {
+    invariant every better in offers[..at] {
+      if is_sooner(market, given, turn, better) { is_out_of_reach(market, given, turn, better) }
+    }
+
+    if promise is some(current) and request.served_at(current) <= request.served_at(offer) {
+      continue
+    }
+
+    if swap_for(market, given, Change { turn, offer }) is some(swap) { return swap }
+  }
+
+  none
+}
+
+fn swap_for(market: Market, given: Allocation, gain: Change) -> Swap? {
+  proved require market.is_offered(gain.turn, gain.offer)
+  claim if result is some(swap) {
+    swap.is_from(market)
+  } else {
+    is_out_of_reach(market, given, gain.turn, gain.offer)
+  }
+
+  (waiting, wanted) = (gain.turn, gain.offer.rooms)
+  flexible = third_party(given, wanted, waiting, waiting) else return Swap { gain, make_way: none }
+  if third_party(given, wanted, waiting, flexible) is not none { return none }
+
+  current = given.promises[flexible] else panic("a room's holder has a promise")
+  deadline = market.requests[flexible].served_at(current)
+  offer = try market.offers_for(flexible).first_where(alternative => {
+    alternative.ready <= deadline
+      and third_party(given, alternative.rooms, waiting, flexible) is none
+      and not alternative.rooms.overlaps(wanted)
+  })
+
+  Swap { gain, make_way: Change { turn: flexible, offer } }
+}
+
+// Returns a party besides these two that has been promised one of the rooms.
+fn third_party(given: Allocation, rooms: Rooms, a: Turn, b: Turn) -> Turn? {
+  if given.holders[rooms.first] is some(holder) and holder != a and holder != b { return holder }
+  other = try given.holders[try rooms.second]
+  if other != a and other != b { other } else { none }
+}
