@@ -15,6 +15,13 @@ pub type Allocation { pub readonly promises: List<Offer?>, pub readonly holders:
     }
   }
 
+pub proof fn no_room_is_promised_twice(given: Allocation, a: Turn, b: Turn) {
+  require a != b
+  claim if given.promises.get(a) is some(some(one)) and given.promises.get(b) is some(some(other)) {
+    not one.rooms.overlaps(other.rooms)
+  }
+}
+
 spec fn are_held_by(holders: [Turn?], rooms: Rooms, turn: Int) -> Bool {
   (holders.get(rooms.first) is some(some(holder)) and holder == turn)
     and if rooms.second is some(second) {

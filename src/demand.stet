@@ -20,9 +20,14 @@ pub data Market { requests: List<Request>, offers: List<List<Offer>>, room_count
 
 pub fn Demand.new(plan: Plan, presences: [Presence], now: Minute) -> Demand {
   claim result.is_for(plan)
+  claim every party, presence in presences {
+    presence is :checked_in(_) or any request in result.requests { request.party == party }
+  }
 
   var demand = Demand { requests: [], kinds: [] }
-  for party in queue(plan, presences) {
+  parties = queue(plan, presences)
+  for at, party in parties {
+    invariant demand.requests.map(request => request.party) == parties[..at]
     invariant demand.is_for(plan)
 
     (need, expected) = (plan.parties[party].need, plan.parties[party].expected)

@@ -1,10 +1,8 @@
-import ./house
+import ./forecast { Forecast }
 import ./log_file
 import ./minutes { Minute }
-import ./pace
 import ./plan { Plan }
 import ./plan_file
-import ./schedule { Situation }
 
 pub fn at(clock: Str) -> Minute { minutes.parse(clock) else panic("not a time") }
 
@@ -20,13 +18,9 @@ pub fn log_text(lines: Str) -> Text {
 
 pub fn hotel(lines: Str) -> Plan { plan_file.parse(plan_text(lines)) }
 
-pub fn at_noon(plan: Plan, log: Str) -> Situation {
+pub fn at_noon(plan: Plan, log: Str) -> Forecast {
   journal = log_file.parse(plan, log_text(log))
-  (today, refusals) = house.replay(plan, journal.records.map(record => record.entry))
-  expect journal.skipped.is_empty() and refusals.all(refusal => refusal is none)
-  Situation {
-    house: today,
-    pace: pace.learn(plan, today.cleanings, today.inspection_delays),
-    now: at("12:00"),
-  }
+  noon = Forecast(plan, journal.records.map(record => record.entry), at("12:00"))
+  expect journal.skipped.is_empty() and noon.refusals.all(refusal => refusal is none)
+  noon
 }

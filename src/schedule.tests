@@ -3,7 +3,7 @@ import ./helpers { at_noon, hotel }
 const three_rooms = "room 1:; room 2:; room 3:; attendant Ana: 1 2 3"
 
 fn projected(plan: Str, log: Str) -> Text {
-  situation = at_noon(hotel(plan), log)
+  situation = at_noon(hotel(plan), log).situation
   times = situation.ready_times(situation.house.rota)
   times.map(ready => ready.map(minute => minutes.show(minute)) else "-").join(" ")
 }

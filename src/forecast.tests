@@ -1,0 +1,34 @@
+import ./helpers { at_noon, hotel }
+
+const floor = "room 1: king; room 2: twin; room 3: king; connect 1 2; attendant Ana: 1 3 2"
+
+fn waits(guests: Str, log: Str) -> List<Text> {
+  plan = hotel("{floor}; {guests}")
+  noon = at_noon(plan, log)
+  noon.worst_first().map(turn => {
+    name = plan.parties[noon.market.requests[turn].party].name
+    "{name} {noon.wait(turn).map(length => "{length}") else "-"}"
+  })
+}
+
+test "a family waits for both rooms" {
+  family = "guest 12:00 F: king + twin"
+  expect waits(family, "11:00 inspected 1") == ["F 70"]
+  expect waits(family, "11:00 inspected 2") == ["F 40"]
+  expect waits(family, "11:00 inspected 1; 11:00 inspected 2") == ["F 0"]
+}
+
+test "the worst waits come first" {
+  guests = "guest 12:35 A: king; guest 13:00 B: twin; guest 15:00 C: any; guest 16:00 D: suite"
+  expect waits(guests, "") == ["D -", "B 40", "A 5", "C 0"]
+}
+
+test "a room that goes to a walk-in is no longer promised" {
+  expect waits("guest 12:00 A: twin", "11:00 inspected 2; 11:30 checked-in 2 Somebody") == ["A -"]
+}
+
+test "of two guests who are due together, the one listed first gets the earlier room" {
+  expect waits("guest 12:00 A: king; guest 12:00 B: king", "") == ["B 70", "A 40"]
+}
+
+expect at_noon(hotel(""), "").worst_first().is_empty()
