@@ -10,8 +10,19 @@ import ./minutes { Minute }
 import ./offers { Offer, Rooms }
 import ./plan { RoomId }
 
-// Backtracking can take exponential time, so one attempt to place a party tries this many pairs.
-const pairs_per_attempt = 200
+// Backtracking can take exponential time, so one attempt to place a party only tries each pair a
+// few times. A limit on all its tries together would be spent on shuffling the same few families.
+type Tries { limit: Int, counts: Map<(RoomId, RoomId), Int> = Map() }
+
+// A small hotel can afford more tries of each pair.
+fn Tries.new(market: Market) -> Tries { Tries { limit: 1 + 256 / (1 + market.room_count) } }
+
+fn Tries.allow(edit self, pair: Rooms) -> Bool {
+  (a, b) = (room_on_side(pair, 0), room_on_side(pair, 1))
+  edit count = @counts.get_or_insert((min(a, b), max(a, b)), 0)
+  count += 1
+  count <= @limit
+}
 
 // A request's slots are 2 * turn and, for a family, the one after it.
 type Slot = Size
@@ -66,8 +77,8 @@ fn ready_by(market: Market, turn: Turn, deadline: Minute) -> Window {
 }
 
 fn Search.place(edit self, market: Market, turn: Turn, deadline: Minute) -> Bool {
-  var pairs_left = pairs_per_attempt
-  @confine(market, turn, ready_by(market, turn, deadline), edit pairs_left)
+  var tries = Tries(market)
+  @confine(market, turn, ready_by(market, turn, deadline), edit tries)
 }
 
 // Gives a party one of the offers in a window, or else changes nothing.
@@ -76,7 +87,7 @@ fn Search.confine(
   market: Market,
   turn: Turn,
   window: Window,
-  edit pairs_left: Int,
+  edit tries: Tries,
 ) -> Bool {
   if window.start == window.end { return false }
   before = copy self
@@ -86,20 +97,19 @@ fn Search.confine(
   @vacate(2 * turn + 1)
   is_placed = @fill(market, 2 * turn)
     and (not is_family or @fill(market, 2 * turn + 1))
-    and @reunite_families(market, edit pairs_left)
+    and @reunite_families(market, edit tries)
   if not is_placed { self = before }
   is_placed
 }
 
-fn Search.reunite_families(edit self, market: Market, edit pairs_left: Int) -> Bool {
+fn Search.reunite_families(edit self, market: Market, edit tries: Tries) -> Bool {
   turn = @split_family(market) else return true
   window = @windows[turn]
   offers = market.offers_for(turn)
   positions: List<Size> = List.filled_by(window.end, at => at)
   for at in positions[window.start..].sorted_by(at => @disruption(turn, offers[at].rooms)) {
-    if pairs_left == 0 { return false }
-    pairs_left -= 1
-    if @confine(market, turn, Window { start: at, end: at + 1 }, edit pairs_left) {
+    if not tries.allow(offers[at].rooms) { continue }
+    if @confine(market, turn, Window { start: at, end: at + 1 }, edit tries) {
       @windows[turn] = window
       return true
     }

@@ -31,6 +31,17 @@ test "a family doesn't get two rooms with no door between them" {
   expect rooms_given(plan, [0, 0, 0, 0]) == "1 4 -"
 }
 
+test "thirty families all get in when a hundred flexible guests came first" {
+  var lines = List<Text>()
+  for room in 0..160 { lines.push("room {room}:") }
+  for guest in 0..100 { lines.push("guest 0:00 G{guest}: any") }
+  for pair in 0..30 {
+    lines.push("connect {2 * pair} {2 * pair + 1}; guest 0:10 F{pair}: any + any")
+  }
+
+  expect not rooms_given(lines.join(";"), List.filled(160, 0)).has('-')
+}
+
 test "the search finds the best of all allocations" {
   for seed in 0..3000 {
     small = SmallHotel(seed)
