@@ -1,0 +1,76 @@
+// Picks the change in cleaning order to suggest for a wait.
+import ./demand { Turn }
+import ./forecast { Forecast, Wait }
+import ./reorderings { Effort }
+import ./rota { Move }
+
+// An inquiry stops at the first of these counts if it has found something, and else at the second.
+const enough_trials = 24
+const most_trials = 300
+
+// `waits` is what each request's wait would become.
+pub type Suggestion { pub readonly moves: List<Move>, pub readonly waits: List<Wait> }
+
+// Looks for the change that shortens one party's wait and is best for the whole lobby. It goes a
+// trial at a time, so that the screen of a large hotel can answer keys in between.
+pub type Inquiry {
+  turn: Turn,
+  efforts_left: List<Effort> = [:thorough, :quick],
+  proposals: List<List<Move>> = [],
+  tried: Size = 0,
+  pub readonly best: Suggestion? = none,
+}
+
+pub fn Inquiry.new(turn: Turn) -> Inquiry { Inquiry { turn } }
+
+pub fn Inquiry.is_over(self) -> Bool {
+  is_spent = @tried == @proposals.size
+  if @best is not none { return is_spent or @tried >= enough_trials }
+  (is_spent and @efforts_left.is_empty()) or @tried >= most_trials
+}
+
+pub fn Inquiry.step(edit self, forecast: Forecast) {
+  moves = @proposals.get(@tried) else return @widen(forecast)
+  @tried += 1
+  found = try_out(forecast, @turn, moves) else return
+  if @best is some(best) and best.cost(forecast, @turn) <= found.cost(forecast, @turn) { return }
+  @best = found
+}
+
+fn Inquiry.widen(edit self, forecast: Forecast) {
+  effort = @efforts_left.pop() else return
+  @proposals = Set.of(@proposals + reorderings.propose(forecast, @turn, effort)).keys()
+}
+
+// This is the only way to make a Suggestion.
+fn try_out(forecast: Forecast, turn: Turn, moves: [Move]) -> Suggestion? {
+  claim if result is some(suggestion) {
+    forecast.waits_after(suggestion.moves) == suggestion.waits
+      and suggestion.waits[turn] is some(after)
+      and if forecast.wait(turn) is some(before) { after < before }
+  }
+
+  waits = try forecast.waits_after(moves)
+  if is_shorter(waits[turn], forecast.wait(turn)) { Suggestion { moves, waits } } else { none }
+}
+
+fn is_shorter(wait: Wait, other: Wait) -> Bool {
+  length = wait else return false
+  length < (other else return true)
+}
+
+// Lists the parties that would be worse off.
+pub fn Suggestion.delayed(self, forecast: Forecast) -> List<Turn> {
+  turns: List<Turn> = List.filled_by(@waits.size, turn => turn)
+  turns.filter(turn => is_shorter(forecast.wait(turn), @waits[turn]))
+}
+
+fn Suggestion.cost(self, forecast: Forecast, turn: Turn) -> [Int; 5] {
+  rota = forecast.situation.house.rota
+  without_rooms = @waits.count(wait => wait is none)
+  total_wait = @waits.filter_map(wait => wait).sum()
+  delayed = @delayed(forecast).size
+  own_wait = @waits[turn] else panic("a suggestion gets its party a room")
+  handovers = @moves.count(move => rota.attendant_for(move.room) != rota.attendant_at(move.place))
+  [without_rooms, total_wait, delayed, own_wait, handovers]
+}

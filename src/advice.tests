@@ -1,0 +1,76 @@
+import ./busy_hotels { busy_hotel, morning_log }
+import ./helpers { at_noon, hotel }
+import ./log_file
+
+fn suggest(forecast: Forecast, turn: Turn) -> Suggestion? {
+  var inquiry = Inquiry(turn)
+  while not inquiry.is_over() { inquiry.step(forecast) }
+  inquiry.best
+}
+
+// Returns the suggestion for the last guest, and the waits that it leads to.
+fn advice(lines: Str, log: Str = "") -> Text {
+  plan = hotel(lines)
+  suggestion = suggest(at_noon(plan, log), plan.parties.size - 1) else return "nothing"
+  waits = suggestion.waits.filter_map(wait => wait)
+  "{log_file.describe(plan, :moved(suggestion.moves))} {waits}"
+}
+
+const floor = "room 1: a; room 2: b; room 3: c; room 4: d; connect 3 4; attendant Ana: 1 2 3 4"
+
+test "a room is moved up no further than it needs to be" {
+  expect advice("{floor}; guest 13:15 Lee: d") == "moved 4 before 2 [0]"
+  expect advice("{floor}; guest 12:15 Lee: d") == "moved 4 before 1 [25]"
+}
+
+test "both of a family's rooms are moved, and shared out if that's quicker" {
+  expect advice("{floor}; guest 12:40 F: c + d") == "moved 3 before 1 + 4 before 1 [30]"
+  expect advice("{floor}; attendant Bo:; guest 12:40 F: c + d") == "moved 3 before 1 + 4 to Bo [0]"
+}
+
+test "another guest is only made to wait if no better way is found" {
+  guests = "guest 12:40 Kim: a; guest 12:40 Lee: d"
+  expect advice("{floor}; {guests}") == "moved 4 before 2 [0, 30]"
+  expect advice("{floor}; attendant Bo:; {guests}") == "moved 4 to Bo [0, 0]"
+  expect advice("{floor}; guest 12:40 Kim: a; guest 12:40 Lee: b") == "moved 2 before 1 [30, 0]"
+}
+
+test "a room is hurried for a flexible guest, to free the one that another needs" {
+  expect advice(
+    "room 1 out 16:00: x a; room 2:; room 3: x; room 4: x a; attendant Ana: 2 3 1"
+      + "; guest 12:40 Kim: x; guest 12:41 Lee: a",
+    "11:00 inspected 4",
+  ) == "moved 3 before 2 [0, 0]"
+}
+
+test "a room on nobody's list is given to somebody" {
+  expect advice("room 1:; attendant Ana:; guest 13:00 Lee: any") == "moved 1 to Ana [0]"
+}
+
+test "nothing is suggested if no order would help" {
+  expect advice("{floor}; guest 12:00 Lee: a", each("", "11:55 started 1")) == "nothing"
+  expect advice("{floor}; guest 12:00 Lee: suite") == "nothing"
+}
+
+fn can_one_move_help(noon: Forecast, turn: Turn) -> Bool {
+  jobs = noon.situation.house.rota.jobs
+  jobs.any(job => jobs.any(next => {
+    waits = noon.waits_after([Move { room: job.room, place: :before(next.room) }]) else return false
+    waits[turn] is some(after) and noon.wait(turn) is some(before) and after < before
+  }))
+}
+
+test "few waits go without a suggestion if any single move would shorten them" {
+  set_time_limit(120s)
+  var waits = 0, missed = 0
+  for seed in 0..24 {
+    plan = busy_hotel(seed, 16 + seed % 3 * 8)
+    noon = at_noon(plan, morning_log(plan))
+    for turn in noon.worst_first().filter(turn => noon.wait(turn) != 0) {
+      waits += 1
+      if suggest(noon, turn) is none and can_one_move_help(noon, turn) { missed += 1 }
+    }
+  }
+
+  expect waits > 200 and missed * 100 <= waits
+}

@@ -1,0 +1,165 @@
+// Proposes changes in cleaning order that might help a party. Judging one means matching every
+// guest again, so this picks a few that are promising.
+import ./demand { Turn }
+import ./forecast { Forecast }
+import ./minutes { Minute }
+import ./offers { Rooms }
+import ./plan { AttendantId, RoomId }
+import ./rota { Move, Place }
+import ./schedule { Situation }
+
+// How many rooms, rival parties and other attendants to consider.
+pub table Effort | rooms: Int | rivals: Int | helpers: Size {
+  quick          | 3          | 2           | 2
+  thorough       | 8          | 5           | 5
+}
+
+const places_per_list = 2
+
+// Some rooms for this party have to be ready by `deadline`. Being before `aim` gains nothing.
+data Goal { turn: Turn, aim: Minute, deadline: Minute }
+
+// A way for one attendant to get some rooms ready in time.
+data Placing { attendant: AttendantId, moves: List<Move> }
+
+pub fn propose(forecast: Forecast, turn: Turn, effort: Effort) -> List<List<Move>> {
+  var proposals = List<List<Move>>()
+  for goal in goals(forecast, turn, effort) {
+    var tried = 0
+    for late in late_rooms(forecast, goal) {
+      ways = ways_to_hurry(forecast.situation, late, goal, effort)
+      proposals.extend(ways)
+      if not ways.is_empty() { tried += 1 }
+      if tried == effort.rooms { break }
+    }
+  }
+
+  proposals + ways_to_clear_the_path(forecast, turn)
+}
+
+// A room that comes before the party's is handed to the attendant with the least to do.
+fn ways_to_clear_the_path(forecast: Forecast, turn: Turn) -> List<List<Move>> {
+  offer = forecast.given.promises[turn] else return []
+  helper = idlest(forecast.situation) else return []
+  rota = forecast.situation.house.rota
+  owners = offer.rooms.list().filter_map(room => rota.attendant_for(room))
+  rota.jobs
+    .filter(job => owners.has(job.attendant) and not offer.rooms.has(job.room))
+    .filter(job => forecast.ready[job.room] is some(at) and at < offer.ready)
+    .map(job => List.filled(1, Move { room: job.room, place: :end_of(helper) }))
+}
+
+// Either the party gets an earlier room, or a rival who has one gets another and gives it up.
+fn goals(forecast: Forecast, turn: Turn, effort: Effort) -> List<Goal> {
+  (requests, promises) = (forecast.market.requests, forecast.given.promises)
+  deadline = promises[turn].map(offer => offer.ready - 1) else Minute.max_value()
+  var found: List<Goal> = [Goal { turn, aim: requests[turn].due, deadline }]
+  for offer in forecast.market.offers_for(turn) {
+    if offer.ready > deadline or found.size > effort.rivals { break }
+    for room in offer.rooms.list() {
+      rival = forecast.given.holders[room] else continue
+      if found.any(goal => requests[goal.turn].kind == requests[rival].kind) { continue }
+      served = requests[rival].served_at(promises[rival] else panic("a holder has a promise"))
+      found.push(Goal { turn: rival, aim: served, deadline: served })
+    }
+  }
+
+  found
+}
+
+// Lists the uncleaned rooms of each choice that would suit the goal but won't be ready in time. The
+// party's own come first, then those that nobody is counting on, and then those needed last.
+fn late_rooms(forecast: Forecast, goal: Goal) -> List<List<RoomId>> {
+  kind = forecast.demand.kinds[forecast.market.requests[goal.turn].kind]
+  house = forecast.situation.house
+  var found = Set<List<RoomId>>()
+  for choice in kind.choices.sorted_by(rooms => preference(forecast, goal.turn, rooms)) {
+    rooms = choice.list().sorted()
+    late = rooms.filter(room => not (forecast.ready[room] is some(at) and at <= goal.deadline))
+    if late.is_empty() or not late.all(room => house.needs_cleaning(room)) { continue }
+    found.add(late)
+
+    // Moving up half of a pair may push back the other half.
+    found.add(rooms.filter(room => house.needs_cleaning(room)))
+  }
+
+  found.keys()
+}
+
+fn preference(forecast: Forecast, turn: Turn, rooms: Rooms) -> (Int, Int) {
+  holder = rooms.list().filter_map(room => forecast.given.holders[room]).min() else return (1, 0)
+  if holder == turn { (0, 0) } else { (2, -holder) }
+}
+
+// One attendant does all the rooms, or two attendants do one each.
+fn ways_to_hurry(
+  situation: Situation,
+  rooms: [RoomId],
+  goal: Goal,
+  effort: Effort,
+) -> List<List<Move>> {
+  var ways = placings(situation, rooms, goal, effort).map(placing => placing.moves)
+  if rooms is [first, second] {
+    for_second = placings(situation, [second], goal, effort)
+    for one in placings(situation, [first], goal, effort) {
+      for other in for_second {
+        is_apart = one.attendant != other.attendant
+          and one.moves[0].place != :before(second)
+          and other.moves[0].place != :before(first)
+        if is_apart { ways.push(one.moves + other.moves) }
+      }
+    }
+  }
+
+  ways
+}
+
+fn placings(situation: Situation, rooms: [RoomId], goal: Goal, effort: Effort) -> List<Placing> {
+  shortlist(situation, rooms, effort).flat_map(attendant => {
+    best_places(situation, attendant, rooms, goal)
+      .map(place => Placing { attendant, moves: rooms.map(room => Move { room, place }) })
+  })
+}
+
+// Lists whoever has the rooms now, those who are free soonest and the one with the least to do.
+fn shortlist(situation: Situation, rooms: [RoomId], effort: Effort) -> List<AttendantId> {
+  rota = situation.house.rota
+  by_free_time = staff(situation).sorted_by(attendant => situation.free_at(attendant))
+  var chosen = Set.of(rooms.filter_map(room => rota.attendant_for(room)))
+  chosen.extend(by_free_time.first_items(effort.helpers))
+  if idlest(situation) is some(attendant) { chosen.add(attendant) }
+  chosen.keys()
+}
+
+fn idlest(situation: Situation) -> AttendantId? {
+  staff(situation).min_by(attendant => situation.house.rota.list(attendant).size)
+}
+
+fn staff(situation: Situation) -> List<AttendantId> {
+  List.filled_by(situation.pace.cleaning.size, attendant => attendant)
+}
+
+// The further down a list the rooms go, the fewer others they push back. So this returns the last
+// place that gets them ready soonest, and then the last place that's next best.
+fn best_places(
+  situation: Situation,
+  attendant: AttendantId,
+  rooms: [RoomId],
+  goal: Goal,
+) -> List<Place> {
+  others = situation.house.rota.list(attendant).filter(room => not rooms.has(room))
+  start = situation.free_at(attendant)
+  var by_time = Map<Minute, Place>()
+  for at in 0..=others.size {
+    finishes = situation.work_through(attendant, start, others[..at] + rooms + others[at..])
+    last = finishes.last_where(finish => rooms.has(finish.room)) else panic("they were on the list")
+    served = max(situation.inspection_time(last.at), goal.aim)
+    if served > goal.deadline or (by_time.size == places_per_list and not by_time.has(served)) {
+      break
+    }
+
+    by_time[served] = if others.get(at) is some(next) { :before(next) } else { :end_of(attendant) }
+  }
+
+  by_time.values()
+}
