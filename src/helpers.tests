@@ -6,13 +6,14 @@ import ./plan_file
 
 pub fn at(clock: Str) -> Minute { minutes.parse(clock) else panic("not a time") }
 
-// Tests put a semicolon between lines, and leave out the date.
-pub fn plan_text(lines: Str) -> Text { "day 2027-01-08\n{lines.replace(";", "\n")}\n" }
+// Tests put a semicolon between lines, and leave out the date. It has to be later than the one that
+// the simulated clock starts on.
+pub fn plan_text(lines: Str) -> Text { "day 2027-06-01\n{lines.replace(";", "\n")}\n" }
 
 pub fn log_text(lines: Str) -> Text {
   lines.split(';')
     .filter(line => not line.is_blank())
-    .map(line => "2027-01-08 {line.trim()}\n")
+    .map(line => "2027-06-01 {line.trim()}\n")
     .join("")
 }
 

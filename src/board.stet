@@ -1,0 +1,47 @@
+// Everything that the screen shows. It follows from the plan, the log and the clock alone.
+import ./demand { Turn }
+import ./forecast { Forecast }
+import ./house { House }
+import ./log_file { Journal, Record, Skipped }
+import ./minutes { Minute }
+import ./plan { Party, PartyId, Plan }
+
+pub type Board {
+  pub readonly plan: Plan,
+  pub readonly forecast: Forecast,
+  pub readonly ranked: List<Turn>,
+  pub readonly history: List<Record>,
+  pub readonly skipped: List<Skipped>,
+}
+
+pub fn Board.new(take plan: Plan, journal: Journal, now: Minute) -> Board {
+  past = journal.records.filter(record => record.entry.at <= now)
+  forecast = Forecast(plan, past.map(record => record.entry), now)
+
+  var history = List<Record>(), skipped = journal.skipped
+  for at, record in past {
+    match forecast.refusals[at] {
+      none => history.push(record)
+      some(refusal) => skipped.push(skip(plan, record, refusal.message))
+    }
+  }
+
+  for record in journal.records {
+    if record.entry.at > now { skipped.push(skip(plan, record, "its time hasn't come yet")) }
+  }
+
+  skipped.sort_by(line => line.line_number)
+  Board { ranked: forecast.worst_first(), plan, forecast, history, skipped }
+}
+
+fn skip(plan: Plan, record: Record, reason: Str) -> Skipped {
+  Skipped { line_number: record.line_number, text: log_file.line(plan, record.entry), reason }
+}
+
+pub fn Board.now(self) -> Minute { @forecast.situation.now }
+
+pub fn Board.house(self) -> read House { @forecast.situation.house }
+
+pub fn Board.party_id(self, turn: Turn) -> PartyId { @forecast.market.requests[turn].party }
+
+pub fn Board.party(self, turn: Turn) -> read Party { @plan.parties[@party_id(turn)] }

@@ -1,0 +1,93 @@
+// Keeps a board up to date with the two files and the clock.
+import io
+import zone { Zone }
+import ./board { Board }
+import ./log_file { Journal }
+import ./minutes { Minute }
+import ./plan { Plan }
+import ./plan_file
+
+// Other programs write to the log, and their clocks may be this many minutes ahead.
+const clock_slack = 5
+
+pub data Sources { plan: Path, log: Path, zone: Zone }
+
+pub data Trouble { message: Text }
+
+// What a board is made from.
+data Inputs { plan: Plan, log: Text, clock: Minute }
+
+pub type Desk {
+  inputs: Frozen<Inputs>,
+  pub readonly board: Frozen<Board>,
+  // This changes whenever the board does.
+  pub readonly revision: Int = 0,
+  // Why the board may be out of date.
+  pub readonly troubles: List<Text> = [],
+}
+
+pub fn Desk.open(sources: Sources) -> Desk {
+  plan = read_plan(sources)
+  inputs = Inputs {
+    log: read_log(sources, may_be_missing: true),
+    clock: wall_clock(sources, plan),
+    plan,
+  }
+
+  Desk { board: Frozen.of(inputs.board()), inputs: Frozen.of(inputs) }
+}
+
+// If a file can't be used, the board carries on with what it last read from that one.
+pub fn Desk.refresh(edit self, sources: Sources) {
+  @troubles.clear()
+  plan = read_plan(sources) catch trouble {
+    @troubles.push(trouble.message)
+    @inputs.plan
+  }
+
+  log = read_log(sources, may_be_missing: @inputs.log.is_empty()) catch trouble {
+    @troubles.push(trouble.message)
+    @inputs.log
+  }
+
+  @update(Inputs { clock: wall_clock(sources, plan), plan, log })
+}
+
+fn Desk.update(edit self, take inputs: Inputs) {
+  latest = Frozen.of(inputs)
+  if latest == @inputs { return }
+  @board = Frozen.of(latest.board())
+  @inputs = latest
+  @revision += 1
+}
+
+fn Inputs.board(self) -> Board {
+  journal = log_file.parse(@plan, @log)
+  Board(@plan, journal, caught_up(@clock, journal))
+}
+
+// A check-in from a desk whose clock is fast has to count at once, or its room could be let again.
+fn caught_up(clock: Minute, journal: Journal) -> Minute {
+  last =
+    journal.records.last_where(record => record.entry.at <= clock + clock_slack) else return clock
+  max(clock, last.entry.at)
+}
+
+fn wall_clock(sources: Sources, plan: Plan) -> Minute {
+  local = sources.zone.to_local(Clock.now())
+  minutes.on_date(plan.day, local.date, local.time.hour * 60 + local.time.minute)
+}
+
+fn read_plan(sources: Sources) -> Plan {
+  text = io.read_text(sources.plan) catch e { fail Trouble { message: "can't read the plan: {e}" } }
+  plan_file.parse(text) catch e { fail Trouble { message: "can't use the plan: {e.message}" } }
+}
+
+fn read_log(sources: Sources, may_be_missing: Bool) -> Text {
+  bytes = io.read(sources.log) catch e {
+    if may_be_missing and e.reason is :missing { return "" }
+    fail Trouble { message: "can't read the log: {e}" }
+  }
+
+  bytes.utf8_lossy()
+}
