@@ -1,3 +1,4 @@
+import ./board { Board }
 import ./forecast { Forecast }
 import ./log_file
 import ./minutes { Minute }
@@ -24,4 +25,9 @@ pub fn at_noon(plan: Plan, log: Str) -> Forecast {
   noon = Forecast(plan, journal.records.map(record => record.entry), at("12:00"))
   expect journal.skipped.is_empty() and noon.refusals.all(refusal => refusal is none)
   noon
+}
+
+pub fn board_at_noon(lines: Str, log: Str) -> Board {
+  plan = hotel(lines)
+  Board(plan, log_file.parse(plan, log_text(log)), at("12:00"))
 }

@@ -124,7 +124,8 @@ fn placings(situation: Situation, rooms: [RoomId], goal: Goal, effort: Effort) -
 // Lists whoever has the rooms now, those who are free soonest and the one with the least to do.
 fn shortlist(situation: Situation, rooms: [RoomId], effort: Effort) -> List<AttendantId> {
   rota = situation.house.rota
-  by_free_time = staff(situation).sorted_by(attendant => situation.free_at(attendant))
+  by_free_time = staff(situation)
+    .sorted_by(attendant => { (situation.free_at(attendant), rota.list(attendant).size) })
   var chosen = Set.of(rooms.filter_map(room => rota.attendant_for(room)))
   chosen.extend(by_free_time.first_items(effort.helpers))
   if idlest(situation) is some(attendant) { chosen.add(attendant) }

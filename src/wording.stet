@@ -1,0 +1,100 @@
+// Puts the board's facts into words.
+import ./advice { Suggestion }
+import ./board { Board }
+import ./demand { Turn }
+import ./forecast { Wait }
+import ./house { Status }
+import ./minutes { Minute }
+import ./plan { AttendantId, RoomId }
+import ./rota
+
+pub fn wait(length: Wait) -> Text {
+  match length {
+    none => "no room"
+    some(0) => "no wait"
+    some(count) => "{count} min"
+  }
+}
+
+// The tilde marks a time as an estimate.
+pub fn ready_time(ready: Minute?, now: Minute) -> Text {
+  claim (result == "ready") == (ready is some(at) and at <= now)
+
+  minute = ready else return ""
+  if minute <= now { "ready" } else { "~" + minutes.show(minute) }
+}
+
+pub fn status(state: Status) -> Text {
+  match state {
+    :occupied(due_out) => "occupied, due out {minutes.show(due_out)}"
+    :dirty => "to be cleaned"
+    :cleaning(_, since) => "cleaning since {minutes.show(since)}"
+    :cleaned(_, _) => "awaiting inspection"
+    :ready(since) => "inspected at {minutes.show(since)}"
+    :taken(_) => "checked in"
+  }
+}
+
+// Says who is responsible for a room, if it still needs anybody.
+pub fn cleaner(board: Board, room: RoomId) -> Text? {
+  if board.house().rooms[room] is :ready(_) | :taken(_) { return none }
+  attendant = board.house().attendant_for(room) else return "on no list"
+  board.plan.attendants[attendant].name
+}
+
+pub fn no_room_reason(board: Board, turn: Turn) -> Str {
+  forecast = board.forecast
+  choices = forecast.demand.kinds[forecast.market.requests[turn].kind].choices
+  if choices.is_empty() { return "Nothing in the plan suits them." }
+  "Whatever suits them is taken, needed by an earlier guest, or on no list."
+}
+
+// For example, "Maria cleans 204 and 205 before 201 → 10 min, delays 1 other".
+pub fn suggestion(board: Board, turn: Turn, advice: Suggestion) -> Text {
+  orders = advice.moves
+    .chunks_by(move => move.place)
+    .map(moves => { order(board, moves.map(move => move.room), moves[0].place) })
+  delayed = advice.delayed(board.forecast).size
+  price = if delayed == 0 { "" } else { ", delays {delayed.with_noun("other", "others")}" }
+  "{orders.join("; ")} → {wait(advice.waits[turn])}{price}"
+}
+
+fn order(board: Board, rooms: [RoomId], place: rota.Place) -> Text {
+  lists = board.house().rota
+  attendant: AttendantId = lists.attendant_at(place) else panic("a suggestion was tried out")
+  verb = if rooms.all(room => lists.attendant_for(room) == attendant) { "cleans" } else { "takes" }
+  numbers = rooms.map(room => board.plan.number(room)).join(" and ")
+  position = match place {
+    :before(next) => "before {board.plan.number(next)}"
+    :end_of(_) => if lists.list(attendant).is_empty() { "next" } else { "last" }
+  }
+
+  "{board.plan.attendants[attendant].name} {verb} {numbers} {position}"
+}
+
+// Lists what a suggestion does to the other parties, beginning with those that it delays.
+pub fn side_effects(board: Board, turn: Turn, advice: Suggestion) -> Text {
+  delayed = advice.delayed(board.forecast)
+  changes = board.ranked
+    .filter(other => other != turn and advice.waits[other] != board.forecast.wait(other))
+    .sorted_by(other => not delayed.has(other))
+    .map(other => {
+      "{board.party(other).name} {wait(board.forecast.wait(other))} → {wait(advice.waits[other])}"
+    })
+
+  if changes.is_empty() { return "The change affects nobody else's wait." }
+  "With the change: {changes.join(", ")}."
+}
+
+pub fn summary(board: Board) -> Text {
+  waits = board.ranked.map(turn => board.forecast.wait(turn))
+  lengths = waits.filter_map(length => length).filter(length => length > 0)
+  without_rooms = waits.count(length => length is none)
+  likely = if lengths.is_empty() {
+    "No waits"
+  } else {
+    "{lengths.size.with_noun("wait", "waits")}, {lengths.sum()} min in all"
+  }
+
+  if without_rooms == 0 { likely } else { "{without_rooms} with no room · {likely}" }
+}
