@@ -1,0 +1,113 @@
+// The expected guests, worst wait first, and the details of the one that's selected.
+import extra/term_ui as ui
+import extra/tui { Run, Style }
+import ./advisor { Advisor }
+import ./app { App }
+import ./board { Board }
+import ./demand { Turn }
+import ./minutes
+import ./plan { RoomId }
+import ./styles
+import ./wording
+
+pub fn show(edit app: App) {
+  board = copy app.desk.board
+  if board.ranked.is_empty() {
+    return ui.column(height: :fill, padding: (1, 1), () => ui.label("No more guests are expected."))
+  }
+
+  columns(["Wait", "Guest", "Due", "Needs", "Room", "When"], styles.muted, styles.muted)
+  before = board.ranked.find_where(turn => app.selected_party == board.party(turn).name) else 0
+  selected = ui.list("arrivals", board.ranked.size, before, row => {
+    arrival(board, app.advisor, board.ranked[row])
+  })
+
+  turn = board.ranked[selected]
+  if selected != before {
+    app.selected_party = if selected == 0 { none } else { board.party(turn).name }
+  }
+
+  details(board, app.advisor, turn)
+  think_about_visible_rows(edit app.advisor, board, turn)
+}
+
+fn think_about_visible_rows(edit advisor: Advisor, board: Board, selected: Turn) {
+  // This range is from the last frame, when the list may have been longer.
+  (first, end) = ui.visible_items("arrivals")
+  turns = [selected] + board.ranked.first_items(end).last_items(end - first)
+  if advisor.next_question(board.forecast, turns) is not none and ui.every("think", 1ms) {
+    advisor.think(board.forecast, turns)
+  }
+}
+
+fn columns(cells: [Text; 6], wait_style: Style, style: Style) {
+  ui.row(gap: 1, () => {
+    ui.label(cells[0], style: wait_style, align: :right, width: :fixed(8))
+    ui.label(" {cells[1]}", style: style, width: :fill)
+    ui.label(cells[2], style: style, width: :fixed(8))
+    ui.label(cells[3], style: style, width: :fill)
+    ui.label(cells[4], style: style, width: :fixed(10))
+    ui.label(cells[5], style: style, width: :fixed(8))
+  })
+}
+
+fn arrival(board: Board, advisor: Advisor, turn: Turn) {
+  (party, wait) = (board.party(turn), board.forecast.wait(turn))
+  promise = board.forecast.given.promises[turn]
+  is_here = board.house().parties[board.party_id(turn)] is :in_lobby(_)
+  columns(
+    [
+      wording.wait(wait),
+      party.name,
+      if is_here { "in lobby" } else { minutes.show(party.expected) },
+      party.need.describe(),
+      promise.map(offer => board.plan.numbers(offer.rooms.list())) else "",
+      wording.ready_time(promise?.ready, board.now()),
+    ],
+    styles.for_wait(wait),
+    Style { bold: is_here },
+  )
+
+  if wait == 0 { return }
+  (text, style): (Text, Style) = match advisor.answer(turn) {
+    :suggested(advice) => (wording.suggestion(board, turn, advice), styles.advice)
+    :nothing => ("found no change in cleaning order that helps", styles.muted)
+    :thinking => ("…", styles.muted)
+  }
+
+  ui.label("          ↳ {text}", style: style)
+}
+
+fn details(board: Board, advisor: Advisor, turn: Turn) {
+  party = board.party(turn)
+  ui.panel("{party.name}: {party.need.describe()}", height: :fixed(6), () => {
+    if board.forecast.given.promises[turn] is some(offer) {
+      for room in offer.rooms.list() { room_details(board, room) }
+    } else {
+      ui.text(wording.no_room_reason(board, turn))
+    }
+
+    if advisor.answer(turn) is :suggested(advice) {
+      ui.text(wording.side_effects(board, turn, advice), style: styles.advice)
+    }
+  })
+}
+
+fn room_details(board: Board, room: RoomId) {
+  status = board.house().rooms[room]
+  facts: List<Text> = [
+    wording.status(status),
+    wording.cleaner(board, room) else "",
+    wording.ready_time(board.forecast.ready[room], board.now()),
+  ]
+  ui.styled_text(
+    [
+      Run { text: "{board.plan.number(room)}  ", style: styles.heading },
+      Run {
+        text: facts.filter(fact => not fact.is_empty()).join(" · "),
+        style: styles.for_status(status),
+      },
+    ],
+    wraps: false,
+  )
+}
