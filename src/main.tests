@@ -70,6 +70,32 @@ test "the selection stays with its guest as the list is reordered" with scenario
   })
 }
 
+test "the other pages show the rooms, the attendants and the log" with scenarios {
+  scenarios.run(main, autostart: false, () => {
+    begin_day("11:30 started 101; 11:50 started 102; 11:55 inspected 103")
+    board = open_board()
+    press(
+      board,
+      "2",
+      """
+        101 king awaiting inspection Ana ~12:01 Okafors
+        102 twin cleaning since 11:50 Ana ~12:23 Okafors
+        103 suite occupied, due out 11:00 Ana ~12:46 Lee
+        """,
+    )
+    press(board, "3", "Ana 23 min a room, 1 timed\n▸102\u{a0}~12:23 103\u{a0}~12:46")
+    press(
+      board,
+      "4",
+      """
+        Skipped line 3, as a guest is in that room: 2027-06-01 11:55 inspected 103
+        11:50 started 102
+        11:30 started 101
+        """,
+    )
+  })
+}
+
 test "it says why it can't start" with scenarios {
   scenarios.run(main, autostart: false, () => {
     begin_day("")

@@ -4,6 +4,7 @@ import ./house { Status }
 
 pub const plain = Style {}
 pub const heading = Style { bold: true }
+pub const open_tab = Style { color: :cyan, bold: true, underline: true }
 pub const muted = Style { dim: true }
 pub const alarm = Style { color: :red, bold: true }
 pub const caution = Style { color: :yellow }

@@ -1,16 +1,26 @@
 // What's on the screen around the page.
 import extra/term_ui as ui
-import ./app { App }
+import ./app { App, Page }
 import ./arrivals_page
+import ./attendants_page
 import ./desk { Desk }
+import ./log_page
 import ./minutes
+import ./rooms_page
 import ./styles
 import ./wording
 
 pub fn show(edit app: App) {
   title(app.desk)
+  tabs(edit app.page)
   warnings(app.desk)
-  arrivals_page.show(edit app)
+  match app.page {
+    :arrivals => arrivals_page.show(edit app)
+    :rooms => rooms_page.show(edit app)
+    :attendants => attendants_page.show(app.desk.board)
+    :log => log_page.show(app.desk.board)
+  }
+
   if ui.is_pressed(:char('q'), help: "quit") { ui.quit() }
   ui.key_help()
 }
@@ -24,6 +34,20 @@ fn title(desk: Desk) {
   })
 }
 
+fn tabs(edit current: Page) {
+  ui.row(
+    gap: 3,
+    () => for page in Page.all {
+      ui.label(
+        "{page.key} {page.title}",
+        style: if page == current { styles.open_tab } else { styles.muted },
+      )
+      if ui.is_pressed(:char(page.key)) { current = page }
+    },
+  )
+  ui.separator()
+}
+
 fn warnings(desk: Desk) {
   board = desk.board
   for trouble in desk.troubles { ui.text("Out of date: {trouble}", style: styles.alarm) }
@@ -33,6 +57,6 @@ fn warnings(desk: Desk) {
 
   if not board.skipped.is_empty() {
     count = board.skipped.size.with_noun("line", "lines")
-    ui.label("Skipped {count} of the log.", style: styles.caution)
+    ui.label("Skipped {count} of the log. Page 4 says why.", style: styles.caution)
   }
 }

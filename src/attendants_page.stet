@@ -1,0 +1,49 @@
+// Each attendant's pace, and their rooms in the order that they should be ready.
+import extra/term_ui as ui
+import extra/tui { Run }
+import ./board { Board }
+import ./plan { AttendantId, RoomId }
+import ./styles
+import ./wording
+
+pub fn show(board: Board) {
+  pace = board.forecast.situation.pace
+  ui.label(
+    "Today: {pace.overall} min a room, {pace.inspection} more to inspect. ▸ in hand  ! keeps a guest waiting",
+    style: styles.muted,
+  )
+  ui.scroll_list("attendants", board.plan.attendants.size, id => show_attendant(board, id))
+}
+
+fn show_attendant(board: Board, attendant: AttendantId) {
+  (house, situation) = (board.house(), board.forecast.situation)
+  pace = situation.pace.cleaning[attendant]
+  timed = house.cleanings.count(timing => timing.attendant == attendant)
+  ui.styled_text([
+    Run { text: board.plan.attendants[attendant].name, style: styles.heading },
+    Run { text: "  {pace} min a room, {timed} timed", style: styles.muted },
+  ])
+
+  var runs = List<Run>()
+  if house.room_in_hand(attendant) is some(room) { runs.push(describe_room(board, room, "▸")) }
+  start = situation.free_at(attendant)
+  for finish in situation.work_through(attendant, start, house.rota.list(attendant)) {
+    runs.push(describe_room(board, finish.room, ""))
+  }
+
+  if runs.is_empty() { runs.push(Run { text: "no rooms left" }) }
+  ui.column(padding: (2, 0), () => ui.styled_text(runs))
+  ui.label("")
+}
+
+fn describe_room(board: Board, room: RoomId, marker: Str) -> Run {
+  forecast = board.forecast
+  is_late = forecast.given.holders[room] is some(turn)
+    and forecast.ready[room] is some(at)
+    and at > forecast.market.requests[turn].due
+  when = wording.ready_time(forecast.ready[room], board.now())
+  Run {
+    text: "{marker}{board.plan.number(room)}{if is_late { "!" } else { "" }}\u{a0}{when}   ",
+    style: if is_late { styles.alarm } else { styles.plain },
+  }
+}

@@ -1,0 +1,25 @@
+// The lines of the log that were skipped, and then what has happened, newest first.
+import extra/term_ui as ui
+import ./board { Board }
+import ./log_file
+import ./minutes
+import ./styles
+
+pub fn show(board: Board) {
+  count = board.skipped.size + board.history.size
+  if count == 0 {
+    ui.label("Nothing has been logged yet.", style: styles.muted)
+  }
+
+  ui.scroll_list("log", count, row => {
+    if board.skipped.get(row) is some(line) {
+      ui.text(
+        "Skipped line {line.line_number}, as {line.reason}: {line.text}",
+        style: styles.caution,
+      )
+    } else {
+      entry = board.history[count - 1 - row].entry
+      ui.label("{minutes.show(entry.at)}  {log_file.describe(board.plan, entry.event)}")
+    }
+  })
+}
