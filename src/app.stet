@@ -1,6 +1,7 @@
 // The state of one screen.
 import ./advisor { Advisor }
-import ./desk { Desk, Sources }
+import ./desk { Desk, Trouble }
+import ./house { Event }
 
 pub table Page | key: Char | title: Str {
   arrivals     | '1'       | "Arrivals"
@@ -16,10 +17,30 @@ pub data App {
   selected_room: Size = 0,
   // The list is always being reordered, so the selection is a name. With none, it's the top row.
   selected_party: Text? = none,
+  notice: Notice? = none,
 }
 
-pub fn App.refresh(edit self, sources: Sources) {
+// What became of the last key.
+pub type Notice = done(Text) | refused(Text)
+
+pub fn App.refresh(edit self) {
   revision = @desk.revision
-  @desk.refresh(sources)
+  @desk.refresh()
+  @forget_advice_from(revision)
+}
+
+// Returns whether the event was recorded.
+pub fn App.record(edit self, event: Event) -> Bool { @write((edit desk) => desk.record(event)) }
+
+pub fn App.undo(edit self) { _ = @write((edit desk) => desk.undo()) }
+
+fn App.write(edit self, add_line: fn(edit Desk) -> Text fails Trouble) -> Bool {
+  revision = @desk.revision
+  @notice = Notice.done(add_line(edit @desk)) catch trouble { Notice.refused(trouble.message) }
+  @forget_advice_from(revision)
+  @notice is some(:done(_))
+}
+
+fn App.forget_advice_from(edit self, revision: Int) {
   if @desk.revision != revision { @advisor = Advisor() }
 }

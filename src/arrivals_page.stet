@@ -5,6 +5,7 @@ import ./advisor { Advisor }
 import ./app { App }
 import ./board { Board }
 import ./demand { Turn }
+import ./house { CheckIn }
 import ./minutes
 import ./plan { RoomId }
 import ./styles
@@ -29,6 +30,31 @@ pub fn show(edit app: App) {
 
   details(board, app.advisor, turn)
   think_about_visible_rows(edit app.advisor, board, turn)
+  if ui.is_pressed(:char('a'), help: "apply the change") { apply_suggestion(edit app, turn) }
+  if ui.is_pressed(:char('l'), help: "in the lobby") { note_arrival(edit app, board, turn) }
+  if ui.is_pressed(:char('c'), help: "check in") { check_in(edit app, board, turn) }
+}
+
+// Once a wait has been dealt with, the selection goes back to the worst one.
+fn apply_suggestion(edit app: App, turn: Turn) {
+  if app.advisor.answer(turn) is :suggested(advice) {
+    if app.record(:moved(advice.moves)) { app.selected_party = none }
+  } else {
+    app.notice = :refused("there's no suggestion for this guest")
+  }
+}
+
+fn note_arrival(edit app: App, board: Board, turn: Turn) {
+  if app.record(:arrived(board.party_id(turn))) { app.selected_party = board.party(turn).name }
+}
+
+fn check_in(edit app: App, board: Board, turn: Turn) {
+  if board.forecast.given.promises[turn] is some(offer) {
+    (name, party) = (board.party(turn).name, board.party_id(turn))
+    _ = app.record(:checked_in(CheckIn { rooms: offer.rooms.list(), name, party }))
+  } else {
+    app.notice = :refused("there's no room for this guest")
+  }
 }
 
 fn think_about_visible_rows(edit advisor: Advisor, board: Board, selected: Turn) {

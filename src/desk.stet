@@ -1,14 +1,17 @@
-// Keeps a board up to date with the two files and the clock.
+// Keeps a board up to date with the two files and the clock, and adds to the log.
 import io
 import zone { Zone }
 import ./board { Board }
+import ./house { Entry, Event }
 import ./log_file { Journal }
 import ./minutes { Minute }
+import ./objections
 import ./plan { Plan }
 import ./plan_file
 
 // Other programs write to the log, and their clocks may be this many minutes ahead.
 const clock_slack = 5
+const lock_wait = 2s
 
 pub data Sources { plan: Path, log: Path, zone: Zone }
 
@@ -18,8 +21,11 @@ pub data Trouble { message: Text }
 data Inputs { plan: Plan, log: Text, clock: Minute }
 
 pub type Desk {
+  sources: Frozen<Sources>,
   inputs: Frozen<Inputs>,
   pub readonly board: Frozen<Board>,
+  // The lines that this board has written and could undo.
+  recorded: List<Text> = [],
   // This changes whenever the board does.
   pub readonly revision: Int = 0,
   // Why the board may be out of date.
@@ -34,23 +40,66 @@ pub fn Desk.open(sources: Sources) -> Desk {
     plan,
   }
 
-  Desk { board: Frozen.of(inputs.board()), inputs: Frozen.of(inputs) }
+  Desk { sources: Frozen.of(sources), board: Frozen.of(inputs.board()), inputs: Frozen.of(inputs) }
 }
 
 // If a file can't be used, the board carries on with what it last read from that one.
-pub fn Desk.refresh(edit self, sources: Sources) {
+pub fn Desk.refresh(edit self) {
   @troubles.clear()
-  plan = read_plan(sources) catch trouble {
+  plan = read_plan(@sources) catch trouble {
     @troubles.push(trouble.message)
     @inputs.plan
   }
 
-  log = read_log(sources, may_be_missing: @inputs.log.is_empty()) catch trouble {
+  log = read_log(@sources, may_be_missing: @inputs.log.is_empty()) catch trouble {
     @troubles.push(trouble.message)
     @inputs.log
   }
 
-  @update(Inputs { clock: wall_clock(sources, plan), plan, log })
+  @update(Inputs { clock: wall_clock(@sources, plan), plan, log })
+}
+
+// Returns the line that was added to the log.
+pub fn Desk.record(edit self, event: Event) -> Text {
+  line = @append(board => {
+    if objections.to_event(board, event) is some(message) { fail Trouble { message } }
+    log_file.line(board.plan, Entry { at: board.now(), event })
+  })
+
+  @recorded.push(line)
+  line
+}
+
+pub fn Desk.undo(edit self) -> Text {
+  last = @recorded.last() else fail Trouble { message: "there's nothing to undo" }
+  line = log_file.undo_line(last)
+  _ = @append(_ => line)
+  _ = @recorded.pop()
+  line
+}
+
+fn Desk.append(edit self, compose: fn(Board) -> Text fails Trouble) -> Text {
+  // Opening a log that has vanished would start an empty one.
+  _ = read_log(@sources, may_be_missing: @inputs.log.is_empty())
+  @append_to_file(compose) catch io.Error(e) {
+    fail Trouble { message: "can't write the log: {e}" }
+  }
+}
+
+// The line is composed under the log's lock, so it takes account of what other boards have done.
+fn Desk.append_to_file(edit self, compose: fn(Board) -> Text fails Trouble) -> Text {
+  claim if succeeds { io.Appender.sync returned _ }
+
+  var appender = io.open_appender(@sources.log, wait: lock_wait, append_only: true)
+  log = appender.file.read_all().utf8_lossy()
+  @update(Inputs { plan: @inputs.plan, log, clock: wall_clock(@sources, @inputs.plan) })
+
+  line = compose(@board)
+  addition = log_file.continuation(log, line)
+  appender.add(addition)
+  appender.sync()
+  @update(Inputs { plan: @inputs.plan, log: log + addition, clock: @inputs.clock })
+  line
 }
 
 fn Desk.update(edit self, take inputs: Inputs) {

@@ -1,7 +1,9 @@
+import sim
 import system { FakeDisk }
 import tasks
 import time
 import ./helpers { at, log_text, plan_text }
+import ./house { CheckIn }
 
 with Fs, Disk, FileInfo, FileControl = FakeDisk.new()
 
@@ -21,25 +23,25 @@ fn Desk.first_wait(self) -> Int? { @board.forecast.wait(0) }
 
 test "the board follows the log, the clock and the plan" {
   var desk = open_at_noon()
-  desk.refresh(sources())
+  desk.refresh()
   expect desk.first_wait() == 40 and desk.revision == 0
 
   write("log", log_text("11:50 started 1"))
-  desk.refresh(sources())
+  desk.refresh()
   expect desk.first_wait() == 30
 
   _ = tasks.sleep(5m)
-  desk.refresh(sources())
+  desk.refresh()
   expect desk.first_wait() == 25
 
   write("plan", plan_text("{one_room}; inspection 1"))
-  desk.refresh(sources())
+  desk.refresh()
   expect desk.first_wait() == 16 and desk.revision == 3
 }
 
 test "the clock is the hotel's own, and runs on past midnight" {
-  var desk = open_at_noon()
-  desk.refresh(Sources { ..sources(), zone: zone.parse_posix("NZDT-13") else panic("a zone") })
+  _ = open_at_noon()
+  desk = Desk.open(Sources { ..sources(), zone: zone.parse_posix("NZDT-13") else panic("a zone") })
   expect desk.board.now() == at("01:00+1")
 }
 
@@ -54,11 +56,11 @@ test "a spoiled plan is reported, and the log is still followed" {
   var desk = open_at_noon()
   write("plan", "")
   write("log", log_text("11:50 inspected 1"))
-  desk.refresh(sources())
+  desk.refresh()
   expect desk.first_wait() == 0 and desk.troubles == ["can't use the plan: it's empty"]
 
   write("plan", plan_text(one_room))
-  desk.refresh(sources())
+  desk.refresh()
   expect desk.troubles.is_empty()
 }
 
@@ -66,6 +68,56 @@ test "a log that disappears isn't taken for an empty one" {
   write("log", log_text("11:00 checked-in 1 Kim"))
   var desk = open_at_noon()
   io.remove("log")
-  desk.refresh(sources())
+  desk.refresh()
   expect desk.board.house().rooms == [:taken("Kim")] and desk.troubles.size == 1
+  expect desk.record(:inspected(0)) fails Trouble { .. }
+  expect not io.exists("log")
+}
+
+fn check_in(party: Size) -> Event {
+  :checked_in(CheckIn { rooms: [0], name: if party == 0 { "Lee" } else { "Kim" }, party })
+}
+
+test "an undo adds a line, and only undoes this board's own" {
+  var desk = open_at_noon()
+  line = desk.record(:inspected(0))
+  io.append_lines("log", log_text("12:00 arrived Kim"))
+  _ = desk.undo()
+  expect desk.undo() fails Trouble { message: "there's nothing to undo" }
+  expect io.read_text("log") == log_text("12:00 inspected 1; 12:00 arrived Kim") + "undo {line}\n"
+  expect desk.board.house().rooms == [:dirty]
+}
+
+test "writing after half a line doesn't make it count" {
+  write("log", log_text("11:00 inspected 1").trim())
+  var desk = open_at_noon()
+  _ = desk.record(:arrived(0))
+  reopened = Desk.open(sources())
+  expect reopened.board.house().rooms == [:dirty] and reopened.board.history.size == 1
+}
+
+fn tries_check_in(take desk: Desk, party: Size) -> Bool {
+  _ = desk.record(check_in(party)) catch _ { return false }
+  true
+}
+
+test "of two boards that let one room at once, just one succeeds" {
+  write("log", log_text("11:00 inspected 1"))
+  desk = open_at_noon()
+  parties: List<Size> = [0, 1]
+  expect tasks.map(parties, party => tries_check_in(desk, party)).count(is_in => is_in) == 1
+}
+
+test "whatever fails, a room is let at most once, and what was acknowledged is kept" {
+  morning = log_text("11:00 inspected 1")
+  io.save("log", morning)
+  desk = open_at_noon()
+  parties: List<Size> = [0, 1]
+  outcomes = simulate(() => tasks.map(parties, party => tries_check_in(desk, party)))
+  Disk.restart(Sim.below(9))
+
+  log = io.read("log").utf8_lossy()
+  events = log_file.parse(desk.board.plan, log).records.map(record => record.entry.event)
+  expect log.starts_with(morning) and events.size <= 2
+  for party, is_in in outcomes { expect not is_in or events.has(check_in(party)) }
 }

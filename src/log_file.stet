@@ -6,7 +6,7 @@ import ./plan { AttendantId, Plan, RoomId }
 import ./rota { Move }
 
 // This ends a line that its writer left unfinished. `inspected 10` may have been `inspected 101`.
-pub const cut_off_mark = " [cut off]"
+const cut_off_mark = " [cut off]"
 
 pub data Record { line_number: Int, entry: Entry }
 
@@ -116,6 +116,12 @@ pub fn line(plan: Plan, entry: Entry) -> Text {
 }
 
 pub fn undo_line(original: Str) -> Text { "undo {original}" }
+
+// Returns what to add to a log so that it ends with this line.
+pub fn continuation(log: Str, next_line: Str) -> Text {
+  is_whole = log.is_empty() or log.ends_with("\n")
+  if is_whole { "{next_line}\n" } else { "{cut_off_mark}\n{next_line}\n" }
+}
 
 pub fn describe(plan: Plan, event: Event) -> Text {
   match event {

@@ -24,10 +24,10 @@ Options is cli.Cli { plan as "PLAN", log as "LOG" }
 const time_to_stop = 5s
 const refresh_interval = 1s
 
-fn run_on_screen(edit app: App, sources: Sources) -> ui.Ending {
+fn run_on_screen(edit app: App) -> ui.Ending {
   (ending, received) = terminal.full_screen(time_to_stop, screen => with ScreenIo = screen.io() {
     ui.run(edit app, (edit draft, edit provider) => with ui.View = edit provider {
-      if ui.every("refresh", refresh_interval) { draft.refresh(sources) }
+      if ui.every("refresh", refresh_interval) { draft.refresh() }
       view.show(edit draft)
     })
   })
@@ -46,7 +46,7 @@ fn main() -> u8 {
   }
 
   var app = App { desk: opened }
-  ending = run_on_screen(edit app, sources) catch e {
+  ending = run_on_screen(edit app) catch e {
     return io.report(1, "rooms: can't use the terminal: {e}")
   }
 

@@ -96,6 +96,43 @@ test "the other pages show the rooms, the attendants and the log" with scenarios
   })
 }
 
+test "keys take a guest from a likely wait to their room" with scenarios {
+  scenarios.run(main, autostart: false, () => {
+    begin_day("")
+    scenarios.remove_file("log")
+    board = open_board()
+    see(board, "↳ Ana cleans 103 before 102")
+    press(board, "a", "no wait Lee 13:15 suite 103 ~13:10")
+    press(board, "l", "70 min Lee in lobby")
+    press(board, "2\x1b[Fi", "Not done: a guest is in that room")
+    press(board, "ds", "103 suite cleaning since 12:00")
+    press(board, "f", "103 suite to be cleaned Ana ~12:20")
+    press(board, "1c", "Not done: 103 hasn't passed inspection")
+    press(board, "2i1", "no wait Lee in lobby suite 103 ready")
+    press(board, "c2", "103 suite checked in Lee")
+    press(board, "u", "103 suite inspected at 12:00 ready Lee")
+    board.signal(:kill)
+
+    written = log_text(
+      "12:00 moved 103 before 102; 12:00 arrived Lee; 12:00 departed 103; 12:00 started 103 Ana"
+        + "; 12:00 failed 103; 12:00 inspected 103; 12:00 checked-in 103 Lee"
+    )
+    expect scenarios.read_file("log") == "{written}undo {log_text("12:00 checked-in 103 Lee")}"
+    see(open_board(), "no wait Lee in lobby suite 103 ready")
+  })
+}
+
+test "a family can't check in until both rooms have passed" with scenarios {
+  scenarios.run(main, autostart: false, () => {
+    begin_day("11:00 inspected 102; 11:59 arrived Okafors")
+    (reception, office) = (open_board(), open_board())
+    press(reception, "c", "Not done: 101 hasn't passed inspection")
+    press(office, "2i", "Logged")
+    see(reception, "no wait Okafors in lobby king + twin 101+102 ready")
+    press(reception, "c", "checked-in 101+102 Okafors")
+  })
+}
+
 test "it says why it can't start" with scenarios {
   scenarios.run(main, autostart: false, () => {
     begin_day("")

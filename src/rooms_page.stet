@@ -12,6 +12,17 @@ pub fn show(edit app: App) {
   columns(["Room", "Has", "Status", "Attendant", "When", "For"], styles.muted)
   app.selected_room =
     ui.list("rooms", board.plan.rooms.size, app.selected_room, room => { show_room(board, room) })
+  if not board.plan.rooms.is_empty() { handle_keys(edit app, app.selected_room) }
+}
+
+fn handle_keys(edit app: App, room: RoomId) {
+  if ui.is_pressed(:char('d'), help: "departed") { _ = app.record(:departed(room)) }
+  if ui.is_pressed(:char('s'), help: "started") {
+    _ = app.record(:started(room, app.desk.board.house().attendant_for(room)))
+  }
+
+  if ui.is_pressed(:char('i'), help: "inspected") { _ = app.record(:inspected(room)) }
+  if ui.is_pressed(:char('f'), help: "failed") { _ = app.record(:failed(room)) }
 }
 
 fn columns(cells: [Text; 6], style: Style) {

@@ -10,6 +10,8 @@ import ./rooms_page
 import ./styles
 import ./wording
 
+const notice_time = 8s
+
 pub fn show(edit app: App) {
   title(app.desk)
   tabs(edit app.page)
@@ -21,6 +23,8 @@ pub fn show(edit app: App) {
     :log => log_page.show(app.desk.board)
   }
 
+  notice(edit app)
+  if ui.is_pressed(:char('u'), help: "undo") { app.undo() }
   if ui.is_pressed(:char('q'), help: "quit") { ui.quit() }
   ui.key_help()
 }
@@ -46,6 +50,17 @@ fn tabs(edit current: Page) {
     },
   )
   ui.separator()
+}
+
+fn notice(edit app: App) {
+  (text, style) = match app.notice {
+    none => return ui.label("")
+    some(:done(line)) => ("Logged: {line}", styles.good)
+    some(:refused(reason)) => ("Not done: {reason}", styles.alarm)
+  }
+
+  ui.label(text, style: style)
+  if ui.after(text, notice_time) { app.notice = none }
 }
 
 fn warnings(desk: Desk) {

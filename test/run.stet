@@ -32,6 +32,9 @@ fn main() {
   terminal = Exec.stream(child, :input) else panic("it has no terminal")
   var screen = tui.Pane.new(80, 24, 0)
   wait_for(terminal, edit screen, "1 wait, 40 min in all")
+  terminal.add("2i1c".bytes)
+  wait_for(terminal, edit screen, "No more guests are expected.")
+  if not io.read_text("log").ends_with(" checked-in 101 Lee\n") { panic("it wasn't logged") }
   terminal.add("q".bytes)
 
   // Read to the end, since it can't end while the terminal's buffer is full.

@@ -1,0 +1,40 @@
+// Decides whether a key may record an event. This is stricter than reading the log, which has to
+// believe what others say they've done.
+import ./board { Board }
+import ./house { CheckIn, Event }
+import ./plan { RoomId }
+
+pub fn to_event(board: Board, event: Event) -> Text? {
+  // The board only lets inspected rooms, and only to a party that has none.
+  claim if event is :checked_in(check_in) {
+    (result is none)
+      == ((every room in check_in.rooms { board.house().rooms.get(room) is some(:ready(_)) })
+        and not (check_in.party is some(party) and board.house().parties[party] is :checked_in(_)))
+  }
+
+  rooms = board.house().rooms
+  match event {
+    :checked_in(check_in) => to_check_in(board, check_in)
+    :departed(room) if rooms[room] is not :occupied(_) | :taken(_) => about(board, room, "is empty")
+    :started(room, _) if rooms[room] is :cleaning(_, _) => about(board, room, "is being cleaned")
+    :inspected(room) if rooms[room] is :ready(_) => about(board, room, "has already passed")
+    :failed(room) if rooms[room] is :dirty => about(board, room, "hasn't been cleaned")
+    else => board.house().refusal(event)?.message
+  }
+}
+
+fn to_check_in(board: Board, check_in: CheckIn) -> Text? {
+  house = board.house()
+  if check_in.party is some(party) and house.parties[party] is :checked_in(_) {
+    return "{check_in.name} has already checked in"
+  }
+
+  room = try check_in.rooms.first_where(wanted => house.rooms[wanted] is not :ready(_))
+  about(
+    board,
+    room,
+    if house.rooms[room] is :taken(_) { "is taken" } else { "hasn't passed inspection" },
+  )
+}
+
+fn about(board: Board, room: RoomId, fact: Str) -> Text { "{board.plan.number(room)} {fact}" }
