@@ -29,6 +29,11 @@ pub fn App.refresh(edit self) {
   @forget_advice_from(revision)
 }
 
+pub fn App.skip_ahead(edit self, length: Int) {
+  @desk.skip_ahead(length)
+  @advisor = Advisor()
+}
+
 // Returns whether the event was recorded.
 pub fn App.record(edit self, event: Event) -> Bool { @write((edit desk) => desk.record(event)) }
 

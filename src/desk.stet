@@ -13,7 +13,10 @@ import ./plan_file
 const clock_slack = 5
 const lock_wait = 2s
 
-pub data Sources { plan: Path, log: Path, zone: Zone }
+// In a rehearsal the clock only moves when it's told to, and nothing is written to the log.
+pub type Mode = live(Zone) | rehearsal(start: Minute)
+
+pub data Sources { plan: Path, log: Path, mode: Mode }
 
 pub data Trouble { message: Text }
 
@@ -36,15 +39,28 @@ pub fn Desk.open(sources: Sources) -> Desk {
   plan = read_plan(sources)
   inputs = Inputs {
     log: read_log(sources, may_be_missing: true),
-    clock: wall_clock(sources, plan),
+    clock: read_clock(sources, plan),
     plan,
   }
 
-  Desk { sources: Frozen.of(sources), board: Frozen.of(inputs.board()), inputs: Frozen.of(inputs) }
+  Desk {
+    sources: Frozen.of(sources),
+    board: Frozen.of(inputs.board(sources.mode)),
+    inputs: Frozen.of(inputs),
+  }
+}
+
+pub fn Desk.is_rehearsal(self) -> Bool { @sources.mode is :rehearsal(_) }
+
+pub fn Desk.skip_ahead(edit self, length: Int) {
+  require @is_rehearsal()
+
+  @update(Inputs { plan: @inputs.plan, log: @inputs.log, clock: @inputs.clock + length })
 }
 
 // If a file can't be used, the board carries on with what it last read from that one.
 pub fn Desk.refresh(edit self) {
+  if @is_rehearsal() { return }
   @troubles.clear()
   plan = read_plan(@sources) catch trouble {
     @troubles.push(trouble.message)
@@ -56,7 +72,7 @@ pub fn Desk.refresh(edit self) {
     @inputs.log
   }
 
-  @update(Inputs { clock: wall_clock(@sources, plan), plan, log })
+  @update(Inputs { clock: read_clock(@sources, plan), plan, log })
 }
 
 // Returns the line that was added to the log.
@@ -79,6 +95,14 @@ pub fn Desk.undo(edit self) -> Text {
 }
 
 fn Desk.append(edit self, compose: fn(Board) -> Text fails Trouble) -> Text {
+  claim if (old self).is_rehearsal() { io.open_appender never called }
+
+  if @is_rehearsal() {
+    line = compose(@board)
+    @remember(line)
+    return line
+  }
+
   // Opening a log that has vanished would start an empty one.
   _ = read_log(@sources, may_be_missing: @inputs.log.is_empty())
   @append_to_file(compose) catch io.Error(e) {
@@ -92,26 +116,31 @@ fn Desk.append_to_file(edit self, compose: fn(Board) -> Text fails Trouble) -> T
 
   var appender = io.open_appender(@sources.log, wait: lock_wait, append_only: true)
   log = appender.file.read_all().utf8_lossy()
-  @update(Inputs { plan: @inputs.plan, log, clock: wall_clock(@sources, @inputs.plan) })
+  @update(Inputs { plan: @inputs.plan, log, clock: read_clock(@sources, @inputs.plan) })
 
   line = compose(@board)
-  addition = log_file.continuation(log, line)
-  appender.add(addition)
+  appender.add(log_file.continuation(log, line))
   appender.sync()
-  @update(Inputs { plan: @inputs.plan, log: log + addition, clock: @inputs.clock })
+  @remember(line)
   line
+}
+
+fn Desk.remember(edit self, line: Str) {
+  log = @inputs.log + log_file.continuation(@inputs.log, line)
+  @update(Inputs { plan: @inputs.plan, log, clock: @inputs.clock })
 }
 
 fn Desk.update(edit self, take inputs: Inputs) {
   latest = Frozen.of(inputs)
   if latest == @inputs { return }
-  @board = Frozen.of(latest.board())
+  @board = Frozen.of(latest.board(@sources.mode))
   @inputs = latest
   @revision += 1
 }
 
-fn Inputs.board(self) -> Board {
-  journal = log_file.parse(@plan, @log)
+fn Inputs.board(self, mode: Mode) -> Board {
+  var journal = log_file.parse(@plan, @log)
+  if mode is :rehearsal(_) { journal.records.retain(record => record.entry.at <= @clock) }
   Board(@plan, journal, caught_up(@clock, journal))
 }
 
@@ -122,9 +151,14 @@ fn caught_up(clock: Minute, journal: Journal) -> Minute {
   max(clock, last.entry.at)
 }
 
-fn wall_clock(sources: Sources, plan: Plan) -> Minute {
-  local = sources.zone.to_local(Clock.now())
-  minutes.on_date(plan.day, local.date, local.time.hour * 60 + local.time.minute)
+fn read_clock(sources: Sources, plan: Plan) -> Minute {
+  match sources.mode {
+    :rehearsal(start) => start
+    :live(local_zone) => {
+      local = local_zone.to_local(Clock.now())
+      minutes.on_date(plan.day, local.date, local.time.hour * 60 + local.time.minute)
+    }
+  }
 }
 
 fn read_plan(sources: Sources) -> Plan {

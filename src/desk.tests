@@ -9,7 +9,9 @@ with Fs, Disk, FileInfo, FileControl = FakeDisk.new()
 
 const one_room = "room 1:; attendant Ana: 1; guest 12:00 Lee: any; guest 12:00 Kim: any"
 
-fn sources() -> Sources { Sources { plan: "plan", log: "log", zone: Zone.new_utc() } }
+fn sources() -> Sources {
+  Sources { plan: "plan", log: "log", mode: :live(Zone.new_utc()) }
+}
 
 fn write(name: Str, text: Str) { Fs.files[name] = copy text.bytes }
 
@@ -41,7 +43,8 @@ test "the board follows the log, the clock and the plan" {
 
 test "the clock is the hotel's own, and runs on past midnight" {
   _ = open_at_noon()
-  desk = Desk.open(Sources { ..sources(), zone: zone.parse_posix("NZDT-13") else panic("a zone") })
+  auckland = zone.parse_posix("NZDT-13") else panic("a zone")
+  desk = Desk.open(Sources { ..sources(), mode: :live(auckland) })
   expect desk.board.now() == at("01:00+1")
 }
 

@@ -1,4 +1,4 @@
-// rooms PLAN LOG
+// rooms PLAN LOG [--at TIME]
 //
 // A housekeeping board that shows which guests are likely to wait for their rooms.
 import cli
@@ -9,16 +9,18 @@ import terminal
 import zone
 import extra/term_ui as ui
 import ./app { App }
-import ./desk { Desk, Sources }
+import ./desk { Desk, Mode, Sources }
+import ./minutes
 import ./view
 
 // Shows which of today's guests are likely to wait for their rooms, and what would help.
 data Options {
   plan: cli.File,  // the day's rooms, attendants' lists and guests
   log: cli.File,   // what has happened so far, which the board follows
+  at: Text?,       // rehearse from this time, such as 12:00, and write nothing
 }
 
-Options is cli.Cli { plan as "PLAN", log as "LOG" }
+Options is cli.Cli { plan as "PLAN", log as "LOG", at as "--at TIME" }
 
 // How long the program has to finish after a signal such as SIGTERM.
 const time_to_stop = 5s
@@ -39,8 +41,15 @@ fn run_on_screen(edit app: App) -> ui.Ending {
 
 fn main() -> u8 {
   options = cli.read<Options>("rooms") catch e { return cli.report(e) }
-  local_zone = zone.local(system.time_zone()) catch e { return io.report(2, "rooms: {e}") }
-  sources = Sources { plan: options.plan.path(), log: options.log.path(), zone: local_zone }
+  mode: Mode = if options.at is some(text) {
+    start = minutes.parse(text)
+      else return cli.report(cli.invalid("rooms", "--at takes a time such as 12:00"))
+    :rehearsal(start)
+  } else {
+    :live(zone.local(system.time_zone()) catch e { return io.report(2, "rooms: {e}") })
+  }
+
+  sources = Sources { plan: options.plan.path(), log: options.log.path(), mode }
   opened = Desk.open(sources) catch trouble {
     return io.report(1, "rooms: {system.unquoted_line(trouble.message)}")
   }

@@ -133,10 +133,21 @@ test "a family can't check in until both rooms have passed" with scenarios {
   })
 }
 
+test "a rehearsal plays the log as its clock is moved, and writes nothing" with scenarios {
+  scenarios.run(main, autostart: false, () => {
+    begin_day("09:03 inspected 101")
+    board = open_board("--at 9:00")
+    press(board, "2s", "101 king cleaning since 09:00")
+    press(board, "+", "101 king inspected at 09:03 ready")
+    expect scenarios.read_file("log") == log_text("09:03 inspected 101")
+  })
+}
+
 test "it says why it can't start" with scenarios {
   scenarios.run(main, autostart: false, () => {
     begin_day("")
     expect run_command("plan log").stderr.contains("can't use the terminal")
+    expect run_command("plan log --at noon").exit_code == 2
     expect run_command("missing log").stderr.contains("can't read the plan")
     write_file("plan", plan_text("connect 1 2"))
     expect run_command("plan log") == CommandResult {

@@ -25,6 +25,7 @@ pub fn show(edit app: App) {
 
   notice(edit app)
   if ui.is_pressed(:char('u'), help: "undo") { app.undo() }
+  if app.desk.is_rehearsal() and ui.is_pressed(:char('+'), help: "5 min") { app.skip_ahead(5) }
   if ui.is_pressed(:char('q'), help: "quit") { ui.quit() }
   ui.key_help()
 }
@@ -34,6 +35,7 @@ fn title(desk: Desk) {
   ui.row(gap: 2, () => {
     ui.label("Rooms Ready", style: styles.heading)
     ui.label(minutes.stamp(board.plan.day, board.now()))
+    if desk.is_rehearsal() { ui.label("rehearsal", style: styles.caution) }
     ui.label(wording.summary(board), style: styles.heading, align: :right, width: :fill)
   })
 }
@@ -55,6 +57,7 @@ fn tabs(edit current: Page) {
 fn notice(edit app: App) {
   (text, style) = match app.notice {
     none => return ui.label("")
+    some(:done(line)) if app.desk.is_rehearsal() => ("Rehearsed: {line}", styles.good)
     some(:done(line)) => ("Logged: {line}", styles.good)
     some(:refused(reason)) => ("Not done: {reason}", styles.alarm)
   }
