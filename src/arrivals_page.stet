@@ -66,14 +66,15 @@ fn think_about_visible_rows(edit advisor: Advisor, board: Board, selected: Turn)
   }
 }
 
+// Only the last column stretches, so that a scroll bar doesn't shift the rows under the heading.
 fn columns(cells: [Text; 6], wait_style: Style, style: Style) {
   ui.row(gap: 1, () => {
     ui.label(cells[0], style: wait_style, align: :right, width: :fixed(8))
-    ui.label(" {cells[1]}", style: style, width: :fill)
-    ui.label(cells[2], style: style, width: :fixed(8))
-    ui.label(cells[3], style: style, width: :fill)
-    ui.label(cells[4], style: style, width: :fixed(10))
-    ui.label(cells[5], style: style, width: :fixed(8))
+    ui.label(" {cells[1]}", style: style, width: :fixed(22))
+    ui.label(cells[2], style: style, width: :fixed(9))
+    ui.label(cells[3], style: style, width: :fixed(18))
+    ui.label(cells[4], style: style, width: :fixed(9))
+    ui.label(cells[5], style: style, width: :fill)
   })
 }
 
@@ -101,7 +102,10 @@ fn arrival(board: Board, advisor: Advisor, turn: Turn) {
     :thinking => ("…", styles.muted)
   }
 
-  ui.label("          ↳ {text}", style: style)
+  ui.row(gap: 1, () => {
+    ui.label("↳", style: style, align: :right, width: :fixed(11))
+    ui.text(text, style: style, width: :fill)
+  })
 }
 
 fn details(board: Board, advisor: Advisor, turn: Turn) {

@@ -26,7 +26,7 @@ fn handle_keys(edit app: App, room: RoomId) {
 }
 
 fn columns(cells: [Text; 6], style: Style) {
-  widths: [ui.Length; 6] = [:fixed(6), :fill, :fixed(23), :fixed(10), :fixed(8), :fill]
+  widths: [ui.Length; 6] = [:fixed(5), :fixed(15), :fixed(23), :fixed(10), :fixed(8), :fill]
   ui.row(gap: 1, () => for at, cell in cells { ui.label(cell, style: style, width: widths[at]) })
 }
 
