@@ -143,6 +143,15 @@ test "a rehearsal plays the log as its clock is moved, and writes nothing" with 
   })
 }
 
+test "Ctrl-C isn't a success" with scenarios {
+  scenarios.run(main, autostart: false, () => {
+    begin_day("")
+    board = open_board()
+    board.type_text("\x03")
+    expect board.wait_for_exit(1s) == 130
+  })
+}
+
 test "it says why it can't start" with scenarios {
   scenarios.run(main, autostart: false, () => {
     begin_day("")

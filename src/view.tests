@@ -29,10 +29,12 @@ test "every wait in the example has a suggestion, and none is cut short" {
 test "every page can be drawn at any size, even for an empty hotel" {
   var app = rehearse(each(example_plan, "day 2027-01-08".bytes), example_log)
   var session = ui.Session.new(each((0, 0), (1, 1), (12, 40), (60, 8), (250, 70)))
-  for keys in ["1", "alcu", "2", "dsif", "3", "4"] {
+  for keys in ["1", "alcu", "2", "dsif", "3", "4", "q"] {
     session.send_keys(keys)
     _ = render(edit session, edit app)
   }
+
+  expect session.has_quit()
 }
 
 test "whatever keys are pressed, no room is shown as ready unless i was one" (choices: List<u8>) {

@@ -16,7 +16,10 @@ fn wait_for(terminal: net.Conn, edit screen: tui.Pane, text: Str) {
   }
 }
 
-fn main() {
+// Starts a day on this plan. Each step has keys to type, and text that should then appear.
+fn drive(plan: Str, steps: [(Str, Str)]) {
+  io.save("plan", plan)
+  io.remove("log")
   program = settings.program("PROGRAM") else panic("PROGRAM isn't set")
   options = exec.Start {
     input: :terminal,
@@ -26,18 +29,52 @@ fn main() {
     input_permit: exec.any_input(),
   }
 
-  today = zone.local(system.time_zone()).to_local(Clock.now()).date
-  io.save("plan", "day {today}\nroom 101:\nattendant Ana: 101\nguest 00:00 Lee: any\n")
   :started(child) = exec.start("{program} plan log", options) else panic("it didn't start")
   terminal = Exec.stream(child, :input) else panic("it has no terminal")
   var screen = tui.Pane.new(80, 24, 0)
-  wait_for(terminal, edit screen, "1 wait, 40 min in all")
-  terminal.add("2i1c".bytes)
-  wait_for(terminal, edit screen, "No more guests are expected.")
-  if not io.read_text("log").ends_with(" checked-in 101 Lee\n") { panic("it wasn't logged") }
+  for (keys, expected) in steps {
+    terminal.add(keys.bytes)
+    wait_for(terminal, edit screen, expected)
+  }
+
   terminal.add("q".bytes)
 
   // Read to the end, since it can't end while the terminal's buffer is full.
   while tasks.limit_waits(10s, () => terminal.next()) is not none {}
   if not exec.wait_for_end(child) is :exited(0) { panic("it didn't end cleanly") }
+}
+
+// Nothing is clean yet, and all 400 parties are due.
+fn large_hotel() -> Text {
+  kinds = ["king", "twin", "king view", "twin accessible", "suite"]
+  var plan = ""
+  for room in 0..500 { plan.add("room {room}: {kinds[room % 5]}\n") }
+  for room in 0..500 by 8 { plan.add("connect {room} {room + 1}\n") }
+  for first in 0..500 by 14 {
+    rooms = List.filled_by(min(14, 500 - first), at => "{first + at}")
+    plan.add("attendant A{first}: {rooms.join(" ")}\n")
+  }
+
+  for guest in 0..400 {
+    plan.add(
+      "guest 00:00 G{guest}: {if guest % 21 == 0 { "any + any" } else { kinds[guest % 5] }}\n"
+    )
+  }
+
+  plan
+}
+
+fn main() {
+  today = zone.local(system.time_zone()).to_local(Clock.now()).date
+  drive("day {today}\nroom 101:\nattendant Ana: 101\nguest 00:00 Lee: any\n", [
+    ("", "1 wait, 40 min in all"),
+    ("2i1c", "No more guests are expected."),
+  ])
+  if not io.read_text("log").ends_with(" checked-in 101 Lee\n") { panic("it wasn't logged") }
+
+  drive("day {today}\n{large_hotel()}", [
+    ("", "400 waits"),
+    ("2\x1b[B\x1b[Bi1", "399 waits"),
+    ("3", "Today"),
+  ])
 }
