@@ -21,7 +21,7 @@ pub data Market { requests: List<Request>, offers: List<List<Offer>>, room_count
 pub fn Demand.new(plan: Plan, presences: [Presence], now: Minute) -> Demand {
   claim result.is_for(plan)
   claim every party, presence in presences {
-    presence is :checked_in(_) or any request in result.requests { request.party == party }
+    presence is :checked_in or any request in result.requests { request.party == party }
   }
 
   var demand = Demand { requests: [], kinds: [] }
@@ -60,7 +60,7 @@ pub spec fn Demand.is_for(self, plan: Plan) -> Bool {
 // Guests in the lobby come first, in the order that they came, and then the rest as they're due.
 fn queue(plan: Plan, presences: [Presence]) -> List<PartyId> {
   parties: List<PartyId> = List.filled_by(presences.size, party => party)
-  parties.filter(party => presences[party] is not :checked_in(_)).sorted_by(party => {
+  parties.filter(party => presences[party] is not :checked_in).sorted_by(party => {
     if presences[party] is :in_lobby(since) {
       (0, since)
     } else {

@@ -26,7 +26,12 @@ pub data Forecast {
 pub fn Forecast.new(plan: Plan, entries: [Entry], now: Minute) -> Forecast {
   // Nobody who is still to check in is forgotten.
   claim every party, presence in result.situation.house.parties {
-    presence is :checked_in(_) or any request in result.market.requests { request.party == party }
+    presence is :checked_in or any request in result.market.requests { request.party == party }
+  }
+
+  // A room only counts as ready if it has passed inspection.
+  claim every room, ready_at in result.ready {
+    if ready_at is some(at) and at <= now { house.has_passed(entries, room) }
   }
 
   // A promised room has nobody checked in, and a party only has it now if it has passed inspection.

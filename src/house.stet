@@ -26,7 +26,7 @@ pub type Status =
   | ready(since: Minute)
   | taken(name: Text)
 
-pub type Presence = expected | in_lobby(since: Minute) | checked_in(List<RoomId>)
+pub type Presence = expected | in_lobby(since: Minute) | checked_in
 
 // How long one cleaning took.
 pub data Timing { attendant: AttendantId, minutes: Int }
@@ -207,7 +207,7 @@ fn House.check_in(edit self, check_in: CheckIn) {
     @close(room, :taken(check_in.name))
   }
 
-  if check_in.party is some(party) { @parties[party] = :checked_in(check_in.rooms) }
+  if check_in.party is some(party) { @parties[party] = :checked_in }
 }
 
 // Housekeeping has no more to do in this room.

@@ -50,7 +50,7 @@ test "a late departure or a repeated start doesn't disturb a cleaning" {
 test "a check-in takes a room off the lists, even if it wasn't ready" {
   house = after([:checked_in(CheckIn { rooms: [1], name: "Lee", party: 0 })])
   expect house.rooms[1] == :taken("Lee") and house.rota.list(0) == [0, 2]
-  expect house.parties == [:checked_in([1])]
+  expect house.parties == [:checked_in]
 }
 
 test "what can't have happened is refused" {

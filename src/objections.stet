@@ -9,7 +9,7 @@ pub fn to_event(board: Board, event: Event) -> Text? {
   claim if event is :checked_in(check_in) {
     (result is none)
       == ((every room in check_in.rooms { board.house().rooms.get(room) is some(:ready(_)) })
-        and not (check_in.party is some(party) and board.house().parties[party] is :checked_in(_)))
+        and not (check_in.party is some(party) and board.house().parties[party] is :checked_in))
   }
 
   rooms = board.house().rooms
@@ -25,7 +25,7 @@ pub fn to_event(board: Board, event: Event) -> Text? {
 
 fn to_check_in(board: Board, check_in: CheckIn) -> Text? {
   house = board.house()
-  if check_in.party is some(party) and house.parties[party] is :checked_in(_) {
+  if check_in.party is some(party) and house.parties[party] is :checked_in {
     return "{check_in.name} has already checked in"
   }
 
