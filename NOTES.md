@@ -15,3 +15,21 @@
 5. A suggested change shortens the wait by as much as it says, and drops no room from the lists.
 6. The longest waits are at the top, and no expected guest is missing from the board.
 7. What the board says it has recorded is in the log, and it never removes anything from the log.
+
+## Other rules
+- Guests in the lobby are served first, in the order that they came, and then the rest by expected time. A tie goes to the one listed first.
+- A wait counts from now or the expected time, whichever is later. A late guest keeps their place until they check in or are taken off the plan.
+- A promise may move to another room until check-in.
+- A party needs one room or two that connect. A larger group is entered as several parties.
+- A pace is the median of today's timings. The plan's figure counts as one timing for the hotel, and the hotel's pace as one for each attendant.
+- Every attendant is assumed to be at work, and to take the first room on their list that's empty.
+- An occupied room is assumed to stay so for at least 10 more minutes. An overdue cleaning or inspection is assumed to end in a minute.
+- A room that's on nobody's list, and hasn't been started or inspected, is promised to nobody. A suggestion may give it to an attendant.
+- A room that fails inspection goes to the top of its attendant's list, at half the usual time. One that fails after passing is on no list.
+- An empty room can be inspected without being cleaned, as when it was clean overnight. An occupied one can't.
+- A cleaning start implies a departure. A departure that's logged after an inspection makes the room dirty again.
+- A check-in in the log is believed, even for a walk-in or a room that wasn't ready.
+- Of the changes that it finds for a wait, the board suggests the one with the least waiting for everybody. It may delay others, and says so.
+- A plan with a mistake stops the board from starting. If a file goes bad later, the board keeps its last good copy and warns that it's out of date.
+- A log line is skipped, with a warning, if it's unreadable, impossible, unfinished, from before the plan's day, or over 5 minutes ahead of the clock. One that's less far ahead moves the board's clock up to it.
+- `u` only undoes what was keyed in since this board started.
