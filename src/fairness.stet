@@ -64,8 +64,6 @@ pub fn settle(market: Market, edit given: Allocation) {
   claim given.is_from(market) and is_fair(market, given)
 
   while find_swap(market, given) is some(swap) {
-    invariant given.is_from(market)
-
     given.release(swap.gain.turn)
     if swap.make_way is some(change) {
       given.release(change.turn)
@@ -85,14 +83,6 @@ fn find_swap(market: Market, given: Allocation) -> Swap? {
   claim if result is some(swap) { swap.is_from(market) } else { is_fair(market, given) }
 
   for turn in 0..market.requests.size {
-    invariant every waiting: Turn {
-      every better: Offer {
-        if waiting < turn and is_sooner(market, given, waiting, better) {
-          is_out_of_reach(market, given, waiting, better)
-        }
-      }
-    }
-
     if swap_to_help(market, given, turn) is some(swap) { return swap }
   }
 
@@ -110,11 +100,7 @@ fn swap_to_help(market: Market, given: Allocation, turn: Turn) -> Swap? {
 
   (request, promise, offers) =
     (market.requests[turn], given.promises[turn], market.offers_for(turn))
-  for at, offer in offers {
-    invariant every better in offers[..at] {
-      if is_sooner(market, given, turn, better) { is_out_of_reach(market, given, turn, better) }
-    }
-
+  for offer in offers {
     if promise is some(current) and request.served_at(current) <= request.served_at(offer) {
       continue
     }

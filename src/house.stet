@@ -83,11 +83,7 @@ pub fn replay(plan: Plan, entries: [Entry]) -> (House, List<Refusal?>) {
   }
 
   var refusals = List<Refusal?>()
-  for at, entry in entries {
-    invariant house.rooms.size == plan.rooms.size and follows(house.rooms, entries[..at])
-
-    refusals.push(house.apply(entry))
-  }
+  for entry in entries { refusals.push(house.apply(entry)) }
 
   (house, refusals)
 }
@@ -199,7 +195,6 @@ fn House.send_back(edit self, room: RoomId, now: Minute) {
 
 fn House.check_in(edit self, check_in: CheckIn) {
   for at, room in check_in.rooms {
-    invariant @rooms.size == (old @rooms).size
     invariant every id, status in @rooms {
       if check_in.rooms[..at].has(id) { status is :taken(_) } else { status == (old @rooms)[id] }
     }

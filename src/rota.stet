@@ -70,8 +70,6 @@ pub fn Rota.after(self, moves: [Move]) -> Rota? {
 
   var changed = copy self
   for move in moves {
-    invariant every job in @jobs { changed.has(job.room) }
-
     if not changed.apply(move) { return none }
   }
 

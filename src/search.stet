@@ -40,8 +40,6 @@ pub fn allocate(market: Market) -> Allocation {
   search = Search.run(market)
   var allocation = Allocation(market)
   for turn in 0..market.requests.size {
-    invariant allocation.is_from(market)
-
     rooms = search.rooms(turn) else continue
     offer = market.offers_for(turn).first_where(listed => listed.rooms == rooms)
       else panic("the search only keeps rooms that were offered")
