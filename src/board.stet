@@ -1,7 +1,7 @@
 // Everything that the screen shows. It follows from the plan, the log and the clock alone.
 import ./demand { Turn }
 import ./forecast { Forecast }
-import ./house { House }
+import ./house { Entry, House }
 import ./log_file { Journal, Record, Skipped }
 import ./minutes { Minute }
 import ./plan { Party, PartyId, Plan }
@@ -15,7 +15,7 @@ pub type Board {
 }
 
 pub fn Board.new(take plan: Plan, journal: Journal, now: Minute) -> Board {
-  past = journal.records.filter(record => record.entry.at <= now)
+  past = journal.records.filter(record => has_happened(record.entry, now))
   forecast = Forecast(plan, past.map(record => record.entry), now)
 
   var history = List<Record>(), skipped = journal.skipped
@@ -27,11 +27,18 @@ pub fn Board.new(take plan: Plan, journal: Journal, now: Minute) -> Board {
   }
 
   for record in journal.records {
-    if record.entry.at > now { skipped.push(skip(plan, record, "its time hasn't come yet")) }
+    if not has_happened(record.entry, now) {
+      skipped.push(skip(plan, record, "its time hasn't come yet"))
+    }
   }
 
   skipped.sort_by(line => line.line_number)
   Board { ranked: forecast.worst_first(), plan, forecast, history, skipped }
+}
+
+// A clock that's set back mustn't free a room that has been let, or has failed its inspection.
+fn has_happened(entry: Entry, now: Minute) -> Bool {
+  entry.at <= now or entry.event is :checked_in(_) | :failed(_)
 }
 
 fn skip(plan: Plan, record: Record, reason: Str) -> Skipped {

@@ -144,7 +144,7 @@ fn Inputs.board(self, mode: Mode) -> Board {
   Board(@plan, journal, caught_up(@clock, journal))
 }
 
-// A check-in from a desk whose clock is fast has to count at once, or its room could be let again.
+// A line from a desk whose clock is a little fast counts at once, and our next one sorts after it.
 fn caught_up(clock: Minute, journal: Journal) -> Minute {
   last =
     journal.records.last_where(record => record.entry.at <= clock + clock_slack) else return clock

@@ -104,6 +104,11 @@ fn tries_check_in(take desk: Desk, party: Size) -> Bool {
   true
 }
 
+test "a room isn't let again after the clock is set back" {
+  write("log", log_text("11:00 inspected 1; 13:00 {each("checked-in 1 Lee", "failed 1")}"))
+  expect not tries_check_in(open_at_noon(), 1)
+}
+
 test "of two boards that let one room at once, just one succeeds" {
   write("log", log_text("11:00 inspected 1"))
   desk = open_at_noon()
