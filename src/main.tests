@@ -1,5 +1,6 @@
 // These tests run the whole program on a simulated machine, and read its screen.
 import time
+import unix { SignalKind }
 import extra/tui
 import server/scenarios {
   CommandResult, HostProcess, becomes_true, run_command, start_command, write_file,
@@ -149,6 +150,19 @@ test "Ctrl-C isn't a success" with scenarios {
     board = open_board()
     board.type_text("\x03")
     expect board.wait_for_exit(1s) == 130
+  })
+}
+
+test "a signal stops the board, which gives back the screen and keeps its log" with scenarios {
+  (signal, exit_code) = each((SignalKind.term, 143), (SignalKind.hup, 129))
+  scenarios.run(main, autostart: false, () => {
+    begin_day("")
+    board = open_board()
+    press(board, "l", "Logged")
+    board.signal(signal)
+    expect board.wait_for_exit(1s) == exit_code
+    expect screen(board).is_blank() and board.stderr() == ""
+    expect scenarios.read_file("log") == log_text("12:00 arrived Lee")
   })
 }
 

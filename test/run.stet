@@ -16,8 +16,10 @@ fn wait_for(terminal: net.Conn, edit screen: tui.Pane, text: Str) {
   }
 }
 
+type Ending = quit_key | sigterm
+
 // Starts a day on this plan. Each step has keys to type, and text that should then appear.
-fn drive(plan: Str, steps: [(Str, Str)]) {
+fn drive(plan: Str, steps: [(Str, Str)], ending: Ending) {
   io.save("plan", plan)
   io.remove("log")
   program = settings.program("PROGRAM") else panic("PROGRAM isn't set")
@@ -37,11 +39,20 @@ fn drive(plan: Str, steps: [(Str, Str)]) {
     wait_for(terminal, edit screen, expected)
   }
 
-  terminal.add("q".bytes)
+  match ending {
+    :quit_key => terminal.add("q".bytes)
+    :sigterm => if Exec.signal(child, :term, false) is not :done { panic("it can't be signaled") }
+  }
 
   // Read to the end, since it can't end while the terminal's buffer is full.
-  while tasks.limit_waits(10s, () => terminal.next()) is not none {}
-  if not exec.wait_for_end(child) is :exited(0) { panic("it didn't end cleanly") }
+  while tasks.limit_waits(10s, () => terminal.next()) is some(output) { _ = screen.push(output) }
+  if (ending, exec.wait_for_end(child)) is not (:quit_key, :exited(0)) | (:sigterm, :killed(15)) {
+    panic("it didn't end cleanly")
+  }
+
+  if not screen.frame(0).text().is_blank() { panic("it didn't give back the screen") }
+  :ok(modes) = Exec.modes(terminal) else panic("the terminal has no modes")
+  if not (modes.has(:echo) and modes.has(:icanon)) { panic("it left the terminal raw") }
 }
 
 // Nothing is clean yet, and all 400 parties are due.
@@ -66,15 +77,17 @@ fn large_hotel() -> Text {
 
 fn main() {
   today = zone.local(system.time_zone()).to_local(Clock.now()).date
-  drive("day {today}\nroom 101:\nattendant Ana: 101\nguest 00:00 Lee: any\n", [
-    ("", "1 wait, 40 min in all"),
-    ("2i1c", "No more guests are expected."),
-  ])
+  drive(
+    "day {today}\nroom 101:\nattendant Ana: 101\nguest 00:00 Lee: any\n",
+    [("", "1 wait, 40 min in all"), ("2i1c", "No more guests are expected.")],
+    :quit_key,
+  )
   if not io.read_text("log").ends_with(" checked-in 101 Lee\n") { panic("it wasn't logged") }
 
-  drive("day {today}\n{large_hotel()}", [
-    ("", "400 waits"),
-    ("2\x1b[B\x1b[Bi1", "399 waits"),
-    ("3", "Today"),
-  ])
+  // The signal comes while it's busy looking for suggestions.
+  drive(
+    "day {today}\n{large_hotel()}",
+    [("", "400 waits"), ("2\x1b[B\x1b[Bi1", "399 waits"), ("3", "Today"), ("1", "↳")],
+    :sigterm,
+  )
 }
