@@ -28,7 +28,7 @@
 - A room that fails inspection goes to the top of its attendant's list, at half the usual time. One that fails after passing is on no list.
 - An empty room can be inspected without being cleaned, as when it was clean overnight. An occupied one can't.
 - A cleaning start implies a departure. A departure that's logged after an inspection makes the room dirty again.
-- A check-in in the log is believed, even for a walk-in or a room that wasn't ready.
+- A check-in in the log is believed, even for a walk-in or a room that wasn't ready. If it names a room that isn't in the plan, or no guest, the rest of it counts and the board asks for it to be corrected. The `+` between its rooms may have spaces around it.
 - Of the changes that it finds for a wait, the board suggests the one with the least waiting for everybody. It may delay others, and says so.
 - A plan with a mistake stops the board from starting. If a file goes bad later, the board keeps its last good copy and warns that it's out of date.
 - A log line is skipped, with a warning, if it's unreadable, impossible, unfinished, from before the plan's day, or over 5 minutes ahead of the clock. One that's less far ahead moves the board's clock up to it. A check-in or a failed inspection counts at once, however far ahead it's dated.

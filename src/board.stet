@@ -2,7 +2,7 @@
 import ./demand { Turn }
 import ./forecast { Forecast }
 import ./house { Entry, House }
-import ./log_file { Journal, Record, Skipped }
+import ./log_file { Journal, Record, Warning }
 import ./minutes { Minute }
 import ./plan { Party, PartyId, Plan }
 
@@ -11,7 +11,9 @@ pub type Board {
   pub readonly forecast: Forecast,
   pub readonly ranked: List<Turn>,
   pub readonly history: List<Record>,
-  pub readonly skipped: List<Skipped>,
+  pub readonly skipped: List<Warning>,
+  // Lines that count, though something is wrong with them.
+  pub readonly doubts: List<Warning>,
 }
 
 pub fn Board.new(take plan: Plan, journal: Journal, now: Minute) -> Board {
@@ -22,18 +24,20 @@ pub fn Board.new(take plan: Plan, journal: Journal, now: Minute) -> Board {
   for at, record in past {
     match forecast.refusals[at] {
       none => history.push(record)
-      some(refusal) => skipped.push(skip(plan, record, refusal.message))
+      some(refusal) => skipped.push(warning(plan, record, refusal.message))
     }
   }
 
   for record in journal.records {
     if not has_happened(record.entry, now) {
-      skipped.push(skip(plan, record, "its time hasn't come yet"))
+      skipped.push(warning(plan, record, "its time hasn't come yet"))
     }
   }
 
   skipped.sort_by(line => line.line_number)
-  Board { ranked: forecast.worst_first(), plan, forecast, history, skipped }
+  doubts =
+    history.filter_map(record => warning(plan, record, try log_file.doubt(record.entry.event)))
+  Board { ranked: forecast.worst_first(), plan, forecast, history, skipped, doubts }
 }
 
 // A clock that's set back mustn't free a room that has been let, or has failed its inspection.
@@ -41,8 +45,8 @@ fn has_happened(entry: Entry, now: Minute) -> Bool {
   entry.at <= now or entry.event is :checked_in(_) | :failed(_)
 }
 
-fn skip(plan: Plan, record: Record, reason: Str) -> Skipped {
-  Skipped { line_number: record.line_number, text: log_file.line(plan, record.entry), reason }
+fn warning(plan: Plan, record: Record, reason: Str) -> Warning {
+  Warning { line_number: record.line_number, text: log_file.line(plan, record.entry), reason }
 }
 
 pub fn Board.now(self) -> Minute { @forecast.situation.now }

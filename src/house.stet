@@ -12,8 +12,13 @@ pub type Event =
   | checked_in(CheckIn)
   | moved(List<Move>)
 
-// `party` is none for a walk-in.
-pub data CheckIn { rooms: List<RoomId>, name: Text, party: PartyId? }
+// `party` is none for a walk-in. `unknown_rooms` has any numbers that aren't in the plan.
+pub data CheckIn {
+  rooms: List<RoomId>,
+  name: Text,
+  party: PartyId?,
+  unknown_rooms: List<Text> = [],
+}
 
 pub data Entry { at: Minute, event: Event }
 

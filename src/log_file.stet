@@ -10,10 +10,10 @@ const cut_off_mark = " [cut off]"
 
 pub data Record { line_number: Int, entry: Entry }
 
-pub data Skipped { line_number: Int, text: Text, reason: Text }
+pub data Warning { line_number: Int, text: Text, reason: Text }
 
 // The records are in order of time, without those that were undone.
-pub data Journal { records: List<Record> = [], skipped: List<Skipped> = [] }
+pub data Journal { records: List<Record> = [], skipped: List<Warning> = [] }
 
 type Unreadable { reason: Text }
 
@@ -31,7 +31,7 @@ pub fn parse(plan: Plan, text: Str) -> Journal {
 
       journal.add_line(plan, line, line_number)
     } catch unreadable {
-      journal.skipped.push(Skipped { line_number, text: line, reason: unreadable.reason })
+      journal.skipped.push(Warning { line_number, text: line, reason: unreadable.reason })
     }
   }
 
@@ -80,16 +80,46 @@ fn parse_event(plan: Plan, words: [Str]) -> Event {
       name = words[1..].join(" ")
       :arrived(plan.find_party(name) else fail Unreadable { reason: "{name} isn't expected" })
     }
-    ["checked-in", numbers, _, ..] => {
-      name = words[2..].join(" ")
-      rooms = numbers.split('+').map(number => known_room(plan, number))
-      :checked_in(CheckIn { rooms, name, party: plan.find_party(name) })
-    }
+    ["checked-in", _, ..] => :checked_in(parse_check_in(plan, words[1..]))
     ["moved", _, ..] => {
       :moved(words[1..].split_where(word => word == "+").map(move => parse_move(plan, move)))
     }
     else => fail Unreadable { reason: "it isn't an event that the board knows" }
   }
+}
+
+// This can't fail, since setting the line aside would offer its rooms to somebody else.
+fn parse_check_in(plan: Plan, words: [Str]) -> CheckIn {
+  name_start = count_room_words(plan, words)
+  listed = words[..name_start].join("")
+  numbers = listed.split('+').filter(number => not number.is_empty())
+  name = words[name_start..].join(" ")
+  CheckIn {
+    rooms: numbers.filter_map(number => plan.find_room(number)),
+    unknown_rooms: numbers
+      .filter(number => plan.find_room(number) is none)
+      .map(number => "{number}"),
+    party: plan.find_party(name),
+    name,
+  }
+}
+
+// The + between rooms may have spaces around it, unless it begins a guest's name.
+fn count_room_words(plan: Plan, words: [Str]) -> Size {
+  for count in 1..words.size {
+    is_joined = words[count - 1].ends_with("+") or words[count].starts_with("+")
+    if not is_joined or plan.find_party(words[count..].join(" ")) is not none { return count }
+  }
+
+  words.size
+}
+
+// Says what's wrong with an event that's believed all the same.
+pub fn doubt(event: Event) -> Text? {
+  :checked_in(check_in) = event else return none
+  if check_in.unknown_rooms.first() is some(number) { return "the plan has no room {number}" }
+  if check_in.rooms.is_empty() { return "it names no room" }
+  if check_in.name.is_empty() { "it names no guest" } else { none }
 }
 
 fn parse_move(plan: Plan, words: [Str]) -> Move {
@@ -131,9 +161,14 @@ pub fn describe(plan: Plan, event: Event) -> Text {
     :inspected(room) => "inspected {plan.number(room)}"
     :failed(room) => "failed {plan.number(room)}"
     :arrived(party) => "arrived {plan.parties[party].name}"
-    :checked_in(check_in) => "checked-in {plan.numbers(check_in.rooms)} {check_in.name}"
+    :checked_in(check_in) => describe_check_in(plan, check_in)
     :moved(moves) => "moved {moves.map(move => describe_move(plan, move)).join(" + ")}"
   }
+}
+
+fn describe_check_in(plan: Plan, check_in: CheckIn) -> Text {
+  numbers = check_in.rooms.map(room => plan.rooms[room].number) + check_in.unknown_rooms
+  "checked-in {numbers.join("+")} {check_in.name}".trim_end()
 }
 
 fn describe_move(plan: Plan, move: Move) -> Text {

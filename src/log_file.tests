@@ -18,6 +18,8 @@ test "each kind of line is written as it was read" {
     "arrived Ms Lee",
     "checked-in 10+101 Ms Lee",
     "checked-in 10 A walk-in",
+    "checked-in 10+999 Ms Lee",
+    "checked-in 10",
     "moved 10 before 101 + 101 to Ana B",
   )
   expect parse(hotel(), text + "\n").records.map(record => line(hotel(), record.entry)) == [text]
@@ -50,8 +52,36 @@ test "a bad line is set aside with its reason, and the rest are read" {
     ("undo 2027-01-08 12:00 departed 10", "there's no such line to undo"),
   )
   journal = parse(hotel(), "# a comment\n{text}\n2027-01-08 12:00 departed 10\r\n")
-  expect journal.skipped == [Skipped { line_number: 2, text, reason }]
+  expect journal.skipped == [Warning { line_number: 2, text, reason }]
   expect journal.records.map(record => record.line_number) == [3]
+}
+
+fn check_in(details: Str) -> (List<RoomId>, Bool, Text?) {
+  [event] = events("2027-01-08 12:00 checked-in {details}\n") else panic("it was skipped")
+  :checked_in(found) = event else panic("it isn't a check-in")
+  (found.rooms, found.party == 0, doubt(event))
+}
+
+test "a check-in with a slip in it still takes the rooms that it names" {
+  expect check_in(each("101+999 Ms Lee", "999+101 Ms Lee"))
+    == ([1], true, "the plan has no room 999")
+  expect check_in("999 Ms Lee") == ([], true, "the plan has no room 999")
+  expect check_in("+ Ms Lee") == ([], true, "it names no room")
+  expect check_in("101") == ([1], false, "it names no guest")
+  expect check_in("10{each("+", " + ", "+ ", " +", "++")}101 Ms Lee") == ([0, 1], true, none)
+  expect check_in("10 Bo + Cy") == ([0], false, none)
+}
+
+test "a guest's name may begin with a +" {
+  plan = plan_file.parse("day 2027-01-08\nroom 1:\nguest 13:00 +1 for Lee: any")
+  expect parse_entry(plan, "2027-01-08 12:00 checked-in 1 +1 for Lee").event
+    == :checked_in(CheckIn { rooms: [0], name: "+1 for Lee", party: 0 })
+}
+
+test "only an undo of the same rooms strikes out a check-in" {
+  taken = "2027-01-08 12:00 checked-in 10+999 Bo\n"
+  expect events(taken + undo_line(taken)).is_empty()
+  expect events(taken + undo_line(taken.replace("+999", each("", "+998")))).size == 1
 }
 
 test "no line makes the reader panic" (text: Text) {

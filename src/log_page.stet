@@ -1,4 +1,5 @@
-// The lines of the log that were skipped, and then what has happened, newest first.
+// The lines of the log that were skipped or need correcting, and then what has happened, newest
+// first.
 import extra/term_ui as ui
 import ./board { Board }
 import ./log_file
@@ -6,7 +7,7 @@ import ./minutes
 import ./styles
 
 pub fn show(board: Board) {
-  count = board.skipped.size + board.history.size
+  count = board.skipped.size + board.doubts.size + board.history.size
   if count == 0 {
     ui.label("Nothing has been logged yet.", style: styles.muted)
   }
@@ -15,6 +16,11 @@ pub fn show(board: Board) {
     if board.skipped.get(row) is some(line) {
       ui.text(
         "Skipped line {line.line_number}, as {line.reason}: {line.text}",
+        style: styles.caution,
+      )
+    } else if board.doubts.get(row - board.skipped.size) is some(line) {
+      ui.text(
+        "Line {line.line_number} counts, but {line.reason}: {line.text}",
         style: styles.caution,
       )
     } else {

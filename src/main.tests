@@ -134,6 +134,19 @@ test "a family can't check in until both rooms have passed" with scenarios {
   })
 }
 
+test "a room isn't offered again because its check-in also names an unknown one" with scenarios {
+  scenarios.run(main, autostart: false, () => {
+    begin_day("11:00 departed 103; 11:30 inspected 103; 11:45 checked-in 103+999 Smith; 11:50 oops")
+    board = open_board()
+    see(board, "The log has 1 check-in to correct.")
+    press(board, "c", "Not done: there's no room for this guest")
+    press(board, "2", "103 suite checked in Smith")
+    see(board, "Skipped 1 line of the log.")
+    press(board, "4", "Line 3 counts, but the plan has no room 999:")
+    see(board, "11:45 checked-in 103+999 Smith\n11:30 inspected 103\n11:00 departed 103")
+  })
+}
+
 test "a rehearsal plays the log as its clock is moved, and writes nothing" with scenarios {
   scenarios.run(main, autostart: false, () => {
     begin_day("09:03 inspected 101")

@@ -77,4 +77,9 @@ fn warnings(desk: Desk) {
     count = board.skipped.size.with_noun("line", "lines")
     ui.label("Skipped {count} of the log. Page 4 says why.", style: styles.caution)
   }
+
+  if not board.doubts.is_empty() {
+    count = board.doubts.size.with_noun("check-in", "check-ins")
+    ui.label("The log has {count} to correct. Page 4 says why.", style: styles.caution)
+  }
 }
