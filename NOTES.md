@@ -32,4 +32,5 @@
 - Of the changes that it finds for a wait, the board suggests the one with the least waiting for everybody. It may delay others, and says so.
 - A plan with a mistake stops the board from starting. If a file goes bad later, the board keeps its last good copy and warns that it's out of date.
 - A log line is skipped, with a warning, if it's unreadable, impossible, unfinished, from before the plan's day, or over 5 minutes ahead of the clock. One that's less far ahead moves the board's clock up to it. A check-in or a failed inspection counts at once, however far ahead it's dated.
+- A key is refused if its line would be skipped, as it would before the plan's day, or overridden by a line that's dated later. `a` is refused if the waits wouldn't be as suggested, as when the log or the minute has just changed.
 - `u` only undoes what was keyed in since this board started.

@@ -1,4 +1,5 @@
 // The state of one screen.
+import ./advice { Suggestion }
 import ./advisor { Advisor }
 import ./desk { Desk, Trouble }
 import ./house { Event }
@@ -36,6 +37,10 @@ pub fn App.skip_ahead(edit self, length: Int) {
 
 // Returns whether the event was recorded.
 pub fn App.record(edit self, event: Event) -> Bool { @write((edit desk) => desk.record(event)) }
+
+pub fn App.follow(edit self, suggestion: Suggestion) -> Bool {
+  @write((edit desk) => desk.follow(suggestion))
+}
 
 pub fn App.undo(edit self) { _ = @write((edit desk) => desk.undo()) }
 

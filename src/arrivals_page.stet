@@ -38,7 +38,7 @@ pub fn show(edit app: App) {
 // Once a wait has been dealt with, the selection goes back to the worst one.
 fn apply_suggestion(edit app: App, turn: Turn) {
   if app.advisor.answer(turn) is :suggested(advice) {
-    if app.record(:moved(advice.moves)) { app.selected_party = none }
+    if app.follow(advice) { app.selected_party = none }
   } else {
     app.notice = :refused("there's no suggestion for this guest")
   }

@@ -1,6 +1,6 @@
 // Everything that the screen shows. It follows from the plan, the log and the clock alone.
 import ./demand { Turn }
-import ./forecast { Forecast }
+import ./forecast { Forecast, Wait }
 import ./house { Entry, House }
 import ./log_file { Journal, Record, Warning }
 import ./minutes { Minute }
@@ -15,6 +15,9 @@ pub type Board {
   // Lines that count, though something is wrong with them.
   pub readonly doubts: List<Warning>,
 }
+
+// The parties in the order that they're served, and how long each waits.
+pub data Outlook { parties: List<PartyId>, waits: List<Wait> }
 
 pub fn Board.new(take plan: Plan, journal: Journal, now: Minute) -> Board {
   past = journal.records.filter(record => has_happened(record.entry, now))
@@ -52,6 +55,14 @@ fn warning(plan: Plan, record: Record, reason: Str) -> Warning {
 pub fn Board.now(self) -> Minute { @forecast.situation.now }
 
 pub fn Board.house(self) -> read House { @forecast.situation.house }
+
+pub fn Board.outlook(self) -> Outlook {
+  requests = @forecast.market.requests
+  Outlook {
+    parties: requests.map(request => request.party),
+    waits: List.filled_by(requests.size, turn => @forecast.wait(turn)),
+  }
+}
 
 pub fn Board.party_id(self, turn: Turn) -> PartyId { @forecast.market.requests[turn].party }
 

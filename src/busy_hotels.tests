@@ -6,7 +6,9 @@ import ./minutes
 
 const kinds = ["king", "king", "twin", "twin", "king view", "twin accessible", "suite"]
 
-pub fn busy_hotel(seed: Int, room_count: Int) -> Plan {
+pub fn busy_hotel(seed: Int, room_count: Int) -> Plan { hotel(busy_hotel_lines(seed, room_count)) }
+
+pub fn busy_hotel_lines(seed: Int, room_count: Int) -> Text {
   var rng = random.new(seed), lines = List<Text>()
   for room in 0..room_count {
     out = if rng.below(4) == 0 { " out {minutes.show(720 + rng.below(90))}" } else { "" }
@@ -29,7 +31,7 @@ pub fn busy_hotel(seed: Int, room_count: Int) -> Plan {
     lines.push("attendant A{first / 8}: {rooms.join(" ")}")
   }
 
-  hotel(lines.join(";"))
+  lines.join(";")
 }
 
 // Each attendant is partway through a first room.

@@ -1,13 +1,15 @@
 // Keeps a board up to date with the two files and the clock, and adds to the log.
 import io
 import zone { Zone }
-import ./board { Board }
+import ./advice { Suggestion }
+import ./board { Board, Outlook }
 import ./house { Entry, Event }
 import ./log_file { Journal }
 import ./minutes { Minute }
 import ./objections
 import ./plan { Plan }
 import ./plan_file
+import ./rota { Move }
 
 // Other programs write to the log, and their clocks may be this many minutes ahead.
 const clock_slack = 5
@@ -22,6 +24,11 @@ pub data Trouble { message: Text }
 
 // What a board is made from.
 data Inputs { plan: Plan, log: Text, clock: Minute }
+
+type Action = record(Event) | follow(List<Move>, promised: Outlook) | undo(line: Text)
+
+// A line that hasn't been written yet, and what reading the log will give once it has.
+data Draft { line: Text, inputs: Inputs, board: Board }
 
 pub type Desk {
   sources: Frozen<Sources>,
@@ -77,57 +84,85 @@ pub fn Desk.refresh(edit self) {
 
 // Returns the line that was added to the log.
 pub fn Desk.record(edit self, event: Event) -> Text {
-  line = @append(board => {
-    if objections.to_event(board, event) is some(message) { fail Trouble { message } }
-    log_file.line(board.plan, Entry { at: board.now(), event })
-  })
+  line = @append(:record(event))
+  @recorded.push(line)
+  line
+}
 
+// Records the moves of a suggestion that was made for the current board.
+pub fn Desk.follow(edit self, suggestion: Suggestion) -> Text {
+  promised = Outlook { parties: @board.outlook().parties, waits: suggestion.waits }
+  line = @append(:follow(suggestion.moves, promised))
   @recorded.push(line)
   line
 }
 
 pub fn Desk.undo(edit self) -> Text {
   last = @recorded.last() else fail Trouble { message: "there's nothing to undo" }
-  line = log_file.undo_line(last)
-  _ = @append(_ => line)
+  line = @append(:undo(last))
   _ = @recorded.pop()
   line
 }
 
-fn Desk.append(edit self, compose: fn(Board) -> Text fails Trouble) -> Text {
+fn Desk.append(edit self, action: Action) -> Text {
   claim if (old self).is_rehearsal() { io.open_appender never called }
 
-  if @is_rehearsal() {
-    line = compose(@board)
-    @remember(line)
-    return line
-  }
+  if @is_rehearsal() { return @adopt(@draft(action)) }
 
   // Opening a log that has vanished would start an empty one.
   _ = read_log(@sources, may_be_missing: @inputs.log.is_empty())
-  @append_to_file(compose) catch io.Error(e) {
-    fail Trouble { message: "can't write the log: {e}" }
-  }
+  @append_to_file(action) catch io.Error(e) { fail Trouble { message: "can't write the log: {e}" } }
 }
 
-// The line is composed under the log's lock, so it takes account of what other boards have done.
-fn Desk.append_to_file(edit self, compose: fn(Board) -> Text fails Trouble) -> Text {
+// The line is drafted under the log's lock, so it takes account of what other boards have done.
+fn Desk.append_to_file(edit self, action: Action) -> Text {
   claim if succeeds { io.Appender.sync returned _ }
 
   var appender = io.open_appender(@sources.log, wait: lock_wait, append_only: true)
   log = appender.file.read_all().utf8_lossy()
   @update(Inputs { plan: @inputs.plan, log, clock: read_clock(@sources, @inputs.plan) })
 
-  line = compose(@board)
-  appender.add(log_file.continuation(log, line))
+  draft = @draft(action)
+  appender.add(log_file.continuation(log, draft.line))
   appender.sync()
-  @remember(line)
-  line
+  @adopt(draft)
 }
 
-fn Desk.remember(edit self, line: Str) {
+fn Desk.draft(self, action: Action) -> Draft {
+  match action {
+    :record(event) => @draft_event(event)
+    :follow(moves, promised) => {
+      draft = @draft_event(:moved(moves))
+      if draft.board.outlook() == promised { return draft }
+      fail Trouble { message: "the waits wouldn't be as suggested" }
+    }
+    :undo(line) => @read_back(log_file.undo_line(line))
+  }
+}
+
+fn Desk.draft_event(self, event: Event) -> Draft {
+  if objections.to_event(@board, event) is some(message) { fail Trouble { message } }
+  entry = Entry { at: @board.now(), event }
+  draft = @read_back(log_file.line(@board.plan, entry))
+  if objections.to_outcome(draft.board, entry, draft.line) is some(message) {
+    fail Trouble { message }
+  }
+
+  draft
+}
+
+fn Desk.read_back(self, take line: Text) -> Draft {
   log = @inputs.log + log_file.continuation(@inputs.log, line)
-  @update(Inputs { plan: @inputs.plan, log, clock: @inputs.clock })
+  inputs = Inputs { plan: @inputs.plan, log, clock: @inputs.clock }
+  Draft { line, board: inputs.board(@sources.mode), inputs }
+}
+
+fn Desk.adopt(edit self, take draft: Draft) -> Text {
+  Draft { line, inputs, board } = take draft
+  @board = Frozen.of(board)
+  @inputs = Frozen.of(inputs)
+  @revision += 1
+  line
 }
 
 fn Desk.update(edit self, take inputs: Inputs) {

@@ -2,7 +2,9 @@ import sim
 import system { FakeDisk }
 import tasks
 import time
-import ./helpers { at, log_text, plan_text }
+import ./advice { Inquiry }
+import ./busy_hotels { busy_hotel_lines, morning_log }
+import ./helpers { at, hotel, log_text, plan_text }
 import ./house { CheckIn }
 
 with Fs, Disk, FileInfo, FileControl = FakeDisk.new()
@@ -128,4 +130,81 @@ test "whatever fails, a room is let at most once, and what was acknowledged is k
   events = log_file.parse(desk.board.plan, log).records.map(record => record.entry.event)
   expect log.starts_with(morning) and events.size <= 2
   for party, is_in in outcomes { expect not is_in or events.has(check_in(party)) }
+}
+
+test "nothing is recorded before the plan's day, since it would be skipped" {
+  var desk = open_at_noon()
+  write("plan", plan_text(one_room).replace("06-01", "06-02"))
+  desk.refresh()
+  expect desk.record(:inspected(0)) fails Trouble {
+    message: "the line would be skipped, as it's from before the plan's day",
+  }
+
+  expect io.read_text("log") == "" and desk.undo() fails Trouble { .. }
+}
+
+test "nothing is recorded that a line with a later time would override" {
+  (later, event) = each(
+    ("failed 1", Event.inspected(0)),
+    ("failed 1", Event.started(0, none)),
+    ("checked-in 1 Lee", Event.departed(0)),
+  )
+  write("log", log_text("13:00 {later}"))
+  var desk = open_at_noon()
+  expect desk.record(event) fails Trouble { message: "a line that's dated later would override it" }
+  expect io.read_text("log") == log_text("13:00 {later}")
+}
+
+fn Desk.suggestion(self, turn: Size) -> Suggestion? {
+  var inquiry = Inquiry(turn)
+  while not inquiry.is_over() { inquiry.step(@board.forecast) }
+  inquiry.best
+}
+
+// Lee waits for room 3, which is last on Ana's list.
+fn open_with_a_wait(log: Str) -> (Desk, Suggestion) {
+  _ = open_at_noon()
+  write("plan", plan_text("room 1:; room 2:; room 3: a; attendant Ana: 1 2 3; guest 12:00 Lee: a"))
+  write("log", log_text(log))
+  desk = Desk.open(sources())
+  (desk, desk.suggestion(0) else panic("there's no suggestion"))
+}
+
+test "a suggestion isn't applied once another desk has made it untrue" {
+  (opened, suggestion) = open_with_a_wait("")
+  var desk = opened
+  io.append_lines("log", log_text("12:00 started 2"))
+  expect desk.follow(suggestion) fails Trouble { message: "the waits wouldn't be as suggested" }
+  expect io.read_text("log") == log_text("12:00 started 2")
+
+  _ = desk.follow(desk.suggestion(0) else panic("there's no suggestion"))
+  expect desk.first_wait() == 70
+}
+
+test "a suggestion isn't applied if a failure with a later time would push it back" {
+  (opened, suggestion) = open_with_a_wait("13:00 failed 1")
+  var desk = opened
+  expect desk.follow(suggestion) fails Trouble { .. }
+  expect io.read_text("log") == log_text("13:00 failed 1")
+}
+
+test "a board that's opened after a suggestion was applied shows the waits that it gave" {
+  _ = open_at_noon()
+  var applied = 0
+  for seed in 0..8 {
+    lines = busy_hotel_lines(seed, 16)
+    write("plan", plan_text(lines))
+    write("log", log_text(morning_log(hotel(lines))))
+    var desk = Desk.open(sources())
+    for rank in 0..4 {
+      suggestion = desk.suggestion(desk.board.ranked[rank]) else continue
+      _ = desk.follow(suggestion)
+      applied += 1
+      reopened = Desk.open(sources()).board
+      expect reopened.skipped.is_empty()
+      for turn, wait in suggestion.waits { expect reopened.forecast.wait(turn) == wait }
+    }
+  }
+
+  expect applied > 15
 }

@@ -1,7 +1,7 @@
 // Decides whether a key may record an event. This is stricter than reading the log, which has to
 // believe what others say they've done.
 import ./board { Board }
-import ./house { CheckIn, Event }
+import ./house { CheckIn, Entry, Event, House }
 import ./plan { RoomId }
 
 pub fn to_event(board: Board, event: Event) -> Text? {
@@ -35,6 +35,28 @@ fn to_check_in(board: Board, check_in: CheckIn) -> Text? {
     room,
     if house.rooms[room] is :taken(_) { "is taken" } else { "hasn't passed inspection" },
   )
+}
+
+// Judges a line by the board that the log would give with that line added.
+pub fn to_outcome(after: Board, entry: Entry, line: Str) -> Text? {
+  if not after.history.any(record => record.entry == entry) {
+    warning = after.skipped.last_where(skipped => skipped.text == line)
+      else return "the line would be misread"
+    return "the line would be skipped, as {warning.reason}"
+  }
+
+  if shows(after.house(), entry.event) { return none }
+  "a line that's dated later would override it"
+}
+
+fn shows(house: House, event: Event) -> Bool {
+  match event {
+    :departed(room) => house.rooms[room] is not :occupied(_) | :taken(_)
+    :started(room, _) => house.rooms[room] is :cleaning(_, _)
+    :inspected(room) => house.rooms[room] is :ready(_)
+    :failed(room) => house.rooms[room] is :dirty
+    :arrived(_) | :checked_in(_) | :moved(_) => true
+  }
 }
 
 fn about(board: Board, room: RoomId, fact: Str) -> Text { "{board.plan.number(room)} {fact}" }
