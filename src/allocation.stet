@@ -1,6 +1,7 @@
 // Which rooms are promised to whom.
 import ./demand { Market, Turn }
 import ./offers { Offer, Rooms }
+import ./plan { RoomId }
 
 // `promises` has an item for each request, and `holders` one for each room.
 pub type Allocation { pub readonly promises: List<Offer?>, pub readonly holders: List<Turn?> }
@@ -47,8 +48,14 @@ pub fn Allocation.are_free(self, rooms: Rooms) -> Bool {
   @holders[rooms.first] is none and not (rooms.second is some(room) and @holders[room] is not none)
 }
 
+spec fn Allocation.has_free(self, rooms: Rooms) -> Bool {
+  every room: RoomId {
+    if rooms.has(room) { @holders.get(room) is not some(some(_)) }
+  }
+}
+
 pub fn Allocation.promise(edit self, turn: Turn, offer: Offer) {
-  require @promises[turn] is none and @are_free(offer.rooms)
+  proved require @promises.get(turn) is some(none) and @has_free(offer.rooms)
 
   @promises[turn] = offer
   @holders[offer.rooms.first] = turn

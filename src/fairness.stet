@@ -79,8 +79,21 @@ spec fn Swap.is_from(self, market: Market) -> Bool {
     and if @make_way is some(change) { market.is_offered(change.turn, change.offer) }
 }
 
+// Whether the rooms will be free once the parties in the swap have given up theirs.
+spec fn Swap.fits(self, given: Allocation) -> Bool {
+  change = @make_way else return are_shared_by(given, @gain.offer.rooms, @gain.turn, @gain.turn)
+  change.turn != @gain.turn
+    and not change.offer.rooms.overlaps(@gain.offer.rooms)
+    and are_shared_by(given, @gain.offer.rooms, @gain.turn, change.turn)
+    and are_shared_by(given, change.offer.rooms, @gain.turn, change.turn)
+}
+
 fn find_swap(market: Market, given: Allocation) -> Swap? {
-  claim if result is some(swap) { swap.is_from(market) } else { is_fair(market, given) }
+  claim if result is some(swap) {
+    swap.is_from(market) and swap.fits(given)
+  } else {
+    is_fair(market, given)
+  }
 
   for turn in 0..market.requests.size {
     if swap_to_help(market, given, turn) is some(swap) { return swap }
@@ -91,7 +104,7 @@ fn find_swap(market: Market, given: Allocation) -> Swap? {
 
 fn swap_to_help(market: Market, given: Allocation, turn: Turn) -> Swap? {
   claim if result is some(swap) {
-    swap.is_from(market)
+    swap.is_from(market) and swap.fits(given)
   } else {
     every better: Offer {
       if is_sooner(market, given, turn, better) { is_out_of_reach(market, given, turn, better) }
@@ -114,7 +127,7 @@ fn swap_to_help(market: Market, given: Allocation, turn: Turn) -> Swap? {
 fn swap_for(market: Market, given: Allocation, gain: Change) -> Swap? {
   proved require market.is_offered(gain.turn, gain.offer)
   claim if result is some(swap) {
-    swap.is_from(market)
+    swap.is_from(market) and swap.fits(given)
   } else {
     is_out_of_reach(market, given, gain.turn, gain.offer)
   }

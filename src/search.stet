@@ -31,6 +31,10 @@ type Slot = Size
 data Window { start: Size = 0, end: Size }
 
 type Search { room_of: List<RoomId?>, slot_in: List<Slot?>, windows: List<Window> }
+  // A room is in one slot at most, since `slot_in` names the one that has it.
+  claim every slot, held in @room_of {
+    if held is some(room) { @slot_in.get(room) is some(some(holder)) and holder == slot }
+  }
 
 // First each party in turn gets a room if it can, however late. Then each in turn gets in as early
 // as it can without delaying those ahead of it, or leaving anybody with no room.
@@ -40,6 +44,14 @@ pub fn allocate(market: Market) -> Allocation {
   search = Search.run(market)
   var allocation = Allocation(market)
   for turn in 0..market.requests.size {
+    invariant allocation.is_from(market)
+    invariant every later in turn..market.requests.size { allocation.promises[later] is none }
+    invariant every room, holder in allocation.holders {
+      if holder is not none {
+        search.slot_in.get(room) is some(some(slot)) and slot < 2 * turn
+      }
+    }
+
     rooms = search.rooms(turn) else continue
     offer = market.offers_for(turn).first_where(listed => listed.rooms == rooms)
       else panic("the search only keeps rooms that were offered")
@@ -167,8 +179,16 @@ fn room_on_side(rooms: Rooms, side: Int) -> RoomId {
 }
 
 fn Search.move_along(edit self, wanted_by: [Slot?], free_room: RoomId) {
+  proved require @slot_in.get(free_room) is some(none)
+
   var vacated: RoomId? = free_room
   while vacated is some(room) {
+    invariant every slot, held in @room_of {
+      if held is some(used) {
+        vacated != used and @slot_in.get(used) is some(some(holder)) and holder == slot
+      }
+    }
+
     slot = wanted_by[room] else panic("the chain only has rooms that were reached")
     @slot_in[room] = slot
     vacated = replace(edit @room_of[slot], room)
