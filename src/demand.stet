@@ -11,12 +11,23 @@ pub type Turn = Size
 pub data Request { party: PartyId, due: Minute, kind: Size }
 
 // Most guests ask for one of a few things, so those with the same need share a list of choices.
-pub data Kind { need: Need, choices: List<Rooms> }
+pub type Kind { pub readonly need: Need, pub readonly choices: List<Rooms> }
+  claim every rooms in @choices { (rooms.second is none) == (@need.second is none) }
 
 pub data Demand { requests: List<Request>, kinds: List<Kind> }
 
 // The demand under one order of cleaning. `offers` has a list for each kind, soonest first.
-pub data Market { requests: List<Request>, offers: List<List<Offer>>, room_count: Size }
+pub type Market {
+  pub readonly requests: List<Request>,
+  pub readonly offers: List<List<Offer>>,
+  pub readonly room_count: Size,
+}
+  // A list has single rooms or pairs, and never both.
+  claim every list in @offers {
+    every offer in list {
+      (offer.rooms.second is none) == (list[0].rooms.second is none)
+    }
+  }
 
 pub fn Demand.new(plan: Plan, presences: [Presence], now: Minute) -> Demand {
   claim result.is_for(plan)

@@ -4,6 +4,8 @@
 // augmenting paths: take a room, move its holder to another, and so on until one is free. That
 // ignores whether a family's two rooms connect. When they don't, the search pins the family to each
 // of its pairs in turn, and backtracks.
+part search_invariants
+
 import ./allocation { Allocation }
 import ./demand { Market, Turn }
 import ./minutes { Minute }
@@ -31,6 +33,9 @@ type Slot = Size
 data Window { start: Size = 0, end: Size }
 
 type Search { room_of: List<RoomId?>, slot_in: List<Slot?>, windows: List<Window> }
+  claim every room, holder in @slot_in {
+    if holder is some(slot) { @room_of.get(slot) is some(some(held)) and held == room }
+  }
   // A room is in one slot at most, since `slot_in` names the one that has it.
   claim every slot, held in @room_of {
     if held is some(room) { @slot_in.get(room) is some(some(holder)) and holder == slot }
@@ -53,6 +58,9 @@ pub fn allocate(market: Market) -> Allocation {
     }
 
     rooms = search.rooms(turn) else continue
+
+    // So the panic below is never reached.
+    prove any listed in market.offers_for(turn) { listed.rooms == rooms }
     offer = market.offers_for(turn).first_where(listed => listed.rooms == rooms)
       else panic("the search only keeps rooms that were offered")
     allocation.promise(turn, offer)
@@ -62,21 +70,40 @@ pub fn allocate(market: Market) -> Allocation {
 }
 
 fn Search.run(market: Market) -> Search {
+  claim every turn in 0..market.requests.size {
+    if result.is_filled(2 * turn) { result.has_an_offer(market, turn) }
+  }
+
   var search = Search {
     room_of: List.filled(2 * market.requests.size, none),
     slot_in: List.filled(market.room_count, none),
     windows: List.filled(market.requests.size, Window { end: 0 }),
   }
 
-  for turn in 0..market.requests.size { _ = search.place(market, turn, Minute.max_value()) }
-  for turn in 0..market.requests.size { search.hurry(market, turn) }
+  for turn in 0..market.requests.size {
+    invariant search.is_from(market)
+
+    _ = search.place(market, turn, Minute.max_value())
+  }
+
+  for turn in 0..market.requests.size {
+    invariant search.is_from(market)
+
+    search.hurry(market, turn)
+  }
+
   search
 }
 
 // Gets a party in as early as possible, and holds later searches to that time.
 fn Search.hurry(edit self, market: Market, turn: Turn) {
+  proved require @is_from(market)
+  claim @is_from(market)
+
   request = market.requests[turn]
   while @offer(market, turn) is some(offer) {
+    invariant @is_from(market)
+
     @windows[turn] = ready_by(market, turn, request.served_at(offer))
     if offer.ready <= request.due or not @place(market, turn, offer.ready - 1) { return }
   }
@@ -87,6 +114,9 @@ fn ready_by(market: Market, turn: Turn, deadline: Minute) -> Window {
 }
 
 fn Search.place(edit self, market: Market, turn: Turn, deadline: Minute) -> Bool {
+  proved require @is_from(market)
+  claim @is_from(market)
+
   var tries = Tries(market)
   @confine(market, turn, ready_by(market, turn, deadline), edit tries)
 }
@@ -99,6 +129,9 @@ fn Search.confine(
   window: Window,
   edit tries: Tries,
 ) -> Bool {
+  proved require @is_suitable(market) and @is_whole(market)
+  claim if result { @is_from(market) } else { identical(self, old self) }
+
   if window.start == window.end { return false }
   before = copy self
   is_family = market.offers_for(turn)[window.start].rooms.second is not none
@@ -113,11 +146,16 @@ fn Search.confine(
 }
 
 fn Search.reunite_families(edit self, market: Market, edit tries: Tries) -> Bool {
+  proved require @is_suitable(market) and @is_whole(market)
+  claim if result { @is_from(market) }
+
   turn = @split_family(market) else return true
   window = @windows[turn]
   offers = market.offers_for(turn)
   positions: List<Size> = List.filled_by(window.end, at => at)
   for at in positions[window.start..].sorted_by(at => @disruption(turn, offers[at].rooms)) {
+    invariant identical(self, old self)
+
     if not tries.allow(offers[at].rooms) { continue }
     if @confine(market, turn, Window { start: at, end: at + 1 }, edit tries) {
       @windows[turn] = window
@@ -129,6 +167,8 @@ fn Search.reunite_families(edit self, market: Market, edit tries: Tries) -> Bool
 }
 
 fn Search.split_family(self, market: Market) -> Turn? {
+  claim if result is none { @is_united(market) }
+
   for turn in 0..@windows.size {
     if @room_of[2 * turn + 1] is not none and @offer(market, turn) is none { return turn }
   }
@@ -147,16 +187,28 @@ fn Search.disruption(self, turn: Turn, rooms: Rooms) -> Int {
 
 // Fills a slot by the shortest chain of moves that ends in a free room.
 fn Search.fill(edit self, market: Market, empty: Slot) -> Bool {
+  proved require @is_suitable(market)
+  claim @is_suitable(market) and @windows == old @windows
+  claim every slot: Slot {
+    @is_filled(slot) == ((old self).is_filled(slot) or (result and slot == empty))
+  }
+
   var wanted_by: List<Slot?> = List.filled(market.room_count, none), queue: List<Slot> = [empty]
 
   // Parties of a kind share a list, so each carries on from where the others got to in it.
   var scanned: List<Size> = List.filled(2 * market.offers.size, 0), next = 0
   while queue.get(next) is some(slot) {
+    invariant identical(self, old self) and @are_wishes(market, wanted_by, empty)
+    invariant every waiting in queue { waiting == empty or @is_filled(waiting) }
+
     next += 1
     (turn, side) = (slot / 2, slot % 2)
     (window, list) = (@windows[turn], 2 * market.requests[turn].kind + side)
     offers = market.offers_for(turn)
     for at in max(window.start, scanned[list])..window.end {
+      invariant identical(self, old self) and @are_wishes(market, wanted_by, empty)
+      invariant every waiting in queue { waiting == empty or @is_filled(waiting) }
+
       room = room_on_side(offers[at].rooms, side)
       if wanted_by[room] is not none { continue }
       wanted_by[room] = slot
@@ -181,8 +233,31 @@ fn room_on_side(rooms: Rooms, side: Int) -> RoomId {
 fn Search.move_along(edit self, wanted_by: [Slot?], free_room: RoomId) {
   proved require @slot_in.get(free_room) is some(none)
 
+  // Each slot that changes gets a room that it wanted, and the last of them was empty.
+  claim @windows == old @windows and @room_of.size == (old @room_of).size
+  claim every slot, held in @room_of {
+    held == (old @room_of)[slot]
+      or (held is some(room) and wanted_by.get(room) is some(some(wisher)) and wisher == slot)
+  }
+
+  claim any slot, held in @room_of { held is not none and (old @room_of)[slot] is none }
+
   var vacated: RoomId? = free_room
   while vacated is some(room) {
+    invariant every other, holder in @slot_in {
+      if holder is some(slot) and vacated != other {
+        @room_of.get(slot) is some(some(held)) and held == other
+      }
+    }
+
+    invariant @windows == old @windows and @room_of.size == (old @room_of).size
+    invariant every slot, held in @room_of {
+      held == (old @room_of)[slot]
+        or (held is some(used) and wanted_by.get(used) is some(some(wisher)) and wisher == slot)
+    }
+
+    invariant vacated is not none
+      or any slot, held in @room_of { held is not none and (old @room_of)[slot] is none }
     invariant every slot, held in @room_of {
       if held is some(used) {
         vacated != used and @slot_in.get(used) is some(some(holder)) and holder == slot
