@@ -32,7 +32,7 @@ pub type Market {
 pub fn Demand.new(plan: Plan, presences: [Presence], now: Minute) -> Demand {
   claim result.is_for(plan)
   claim every party, presence in presences {
-    presence is :checked_in or any request in result.requests { request.party == party }
+    (presence is not :checked_in) == any request in result.requests { request.party == party }
   }
 
   var demand = Demand { requests: [], kinds: [] }

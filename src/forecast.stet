@@ -24,21 +24,38 @@ pub data Forecast {
 }
 
 pub fn Forecast.new(plan: Plan, entries: [Entry], now: Minute) -> Forecast {
-  // Nobody who is still to check in is forgotten.
-  claim every party, presence in result.situation.house.parties {
-    presence is :checked_in or any request in result.market.requests { request.party == party }
+  claim result.situation.now == now and result.situation.house.follows(plan, entries)
+
+  // A party leaves the board when the log checks it in, and only then.
+  claim every party in 0..plan.parties.size {
+    (any request in result.market.requests { request.party == party })
+      == not house.has_checked_in(entries, party)
   }
 
-  // A room only counts as ready if it has passed inspection.
+  // A room counts as ready just when it has passed inspection, with nobody in it.
+  claim result.ready.size == plan.rooms.size
   claim every room, ready_at in result.ready {
-    if ready_at is some(at) and at <= now { house.has_passed(entries, room) }
+    (ready_at is some(at) and at <= now) == house.is_ready(plan, entries, room)
+  }
+
+  // An inspection that's accepted makes its room ready, until something else happens there.
+  claim result.refusals.size == entries.size
+  claim every at, entry in entries {
+    if entry.event is :inspected(room)
+        and result.refusals[at] is none
+        and not entries[at + 1..].any(later => house.is_about(later.event, room)) {
+      house.is_ready(plan, entries, room)
+    }
+  } by {
+    house.an_accepted_inspection_lasts(plan, entries)
   }
 
   // A promised room has nobody checked in, and a party only has it now if it has passed inspection.
   claim every promise in result.given.promises {
     every room: RoomId {
       if promise is some(offer) and offer.rooms.has(room) {
-        not house.is_let(entries, room) and (offer.ready > now or house.has_passed(entries, room))
+        not house.is_let(entries, room)
+          and (offer.ready > now or house.is_ready(plan, entries, room))
       }
     }
   }

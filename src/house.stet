@@ -69,7 +69,56 @@ pub spec fn is_let(entries: [Entry], room: RoomId) -> Bool {
   is_let(entries[..entries.size - 1], room)
 }
 
-spec fn is_about(event: Event, room: RoomId) -> Bool {
+// Whether a guest is in the room, from last night or from a check-in. A cleaning start shows that
+// last night's has left.
+pub spec fn is_occupied(plan: Plan, entries: [Entry], room: RoomId) -> Bool {
+  last =
+    entries.last() else return plan.rooms.get(room) is some(listed) and listed.due_out is not none
+  earlier = entries[..entries.size - 1]
+  if not is_about(last.event, room) { return is_occupied(plan, earlier, room) }
+  match last.event {
+    :checked_in(_) => true
+    :departed(_) => false
+    :started(_, _) => is_let(earlier, room)
+    else => is_occupied(plan, earlier, room)
+  }
+}
+
+pub spec fn is_ready(plan: Plan, entries: [Entry], room: RoomId) -> Bool {
+  has_passed(entries, room) and not is_occupied(plan, entries, room)
+}
+
+pub spec fn has_checked_in(entries: [Entry], party: Int) -> Bool {
+  any entry in entries {
+    entry.event is :checked_in(check_in) and check_in.party is some(named) and named == party
+  }
+}
+
+// When the party was first seen in the lobby.
+pub spec fn arrival_time(entries: [Entry], party: Int) -> Minute? {
+  entries.first_where(entry => entry.event is :arrived(named) and named == party)?.at
+}
+
+spec fn presence_after(entries: [Entry], party: Int) -> Presence {
+  if has_checked_in(entries, party) { return :checked_in }
+  if arrival_time(entries, party) is some(since) { :in_lobby(since) } else { :expected }
+}
+
+pub proof fn an_accepted_inspection_lasts(plan: Plan, entries: [Entry]) {
+  claim every at, entry in entries {
+    if entry.event is :inspected(room)
+        and not is_occupied(plan, entries[..at], room)
+        and not entries[at + 1..].any(later => is_about(later.event, room)) {
+      is_ready(plan, entries, room)
+    }
+  }
+
+  if not entries.is_empty() {
+    an_accepted_inspection_lasts(plan, entries[..entries.size - 1])
+  }
+}
+
+pub spec fn is_about(event: Event, room: RoomId) -> Bool {
   match event {
     :departed(named) | :started(named, _) | :inspected(named) | :failed(named) => named == room
     :checked_in(check_in) => check_in.rooms.has(room)
@@ -79,7 +128,8 @@ spec fn is_about(event: Event, room: RoomId) -> Bool {
 
 // Returns the house after these entries, and for each one the reason if it made no sense.
 pub fn replay(plan: Plan, entries: [Entry]) -> (House, List<Refusal?>) {
-  claim result.0.rooms.size == plan.rooms.size and follows(result.0.rooms, entries)
+  claim result.0.follows(plan, entries) and result.1.size == entries.size
+  claim every at, refusal in result.1 { is_judged_rightly(plan, entries, at, refusal) }
 
   var house = House {
     rooms: plan.rooms.map(room => room.due_out.map(due => Status.occupied(due)) else :dirty),
@@ -88,15 +138,34 @@ pub fn replay(plan: Plan, entries: [Entry]) -> (House, List<Refusal?>) {
   }
 
   var refusals = List<Refusal?>()
-  for entry in entries { refusals.push(house.apply(entry)) }
+  for at, entry in entries {
+    invariant house.follows(plan, entries[..at]) and refusals.size == at
+    invariant every done, refusal in refusals { is_judged_rightly(plan, entries, done, refusal) }
+
+    refusals.push(house.apply(entry))
+  }
 
   (house, refusals)
 }
 
-pub spec fn follows(rooms: [Status], entries: [Entry]) -> Bool {
-  every room, status in rooms {
-    (if status is :ready(_) { has_passed(entries, room) })
-      and (if is_let(entries, room) { status is :taken(_) })
+pub spec fn House.follows(self, plan: Plan, entries: [Entry]) -> Bool {
+  @rooms.size == plan.rooms.size
+    and @parties.size == plan.parties.size
+    and (every party, presence in @parties { presence == presence_after(entries, party) })
+    and every room, status in @rooms {
+      (status is :ready(_)) == is_ready(plan, entries, room)
+        and (status is :taken(_)) == is_let(entries, room)
+        and (status is :occupied(_) | :taken(_)) == is_occupied(plan, entries, room)
+    }
+}
+
+// An inspection is only refused for an occupied room, and a departure or a check-in never is.
+pub spec fn is_judged_rightly(plan: Plan, entries: [Entry], at: Int, refusal: Refusal?) -> Bool {
+  entry = entries.get(at) else return false
+  match entry.event {
+    :inspected(room) => (refusal is not none) == is_occupied(plan, entries[..at], room)
+    :departed(_) | :checked_in(_) => refusal is none
+    else => true
   }
 }
 
@@ -127,8 +196,13 @@ pub fn House.room_in_hand(self, attendant: AttendantId) -> RoomId? {
 }
 
 fn House.apply(edit self, entry: Entry) -> Refusal? {
+  claim result == (old self).refusal(entry.event)
   claim @rooms.size == (old @rooms).size
   claim every room, status in @rooms { is_step((old @rooms)[room], status, entry.event, room) }
+  claim @parties.size == (old @parties).size
+  claim every party, presence in @parties {
+    presence == next_presence((old @parties)[party], entry, party)
+  }
 
   if @refusal(entry.event) is some(reason) { return reason }
   match entry.event {
@@ -148,11 +222,21 @@ spec fn is_step(before: Status, after: Status, event: Event, room: RoomId) -> Bo
   if not is_about(event, room) {
     return (after is :ready(_)) == (before is :ready(_))
       and (after is :taken(_)) == (before is :taken(_))
+      and (after is :occupied(_)) == (before is :occupied(_))
   }
 
-  (if after is :ready(_) { event is :inspected(_) })
+  (after is :ready(_)) == (event is :inspected(_) and before is not :occupied(_) | :taken(_))
+    and (after is :occupied(_)) == (before is :occupied(_) and event is :inspected(_) | :failed(_))
     and (after is :taken(_))
       == (event is :checked_in(_) or (before is :taken(_) and event is not :departed(_)))
+}
+
+spec fn next_presence(before: Presence, entry: Entry, party: Int) -> Presence {
+  match entry.event {
+    :checked_in(check_in) if check_in.party is some(named) and named == party => :checked_in
+    :arrived(named) if named == party and before is :expected => :in_lobby(entry.at)
+    else => before
+  }
 }
 
 fn House.depart(edit self, room: RoomId) {
