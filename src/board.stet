@@ -57,10 +57,9 @@ pub fn Board.now(self) -> Minute { @forecast.situation.now }
 pub fn Board.house(self) -> read House { @forecast.situation.house }
 
 pub fn Board.outlook(self) -> Outlook {
-  requests = @forecast.market.requests
   Outlook {
-    parties: requests.map(request => request.party),
-    waits: List.filled_by(requests.size, turn => @forecast.wait(turn)),
+    parties: @forecast.market.requests.map(request => request.party),
+    waits: @forecast.waits,
   }
 }
 

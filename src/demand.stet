@@ -35,10 +35,14 @@ pub fn Demand.new(plan: Plan, presences: [Presence], now: Minute) -> Demand {
     (presence is not :checked_in) == any request in result.requests { request.party == party }
   }
 
+  claim every request in result.requests { is_due(plan, presences, now, request) }
+  claim is_in_order(plan, presences, result.requests.map(request => request.party))
+
   var demand = Demand { requests: [], kinds: [] }
   parties = queue(plan, presences)
   for at, party in parties {
     invariant demand.requests.map(request => request.party) == parties[..at]
+    invariant every request in demand.requests { is_due(plan, presences, now, request) }
 
     (need, expected) = (plan.parties[party].need, plan.parties[party].expected)
     kind = demand.kinds.find_where(known => known.need == need) else demand.kinds.size
@@ -67,8 +71,37 @@ pub spec fn Demand.is_for(self, plan: Plan) -> Bool {
     }
 }
 
+spec fn is_due(plan: Plan, presences: [Presence], now: Minute, request: Request) -> Bool {
+  presences.get(request.party) is some(presence)
+    and plan.parties.get(request.party) is some(party)
+    and request.due == if presence is :in_lobby(_) { now } else { max(party.expected, now) }
+}
+
+spec fn is_in_order(plan: Plan, presences: [Presence], parties: [PartyId]) -> Bool {
+  every later in 0..parties.size {
+    every earlier in 0..later { is_ahead(plan, presences, parties[earlier], parties[later]) }
+  }
+}
+
+spec fn is_ahead(plan: Plan, presences: [Presence], a: PartyId, b: PartyId) -> Bool {
+  match (presences.get(a), presences.get(b)) {
+    (some(:in_lobby(first)), some(:in_lobby(second))) =>
+      first < second or (first == second and a < b)
+    (some(:in_lobby(_)), _) => true
+    (_, some(:in_lobby(_))) => false
+    else => plan.parties.get(a) is some(one)
+      and plan.parties.get(b) is some(other)
+      and (one.expected < other.expected or (one.expected == other.expected and a < b))
+  }
+}
+
 // Guests in the lobby come first, in the order that they came, and then the rest as they're due.
 fn queue(plan: Plan, presences: [Presence]) -> List<PartyId> {
+  claim is_in_order(plan, presences, result)
+  claim every party: PartyId {
+    result.has(party) == (party < presences.size and presences[party] is not :checked_in)
+  }
+
   parties: List<PartyId> = List.filled_by(presences.size, party => party)
   parties.filter(party => presences[party] is not :checked_in).sorted_by(party => {
     if presences[party] is :in_lobby(since) {

@@ -6,7 +6,7 @@ import ./house { Entry, Refusal }
 import ./minutes { Minute }
 import ./offers { Offer }
 import ./pace
-import ./plan { Plan, RoomId }
+import ./plan { PartyId, Plan, RoomId }
 import ./rota { Move }
 import ./schedule { Situation }
 import ./search
@@ -14,13 +14,15 @@ import ./search
 // The minutes that a party has yet to spend in the lobby, or none if there's no room for it.
 pub type Wait = Int?
 
-pub data Forecast {
-  situation: Situation,
-  refusals: List<Refusal?>,  // for each entry
-  ready: List<Minute?>,      // for each room
-  demand: Demand,
-  market: Market,
-  given: Allocation,
+// Only `new` makes one, so its claims are true of every forecast.
+pub type Forecast {
+  pub readonly situation: Situation,
+  pub readonly refusals: List<Refusal?>,  // for each entry
+  pub readonly ready: List<Minute?>,      // for each room
+  pub readonly demand: Demand,
+  pub readonly market: Market,
+  pub readonly given: Allocation,
+  pub readonly waits: List<Wait>,  // for each request
 }
 
 pub fn Forecast.new(plan: Plan, entries: [Entry], now: Minute) -> Forecast {
@@ -30,6 +32,20 @@ pub fn Forecast.new(plan: Plan, entries: [Entry], now: Minute) -> Forecast {
   claim every party in 0..plan.parties.size {
     (any request in result.market.requests { request.party == party })
       == not house.has_checked_in(entries, party)
+  }
+
+  // The queue follows the plan and the log, and has nobody twice.
+  claim every later, request in result.market.requests {
+    every ahead in result.market.requests[..later] {
+      goes_first(plan, entries, ahead.party, request.party)
+    }
+  }
+
+  // A wait runs from when the party is due until its rooms are ready.
+  claim result.waits.size == result.market.requests.size
+  claim every turn, request in result.market.requests {
+    request.due == due_time(plan, entries, now, request.party)
+      and is_wait(result.waits[turn], request.due, result.given.promises[turn])
   }
 
   // A room counts as ready just when it has passed inspection, with nobody in it.
@@ -81,7 +97,36 @@ pub fn Forecast.new(plan: Plan, entries: [Entry], now: Minute) -> Forecast {
   demand = Demand(plan, situation.house.parties, now)
   market = demand.market(ready)
   given = match_guests(market)
-  Forecast { situation, refusals, ready, demand, market, given }
+  Forecast { situation, refusals, ready, demand, waits: waits_of(market, given), market, given }
+}
+
+// Guests in the lobby go first, in the order that they came, and then the rest by expected time. A
+// tie goes to the one listed first.
+spec fn goes_first(plan: Plan, entries: [Entry], a: PartyId, b: PartyId) -> Bool {
+  place_in_line(plan, entries, a) < place_in_line(plan, entries, b)
+}
+
+spec fn place_in_line(plan: Plan, entries: [Entry], party: PartyId) -> (Int, Minute, Int) {
+  if house.arrival_time(entries, party) is some(since) { return (0, since, party) }
+  (1, expected_time(plan, party), party)
+}
+
+// A guest who is in the lobby, or is late, is due now.
+spec fn due_time(plan: Plan, entries: [Entry], now: Minute, party: PartyId) -> Minute {
+  if house.arrival_time(entries, party) is none {
+    max(expected_time(plan, party), now)
+  } else {
+    now
+  }
+}
+
+spec fn expected_time(plan: Plan, party: PartyId) -> Minute {
+  plan.parties.get(party)?.expected else 0
+}
+
+spec fn is_wait(wait: Wait, due: Minute, promise: Offer?) -> Bool {
+  offer = promise else return wait is none
+  wait is some(length) and length == max(offer.ready - due, 0)
 }
 
 fn match_guests(market: Market) -> Allocation {
@@ -90,23 +135,25 @@ fn match_guests(market: Market) -> Allocation {
   given
 }
 
-fn wait_of(market: Market, given: Allocation, turn: Turn) -> Wait {
-  request = market.requests[turn]
-  request.served_at(try given.promises[turn]) - request.due
+fn waits_of(market: Market, given: Allocation) -> List<Wait> {
+  List.filled_by(market.requests.size, turn => {
+    request = market.requests[turn]
+    request.served_at(try given.promises[turn]) - request.due
+  })
 }
 
-pub fn Forecast.wait(self, turn: Turn) -> Wait { wait_of(@market, @given, turn) }
+pub fn Forecast.wait(self, turn: Turn) -> Wait { @waits[turn] }
 
 // Returns what everybody's wait would be after these moves, if they can be made.
 pub fn Forecast.waits_after(self, moves: [Move]) -> List<Wait>? {
   rota = try @situation.house.rota.after(moves)
   market = @demand.market(@situation.ready_times(rota))
-  given = match_guests(market)
-  List.filled_by(market.requests.size, turn => wait_of(market, given, turn))
+  waits_of(market, match_guests(market))
 }
 
 // Lists the parties with no room first, and then the longest waits.
 pub fn Forecast.worst_first(self) -> List<Turn> {
+  claim result.size == @market.requests.size
   claim every turn: Turn { result.has(turn) == (turn < @market.requests.size) }
   claim every at in 1..result.size {
     if @wait(result[at - 1]) is some(above) { @wait(result[at]) is some(below) and below <= above }
