@@ -93,7 +93,7 @@ pub fn Forecast.new(plan: Plan, entries: [Entry], now: Minute) -> Forecast {
     now,
   }
 
-  ready = situation.ready_times(situation.house.rota)
+  ready = situation.ready_times()
   demand = Demand(plan, situation.house.parties, now)
   market = demand.market(ready)
   given = match_guests(market)
@@ -146,9 +146,32 @@ pub fn Forecast.wait(self, turn: Turn) -> Wait { @waits[turn] }
 
 // Returns what everybody's wait would be after these moves, if they can be made.
 pub fn Forecast.waits_after(self, moves: [Move]) -> List<Wait>? {
-  rota = try @situation.house.rota.after(moves)
-  market = @demand.market(@situation.ready_times(rota))
+  moved = try @situation.house.after(moves)
+  trial = Situation { house: moved, pace: @situation.pace, now: @situation.now }
+  market = @demand.market(trial.ready_times())
   waits_of(market, match_guests(market))
+}
+
+// A move that's accepted as the log's last entry gives the same queue, and the trial's waits.
+pub proof fn a_logged_move_gives_the_trials_waits(
+  plan: Plan,
+  entries: [Entry],
+  now: Minute,
+  moves: List<Move>,
+  before: Forecast,
+  after: Forecast,
+) {
+  require entries.last() is some(last) and last.event == :moved(moves)
+  require Forecast(plan, entries[..entries.size - 1], now) returns _
+  require identical(before, Forecast(plan, entries[..entries.size - 1], now))
+  require Forecast(plan, entries, now) returns _, identical(after, Forecast(plan, entries, now))
+  require after.refusals.last() is some(none)
+  claim after.market.requests == before.market.requests
+  claim if before.waits_after(moves) returns waits { waits == after.waits }
+
+  prove before.situation.house.differs_by(after.situation.house, moves)
+  prove identical(before.situation.pace, after.situation.pace)
+  prove identical(before.demand, after.demand)
 }
 
 // Lists the parties with no room first, and then the longest waits.

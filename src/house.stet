@@ -130,15 +130,13 @@ pub spec fn is_about(event: Event, room: RoomId) -> Bool {
 pub fn replay(plan: Plan, entries: [Entry]) -> (House, List<Refusal?>) {
   claim result.0.follows(plan, entries) and result.1.size == entries.size
   claim every at, refusal in result.1 { is_judged_rightly(plan, entries, at, refusal) }
+  claim replayed(plan, entries) is some(same) and identical(result.0, same)
+  claim if result.1.last() is some(none) { ends_with_its_moves(plan, entries, result.0) }
 
-  var house = House {
-    rooms: plan.rooms.map(room => room.due_out.map(due => Status.occupied(due)) else :dirty),
-    parties: List.filled(plan.parties.size, Presence.expected),
-    rota: Rota(plan.attendants),
-  }
-
-  var refusals = List<Refusal?>()
+  var house = at_dawn(plan), refusals = List<Refusal?>()
   for at, entry in entries {
+    invariant replayed(plan, entries[..at]) is some(same) and identical(house, same)
+    invariant if refusals.last() is some(none) { ends_with_its_moves(plan, entries[..at], house) }
     invariant house.follows(plan, entries[..at]) and refusals.size == at
     invariant every done, refusal in refusals { is_judged_rightly(plan, entries, done, refusal) }
 
@@ -146,6 +144,39 @@ pub fn replay(plan: Plan, entries: [Entry]) -> (House, List<Refusal?>) {
   }
 
   (house, refusals)
+}
+
+fn at_dawn(plan: Plan) -> House {
+  House {
+    rooms: plan.rooms.map(room => room.due_out.map(due => Status.occupied(due)) else :dirty),
+    parties: List.filled(plan.parties.size, Presence.expected),
+    rota: Rota(plan.attendants),
+  }
+}
+
+// This is `replay` an entry at a time, so that proofs can compare a log with a longer one. To a
+// proof, these are none if the code doesn't return.
+pub spec fn replayed(plan: Plan, entries: [Entry]) -> House? {
+  last = entries.last() else return first_house(plan)
+  next_house(try replayed(plan, entries[..entries.size - 1]), last)
+}
+
+fn first_house(plan: Plan) -> House? { at_dawn(plan) }
+
+fn next_house(house: House, entry: Entry) -> House? {
+  var next = copy house
+  _ = next.apply(entry)
+  next
+}
+
+pub spec fn ends_with_its_moves(plan: Plan, entries: [Entry], house: House) -> Bool {
+  if entries.last() is some(last) and last.event is :moved(moves) {
+    replayed(plan, entries[..entries.size - 1]) is some(before) and before.differs_by(house, moves)
+  }
+}
+
+pub spec fn House.differs_by(self, after: House, moves: [Move]) -> Bool {
+  @rota.after(moves) is some(rota) and identical(after, House { ..self, rota })
 }
 
 pub spec fn House.follows(self, plan: Plan, entries: [Entry]) -> Bool {
@@ -182,6 +213,9 @@ pub fn House.refusal(self, event: Event) -> Refusal? {
   }
 }
 
+// Returns the house as it would be after these moves, if there are such places.
+pub fn House.after(self, moves: [Move]) -> House? { House { ..self, rota: try @rota.after(moves) } }
+
 pub fn House.needs_cleaning(self, room: RoomId) -> Bool { @rooms[room] is :occupied(_) | :dirty }
 
 pub fn House.attendant_for(self, room: RoomId) -> AttendantId? {
@@ -197,6 +231,7 @@ pub fn House.room_in_hand(self, attendant: AttendantId) -> RoomId? {
 
 fn House.apply(edit self, entry: Entry) -> Refusal? {
   claim result == (old self).refusal(entry.event)
+  claim if result is none and entry.event is :moved(moves) { (old self).differs_by(self, moves) }
   claim @rooms.size == (old @rooms).size
   claim every room, status in @rooms { is_step((old @rooms)[room], status, entry.event, room) }
   claim @parties.size == (old @parties).size

@@ -3,22 +3,21 @@ import ./house { House, Status }
 import ./minutes { Minute }
 import ./pace { Pace }
 import ./plan { AttendantId, RoomId }
-import ./rota { Rota }
 
 // A guest who is still in a room is assumed to need at least this many minutes to leave.
 const minutes_to_leave = 10
 
-// All that a projection depends on, apart from the order of cleaning.
+// All that a projection depends on.
 pub data Situation { house: House, pace: Pace, now: Minute }
 
 pub data Finish { room: RoomId, at: Minute }
 
 // Returns when each room can be let. That's none if it's taken, or if nobody is going to clean it.
-pub fn Situation.ready_times(self, rota: Rota) -> List<Minute?> {
+pub fn Situation.ready_times(self) -> List<Minute?> {
   claim result.size == @house.rooms.size
   claim every room, ready in result { is_honest(ready, @house.rooms[room], @now) }
 
-  finishes = @finish_times(rota)
+  finishes = @finish_times()
   List.filled_by(@house.rooms.size, room => @ready_time(@house.rooms[room], finishes[room]))
 }
 
@@ -40,10 +39,10 @@ pub fn Situation.inspection_time(self, finish: Minute) -> Minute {
   max(finish + @pace.inspection, @now + 1)
 }
 
-fn Situation.finish_times(self, rota: Rota) -> List<Minute?> {
+fn Situation.finish_times(self) -> List<Minute?> {
   var finishes = List.filled_by(@house.rooms.size, room => @finish_if_started(room))
   for attendant in 0..@pace.cleaning.size {
-    for finish in @work_through(attendant, @free_at(attendant), rota.list(attendant)) {
+    for finish in @work_through(attendant, @free_at(attendant), @house.rota.list(attendant)) {
       finishes[finish.room] = finish.at
     }
   }

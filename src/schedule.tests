@@ -4,7 +4,7 @@ const three_rooms = "room 1:; room 2:; room 3:; attendant Ana: 1 2 3"
 
 fn projected(plan: Str, log: Str) -> Text {
   situation = at_noon(hotel(plan), log).situation
-  times = situation.ready_times(situation.house.rota)
+  times = situation.ready_times()
   times.map(ready => ready.map(minute => minutes.show(minute)) else "-").join(" ")
 }
 
