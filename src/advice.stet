@@ -30,6 +30,13 @@ pub fn Inquiry.is_over(self) -> Bool {
 }
 
 pub fn Inquiry.step(edit self, forecast: Forecast) {
+  // Whatever it takes as the best gives the waits that it says, and shortens this party's.
+  claim if @best is some(suggestion) and not identical(@best, old @best) {
+    forecast.waits_after(suggestion.moves) == suggestion.waits
+      and suggestion.waits[@turn] is some(after)
+      and if forecast.wait(@turn) is some(before) { after < before }
+  }
+
   moves = @proposals.get(@tried) else return @widen(forecast)
   @tried += 1
   found = try_out(forecast, @turn, moves) else return

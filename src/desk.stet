@@ -41,6 +41,8 @@ pub type Desk {
   // Why the board may be out of date.
   pub readonly troubles: List<Text> = [],
 }
+  // The board is never out of step with what was last read or written.
+  claim identical(@board.value, @inputs.board(@sources.mode))
 
 pub fn Desk.open(sources: Sources) -> Desk {
   plan = read_plan(sources)
@@ -84,6 +86,10 @@ pub fn Desk.refresh(edit self) {
 
 // Returns the line that was added to the log.
 pub fn Desk.record(edit self, event: Event) -> Text {
+  claim if succeeds and event is :inspected(room) {
+    @board.house().rooms.get(room) is some(:ready(_))
+  }
+
   line = @append(:record(event))
   @recorded.push(line)
   line
@@ -91,6 +97,12 @@ pub fn Desk.record(edit self, event: Event) -> Text {
 
 // Records the moves of a suggestion that was made for the current board.
 pub fn Desk.follow(edit self, suggestion: Suggestion) -> Text {
+  // With the line read back, the same parties wait as long as it said. `draft` checks this.
+  claim if succeeds {
+    @board.forecast.waits == suggestion.waits
+      and @board.outlook().parties == (old @board).outlook().parties
+  }
+
   promised = Outlook { parties: @board.outlook().parties, waits: suggestion.waits }
   line = @append(:follow(suggestion.moves, promised))
   @recorded.push(line)
@@ -158,6 +170,8 @@ fn Desk.read_back(self, take line: Text) -> Draft {
 }
 
 fn Desk.adopt(edit self, take draft: Draft) -> Text {
+  proved require identical(draft.board, draft.inputs.board(@sources.mode))
+
   Draft { line, inputs, board } = take draft
   @board = Frozen.of(board)
   @inputs = Frozen.of(inputs)

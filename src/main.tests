@@ -60,6 +60,19 @@ test "a wait is at the top with its suggestion, until the log says otherwise" wi
   })
 }
 
+test "a suggestion is worked out again whenever the board changes" with scenarios {
+  scenarios.run(main, autostart: false, () => {
+    begin_day("")
+    board = open_board()
+    see(board, "↳ Ana cleans 103 before 102 → no wait")
+    write_file("log", log_text("12:00 departed 103; 12:00 arrived Lee"))
+    see(board, "↳ Ana cleans 103 before 101 → 40 min")
+    press(board, "2s1", "↳ Ana cleans 103 before 102 → 70 min")
+    press(board, "a", "70 min Lee in lobby")
+    press(board, "uu", "↳ Ana cleans 103 before 101 → 40 min")
+  })
+}
+
 test "the selection stays with its guest as the list is reordered" with scenarios {
   scenarios.run(main, autostart: false, () => {
     begin_day("")
