@@ -86,6 +86,7 @@ pub fn Desk.refresh(edit self) {
 
 // Returns the line that was added to the log.
 pub fn Desk.record(edit self, event: Event) -> Text {
+  claim if succeeds and not @is_rehearsal() { is_saved(result) }
   claim if succeeds and event is :inspected(room) {
     @board.house().rooms.get(room) is some(:ready(_))
   }
@@ -97,6 +98,8 @@ pub fn Desk.record(edit self, event: Event) -> Text {
 
 // Records the moves of a suggestion that was made for the current board.
 pub fn Desk.follow(edit self, suggestion: Suggestion) -> Text {
+  claim if succeeds and not @is_rehearsal() { is_saved(result) }
+
   // With the line read back, the same parties wait as long as it said. `draft` checks this.
   claim if succeeds {
     @board.forecast.waits == suggestion.waits
@@ -110,6 +113,8 @@ pub fn Desk.follow(edit self, suggestion: Suggestion) -> Text {
 }
 
 pub fn Desk.undo(edit self) -> Text {
+  claim if succeeds and not @is_rehearsal() { is_saved(result) }
+
   last = @recorded.last() else fail Trouble { message: "there's nothing to undo" }
   line = @append(:undo(last))
   _ = @recorded.pop()
@@ -118,6 +123,7 @@ pub fn Desk.undo(edit self) -> Text {
 
 fn Desk.append(edit self, action: Action) -> Text {
   claim if (old self).is_rehearsal() { io.open_appender never called }
+  claim if succeeds and not (old self).is_rehearsal() { is_saved(result) }
 
   if @is_rehearsal() { return @adopt(@draft(action)) }
 
@@ -128,7 +134,9 @@ fn Desk.append(edit self, action: Action) -> Text {
 
 // The line is drafted under the log's lock, so it takes account of what other boards have done.
 fn Desk.append_to_file(edit self, action: Action) -> Text {
-  claim if succeeds { io.Appender.sync returned _ }
+  claim if succeeds { is_saved(result) }
+  claim before io.Appender.sync(_) { io.Appender.add returned _ }
+  claim io.Appender.add.calls.size <= 1
 
   var appender = io.open_appender(@sources.log, wait: lock_wait, append_only: true)
   log = appender.file.read_all().utf8_lossy()
@@ -138,6 +146,12 @@ fn Desk.append_to_file(edit self, action: Action) -> Text {
   appender.add(log_file.continuation(log, draft.line))
   appender.sync()
   @adopt(draft)
+}
+
+// Whether the line has been added to the log, with its newline, and synced.
+spec fn is_saved(line: Str) -> Bool {
+  io.Appender.sync returned _
+    and any io.Appender.add(_, added) returned _ { added.ends_with(line.bytes + ['\n']) }
 }
 
 fn Desk.draft(self, action: Action) -> Draft {

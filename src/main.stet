@@ -26,6 +26,11 @@ Options is cli.Cli { plan as "PLAN", log as "LOG", at as "--at TIME" }
 const time_to_stop = 5s
 const refresh_interval = 1s
 
+// The only way that the board changes a file is by adding to it, and it never cuts off a failed
+// write.
+claim never uses files except [files.read, io.open_appender, io.Appender.add, io.Appender.sync]
+claim before io.open_appender(_, _, _, is_append_only) { is_append_only }
+
 fn run_on_screen(edit app: App) -> ui.Ending {
   (ending, received) = terminal.full_screen(time_to_stop, screen => with ScreenIo = screen.io() {
     ui.run(edit app, (edit draft, edit provider) => with ui.View = edit provider {
