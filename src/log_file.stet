@@ -17,41 +17,107 @@ pub data Journal { records: List<Record> = [], skipped: List<Warning> = [] }
 
 type Unreadable { reason: Text }
 
+type Meaning = nothing | happened(Entry) | undoes(Entry) | unreadable(reason: Text)
+
+data Line { text: Text, meaning: Meaning }
+
 // A bad line is set aside, so that one slip at the desk doesn't stop the board.
 pub fn parse(plan: Plan, text: Str) -> Journal {
-  var journal = Journal {}
-  lines = text.trim_prefix("\u{feff}").lines()
-  for index, raw_line in lines {
-    (line, line_number) = (raw_line.trim(), index + 1)
-    if line.is_empty() or line.starts_with("#") { continue }
-    {
-      if line_number == lines.size and not text.ends_with("\n") {
-        fail Unreadable { reason: "it doesn't end in a newline yet" }
-      }
+  claim result.is_faithful_to(read_lines(plan, text)) and is_in_order(result.records)
 
-      journal.add_line(plan, line, line_number)
-    } catch unreadable {
-      journal.skipped.push(Warning { line_number, text: line, reason: unreadable.reason })
+  lines = read_lines(plan, text)
+  var journal = Journal {}
+  for index, line in lines {
+    invariant journal.is_faithful_to(lines[..index])
+    invariant every later, record in journal.records {
+      every earlier in journal.records[..later] { earlier.line_number < record.line_number }
     }
+
+    journal.add(line, index + 1)
   }
 
   journal.records.sort_by(record => record.entry.at)
   journal
 }
 
-fn Journal.add_line(edit self, plan: Plan, line: Str, line_number: Int) {
-  if line.ends_with(cut_off_mark) { fail Unreadable { reason: "it was never finished" } }
-  if line.strip_prefix("undo ") is some(original) {
-    entry = parse_entry(plan, original)
-    at = @records.find_last_where(record => record.entry == entry)
-      else fail Unreadable { reason: "there's no such line to undo" }
-    _ = @records.remove(at)
-  } else {
-    @records.push(Record { line_number, entry: parse_entry(plan, line) })
+// Whether no entry is made up, and no line is left out unless it's undone or warned of.
+spec fn Journal.is_faithful_to(self, lines: [Line]) -> Bool {
+  (every record in @records {
+    lines.get(record.line_number - 1) is some(line) and line.meaning == :happened(record.entry)
+  })
+    and every index, line in lines {
+      match line.meaning {
+        :happened(entry) => (any record in @records { record.line_number == index + 1 })
+          or any later in lines[index + 1..] { later.meaning == :undoes(entry) }
+        :unreadable(_) => any warning in @skipped { warning.line_number == index + 1 }
+        :nothing | :undoes(_) => true
+      }
+    }
+}
+
+// Lines of the same minute keep their order, and none counts twice.
+spec fn is_in_order(records: [Record]) -> Bool {
+  every later, record in records {
+    every earlier in records[..later] {
+      (earlier.entry.at, earlier.line_number) < (record.entry.at, record.line_number)
+    }
   }
 }
 
+fn Journal.add(edit self, line: Line, line_number: Int) {
+  match line.meaning {
+    :nothing => {}
+    :happened(entry) => @records.push(Record { line_number, entry })
+    :undoes(entry) => if @records.find_last_where(record => record.entry == entry) is some(at) {
+      _ = @records.remove(at)
+    } else {
+      @skipped.push(Warning {
+        line_number,
+        text: line.text,
+        reason: "there's no such line to undo",
+      })
+    }
+    :unreadable(reason) => @skipped.push(Warning { line_number, text: line.text, reason })
+  }
+}
+
+fn read_lines(plan: Plan, text: Str) -> List<Line> {
+  lines = text.lines()
+  List.filled_by(lines.size, index => {
+    line = lines[index].trim()
+    has_newline = index + 1 < lines.size or text.ends_with("\n")
+    Line {
+      text: line,
+      meaning: meaning_of(plan, line, has_newline) catch e { :unreadable(e.reason) },
+    }
+  })
+}
+
+fn meaning_of(plan: Plan, line: Str, has_newline: Bool) -> Meaning {
+  if line.is_empty() or line.starts_with("#") { return :nothing }
+  if not has_newline {
+    fail Unreadable { reason: "it doesn't end in a newline yet" }
+  }
+
+  if line.ends_with(cut_off_mark) { fail Unreadable { reason: "it was never finished" } }
+  if line.strip_prefix("undo ") is some(original) { return :undoes(parse_entry(plan, original)) }
+  :happened(parse_entry(plan, line))
+}
+
 fn parse_entry(plan: Plan, line: Str) -> Entry {
+  // A line that's dated on or after the plan's day means what the rest of its words do.
+  claim if line.words().list() returns all {
+    if all is [day, clock, ..]
+        and time.Date.parse(day) is some(date)
+        and not date.is_before(plan.day)
+        and minutes.parse_time_of_day(clock) is some(minute)
+        and parse_event(plan, all[2..]) returns event {
+      succeeds and result.event == event and result.at == minutes.on_date(plan.day, date, minute)
+    } else {
+      fails
+    }
+  }
+
   words = line.words().list()
   if words is [day, clock, ..]
       and time.Date.parse(day) is some(date)
@@ -70,6 +136,19 @@ fn parse_entry(plan: Plan, line: Str) -> Entry {
 }
 
 fn parse_event(plan: Plan, words: [Str]) -> Event {
+  // A check-in is always read, and takes each of the plan's rooms that its first word names.
+  claim if words is ["checked-in", numbers, ..] {
+    succeeds and result is :checked_in(check_in) and takes_all(plan, check_in, numbers)
+  }
+
+  // A room passes or fails just when a line says so.
+  claim every room: RoomId {
+    (succeeds and result == :inspected(room))
+        == (words is ["inspected", number] and plan.find_room(number) == room)
+      and (succeeds and result == :failed(room))
+        == (words is ["failed", number] and plan.find_room(number) == room)
+  }
+
   match words {
     ["departed", room] => :departed(known_room(plan, room))
     ["started", room] => :started(known_room(plan, room), none)
@@ -88,11 +167,25 @@ fn parse_event(plan: Plan, words: [Str]) -> Event {
   }
 }
 
+spec fn takes_all(plan: Plan, check_in: CheckIn, numbers: Str) -> Bool {
+  every number in numbers.split('+') {
+    if not number.is_empty() and plan.find_room(number) is some(room) { check_in.rooms.has(room) }
+  }
+}
+
 // This can't fail, since setting the line aside would offer its rooms to somebody else.
 fn parse_check_in(plan: Plan, words: [Str]) -> CheckIn {
+  claim if words.first() is some(numbers) { takes_all(plan, result, numbers) }
+  claim result.party == plan.find_party(result.name)
+
   name_start = count_room_words(plan, words)
-  listed = words[..name_start].join("")
-  numbers = listed.split('+').filter(number => not number.is_empty())
+  numbers = words[..name_start]
+    .flat_map(word => word.split('+').list())
+    .filter(number => not number.is_empty())
+  prove if words.first() is some(first) {
+    every number in first.split('+') { number.is_empty() or numbers.has(number) }
+  }
+
   name = words[name_start..].join(" ")
   CheckIn {
     rooms: numbers.filter_map(number => plan.find_room(number)),
@@ -106,6 +199,8 @@ fn parse_check_in(plan: Plan, words: [Str]) -> CheckIn {
 
 // The + between rooms may have spaces around it, unless it begins a guest's name.
 fn count_room_words(plan: Plan, words: [Str]) -> Size {
+  claim min(1, words.size) <= result <= words.size
+
   for count in 1..words.size {
     is_joined = words[count - 1].ends_with("+") or words[count].starts_with("+")
     if not is_joined or plan.find_party(words[count..].join(" ")) is not none { return count }
