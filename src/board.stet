@@ -4,7 +4,7 @@ import ./forecast { Forecast, Wait }
 import ./house { Entry, House }
 import ./log_file { Journal, Record, Warning }
 import ./minutes { Minute }
-import ./plan { Party, PartyId, Plan }
+import ./plan { Party, PartyId, Plan, RoomId }
 
 pub type Board {
   pub readonly plan: Plan,
@@ -20,6 +20,26 @@ pub type Board {
 pub data Outlook { parties: List<PartyId>, waits: List<Wait> }
 
 pub fn Board.new(take plan: Plan, journal: Journal, now: Minute) -> Board {
+  // So all that's claimed of a forecast is true of the board, for the entries that count.
+  claim identical(result.plan, old plan)
+  claim identical(result.forecast, Forecast(old plan, counted(journal.records, now), now))
+  claim result.ranked == result.forecast.worst_first()
+
+  // Whatever the clock says, a party is off the board just when a line checks it in.
+  claim every party in 0..result.plan.parties.size {
+    result.outlook().parties.has(party)
+      == not any record in journal.records { house.checks_in(record.entry.event, party) }
+  }
+
+  // Whatever the clock says, a room isn't promised between a check-in and a departure.
+  claim every promise in result.forecast.given.promises {
+    every room: RoomId {
+      if promise is some(offer) and offer.rooms.has(room) { is_vacated(journal.records, room) }
+    }
+  } by {
+    no_check_in_is_left_out(journal.records, now, room)
+  }
+
   past = journal.records.filter(record => has_happened(record.entry, now))
   forecast = Forecast(plan, past.map(record => record.entry), now)
 
@@ -41,6 +61,29 @@ pub fn Board.new(take plan: Plan, journal: Journal, now: Minute) -> Board {
   doubts =
     history.filter_map(record => warning(plan, record, try log_file.doubt(record.entry.event)))
   Board { ranked: forecast.worst_first(), plan, forecast, history, skipped, doubts }
+}
+
+spec fn counted(records: [Record], now: Minute) -> [Entry] {
+  records
+    .filter(record => record.entry.at <= now or record.entry.event is :checked_in(_) | :failed(_))
+    .map(record => record.entry)
+}
+
+// Whether each check-in to the room is followed by a departure from it.
+spec fn is_vacated(records: [Record], room: RoomId) -> Bool {
+  every at, record in records {
+    if record.entry.event is :checked_in(check_in) and check_in.rooms.has(room) {
+      any later in records[at + 1..] { later.entry.event == :departed(room) }
+    }
+  }
+}
+
+proof fn no_check_in_is_left_out(records: [Record], now: Minute, room: RoomId) {
+  claim house.is_let(counted(records, now), room) or is_vacated(records, room)
+
+  if not records.is_empty() {
+    no_check_in_is_left_out(records[..records.size - 1], now, room)
+  }
 }
 
 // A clock that's set back mustn't free a room that has been let, or has failed its inspection.

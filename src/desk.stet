@@ -135,6 +135,7 @@ fn Desk.append(edit self, action: Action) -> Text {
 // The line is drafted under the log's lock, so it takes account of what other boards have done.
 fn Desk.append_to_file(edit self, action: Action) -> Text {
   claim if succeeds { is_saved(result) }
+  claim before io.Appender.add(_, _) { Desk.draft(_, action) returned _ }
   claim before io.Appender.sync(_) { io.Appender.add returned _ }
   claim io.Appender.add.calls.size <= 1
 
@@ -155,6 +156,10 @@ spec fn is_saved(line: Str) -> Bool {
 }
 
 fn Desk.draft(self, action: Action) -> Draft {
+  claim if succeeds and action is :record(:checked_in(check_in)) {
+    every room in check_in.rooms { @board.house().rooms.get(room) is some(:ready(_)) }
+  }
+
   match action {
     :record(event) => @draft_event(event)
     :follow(moves, promised) => {
@@ -202,6 +207,13 @@ fn Desk.update(edit self, take inputs: Inputs) {
 }
 
 fn Inputs.board(self, mode: Mode) -> Board {
+  // Only a rehearsal leaves out any of the log.
+  claim if mode is :live(_) {
+    identical(result, Board(@plan, log_file.parse(@plan, @log), result.now()))
+  }
+
+  claim @clock <= result.now() <= @clock + 5
+
   var journal = log_file.parse(@plan, @log)
   if mode is :rehearsal(_) { journal.records.retain(record => record.entry.at <= @clock) }
   Board(@plan, journal, caught_up(@clock, journal))

@@ -89,9 +89,11 @@ pub spec fn is_ready(plan: Plan, entries: [Entry], room: RoomId) -> Bool {
 }
 
 pub spec fn has_checked_in(entries: [Entry], party: Int) -> Bool {
-  any entry in entries {
-    entry.event is :checked_in(check_in) and check_in.party is some(named) and named == party
-  }
+  any entry in entries { checks_in(entry.event, party) }
+}
+
+pub spec fn checks_in(event: Event, party: Int) -> Bool {
+  event is :checked_in(check_in) and check_in.party is some(named) and named == party
 }
 
 // When the party was first seen in the lobby.
