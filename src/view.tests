@@ -1,6 +1,8 @@
 // These drive the view through a rehearsal of the example hotel.
 import system { FakeDisk }
 import ./desk { Sources }
+import ./helpers { plan_text }
+import ./plain_days { Day }
 
 const example_plan: [u8] = embed "../example/plan.txt"
 const example_log: [u8] = embed "../example/log.txt"
@@ -43,5 +45,62 @@ test "whatever keys are pressed, no room is shown as ready unless i was one" (ch
   for choice in choices.first_items(12) {
     session.send_keys(keys[choice % keys.size])
     expect not render(edit session, edit app).words().has("ready")
+  }
+}
+
+// Returns the lines that the page shows for a day, with runs of spaces as one.
+fn page_of(day: Day, page: Page) -> List<Text> {
+  var app = rehearse(plan_text(plain_days.plan), day.log), session = ui.Session.new((100, 30))
+  app.page = page
+  render(edit session, edit app).lines().map(line => line.words().list().join(" "))
+}
+
+test "the rooms page agrees with a plain model of the day" (seed: Int) {
+  day = Day(seed)
+  lines = page_of(day, :rooms)
+  for room, state in day.rooms {
+    row = lines.first_where(line => line.starts_with("{room + 1} ") and not line.contains("Rooms"))
+      else panic("a room is missing")
+    expect row.words().has("ready") == (state is :passed)
+    expect row.contains("checked in") == (state is :let)
+    expect row.contains("occupied") == (state is :slept_in)
+    expect row.has('~') or state is :passed | :let or row.contains("on no list")
+  }
+}
+
+// A row of the arrivals page, such as "25 min Fam 13:00 king + twin 1+2 ~13:25".
+data Arrival { name: Text, wait: Int?, rooms: List<Int> = [], ready: Int? = none }
+
+fn arrival_in(line: Str) -> Arrival? {
+  words = line.words().list()
+  match words {
+    ["no", "room", name, ..] => Arrival { name, wait: none }
+    [length, "min" | "wait", name, ..] => Arrival {
+      name,
+      wait: if length == "no" { 0 } else { try length.to_int() },
+      rooms: words[words.size - 2].split('+').filter_map(number => number.to_int()),
+      ready: minutes.parse(words[words.size - 1].trim_prefix("~")),
+    }
+    else => none
+  }
+}
+
+test "the arrivals page keeps the rules, by a plain model of the day" (seed: Int) {
+  day = Day(seed)
+  rows = page_of(day, :arrivals).filter_map(line => arrival_in(line))
+  promised = rows.flat_map(row => row.rooms)
+  expect Set.of(promised).size == promised.size
+  expect promised.all(room => day.rooms[room - 1] is not :let)
+  expect rows.map(row => row.wait else Int.max_value()).reversed().is_sorted()
+  expect rows.size == plain_days.guests.count(((name, _)) => not day.housed.has(name))
+
+  for (name, expected) in plain_days.guests {
+    if day.housed.has(name) { continue }
+    row = rows.first_where(shown => shown.name == name) else panic("a guest is missing")
+    wait = row.wait else continue
+    due = if day.arrived.has(name) { 720 } else { max(expected, 720) }
+    expect wait == max((row.ready else 720) - due, 0)
+    expect (row.ready is none) == row.rooms.all(room => day.rooms[room - 1] is :passed)
+    expect if name == "Fam" { row.rooms == [1, 2] } else { row.rooms.size == 1 }
   }
 }

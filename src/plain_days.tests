@@ -1,0 +1,81 @@
+// Random mornings as the text of a log, and a plain model of what each leaves behind. The model
+// uses none of the program's code.
+import random
+
+// Rooms 1 and 2 connect, and 1 to 3 were slept in. Room 6 is on no list.
+pub const plan = """
+  room 1 out 11:00: king; room 2 out 12:30: twin; room 3 out 11:00: king
+  room 4: twin; room 5: king; room 6: twin
+  connect 1 2; attendant Ana: 1 2 3; attendant Bo: 4 5
+  guest 11:30 Lee: any; guest 12:10 Kim: king; guest 12:10 Ray: any; guest 13:00 Fam: king + twin
+  """
+
+pub const guests: List<(Text, Int)> = [("Lee", 690), ("Kim", 730), ("Ray", 730), ("Fam", 780)]
+
+pub type State = slept_in | empty | passed | let
+
+pub data Day {
+  log: Text = "",
+  rooms: List<State> = [:slept_in, :slept_in, :slept_in, :empty, :empty, :empty],
+  arrived: Set<Text> = Set(),
+  housed: Set<Text> = Set(),
+}
+
+// The lines are out of order, and some are undone or have a slip in them.
+pub fn Day.new(seed: Int) -> Day {
+  var rng = random.new(seed), day = Day {}, lines = List<Text>()
+  for minute in 0..rng.below(25) {
+    var next = copy day
+    line = "2027-06-01 11:{minute.zero_pad(2)} {next.step(edit rng)}\n"
+    if rng.below(8) == 0 {
+      lines.push("{line}undo {line}")
+    } else {
+      lines.push(line)
+      day = next
+    }
+  }
+
+  rng.shuffle(edit lines)
+  Day { ..day, log: lines.join("") }
+}
+
+fn Day.step(edit self, edit rng: random.Rng) -> Text {
+  (room, guest) = (rng.below(6), guests[rng.below(4)].0)
+  is_empty = @rooms[room] is :empty | :passed
+  match rng.below(14) {
+    0..=2 => {
+      @rooms[room] = :empty
+      "departed {room + 1}"
+    }
+    3..=4 => {
+      if @rooms[room] is not :let { @rooms[room] = :empty }
+      "started {room + 1}"
+    }
+    5..=9 => {
+      if is_empty { @rooms[room] = :passed }
+      "inspected {room + 1}"
+    }
+    10 => {
+      if is_empty { @rooms[room] = :empty }
+      "failed {room + 1}"
+    }
+    11 => {
+      @arrived.add(guest)
+      "arrived {guest}"
+    }
+    else => @check_in(room, if rng.below(2) == 0 { guest } else { "Walker" }, edit rng)
+  }
+}
+
+fn Day.check_in(edit self, room: Int, name: Str, edit rng: random.Rng) -> Text {
+  @rooms[room] = :let
+  @housed.add(name)
+  match rng.below(4) {
+    0 => "checked-in 999+{room + 1} {name}"
+    1 => {
+      @rooms[1] = :let
+      "checked-in {room + 1} + 2 {name}"
+    }
+    else => "checked-in {room + 1} {name}"
+  }
+}
