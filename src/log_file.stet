@@ -82,6 +82,14 @@ fn Journal.add(edit self, line: Line, line_number: Int) {
 }
 
 fn read_lines(plan: Plan, text: Str) -> List<Line> {
+  // Only a blank line or a comment is passed over, and an entry is what its own line says.
+  claim result.size == text.lines().size
+  claim every index, line in result {
+    line.text == text.lines()[index].trim()
+      and (line.meaning is :nothing) == (line.text.is_empty() or line.text.starts_with("#"))
+      and if line.meaning is :happened(entry) { parse_entry(plan, line.text) == entry }
+  }
+
   lines = text.lines()
   List.filled_by(lines.size, index => {
     line = lines[index].trim()
