@@ -44,10 +44,6 @@ pub fn Allocation.new(market: Market) -> Allocation {
   }
 }
 
-pub fn Allocation.are_free(self, rooms: Rooms) -> Bool {
-  @holders[rooms.first] is none and not (rooms.second is some(room) and @holders[room] is not none)
-}
-
 spec fn Allocation.has_free(self, rooms: Rooms) -> Bool {
   every room: RoomId {
     if rooms.has(room) { @holders.get(room) is not some(some(_)) }

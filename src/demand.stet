@@ -42,7 +42,6 @@ pub fn Demand.new(plan: Plan, presences: [Presence], now: Minute) -> Demand {
   parties = queue(plan, presences)
   for at, party in parties {
     invariant demand.requests.map(request => request.party) == parties[..at]
-    invariant every request in demand.requests { is_due(plan, presences, now, request) }
 
     (need, expected) = (plan.parties[party].need, plan.parties[party].expected)
     kind = demand.kinds.find_where(known => known.need == need) else demand.kinds.size

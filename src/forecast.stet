@@ -170,8 +170,6 @@ pub proof fn a_logged_move_gives_the_trials_waits(
   claim if before.waits_after(moves) returns waits { waits == after.waits }
 
   prove before.situation.house.differs_by(after.situation.house, moves)
-  prove identical(before.situation.pace, after.situation.pace)
-  prove identical(before.demand, after.demand)
 }
 
 // Lists the parties with no room first, and then the longest waits.

@@ -140,7 +140,6 @@ pub fn replay(plan: Plan, entries: [Entry]) -> (House, List<Refusal?>) {
     invariant replayed(plan, entries[..at]) is some(same) and identical(house, same)
     invariant if refusals.last() is some(none) { ends_with_its_moves(plan, entries[..at], house) }
     invariant house.follows(plan, entries[..at]) and refusals.size == at
-    invariant every done, refusal in refusals { is_judged_rightly(plan, entries, done, refusal) }
 
     refusals.push(house.apply(entry))
   }

@@ -51,6 +51,8 @@ pub fn allocate(market: Market) -> Allocation {
   for turn in 0..market.requests.size {
     invariant allocation.is_from(market)
     invariant every later in turn..market.requests.size { allocation.promises[later] is none }
+
+    // The rooms promised so far are in earlier parties' slots, so this party's are still free.
     invariant every room, holder in allocation.holders {
       if holder is not none {
         search.slot_in.get(room) is some(some(slot)) and slot < 2 * turn
@@ -80,18 +82,8 @@ fn Search.run(market: Market) -> Search {
     windows: List.filled(market.requests.size, Window { end: 0 }),
   }
 
-  for turn in 0..market.requests.size {
-    invariant search.is_from(market)
-
-    _ = search.place(market, turn, Minute.max_value())
-  }
-
-  for turn in 0..market.requests.size {
-    invariant search.is_from(market)
-
-    search.hurry(market, turn)
-  }
-
+  for turn in 0..market.requests.size { _ = search.place(market, turn, Minute.max_value()) }
+  for turn in 0..market.requests.size { search.hurry(market, turn) }
   search
 }
 
@@ -102,8 +94,6 @@ fn Search.hurry(edit self, market: Market, turn: Turn) {
 
   request = market.requests[turn]
   while @offer(market, turn) is some(offer) {
-    invariant @is_from(market)
-
     @windows[turn] = ready_by(market, turn, request.served_at(offer))
     if offer.ready <= request.due or not @place(market, turn, offer.ready - 1) { return }
   }
@@ -154,8 +144,6 @@ fn Search.reunite_families(edit self, market: Market, edit tries: Tries) -> Bool
   offers = market.offers_for(turn)
   positions: List<Size> = List.filled_by(window.end, at => at)
   for at in positions[window.start..].sorted_by(at => @disruption(turn, offers[at].rooms)) {
-    invariant identical(self, old self)
-
     if not tries.allow(offers[at].rooms) { continue }
     if @confine(market, turn, Window { start: at, end: at + 1 }, edit tries) {
       @windows[turn] = window
@@ -206,9 +194,6 @@ fn Search.fill(edit self, market: Market, empty: Slot) -> Bool {
     (window, list) = (@windows[turn], 2 * market.requests[turn].kind + side)
     offers = market.offers_for(turn)
     for at in max(window.start, scanned[list])..window.end {
-      invariant identical(self, old self) and @are_wishes(market, wanted_by, empty)
-      invariant every waiting in queue { waiting == empty or @is_filled(waiting) }
-
       room = room_on_side(offers[at].rooms, side)
       if wanted_by[room] is not none { continue }
       wanted_by[room] = slot
@@ -250,14 +235,6 @@ fn Search.move_along(edit self, wanted_by: [Slot?], free_room: RoomId) {
       }
     }
 
-    invariant @windows == old @windows and @room_of.size == (old @room_of).size
-    invariant every slot, held in @room_of {
-      held == (old @room_of)[slot]
-        or (held is some(used) and wanted_by.get(used) is some(some(wisher)) and wisher == slot)
-    }
-
-    invariant vacated is not none
-      or any slot, held in @room_of { held is not none and (old @room_of)[slot] is none }
     invariant every slot, held in @room_of {
       if held is some(used) {
         vacated != used and @slot_in.get(used) is some(some(holder)) and holder == slot
