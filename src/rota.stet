@@ -44,6 +44,11 @@ pub fn Rota.put_first(edit self, job: Job) {
 
 // Moves a room, which needn't be on a list yet. Returns false if there's no such place.
 fn Rota.apply(edit self, move: Move) -> Bool {
+  // It's only refused if the room to go before isn't another listed one.
+  claim result
+    == if move.place is :before(next) { next != move.room and (old self).has(next) } else { true }
+  claim if result { @has_made(move) }
+
   // The room is then listed once, and every other room keeps its attendant and its order.
   claim if result { @jobs.count(job => job.room == move.room) == 1 } else { @jobs == old @jobs }
   claim @jobs.filter(job => job.room != move.room)
@@ -62,10 +67,21 @@ fn Rota.apply(edit self, move: Move) -> Bool {
   true
 }
 
+spec fn Rota.has_made(self, move: Move) -> Bool {
+  match move.place {
+    :end_of(attendant) => @jobs.last() == Job { room: move.room, attendant }
+    :before(next) => any at in 1..@jobs.size {
+      @jobs[at].room == next
+        and @jobs[at - 1] == Job { room: move.room, attendant: @jobs[at].attendant }
+    }
+  }
+}
+
 // Returns none unless all the moves can be made.
 pub fn Rota.after(self, moves: [Move]) -> Rota? {
   claim if result is some(changed) {
-    every job in @jobs { changed.has(job.room) }
+    (every job in @jobs { changed.has(job.room) })
+      and if moves.last() is some(last) { changed.has_made(last) }
   }
 
   var changed = copy self
