@@ -90,6 +90,16 @@ fn read_lines(plan: Plan, text: Str) -> List<Line> {
       and if line.meaning is :happened(entry) { parse_entry(plan, line.text) == entry }
   }
 
+  // A finished line that reads as an entry is never set aside.
+  claim every index, line in result {
+    if line.meaning is :unreadable(_) {
+      (index == result.size - 1 and not text.ends_with("\n"))
+        or line.text.ends_with(cut_off_mark)
+        or line.text.starts_with("undo ")
+        or parse_entry(plan, line.text) fails
+    }
+  }
+
   lines = text.lines()
   List.filled_by(lines.size, index => {
     line = lines[index].trim()
