@@ -6,6 +6,8 @@
 - "Equally early" is read from the guest's side: two rooms that are both ready by the time a guest comes are equally early.
 - The spec doesn't say who goes first. Having a room at all comes before anybody's wait, and after that it's first come, first served.
 - Rooms whose guests stay on aren't in the plan. Time spent on them only shows as a slower pace. Should the lists hold them?
+- A check-in to a room that isn't in the plan takes its party off the board. If the number was a slip, the room that they're really in is still offered until the line is corrected. Should they keep their promised room meanwhile?
+- Only a finished check-in is believed in part. A last line with no newline, a start by somebody who isn't in the plan, or a failure with a remark after it is skipped with a warning, so its room may still show as ready. Should such a line hold the room back?
 
 ## Rules that must always hold
 1. No room is promised to two parties, or promised once somebody has checked in to it.
