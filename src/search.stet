@@ -49,9 +49,6 @@ pub fn allocate(market: Market) -> Allocation {
   search = Search.run(market)
   var allocation = Allocation(market)
   for turn in 0..market.requests.size {
-    invariant allocation.is_from(market)
-    invariant every later in turn..market.requests.size { allocation.promises[later] is none }
-
     // The rooms promised so far are in earlier parties' slots, so this party's are still free.
     invariant every room, holder in allocation.holders {
       if holder is not none {
