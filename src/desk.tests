@@ -207,3 +207,17 @@ test "a board that's opened after a suggestion was applied shows the waits that 
 
   expect applied > 15
 }
+
+test "a room isn't let after a line about it that can't be read" {
+  write(
+    "log",
+    log_text("11:00 inspected 1") + each(
+      log_text("11:30 failed 1 hair in the bath"),
+      log_text("11:30 started 1 Temp"),
+      log_text("11:30 checked-in 1 Smith").trim(),
+      log_text("11:30 checked-in 9 1 Smiths"),
+      "11:30 failed 1\n",
+    ),
+  )
+  expect not tries_check_in(open_at_noon(), 0)
+}
