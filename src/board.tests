@@ -1,0 +1,49 @@
+import random
+import ./helpers { at, hotel, log_text }
+
+const three_rooms = "room 11:; room A-2:; room 30:; guest 12:00 X: any; guest 12:00 Y: any"
+
+// Each of these means that room A-2 mustn't be let.
+const withdrawals = [
+  "failed A-2",
+  "started A-2",
+  "departed a-2",
+  "checked-in A-2 Smith",
+  "checked-in 99 + A-2 Smiths",
+]
+
+// Spoils a line as a typist or a full disk might, but leaves its room's number in it.
+fn spoiled(line: Str, edit rng: random.Rng) -> Text {
+  var words = line.words().map(word => "{word}")
+  for _ in 0..rng.below(3) {
+    place = rng.below(words.size)
+    is_room = words[place].lower_ascii().contains("a-2")
+    match rng.below(5) {
+      0 => words.insert(place + 1, ["again", "room", "and", "99"][rng.below(4)])
+      1 => words[place] = words[place].upper_ascii()
+      2 => words.swap(place, rng.below(words.size))
+      3 if not is_room => _ = words.remove(place)
+      else => words[place].add([",", ".", ":", "/99"][rng.below(4)])
+    }
+  }
+
+  words.join(" ") + ["\n", "\n", "", " [cut off]\n"][rng.below(4)]
+}
+
+fn board_after(log: Str) -> Board {
+  plan = hotel(three_rooms)
+  morning = log_text("10:00 inspected A-2; 9:00 inspected 11; 9:00 inspected 30")
+  Board(plan, log_file.parse(plan, morning + log), at("12:00"))
+}
+
+fn Board.ready_rooms(self) -> List<Bool> { @house().rooms.map(status => status is :ready(_)) }
+
+test "however a line that withdraws a room is spoiled, just that room is withdrawn" {
+  var rng = random.new(1)
+  for _ in 0..2000 {
+    line = spoiled("2027-06-01 11:30 {withdrawals[rng.below(withdrawals.size)]}", edit rng)
+    board = board_after(line)
+    expect (line, board.ready_rooms()) == (line, [true, false, true])
+    expect board.forecast.given.holders[1] is none
+  }
+}
