@@ -7,12 +7,12 @@
 - The spec doesn't say who goes first. Having a room at all comes before anybody's wait, and after that it's first come, first served.
 - Rooms whose guests stay on aren't in the plan. Time spent on them only shows as a slower pace. Should the lists hold them?
 - A check-in to a room that isn't in the plan takes its party off the board. If the number was a slip, the room that they're really in is still offered until the line is corrected. Should they keep their promised room meanwhile?
-- Only a finished check-in is believed in part. A last line with no newline, a start by somebody who isn't in the plan, or a failure with a remark after it is skipped with a warning, so its room may still show as ready. Should such a line hold the room back?
+- A failure with a remark after it, or a start by somebody who isn't in the plan, is skipped and holds its room. Should the log allow those?
 
 ## Rules that must always hold
 1. No room is promised to two parties, or promised once somebody has checked in to it.
 2. Guests only get rooms that have what they need. A family that needs connecting rooms gets two with a door between them, and waits for both.
-3. A room is never shown as ready before it has passed inspection.
+3. A room is never shown as ready before it has passed inspection, or if a line that can't be read has mentioned it since.
 4. A flexible guest never takes the only room that suits another if an equally early alternative exists.
 5. A suggested change shortens the wait by as much as it says, and drops no room from the lists.
 6. The longest waits are at the top, and no expected guest is missing from the board.
@@ -33,6 +33,7 @@
 - A check-in in the log is believed, even for a walk-in or a room that wasn't ready. If it names a room that isn't in the plan, or no guest, the rest of it counts and the board asks for it to be corrected. The `+` between its rooms may have spaces around it.
 - Of the changes that it finds for a wait, the board suggests the one with the least waiting for everybody. It may delay others, and says so.
 - A plan with a mistake stops the board from starting. If a file goes bad later, the board keeps its last good copy and warns that it's out of date.
-- A log line is skipped, with a warning, if it's unreadable, impossible, unfinished, from before the plan's day, or over 5 minutes ahead of the clock. One that's less far ahead moves the board's clock up to it. A check-in or a failed inspection counts at once, however far ahead it's dated.
+- A log line is skipped, with a warning, if it's unreadable, impossible, unfinished, from before the plan's day, or over 5 minutes ahead of the clock. One that's less far ahead moves the board's clock up to it. A check-in, a failed inspection or a hold counts at once, however far ahead it's dated.
+- A ready room is held if its number is in a line that's unreadable or unfinished, or in a walk-in's name, as in `checked-in 101 102 Smith`. It's promised to nobody until the line is corrected or the room is inspected again. A line with no usable time counts as coming after the inspections above it.
 - A key is refused if its line would be skipped, as it would before the plan's day, or overridden by a line that's dated later. `a` is refused if the waits wouldn't be as suggested, as when the log or the minute has just changed.
 - `u` only undoes what was keyed in since this board started.

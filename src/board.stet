@@ -46,7 +46,8 @@ pub fn Board.new(take plan: Plan, journal: Journal, now: Minute) -> Board {
   var history = List<Record>(), skipped = journal.skipped
   for at, record in past {
     match forecast.refusals[at] {
-      none => history.push(record)
+      // An unclear entry's line is already among the skipped ones.
+      none => if record.entry.event is not :unclear(_) { history.push(record) }
       some(refusal) => skipped.push(warning(plan, record, refusal.message))
     }
   }
@@ -58,14 +59,18 @@ pub fn Board.new(take plan: Plan, journal: Journal, now: Minute) -> Board {
   }
 
   skipped.sort_by(line => line.line_number)
-  doubts =
-    history.filter_map(record => warning(plan, record, try log_file.doubt(record.entry.event)))
+  doubts = history.filter_map(
+    record => warning(plan, record, try log_file.doubt(plan, record.entry.event))
+  )
   Board { ranked: forecast.worst_first(), plan, forecast, history, skipped, doubts }
 }
 
 spec fn counted(records: [Record], now: Minute) -> [Entry] {
   records
-    .filter(record => record.entry.at <= now or record.entry.event is :checked_in(_) | :failed(_))
+    .filter(
+      record => record.entry.at <= now
+        or record.entry.event is :checked_in(_) | :failed(_) | :unclear(_)
+    )
     .map(record => record.entry)
 }
 
@@ -86,9 +91,9 @@ proof fn no_check_in_is_left_out(records: [Record], now: Minute, room: RoomId) {
   }
 }
 
-// A clock that's set back mustn't free a room that has been let, or has failed its inspection.
+// A clock that's set back mustn't free a room that has been let, has failed or is held.
 fn has_happened(entry: Entry, now: Minute) -> Bool {
-  entry.at <= now or entry.event is :checked_in(_) | :failed(_)
+  entry.at <= now or entry.event is :checked_in(_) | :failed(_) | :unclear(_)
 }
 
 fn warning(plan: Plan, record: Record, reason: Str) -> Warning {

@@ -1,5 +1,5 @@
 import random
-import ./helpers { at, hotel, log_text }
+import ./helpers { at, board_at_noon, hotel, log_text }
 
 const three_rooms = "room 11:; room A-2:; room 30:; guest 12:00 X: any; guest 12:00 Y: any"
 
@@ -46,4 +46,26 @@ test "however a line that withdraws a room is spoiled, just that room is withdra
     expect (line, board.ready_rooms()) == (line, [true, false, true])
     expect board.forecast.given.holders[1] is none
   }
+}
+
+test "a held room is ready again once it's inspected, unless the bad line is dated later" {
+  (line, is_ready) = each(
+    ("2027-06-01 11:30 failed A-2 hair", true),
+    ("2026-06-01 11:30 failed A-2", true),
+    ("failed A-2", true),
+    ("2027-06-01 11:50 failed A-2 hair", false),
+    ("2027-06-01 13:00 failed A-2 hair", false),
+  )
+  expect board_after("{line}\n").house().rooms[1] == :held
+  expect board_after("{line}\n{log_text("11:40 inspected A-2")}").ready_rooms()
+    == [true, is_ready, true]
+}
+
+test "a room isn't held for a longer number, or for an expected guest's name" {
+  expect board_after(log_text("11:30 failed 110 A-22 130")).ready_rooms() == [true, true, true]
+  noon = board_at_noon(
+    "room 1:; room 2:; guest 12:00 Party of 2: any",
+    "11:00 inspected 2; 11:30 checked-in 1 Party of 2",
+  )
+  expect noon.ready_rooms() == [false, true] and noon.doubts.is_empty()
 }

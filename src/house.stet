@@ -11,13 +11,16 @@ pub type Event =
   | arrived(PartyId)
   | checked_in(CheckIn)
   | moved(List<Move>)
+  | unclear(List<RoomId>)  // a line that can't be read mentions these rooms
 
-// `party` is none for a walk-in. `unknown_rooms` has any numbers that aren't in the plan.
+// `party` is none for a walk-in. `unknown_rooms` has any numbers that aren't in the plan, and
+// `unclear_rooms` any rooms that are mentioned in those, or in a walk-in's name.
 pub data CheckIn {
   rooms: List<RoomId>,
   name: Text,
   party: PartyId?,
   unknown_rooms: List<Text> = [],
+  unclear_rooms: List<RoomId> = [],
 }
 
 pub data Entry { at: Minute, event: Event }
@@ -29,6 +32,7 @@ pub type Status =
   | cleaning(attendant: AttendantId?, since: Minute)
   | cleaned(attendant: AttendantId?, since: Minute)
   | ready(since: Minute)
+  | held  // It was ready, but something unclear has happened since.
   | taken(name: Text)
 
 pub type Presence = expected | in_lobby(since: Minute) | checked_in
@@ -58,7 +62,7 @@ pub type House {
 pub spec fn has_passed(entries: [Entry], room: RoomId) -> Bool {
   last = entries.last() else return false
   if is_about(last.event, room) { return last.event is :inspected(_) }
-  has_passed(entries[..entries.size - 1], room)
+  not puts_in_doubt(last.event, room) and has_passed(entries[..entries.size - 1], room)
 }
 
 // Whether somebody has checked in to the room, and hasn't left.
@@ -110,7 +114,7 @@ pub proof fn an_accepted_inspection_lasts(plan: Plan, entries: [Entry]) {
   claim every at, entry in entries {
     if entry.event is :inspected(room)
         and not is_occupied(plan, entries[..at], room)
-        and not entries[at + 1..].any(later => is_about(later.event, room)) {
+        and not entries[at + 1..].any(later => may_be_about(later.event, room)) {
       is_ready(plan, entries, room)
     }
   }
@@ -124,8 +128,20 @@ pub spec fn is_about(event: Event, room: RoomId) -> Bool {
   match event {
     :departed(named) | :started(named, _) | :inspected(named) | :failed(named) => named == room
     :checked_in(check_in) => check_in.rooms.has(room)
-    :arrived(_) | :moved(_) => false
+    :arrived(_) | :moved(_) | :unclear(_) => false
   }
+}
+
+pub spec fn puts_in_doubt(event: Event, room: RoomId) -> Bool {
+  match event {
+    :unclear(rooms) => rooms.has(room)
+    :checked_in(check_in) => check_in.unclear_rooms.has(room)
+    else => false
+  }
+}
+
+pub spec fn may_be_about(event: Event, room: RoomId) -> Bool {
+  is_about(event, room) or puts_in_doubt(event, room)
 }
 
 // Returns the house after these entries, and for each one the reason if it made no sense.
@@ -249,6 +265,7 @@ fn House.apply(edit self, entry: Entry) -> Refusal? {
     :arrived(party) => @parties[party] = :in_lobby(entry.at)
     :checked_in(check_in) => @check_in(check_in)
     :moved(moves) => @rota = @rota.after(moves) else panic("it would have been refused")
+    :unclear(rooms) => @hold(rooms)
   }
 
   none
@@ -256,7 +273,7 @@ fn House.apply(edit self, entry: Entry) -> Refusal? {
 
 spec fn is_step(before: Status, after: Status, event: Event, room: RoomId) -> Bool {
   if not is_about(event, room) {
-    return (after is :ready(_)) == (before is :ready(_))
+    return (after is :ready(_)) == (before is :ready(_) and not puts_in_doubt(event, room))
       and (after is :taken(_)) == (before is :taken(_))
       and (after is :occupied(_)) == (before is :occupied(_))
   }
@@ -327,7 +344,24 @@ fn House.check_in(edit self, check_in: CheckIn) {
     @close(room, :taken(check_in.name))
   }
 
+  @hold(check_in.unclear_rooms)
   if check_in.party is some(party) { @parties[party] = :checked_in }
+}
+
+// A room that isn't ready is left alone, since it has an inspection to come anyway.
+fn House.hold(edit self, rooms: [RoomId]) {
+  for at, room in rooms {
+    invariant every id, status in @rooms {
+      status
+        == if rooms[..at].has(id) and (old @rooms)[id] is :ready(_) {
+          Status.held
+        } else {
+          (old @rooms)[id]
+        }
+    }
+
+    if @rooms[room] is :ready(_) { @rooms[room] = :held }
+  }
 }
 
 // Housekeeping has no more to do in this room.

@@ -1,7 +1,8 @@
 // Reads the log's text, and words new lines for it. README.md describes the format.
 import time
 import ./house { CheckIn, Entry, Event }
-import ./minutes
+import ./minutes { Minute }
+import ./mentions
 import ./plan { AttendantId, Plan, RoomId }
 import ./rota { Move }
 
@@ -21,7 +22,8 @@ type Meaning = nothing | happened(Entry) | undoes(Entry) | unreadable(reason: Te
 
 data Line { text: Text, meaning: Meaning }
 
-// A bad line is set aside, so that one slip at the desk doesn't stop the board.
+// A bad line is set aside, so that one slip at the desk doesn't stop the board. But it may have
+// meant that a room has failed or been let, so it leaves an unclear entry for those it mentions.
 pub fn parse(plan: Plan, text: Str) -> Journal {
   claim result.is_faithful_to(read_lines(plan, text)) and is_in_order(result.records)
 
@@ -33,7 +35,7 @@ pub fn parse(plan: Plan, text: Str) -> Journal {
       every earlier in journal.records[..later] { earlier.line_number < record.line_number }
     }
 
-    journal.add(line, index + 1)
+    journal.add(plan, line, index + 1)
   }
 
   journal.records.sort_by(record => record.entry.at)
@@ -43,7 +45,9 @@ pub fn parse(plan: Plan, text: Str) -> Journal {
 // Whether no entry is made up, and no line is left out unless it's undone or warned of.
 spec fn Journal.is_faithful_to(self, lines: [Line]) -> Bool {
   (every record in @records {
-    lines.get(record.line_number - 1) is some(line) and line.meaning == :happened(record.entry)
+    lines.get(record.line_number - 1) is some(line)
+      and (line.meaning == :happened(record.entry)
+        or (line.meaning is :unreadable(_) and record.entry.event is :unclear(_)))
   })
     and every index, line in lines {
       match line.meaning {
@@ -64,7 +68,7 @@ spec fn is_in_order(records: [Record]) -> Bool {
   }
 }
 
-fn Journal.add(edit self, line: Line, line_number: Int) {
+fn Journal.add(edit self, plan: Plan, line: Line, line_number: Int) {
   match line.meaning {
     :nothing => {}
     :happened(entry) => @records.push(Record { line_number, entry })
@@ -77,8 +81,44 @@ fn Journal.add(edit self, line: Line, line_number: Int) {
         reason: "there's no such line to undo",
       })
     }
-    :unreadable(reason) => @skipped.push(Warning { line_number, text: line.text, reason })
+    :unreadable(reason) => {
+      @skipped.push(Warning { line_number, text: line.text, reason })
+      if unclear_entry(plan, line.text, @records) is some(entry) {
+        @records.push(Record { line_number, entry })
+      }
+    }
   }
+}
+
+// A line with no usable time is taken to follow the inspections that are above it.
+fn unclear_entry(plan: Plan, line: Str, above: [Record]) -> Entry? {
+  stated = stated_time(plan, line)
+
+  // This saves searching the earlier days at the top of a long log.
+  if stated is none and above.is_empty() { return none }
+
+  rooms = mentions.rooms_in(plan, line)
+  if rooms.is_empty() { return none }
+  Entry { at: try (stated else last_inspection(above, rooms)), event: :unclear(rooms) }
+}
+
+fn stated_time(plan: Plan, line: Str) -> Minute? {
+  [day, clock, ..] = line.words().list() else return none
+  date = try time.Date.parse(day)
+  if date.is_before(plan.day) { return none }
+  minutes.on_date(plan.day, date, try minutes.parse_time_of_day(clock))
+}
+
+fn last_inspection(records: [Record], rooms: [RoomId]) -> Minute? {
+  records
+    .filter_map(record => {
+      if record.entry.event is :inspected(room) and rooms.has(room) {
+        some(record.entry.at)
+      } else {
+        none
+      }
+    })
+    .max()
 }
 
 fn read_lines(plan: Plan, text: Str) -> List<Line> {
@@ -205,12 +245,16 @@ fn parse_check_in(plan: Plan, words: [Str]) -> CheckIn {
   }
 
   name = words[name_start..].join(" ")
+  party = plan.find_party(name)
+
+  // Rooms that were joined by something other than a + end up in a number or in the name.
+  unknown_rooms = numbers.filter(number => plan.find_room(number) is none).map(number => "{number}")
+  leftovers = if party is none { unknown_rooms + [name] } else { unknown_rooms }
   CheckIn {
     rooms: numbers.filter_map(number => plan.find_room(number)),
-    unknown_rooms: numbers
-      .filter(number => plan.find_room(number) is none)
-      .map(number => "{number}"),
-    party: plan.find_party(name),
+    unclear_rooms: mentions.rooms_in(plan, leftovers.join(" ")),
+    unknown_rooms,
+    party,
     name,
   }
 }
@@ -228,9 +272,10 @@ fn count_room_words(plan: Plan, words: [Str]) -> Size {
 }
 
 // Says what's wrong with an event that's believed all the same.
-pub fn doubt(event: Event) -> Text? {
+pub fn doubt(plan: Plan, event: Event) -> Text? {
   :checked_in(check_in) = event else return none
   if check_in.unknown_rooms.first() is some(number) { return "the plan has no room {number}" }
+  if check_in.unclear_rooms.first() is some(room) { return "it also mentions {plan.number(room)}" }
   if check_in.rooms.is_empty() { return "it names no room" }
   if check_in.name.is_empty() { "it names no guest" } else { none }
 }
@@ -276,6 +321,7 @@ pub fn describe(plan: Plan, event: Event) -> Text {
     :arrived(party) => "arrived {plan.parties[party].name}"
     :checked_in(check_in) => describe_check_in(plan, check_in)
     :moved(moves) => "moved {moves.map(move => describe_move(plan, move)).join(" + ")}"
+    :unclear(_) => panic("an unclear line is shown as it was written")
   }
 }
 

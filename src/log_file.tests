@@ -37,7 +37,7 @@ test "an undo strikes out one line" {
 }
 
 test "half a line doesn't pass the wrong room" {
-  expect events("2027-01-08 12:00 inspected 10" + each("", " [cut off]\n")).is_empty()
+  expect events("2027-01-08 12:00 inspected 10" + each("", " [cut off]\n")) == [:unclear([0])]
 }
 
 test "a bad line is set aside with its reason, and the rest are read" {
@@ -53,13 +53,18 @@ test "a bad line is set aside with its reason, and the rest are read" {
   )
   journal = parse(hotel(), "# a comment\n{text}\n2027-01-08 12:00 departed 10\r\n")
   expect journal.skipped == [Warning { line_number: 2, text, reason }]
-  expect journal.records.map(record => record.line_number) == [3]
+  expect journal.records.map(record => (record.line_number, record.entry.event))
+    == if text.ends_with("started 10 Bo") {
+      [(2, Event.unclear([0])), (3, Event.departed(0))]
+    } else {
+      [(3, Event.departed(0))]
+    }
 }
 
 fn check_in(details: Str) -> (List<RoomId>, Bool, Text?) {
   [event] = events("2027-01-08 12:00 checked-in {details}\n") else panic("it was skipped")
   :checked_in(found) = event else panic("it isn't a check-in")
-  (found.rooms, found.party == 0, doubt(event))
+  (found.rooms, found.party == 0, doubt(hotel(), event))
 }
 
 test "a check-in with a slip in it still takes the rooms that it names" {

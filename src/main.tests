@@ -160,6 +160,16 @@ test "a room isn't offered again because its check-in also names an unknown one"
   })
 }
 
+test "a room that a check-in may have taken is held until it's inspected again" with scenarios {
+  scenarios.run(main, autostart: false, () => {
+    begin_day("11:00 inspected 101; 11:45 checked-in 102 101 Smiths")
+    board = open_board()
+    press(board, "4", "Line 2 counts, but it also mentions 101:")
+    press(board, "2", "101 king held, see page 4")
+    press(board, "i", "101 king inspected at 12:00 ready")
+  })
+}
+
 test "a rehearsal plays the log as its clock is moved, and writes nothing" with scenarios {
   scenarios.run(main, autostart: false, () => {
     begin_day("09:03 inspected 101")

@@ -24,6 +24,7 @@ pub fn for_status(status: Status) -> Style {
     :ready(_) => good
     :cleaning(_, _) | :cleaned(_, _) => caution
     :dirty | :occupied(_) => plain
+    :held => alarm
     :taken(_) => muted
   }
 }

@@ -31,13 +31,14 @@ pub fn status(state: Status) -> Text {
     :cleaning(_, since) => "cleaning since {minutes.show(since)}"
     :cleaned(_, _) => "awaiting inspection"
     :ready(since) => "inspected at {minutes.show(since)}"
+    :held => "held, see page 4"
     :taken(_) => "checked in"
   }
 }
 
 // Says who is responsible for a room, if it still needs anybody.
 pub fn cleaner(board: Board, room: RoomId) -> Text? {
-  if board.house().rooms[room] is :ready(_) | :taken(_) { return none }
+  if board.house().rooms[room] is :ready(_) | :held | :taken(_) { return none }
   attendant = board.house().attendant_for(room) else return "on no list"
   board.plan.attendants[attendant].name
 }
@@ -46,7 +47,7 @@ pub fn no_room_reason(board: Board, turn: Turn) -> Str {
   forecast = board.forecast
   choices = forecast.demand.kinds[forecast.market.requests[turn].kind].choices
   if choices.is_empty() { return "Nothing in the plan suits them." }
-  "Whatever suits them is taken, needed by an earlier guest, or on no list."
+  "Whatever suits them is taken, held, needed by an earlier guest or on no list."
 }
 
 // For example, "Maria cleans 204 and 205 before 201 → 10 min, delays 1 other".
