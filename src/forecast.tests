@@ -32,3 +32,9 @@ test "of two guests who are due together, the one listed first gets the earlier 
 }
 
 expect at_noon(hotel(""), "").worst_first().is_empty()
+
+test "a flexible guest leaves half of a family's only pair, though the other half is on no list" {
+  plan = hotel("{floor}; guest 12:00 Lee: king; guest 14:00 F: king + twin")
+  noon = at_noon(plan, "11:00 inspected 1; 11:00 inspected 2; 11:00 inspected 3; 11:30 failed 2")
+  expect noon.given.promises[0].map(offer => plan.numbers(offer.rooms.list())) == "3"
+}
