@@ -1,8 +1,8 @@
 // Who still needs a room, in the order that they're served, and what each could be given.
-import ./house { Presence }
+import ./house { Presence, Status }
 import ./minutes { Minute }
 import ./offers { Offer, Rooms }
-import ./plan { Need, PartyId, Plan }
+import ./plan { Need, PartyId, Plan, RoomId }
 
 // A position in the queue of requests.
 pub type Turn = Size
@@ -109,6 +109,32 @@ fn queue(plan: Plan, presences: [Presence]) -> List<PartyId> {
       (1, plan.parties[party].expected)
     }
   })
+}
+
+// Says for each room whether some party can't do without it.
+pub fn Demand.vital_rooms(self, statuses: [Status]) -> List<Bool> {
+  claim result.size == statuses.size
+  claim every room, is_vital in result { is_vital == @depends_on(statuses, room) }
+
+  left = @kinds.map(
+    kind => kind.choices.filter(rooms => not rooms.list().any(room => statuses[room] is :taken(_)))
+  )
+  List.filled_by(statuses.size, room => {
+    left.any(choices => not choices.is_empty() and choices.all(rooms => rooms.has(room)))
+  })
+}
+
+// Whether, for some need, the room is in every choice that hasn't been let, and there is one.
+pub spec fn Demand.depends_on(self, statuses: [Status], room: RoomId) -> Bool {
+  any kind in @kinds {
+    (any rooms in kind.choices { are_unlet(statuses, rooms) })
+      and every rooms in kind.choices { rooms.has(room) or not are_unlet(statuses, rooms) }
+  }
+}
+
+spec fn are_unlet(statuses: [Status], rooms: Rooms) -> Bool {
+  statuses.get(rooms.first) is not some(:taken(_))
+    and if rooms.second is some(second) { statuses.get(second) is not some(:taken(_)) }
 }
 
 pub fn Demand.market(self, ready: [Minute?]) -> Market {

@@ -35,6 +35,35 @@ spec fn is_out_of_reach(market: Market, given: Allocation, waiting: Turn, better
   }
 }
 
+// No party could give up a vital room for free ones that are as early, without taking another.
+pub spec fn spares(market: Market, given: Allocation, vital: [Bool]) -> Bool {
+  every turn: Turn {
+    every alternative: Offer {
+      not could_step_aside(market, given, vital, turn, alternative)
+    }
+  }
+}
+
+spec fn could_step_aside(
+  market: Market,
+  given: Allocation,
+  vital: [Bool],
+  turn: Turn,
+  alternative: Offer,
+) -> Bool {
+  given.promises.get(turn) is some(some(current))
+    and adds_vital(current.rooms, alternative.rooms, vital)
+    and not adds_vital(alternative.rooms, current.rooms, vital)
+    and is_as_early(market, given, turn, alternative)
+    and are_shared_by(given, alternative.rooms, turn, turn)
+}
+
+// Whether one of the rooms is vital, and isn't among the others.
+fn adds_vital(rooms: Rooms, others: Rooms, vital: [Bool]) -> Bool {
+  (vital.get(rooms.first) == true and not others.has(rooms.first))
+    or (rooms.second is some(second) and vital.get(second) == true and not others.has(second))
+}
+
 // Any room is sooner than none.
 spec fn is_sooner(market: Market, given: Allocation, turn: Turn, offer: Offer) -> Bool {
   if not market.is_offered(turn, offer) { return false }

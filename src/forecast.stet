@@ -20,6 +20,7 @@ pub type Forecast {
   pub readonly refusals: List<Refusal?>,  // for each entry
   pub readonly ready: List<Minute?>,      // for each room
   pub readonly demand: Demand,
+  pub readonly vital: List<Bool>,  // for each room
   pub readonly market: Market,
   pub readonly given: Allocation,
   pub readonly waits: List<Wait>,  // for each request
@@ -86,6 +87,15 @@ pub fn Forecast.new(plan: Plan, entries: [Entry], now: Minute) -> Forecast {
     }
   }
 
+  // Nobody has a room that another can't do without, if other rooms are free and as early. That's
+  // so even when it's half of a pair whose other half has no time.
+  claim fairness.spares(result.market, result.given, result.vital)
+  claim result.demand.is_for(plan) and result.demand.requests == result.market.requests
+  claim result.vital.size == plan.rooms.size
+  claim every room, is_vital in result.vital {
+    is_vital == result.demand.depends_on(result.situation.house.rooms, room)
+  }
+
   (today, refusals) = house.replay(plan, entries)
   situation = Situation {
     pace: pace.learn(plan, today.cleanings, today.inspection_delays),
@@ -96,8 +106,18 @@ pub fn Forecast.new(plan: Plan, entries: [Entry], now: Minute) -> Forecast {
   ready = situation.ready_times()
   demand = Demand(plan, situation.house.parties, now)
   market = demand.market(ready)
+  vital = demand.vital_rooms(situation.house.rooms)
   given = match_guests(market)
-  Forecast { situation, refusals, ready, demand, waits: waits_of(market, given), market, given }
+  Forecast {
+    situation,
+    refusals,
+    ready,
+    demand,
+    vital,
+    waits: waits_of(market, given),
+    market,
+    given,
+  }
 }
 
 // Guests in the lobby go first, in the order that they came, and then the rest by expected time. A
