@@ -1,14 +1,14 @@
 // A flexible guest never keeps another waiting if an equally early alternative exists.
 //
 // The search normally leaves nothing to do here. But it may give up on a tangle of families, and
-// the rule has to hold then too.
+// it doesn't see a pair that has a room with no time. The rule has to hold then too.
 import ./allocation { Allocation }
 import ./demand { Market, Turn }
 import ./offers { Offer, Rooms }
 
 data Change { turn: Turn, offer: Offer }
 
-// One party gets in sooner, and another may move to make way.
+// One party gets in sooner or leaves a vital room, and another may move to make way.
 data Swap { gain: Change, make_way: Change? }
 
 // No party could get in sooner by taking free rooms, or by having one other party move to rooms
@@ -58,8 +58,10 @@ spec fn could_step_aside(
     and are_shared_by(given, alternative.rooms, turn, turn)
 }
 
-// Whether one of the rooms is vital, and isn't among the others.
 fn adds_vital(rooms: Rooms, others: Rooms, vital: [Bool]) -> Bool {
+  claim result
+    == any room, is_vital in vital { is_vital and rooms.has(room) and not others.has(room) }
+
   (vital.get(rooms.first) == true and not others.has(rooms.first))
     or (rooms.second is some(second) and vital.get(second) == true and not others.has(second))
 }
@@ -87,12 +89,12 @@ spec fn is_shared_by(given: Allocation, room: Int, a: Turn, b: Turn) -> Bool {
   if given.holders.get(room) is some(some(holder)) { holder == a or holder == b }
 }
 
-// Each swap helps one party and delays none, so they run out.
-pub fn settle(market: Market, edit given: Allocation) {
+// Each swap delays nobody, and helps one party or frees a vital room. So they run out.
+pub fn settle(market: Market, vital: [Bool], edit given: Allocation) {
   proved require given.is_from(market)
-  claim given.is_from(market) and is_fair(market, given)
+  claim given.is_from(market) and is_fair(market, given) and spares(market, given, vital)
 
-  while find_swap(market, given) is some(swap) {
+  while (find_swap(market, given) else step_aside(market, given, vital)) is some(swap) {
     given.release(swap.gain.turn)
     if swap.make_way is some(change) {
       given.release(change.turn)
@@ -174,6 +176,29 @@ fn swap_for(market: Market, given: Allocation, gain: Change) -> Swap? {
   })
 
   Swap { gain, make_way: Change { turn: flexible, offer } }
+}
+
+fn step_aside(market: Market, given: Allocation, vital: [Bool]) -> Swap? {
+  claim if result is some(swap) {
+    swap.is_from(market) and swap.fits(given)
+  } else {
+    spares(market, given, vital)
+  }
+
+  for turn, request in market.requests {
+    current = given.promises[turn] else continue
+    if not current.rooms.list().any(room => vital[room]) { continue }
+    offer = market.offers_for(turn).first_where(alternative => {
+      alternative.ready <= request.served_at(current)
+        and third_party(given, alternative.rooms, turn, turn) is none
+        and adds_vital(current.rooms, alternative.rooms, vital)
+        and not adds_vital(alternative.rooms, current.rooms, vital)
+    }) else continue
+
+    return Swap { gain: Change { turn, offer }, make_way: none }
+  }
+
+  none
 }
 
 // Returns a party besides these two that has been promised one of the rooms.

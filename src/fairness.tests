@@ -22,7 +22,7 @@ fn settled_rooms(plain_room_ready: Int) -> List<Int?> {
   plan = hotel("room 0: accessible; room 1:; guest 0:30 A: any; guest 0:40 B: accessible")
   market = SmallHotel { plan, ready: [0, plain_room_ready] }.market()
   var given = greedy(market)
-  settle(market, edit given)
+  settle(market, [true, false], edit given)
   given.promises.map(promise => promise.map(offer => Int(offer.rooms.first)))
 }
 
@@ -39,7 +39,7 @@ test "settling delays nobody, and leaves the search's answer alone" {
 
     before = greedy(market)
     var after = copy before
-    settle(market, edit after)
+    settle(market, List.filled_by(market.room_count, room => (seed >> room) % 2 == 1), edit after)
     if after.promises != before.promises { changed += 1 }
     for turn, request in market.requests {
       had = before.promises[turn] else continue

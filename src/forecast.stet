@@ -107,7 +107,7 @@ pub fn Forecast.new(plan: Plan, entries: [Entry], now: Minute) -> Forecast {
   demand = Demand(plan, situation.house.parties, now)
   market = demand.market(ready)
   vital = demand.vital_rooms(situation.house.rooms)
-  given = match_guests(market)
+  given = match_guests(market, vital)
   Forecast {
     situation,
     refusals,
@@ -149,9 +149,9 @@ spec fn is_wait(wait: Wait, due: Minute, promise: Offer?) -> Bool {
   wait is some(length) and length == max(offer.ready - due, 0)
 }
 
-fn match_guests(market: Market) -> Allocation {
+fn match_guests(market: Market, vital: [Bool]) -> Allocation {
   var given = search.allocate(market)
-  fairness.settle(market, edit given)
+  fairness.settle(market, vital, edit given)
   given
 }
 
@@ -169,7 +169,7 @@ pub fn Forecast.waits_after(self, moves: [Move]) -> List<Wait>? {
   moved = try @situation.house.after(moves)
   trial = Situation { house: moved, pace: @situation.pace, now: @situation.now }
   market = @demand.market(trial.ready_times())
-  waits_of(market, match_guests(market))
+  waits_of(market, match_guests(market, @vital))
 }
 
 // A move that's accepted as the log's last entry gives the same queue, and the trial's waits.

@@ -38,3 +38,12 @@ test "a flexible guest leaves half of a family's only pair, though the other hal
   noon = at_noon(plan, "11:00 inspected 1; 11:00 inspected 2; 11:00 inspected 3; 11:30 failed 2")
   expect noon.given.promises[0].map(offer => plan.numbers(offer.rooms.list())) == "3"
 }
+
+test "a family with a choice of pairs leaves half of another's only one" {
+  plan = hotel(
+    "room 1: cot; room 2:; room 3:; room 4:; connect 1 2; connect 2 3; connect 3 4"
+      + "; guest 12:00 A: any + any; guest 14:00 B: cot + any"
+  )
+  noon = at_noon(plan, "11:00 inspected 2; 11:00 inspected 3; 11:00 inspected 4")
+  expect noon.given.holders == [none, none, 0, 0]
+}
