@@ -221,3 +221,21 @@ test "a room isn't let after a line about it that can't be read" {
   )
   expect not tries_check_in(open_at_noon(), 0)
 }
+
+test "an undo doesn't strike out another board's failure" {
+  write("log", log_text("11:00 inspected 1"))
+  var desk = open_at_noon()
+  _ = desk.record(:failed(0))
+  io.append_lines("log", log_text("12:00 inspected 1; 12:00 failed 1"))
+  expect desk.undo() fails Trouble { message: "somebody else has logged the same thing since" }
+  expect Desk.open(sources()).board.house().rooms == [:dirty]
+}
+
+test "a line that's no longer there isn't reported as undone" {
+  var desk = open_at_noon()
+  line = desk.record(:inspected(0))
+  log: Text = each("{line}\nundo {line}\n", log_text("11:50 inspected 1"))
+  write("log", log)
+  expect desk.undo() fails Trouble { message: "that line no longer counts" }
+  expect io.read_text("log") == log
+}
