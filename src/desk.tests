@@ -239,3 +239,34 @@ test "a line that's no longer there isn't reported as undone" {
   expect desk.undo() fails Trouble { message: "that line no longer counts" }
   expect io.read_text("log") == log
 }
+
+type Key = start | pass | send_back | take_back
+
+test "each board's undo takes back its own last line and no other" (keys: List<(Bool, Key)>) {
+  var desks = List.filled(2, open_at_noon()), standing = List<(Int, Event)>()
+  for (is_first, key) in keys.first_items(24) {
+    who = if is_first { 0 } else { 1 }
+    event: Event? = match key {
+      :start => some(:started(0, none))
+      :pass => some(:inspected(0))
+      :send_back => some(:failed(0))
+      :take_back => none
+    }
+
+    if event is some(keyed) {
+      _ = desks[who].record(keyed) catch _ { continue }
+      standing.push((who, keyed))
+    } else if standing.find_last_where(line => line.0 == who) is some(own) {
+      is_repeated = standing[own + 1..].any(line => line.1 == standing[own].1)
+      _ = desks[who].undo() catch _ {
+        expect is_repeated
+        continue
+      }
+
+      _ = standing.remove(own)
+    }
+
+    history = Desk.open(sources()).board.history
+    expect history.map(record => record.entry.event) == standing.map(line => line.1)
+  }
+}
