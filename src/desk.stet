@@ -25,7 +25,10 @@ pub data Trouble { message: Text }
 // What a board is made from.
 data Inputs { plan: Plan, log: Text, clock: Minute }
 
-type Action = record(Event) | follow(List<Move>, promised: Outlook) | undo(line: Text)
+type Action = record(Event) | follow(List<Move>, promised: Outlook) | undo(Written)
+
+// `copies` is how many of the log's entries said the same just after the line was written.
+data Written { line: Text, copies: Int }
 
 // A line that hasn't been written yet, and what reading the log will give once it has.
 data Draft { line: Text, inputs: Inputs, board: Board }
@@ -35,7 +38,7 @@ pub type Desk {
   inputs: Frozen<Inputs>,
   pub readonly board: Frozen<Board>,
   // The lines that this board has written and could undo.
-  recorded: List<Text> = [],
+  recorded: List<Written> = [],
   // This changes whenever the board does.
   pub readonly revision: Int = 0,
   // Why the board may be out of date.
@@ -92,7 +95,7 @@ pub fn Desk.record(edit self, event: Event) -> Text {
   }
 
   line = @append(:record(event))
-  @recorded.push(line)
+  @remember(line)
   line
 }
 
@@ -108,7 +111,7 @@ pub fn Desk.follow(edit self, suggestion: Suggestion) -> Text {
 
   promised = Outlook { parties: @board.outlook().parties, waits: suggestion.waits }
   line = @append(:follow(suggestion.moves, promised))
-  @recorded.push(line)
+  @remember(line)
   line
 }
 
@@ -120,6 +123,12 @@ pub fn Desk.undo(edit self) -> Text {
   _ = @recorded.pop()
   line
 }
+
+fn Desk.remember(edit self, line: Str) {
+  @recorded.push(Written { line, copies: @copies_of(line) })
+}
+
+fn Desk.copies_of(self, line: Str) -> Int { log_file.count_copies(@inputs.plan, @inputs.log, line) }
 
 fn Desk.append(edit self, action: Action) -> Text {
   claim if (old self).is_rehearsal() { io.open_appender never called }
@@ -167,8 +176,19 @@ fn Desk.draft(self, action: Action) -> Draft {
       if draft.board.outlook() == promised { return draft }
       fail Trouble { message: "the waits wouldn't be as suggested" }
     }
-    :undo(line) => @read_back(log_file.undo_line(line))
+    :undo(written) => @draft_undo(written)
   }
+}
+
+// An undo strikes out the last entry that says the same, so that has to be ours.
+fn Desk.draft_undo(self, written: Written) -> Draft {
+  copies = @copies_of(written.line)
+  if copies < written.copies { fail Trouble { message: "that line no longer counts" } }
+  if copies > written.copies {
+    fail Trouble { message: "somebody else has logged the same thing since" }
+  }
+
+  @read_back(log_file.undo_line(written.line))
 }
 
 fn Desk.draft_event(self, event: Event) -> Draft {

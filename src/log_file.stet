@@ -303,6 +303,12 @@ pub fn line(plan: Plan, entry: Entry) -> Text {
   "{minutes.stamp(plan.day, entry.at)} {describe(plan, entry.event)}"
 }
 
+// Counts the log's entries that say the same as this line, and haven't been undone.
+pub fn count_copies(plan: Plan, log: Str, original: Str) -> Int {
+  entry = parse_entry(plan, original) catch _ { return 0 }
+  parse(plan, log).records.count(record => record.entry == entry)
+}
+
 pub fn undo_line(original: Str) -> Text { "undo {original}" }
 
 // Returns what to add to a log so that it ends with this line.
