@@ -69,3 +69,9 @@ test "a room isn't held for a longer number, or for an expected guest's name" {
   )
   expect noon.ready_rooms() == [false, true] and noon.doubts.is_empty()
 }
+
+test "a failure with tomorrow's date isn't taken for a day-long cleaning" {
+  plan = hotel("room 1:; attendant Ana: 1; guest 12:00 Lee: any")
+  log = log_text("11:30 started 1") + "2027-06-02 11:55 failed 1\n"
+  expect Board(plan, log_file.parse(plan, log), at("12:00")).forecast.waits == [25]
+}
