@@ -1,5 +1,6 @@
 import random
 import ./helpers { at, board_at_noon, hotel, log_text }
+import ./plain_days { Day }
 
 const three_rooms = "room 11:; room A-2:; room 30:; guest 12:00 X: any; guest 12:00 Y: any"
 
@@ -74,4 +75,14 @@ test "a failure with tomorrow's date isn't taken for a day-long cleaning" {
   plan = hotel("room 1:; attendant Ana: 1; guest 12:00 Lee: any")
   log = log_text("11:30 started 1") + "2027-06-02 11:55 failed 1\n"
   expect Board(plan, log_file.parse(plan, log), at("12:00")).forecast.waits == [25]
+}
+
+test "no line that's dated later than now changes the pace" (seed: Int) {
+  (plan, log) = (hotel(plain_days.plan), Day(seed).log)
+  before = Board(plan, log_file.parse(plan, log), at("12:00"))
+  for event in ["departed", "started", "inspected", "failed", "checked-in", "unreadable"] {
+    later = List.filled_by(6, room => log_text("19:00 {event} {room + 1}")).join("")
+    after = Board(plan, log_file.parse(plan, log + later), at("12:00"))
+    expect after.forecast.situation.pace == before.forecast.situation.pace
+  }
 }
