@@ -23,7 +23,7 @@
 - A wait counts from now or the expected time, whichever is later. A late guest keeps their place until they check in or are taken off the plan.
 - A promise may move to another room until check-in.
 - A party needs one room or two that connect. A larger group is entered as several parties.
-- A pace is the median of today's timings. The plan's figure counts as one timing for the hotel, and the hotel's pace as one for each attendant.
+- A pace is the median of today's timings. The plan's figure counts as one timing for the hotel, and the hotel's pace as one for each attendant. A line that's dated later than now gives no timing.
 - Every attendant is assumed to be at work, and to take the first room on their list that's empty.
 - An occupied room is assumed to stay so for at least 10 more minutes. An overdue cleaning or inspection is assumed to end in a minute.
 - A room that's on nobody's list, and hasn't been started or inspected, is promised to nobody. A suggestion may give it to an attendant.

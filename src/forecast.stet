@@ -98,7 +98,7 @@ pub fn Forecast.new(plan: Plan, entries: [Entry], now: Minute) -> Forecast {
 
   (today, refusals) = house.replay(plan, entries)
   situation = Situation {
-    pace: pace.learn(plan, today.cleanings, today.inspection_delays),
+    pace: pace.learn(plan, today.cleanings, today.inspection_delays, now),
     house: today,
     now,
   }

@@ -38,7 +38,10 @@ pub type Status =
 pub type Presence = expected | in_lobby(since: Minute) | checked_in
 
 // How long one cleaning took.
-pub data Timing { attendant: AttendantId, minutes: Int }
+pub data Timing { attendant: AttendantId, minutes: Int, ended: Minute }
+
+// The time from the end of a cleaning to its inspection.
+pub data Delay { minutes: Int, ended: Minute }
 
 pub table Refusal | message: Str {
   occupied        | "a guest is in that room"
@@ -54,8 +57,7 @@ pub type House {
   // Rooms that failed inspection, and only need touching up.
   pub readonly sent_back: Set<RoomId> = Set(),
   pub readonly cleanings: List<Timing> = [],
-  // The minutes from the end of each cleaning to its inspection.
-  pub readonly inspection_delays: List<Int> = [],
+  pub readonly inspection_delays: List<Delay> = [],
 }
 
 // Whether the room has passed an inspection, and nothing has happened in it since.
@@ -314,13 +316,15 @@ fn House.end_cleaning(edit self, room: RoomId, now: Minute) {
 
   // Neither a touch-up nor entries that were keyed in together say anything about the pace.
   if attendant is some(known) and now > since and not @sent_back.has(room) {
-    @cleanings.push(Timing { attendant: known, minutes: now - since })
+    @cleanings.push(Timing { attendant: known, minutes: now - since, ended: now })
   }
 }
 
 fn House.time_inspection(edit self, room: RoomId, now: Minute) {
   @end_cleaning(room, now)
-  if @rooms[room] is :cleaned(_, since) { @inspection_delays.push(now - since) }
+  if @rooms[room] is :cleaned(_, since) {
+    @inspection_delays.push(Delay { minutes: now - since, ended: now })
+  }
 }
 
 fn House.pass(edit self, room: RoomId, now: Minute) {

@@ -28,8 +28,8 @@ test "a cleaning ends at the next start, but only an inspection makes the room r
 
   house = after([:started(1, none), :departed(0), :started(2, none), :inspected(1)])
   expect house.rooms[1] == :ready(30) and house.rota.list(0) == [0]
-  expect house.cleanings == [Timing { attendant: 0, minutes: 20 }]
-  expect house.inspection_delays == [10]
+  expect house.cleanings == [Timing { attendant: 0, minutes: 20, ended: 20 }]
+  expect house.inspection_delays == [Delay { minutes: 10, ended: 30 }]
 }
 
 test "whatever happens in a ready room, it needs another inspection" {

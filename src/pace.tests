@@ -3,7 +3,12 @@ import ./plan_file
 // Only the first of two attendants has been timed.
 fn pace_after(lengths: [Int], delays: [Int]) -> Pace {
   hotel = plan_file.parse("day 2027-01-08\nattendant Ana:\nattendant Bo:")
-  learn(hotel, lengths.map(minutes => Timing { attendant: 0, minutes }), delays)
+  learn(
+    hotel,
+    lengths.map(minutes => Timing { attendant: 0, minutes, ended: 720 }),
+    delays.map(minutes => Delay { minutes, ended: 720 }),
+    720,
+  )
 }
 
 test "the day starts from the plan's figures" {
