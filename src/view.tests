@@ -104,3 +104,16 @@ test "the arrivals page keeps the rules, by a plain model of the day" (seed: Int
     expect if name == "Fam" { row.rooms == [1, 2] } else { row.rooms.size == 1 }
   }
 }
+
+// Returns a page for a family whose two rooms have these numbers.
+fn page_with_rooms(first: Str, second: Str, page: Page) -> Text {
+  plan = "room {first}:; room {second}:; connect {first} {second}"
+    + "; attendant Ana: {first} {second}; guest 12:00 Fam: any + any"
+  var app = rehearse(plan_text(plan), ""), session = ui.Session.new((100, 24))
+  app.page = page
+  render(edit session, edit app)
+}
+
+test "two villas can be told apart" {
+  expect page_with_rooms("Villa-11", "Villa-12", :rooms).contains("Villa-12")
+}
