@@ -117,3 +117,12 @@ fn page_with_rooms(first: Str, second: Str, page: Page) -> Text {
 test "two villas can be told apart" {
   expect page_with_rooms("Villa-11", "Villa-12", :rooms).contains("Villa-12")
 }
+
+test "room numbers of any length are shown whole, with their times" {
+  (page, joint) = each((Page.arrivals, "+"), (Page.rooms, "\n"), (Page.attendants, " "))
+  stem = "7".repeat(each(0..12))
+  screen = page_with_rooms("{stem}8", "{stem}9", page)
+  expect screen.contains("{stem}8")
+  expect screen.lines()
+    .any(line => "\n{line}".contains("{joint}{stem}9") and line.contains("~13:10"))
+}
