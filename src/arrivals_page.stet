@@ -17,10 +17,11 @@ pub fn show(edit app: App) {
     return ui.column(height: :fill, padding: (1, 1), () => ui.label("No more guests are expected."))
   }
 
-  columns(["Wait", "Guest", "Due", "Needs", "Room", "When"], styles.muted, styles.muted)
+  room_width: Size = max(9, 2 * board.plan.number_width() + "+".size)
+  columns(room_width, ["Wait", "Guest", "Due", "Needs", "Room", "When"], styles.muted, styles.muted)
   before = board.ranked.find_where(turn => app.selected_party == board.party(turn).name) else 0
   selected = ui.list("arrivals", board.ranked.size, before, row => {
-    arrival(board, app.advisor, board.ranked[row])
+    arrival(board, app.advisor, board.ranked[row], room_width)
   })
 
   turn = board.ranked[selected]
@@ -67,22 +68,23 @@ fn think_about_visible_rows(edit advisor: Advisor, board: Board, selected: Turn)
 }
 
 // Only the last column stretches, so that a scroll bar doesn't shift the rows under the heading.
-fn columns(cells: [Text; 6], wait_style: Style, style: Style) {
+fn columns(room_width: Size, cells: [Text; 6], wait_style: Style, style: Style) {
   ui.row(gap: 1, () => {
     ui.label(cells[0], style: wait_style, align: :right, width: :fixed(8))
     ui.label(" {cells[1]}", style: style, width: :fixed(22))
     ui.label(cells[2], style: style, width: :fixed(9))
     ui.label(cells[3], style: style, width: :fixed(18))
-    ui.label(cells[4], style: style, width: :fixed(9))
+    ui.label(cells[4], style: style, width: :fixed(room_width))
     ui.label(cells[5], style: style, width: :fill)
   })
 }
 
-fn arrival(board: Board, advisor: Advisor, turn: Turn) {
+fn arrival(board: Board, advisor: Advisor, turn: Turn, room_width: Size) {
   (party, wait) = (board.party(turn), board.forecast.wait(turn))
   promise = board.forecast.given.promises[turn]
   is_here = board.house().parties[board.party_id(turn)] is :in_lobby(_)
   columns(
+    room_width,
     [
       wording.wait(wait),
       party.name,

@@ -36,6 +36,11 @@ pub fn Plan.number(self, room: RoomId) -> Str { @rooms[room].number }
 
 pub fn Plan.numbers(self, rooms: [RoomId]) -> Text { rooms.map(room => @number(room)).join("+") }
 
+// How many columns the widest room number takes.
+pub fn Plan.number_width(self) -> Size {
+  @rooms.map(room => unicode.display_width(room.number)).max() else 0
+}
+
 pub fn Plan.find_room(self, number: Str) -> RoomId? {
   @rooms.find_where(room => room.number.equals_no_case_ascii(number))
 }

@@ -9,9 +9,14 @@ import ./wording
 
 pub fn show(edit app: App) {
   board = app.desk.board
-  columns(["Room", "Has", "Status", "Attendant", "When", "For"], styles.muted)
-  app.selected_room =
-    ui.list("rooms", board.plan.rooms.size, app.selected_room, room => { show_room(board, room) })
+  room_width = max(5, board.plan.number_width())
+  columns(room_width, ["Room", "Has", "Status", "Attendant", "When", "For"], styles.muted)
+  app.selected_room = ui.list(
+    "rooms",
+    board.plan.rooms.size,
+    app.selected_room,
+    room => show_room(board, room, room_width),
+  )
   if not board.plan.rooms.is_empty() { handle_keys(edit app, app.selected_room) }
 }
 
@@ -25,14 +30,22 @@ fn handle_keys(edit app: App, room: RoomId) {
   if ui.is_pressed(:char('f'), help: "failed") { _ = app.record(:failed(room)) }
 }
 
-fn columns(cells: [Text; 6], style: Style) {
-  widths: [ui.Length; 6] = [:fixed(5), :fixed(15), :fixed(23), :fixed(10), :fixed(8), :fill]
+fn columns(room_width: Size, cells: [Text; 6], style: Style) {
+  widths: [ui.Length; 6] = [
+    :fixed(room_width),
+    :fixed(15),
+    :fixed(23),
+    :fixed(10),
+    :fixed(8),
+    :fill,
+  ]
   ui.row(gap: 1, () => for at, cell in cells { ui.label(cell, style: style, width: widths[at]) })
 }
 
-fn show_room(board: Board, room: RoomId) {
+fn show_room(board: Board, room: RoomId, room_width: Size) {
   status = board.house().rooms[room]
   columns(
+    room_width,
     [
       board.plan.number(room),
       board.plan.rooms[room].features.join(" "),
