@@ -270,3 +270,10 @@ test "each board's undo takes back its own last line and no other" (keys: List<(
     expect history.map(record => record.entry.event) == standing.map(line => line.1)
   }
 }
+
+test "the plan can't be its own log, since the first key would spoil it" {
+  _ = open_at_noon()
+  expect Desk.open(Sources { ..sources(), log: "./plan" }) fails Trouble {
+    message: "the plan and the log are the same file",
+  }
+}
