@@ -49,6 +49,7 @@ pub type Desk {
 
 pub fn Desk.open(sources: Sources) -> Desk {
   plan = read_plan(sources)
+  check_files_differ(sources)
   inputs = Inputs {
     log: read_log(sources, may_be_missing: true),
     clock: read_clock(sources, plan),
@@ -253,6 +254,16 @@ fn read_clock(sources: Sources, plan: Plan) -> Minute {
       local = local_zone.to_local(Clock.now())
       minutes.on_date(plan.day, local.date, local.time.hour * 60 + local.time.minute)
     }
+  }
+}
+
+fn check_files_differ(sources: Sources) {
+  are_same = io.is_same_file(sources.plan, sources.log) catch e {
+    fail Trouble { message: "can't read the log: {e}" }
+  }
+
+  if are_same {
+    fail Trouble { message: "the plan and the log are the same file" }
   }
 }
 
