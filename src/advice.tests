@@ -47,6 +47,20 @@ test "a room on nobody's list is given to somebody" {
   expect advice("room 1:; attendant Ana:; guest 13:00 Lee: any") == "moved 1 to Ana [0]"
 }
 
+test "a room on nobody's list is cleaned for a flexible guest, so that another has one at all" {
+  expect advice(
+    "room 1: a; room 2:; attendant Ana:; guest 12:00 Kim: any; guest 13:00 Lee: a",
+    "11:00 inspected 1",
+  ) == "moved 2 to Ana [40, 0]"
+}
+
+test "a family's earlier room is handed over, so that its later one is started sooner" {
+  expect advice(
+    "room 1 out 11:00: a; room 2:; room 3:; connect 1 2; attendant Ana: 1 2; attendant Bo: 3"
+      + "; guest 12:00 F: a + any"
+  ) == "moved 2 before 3 [50]"
+}
+
 test "nothing is suggested if no order would help" {
   expect advice("{floor}; guest 12:00 Lee: a", each("", "11:55 started 1")) == "nothing"
   expect advice("{floor}; guest 12:00 Lee: suite") == "nothing"
