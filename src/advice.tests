@@ -1,6 +1,8 @@
+import ./board { Board }
 import ./busy_hotels { busy_hotel, morning_log }
-import ./helpers { at_noon, hotel }
+import ./helpers { at, at_noon, hotel }
 import ./log_file
+import ./plain_days { Day }
 
 fn suggest(forecast: Forecast, turn: Turn) -> Suggestion? {
   var inquiry = Inquiry(turn)
@@ -87,4 +89,36 @@ test "few waits go without a suggestion if any single move would shorten them" {
   }
 
   expect waits > 200 and missed * 100 <= waits
+}
+
+// Unlike `can_one_move_help`, this takes in the ends of lists and the rooms that are on none.
+fn every_move(noon: Forecast) -> List<Move> {
+  (house, staff) = (noon.situation.house, noon.situation.pace.cleaning.size)
+  var moves = List<Move>()
+  for room in 0..house.rooms.size {
+    if not house.needs_cleaning(room) { continue }
+    for job in house.rota.jobs { moves.push(Move { room, place: :before(job.room) }) }
+    for attendant in 0..staff { moves.push(Move { room, place: :end_of(attendant) }) }
+  }
+
+  moves
+}
+
+test "on random days, a move that gets a party a room is never missed, and few others are" {
+  set_time_limit(120s)
+  plan = hotel(plain_days.plan)
+  var waits = 0, missed = List<Wait>()
+  for seed in 0..1000 {
+    noon = Board(plan, log_file.parse(plan, Day(seed).log), at("12:00")).forecast
+    for turn in noon.worst_first().filter(turn => noon.wait(turn) != 0) {
+      waits += 1
+      if suggest(noon, turn) is not none { continue }
+      best = every_move(noon).filter_map(move => (try noon.waits_after([move]))[turn]).min()
+        else continue
+      if best < (noon.wait(turn) else Int.max_value()) { missed.push(noon.wait(turn)) }
+    }
+  }
+
+  expect missed.count(wait => wait is none) == 0
+  expect waits > 2000 and missed.size * 200 <= waits
 }
