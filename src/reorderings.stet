@@ -34,7 +34,30 @@ pub fn propose(forecast: Forecast, turn: Turn, effort: Effort) -> List<List<Move
     }
   }
 
-  proposals + ways_to_clear_the_path(forecast, turn)
+  proposals
+    + ways_to_clear_the_path(forecast, turn)
+    + ways_to_share_a_pair(forecast, turn, effort)
+    + ways_to_add_a_room(forecast, turn)
+}
+
+// Somebody else takes one of a family's rooms, so that the other is started sooner.
+fn ways_to_share_a_pair(forecast: Forecast, turn: Turn, effort: Effort) -> List<List<Move>> {
+  offer = forecast.given.promises[turn] else return []
+  (situation, rooms) = (forecast.situation, offer.rooms.list())
+  if rooms.count(room => situation.house.needs_cleaning(room)) < 2 { return [] }
+  goal = Goal { turn, aim: forecast.market.requests[turn].due, deadline: offer.ready - 1 }
+  rooms.flat_map(room => ways_to_hurry(situation, [room], goal, effort))
+}
+
+// A room that's on no list needn't suit the party, if it lets another give up one that does.
+fn ways_to_add_a_room(forecast: Forecast, turn: Turn) -> List<List<Move>> {
+  if forecast.wait(turn) is not none or forecast.market.offers_for(turn).is_empty() { return [] }
+  helper = idlest(forecast.situation) else return []
+  house = forecast.situation.house
+  rooms: List<RoomId> = List.filled_by(house.rooms.size, room => room)
+  rooms
+    .filter(room => house.needs_cleaning(room) and not house.rota.has(room))
+    .map(room => List.filled(1, Move { room, place: :end_of(helper) }))
 }
 
 // A room that comes before the party's is handed to the attendant with the least to do.
