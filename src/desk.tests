@@ -277,3 +277,12 @@ test "the plan can't be its own log, since the first key would spoil it" {
     message: "the plan and the log are the same file",
   }
 }
+
+test "a failure isn't overridden by an inspection that was already in the log" {
+  write("log", log_text("11:30 started 1; 12:20 inspected 1"))
+  var desk = open_at_noon()
+  _ = desk.record(:failed(0))
+  _ = tasks.sleep(30m)
+  desk.refresh()
+  expect desk.board.house().rooms == [:dirty]
+}
