@@ -286,3 +286,20 @@ test "a failure isn't overridden by an inspection that was already in the log" {
   desk.refresh()
   expect desk.board.house().rooms == [:dirty]
 }
+
+test "no line that's already in the log puts a failed or let room back on offer" {
+  (clock, other) =
+    (each("12:03", "12:06", "19:00"), each("departed", "started", "inspected", "failed"))
+  write("log", log_text("11:00 inspected 1; {clock} {other} 1"))
+  var desk = open_at_noon()
+  event = each(Event.failed(0), check_in(0))
+  _ = desk.record(event) catch _ {
+    expect desk.board.house().rooms[0] is not :ready(_)
+    return
+  }
+
+  _ = tasks.sleep(each(0s, 2m, 8h))
+  desk.refresh()
+  status = desk.board.house().rooms[0]
+  expect if event is :failed(_) { status is not :ready(_) } else { status is :taken(_) }
+}
