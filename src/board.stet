@@ -1,7 +1,7 @@
 // Everything that the screen shows. It follows from the plan, the log and the clock alone.
 import ./demand { Turn }
 import ./forecast { Forecast, Wait }
-import ./house { Entry, House }
+import ./house { Entry, Event, House }
 import ./log_file { Journal, Record, Warning }
 import ./minutes { Minute }
 import ./plan { Party, PartyId, Plan, RoomId }
@@ -11,6 +11,8 @@ pub type Board {
   pub readonly forecast: Forecast,
   pub readonly ranked: List<Turn>,
   pub readonly history: List<Record>,
+  // Entries whose time hasn't come.
+  pending: List<Record>,
   pub readonly skipped: List<Warning>,
   // Lines that count, though something is wrong with them.
   pub readonly doubts: List<Warning>,
@@ -52,17 +54,16 @@ pub fn Board.new(take plan: Plan, journal: Journal, now: Minute) -> Board {
     }
   }
 
-  for record in journal.records {
-    if not has_happened(record.entry, now) {
-      skipped.push(warning(plan, record, "its time hasn't come yet"))
-    }
+  pending = journal.records.filter(record => not has_happened(record.entry, now))
+  for record in pending {
+    skipped.push(warning(plan, record, "its time hasn't come yet"))
   }
 
   skipped.sort_by(line => line.line_number)
   doubts = history.filter_map(
     record => warning(plan, record, try log_file.doubt(plan, record.entry.event))
   )
-  Board { ranked: forecast.worst_first(), plan, forecast, history, skipped, doubts }
+  Board { ranked: forecast.worst_first(), plan, forecast, history, pending, skipped, doubts }
 }
 
 spec fn counted(records: [Record], now: Minute) -> [Entry] {
@@ -101,6 +102,18 @@ fn warning(plan: Plan, record: Record, reason: Str) -> Warning {
 }
 
 pub fn Board.now(self) -> Minute { @forecast.situation.now }
+
+// Returns the time to log an event at. A line that's already in the log came first, whatever its
+// time, so it mustn't pass a room that fails now, or empty one that's let now.
+pub fn Board.time_for(self, event: Event) -> Minute {
+  last = @pending.last_where(record => match (event, record.entry.event) {
+    (:failed(room), :inspected(passed)) => passed == room
+    (:checked_in(check_in), :departed(room)) => check_in.rooms.has(room)
+    else => false
+  })
+
+  last?.entry.at else @now()
+}
 
 pub fn Board.house(self) -> read House { @forecast.situation.house }
 

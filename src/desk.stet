@@ -194,7 +194,7 @@ fn Desk.draft_undo(self, written: Written) -> Draft {
 
 fn Desk.draft_event(self, event: Event) -> Draft {
   if objections.to_event(@board, event) is some(message) { fail Trouble { message } }
-  entry = Entry { at: @board.now(), event }
+  entry = Entry { at: @board.time_for(event), event }
   draft = @read_back(log_file.line(@board.plan, entry))
   if objections.to_outcome(draft.board, entry, draft.line) is some(message) {
     fail Trouble { message }
