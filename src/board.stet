@@ -31,6 +31,8 @@ pub fn Board.new(take plan: Plan, journal: Journal, now: Minute) -> Board {
   claim every party in 0..result.plan.parties.size {
     result.outlook().parties.has(party)
       == not any record in journal.records { house.checks_in(record.entry.event, party) }
+  } by {
+    every_check_in_counts(journal.records, now, party)
   }
 
   // Whatever the clock says, a room isn't promised between a check-in and a departure.
@@ -82,6 +84,11 @@ spec fn is_vacated(records: [Record], room: RoomId) -> Bool {
       any later in records[at + 1..] { later.entry.event == :departed(room) }
     }
   }
+}
+
+proof fn every_check_in_counts(records: [Record], now: Minute, party: Int) {
+  claim house.has_checked_in(counted(records, now), party)
+    == any record in records { house.checks_in(record.entry.event, party) }
 }
 
 proof fn no_check_in_is_left_out(records: [Record], now: Minute, room: RoomId) {

@@ -35,6 +35,10 @@ pub fn Demand.new(plan: Plan, presences: [Presence], now: Minute) -> Demand {
     (presence is not :checked_in) == any request in result.requests { request.party == party }
   }
 
+  claim every kind in 0..result.kinds.size {
+    any request in result.requests { request.kind == kind }
+  }
+
   claim every request in result.requests { is_due(plan, presences, now, request) }
   claim is_in_order(plan, presences, result.requests.map(request => request.party))
 

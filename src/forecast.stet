@@ -77,6 +77,13 @@ pub fn Forecast.new(plan: Plan, entries: [Entry], now: Minute) -> Forecast {
     }
   }
 
+  // A held room is promised to nobody.
+  claim every promise in result.given.promises {
+    every room, status in result.situation.house.rooms {
+      if promise is some(offer) and status is :held { not offer.rooms.has(room) }
+    }
+  }
+
   // Promises are made fairly, from all the rooms that suit a party and no others.
   claim result.given.is_from(result.market) and fairness.is_fair(result.market, result.given)
   claim every turn, request in result.market.requests {
@@ -91,6 +98,10 @@ pub fn Forecast.new(plan: Plan, entries: [Entry], now: Minute) -> Forecast {
   // so even when it's half of a pair whose other half has no time.
   claim fairness.spares(result.market, result.given, result.vital)
   claim result.demand.is_for(plan) and result.demand.requests == result.market.requests
+  claim every kind in 0..result.demand.kinds.size {
+    any request in result.demand.requests { request.kind == kind }
+  }
+
   claim result.vital.size == plan.rooms.size
   claim every room, is_vital in result.vital {
     is_vital == result.demand.depends_on(result.situation.house.rooms, room)

@@ -24,12 +24,12 @@ pub fn Situation.ready_times(self) -> List<Minute?> {
 // A room that hasn't passed inspection is always still to come, however overdue it is.
 pub spec fn is_honest(ready: Minute?, status: Status, now: Minute) -> Bool {
   at = ready else return status is not :ready(_)
-  status is not :taken(_) and (at <= now) == (status is :ready(_))
+  status is not :held | :taken(_) and (at <= now) == (status is :ready(_))
 }
 
 fn Situation.ready_time(self, status: Status, finish: Minute?) -> Minute? {
   match status {
-    :taken(_) => none
+    :held | :taken(_) => none
     :ready(_) => @now
     else => @inspection_time(try finish)
   }
