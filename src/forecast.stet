@@ -200,6 +200,7 @@ pub proof fn a_logged_move_gives_the_trials_waits(
   claim after.market.requests == before.market.requests
   claim if before.waits_after(moves) returns waits { waits == after.waits }
 
+  // The two forecasts start from houses that differ only in their lists.
   prove before.situation.house.differs_by(after.situation.house, moves)
 }
 
