@@ -81,7 +81,9 @@ spec fn counted(records: [Record], now: Minute) -> [Entry] {
 spec fn is_vacated(records: [Record], room: RoomId) -> Bool {
   every at, record in records {
     if record.entry.event is :checked_in(check_in) and check_in.rooms.has(room) {
-      any later in records[at + 1..] { later.entry.event == :departed(room) }
+      any later in records[at + 1..] {
+        later.entry.event == :departed(room) or later.entry.event == :vacated(room)
+      }
     }
   }
 }
@@ -115,7 +117,7 @@ pub fn Board.now(self) -> Minute { @forecast.situation.now }
 pub fn Board.time_for(self, event: Event) -> Minute {
   last = @pending.last_where(record => match (event, record.entry.event) {
     (:failed(room), :inspected(passed)) => passed == room
-    (:checked_in(check_in), :departed(room)) => check_in.rooms.has(room)
+    (:checked_in(check_in), :departed(room) | :vacated(room)) => check_in.rooms.has(room)
     else => false
   })
 

@@ -9,6 +9,7 @@ const withdrawals = [
   "failed A-2",
   "started A-2",
   "departed a-2",
+  "vacated A-2",
   "checked-in A-2 Smith",
   "checked-in 99 + A-2 Smiths",
 ]
@@ -80,7 +81,9 @@ test "a failure with tomorrow's date isn't taken for a day-long cleaning" {
 test "no line that's dated later than now changes the pace" (seed: Int) {
   (plan, log) = (hotel(plain_days.plan), Day(seed).log)
   before = Board(plan, log_file.parse(plan, log), at("12:00"))
-  for event in ["departed", "started", "inspected", "failed", "checked-in", "unreadable"] {
+  for event in [
+    "departed", "vacated", "started", "inspected", "failed", "checked-in", "unreadable",
+  ] {
     later = List.filled_by(6, room => log_text("19:00 {event} {room + 1}")).join("")
     after = Board(plan, log_file.parse(plan, log + later), at("12:00"))
     expect after.forecast.situation.pace == before.forecast.situation.pace

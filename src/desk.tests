@@ -148,6 +148,7 @@ test "nothing is recorded that a line with a later time would override" {
     ("failed 1", Event.inspected(0)),
     ("failed 1", Event.started(0, none)),
     ("checked-in 1 Lee", Event.departed(0)),
+    ("checked-in 1 Lee", Event.vacated(0)),
   )
   write("log", log_text("13:00 {later}"))
   var desk = open_at_noon()
@@ -289,7 +290,7 @@ test "a failure isn't overridden by an inspection that was already in the log" {
 
 test "no line that's already in the log puts a failed or let room back on offer" {
   (clock, other) =
-    (each("12:03", "12:06", "19:00"), each("departed", "started", "inspected", "failed"))
+    (each("12:03", "12:06", "19:00"), each("departed", "vacated", "started", "inspected", "failed"))
   write("log", log_text("11:00 inspected 1; {clock} {other} 1"))
   var desk = open_at_noon()
   event = each(Event.failed(0), check_in(0))

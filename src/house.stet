@@ -5,6 +5,7 @@ import ./rota { Job, Move, Rota }
 
 pub type Event =
   | departed(RoomId)
+  | vacated(RoomId)                // by today's guest
   | started(RoomId, AttendantId?)  // by whoever has it on their list, if nobody is named
   | inspected(RoomId)
   | failed(RoomId)
@@ -71,7 +72,7 @@ pub spec fn has_passed(entries: [Entry], room: RoomId) -> Bool {
 pub spec fn is_let(entries: [Entry], room: RoomId) -> Bool {
   last = entries.last() else return false
   if is_about(last.event, room) and last.event is :checked_in(_) { return true }
-  if is_about(last.event, room) and last.event is :departed(_) { return false }
+  if is_about(last.event, room) and last.event is :departed(_) | :vacated(_) { return false }
   is_let(entries[..entries.size - 1], room)
 }
 
@@ -84,7 +85,7 @@ pub spec fn is_occupied(plan: Plan, entries: [Entry], room: RoomId) -> Bool {
   if not is_about(last.event, room) { return is_occupied(plan, earlier, room) }
   match last.event {
     :checked_in(_) => true
-    :departed(_) => false
+    :departed(_) | :vacated(_) => false
     :started(_, _) => is_let(earlier, room)
     else => is_occupied(plan, earlier, room)
   }
@@ -128,7 +129,8 @@ pub proof fn an_accepted_inspection_lasts(plan: Plan, entries: [Entry]) {
 
 pub spec fn is_about(event: Event, room: RoomId) -> Bool {
   match event {
-    :departed(named) | :started(named, _) | :inspected(named) | :failed(named) => named == room
+    :departed(named) | :vacated(named) => named == room
+    :started(named, _) | :inspected(named) | :failed(named) => named == room
     :checked_in(check_in) => check_in.rooms.has(room)
     :arrived(_) | :moved(_) | :unclear(_) => false
   }
@@ -214,7 +216,7 @@ pub spec fn is_judged_rightly(plan: Plan, entries: [Entry], at: Int, refusal: Re
   entry = entries.get(at) else return false
   match entry.event {
     :inspected(room) => (refusal is not none) == is_occupied(plan, entries[..at], room)
-    :departed(_) | :checked_in(_) => refusal is none
+    :departed(_) | :vacated(_) | :checked_in(_) => refusal is none
     else => true
   }
 }
@@ -260,7 +262,7 @@ fn House.apply(edit self, entry: Entry) -> Refusal? {
 
   if @refusal(entry.event) is some(reason) { return reason }
   match entry.event {
-    :departed(room) => @depart(room)
+    :departed(room) | :vacated(room) => @depart(room)
     :started(room, named) => @start(room, named else @attendant_for(room), entry.at)
     :inspected(room) => @pass(room, entry.at)
     :failed(room) => @send_back(room, entry.at)
@@ -283,7 +285,8 @@ spec fn is_step(before: Status, after: Status, event: Event, room: RoomId) -> Bo
   (after is :ready(_)) == (event is :inspected(_) and before is not :occupied(_) | :taken(_))
     and (after is :occupied(_)) == (before is :occupied(_) and event is :inspected(_) | :failed(_))
     and (after is :taken(_))
-      == (event is :checked_in(_) or (before is :taken(_) and event is not :departed(_)))
+      == (event is :checked_in(_)
+        or (before is :taken(_) and event is not :departed(_) | :vacated(_)))
 }
 
 spec fn next_presence(before: Presence, entry: Entry, party: Int) -> Presence {

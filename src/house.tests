@@ -33,7 +33,8 @@ test "a cleaning ends at the next start, but only an inspection makes the room r
 }
 
 test "whatever happens in a ready room, it needs another inspection" {
-  event = each(Event.departed(1), Event.started(1, none), Event.failed(1), walk_in(1))
+  event =
+    each(Event.departed(1), Event.vacated(1), Event.started(1, none), Event.failed(1), walk_in(1))
   expect after([:inspected(1), event]).rooms[1] is not :ready(_)
 }
 
@@ -60,4 +61,9 @@ test "what can't have happened is refused" {
   expect house.refusal(:arrived(0)) == :already_here
   expect house.refusal(:moved([Move { room: 1, place: :end_of(0) }])) == :not_waiting
   expect house.refusal(:moved([Move { room: 2, place: :before(3) }])) == :no_such_place
+}
+
+test "any room can be vacated, which leaves it to be cleaned unless that has begun" {
+  house = after([walk_in(1), :started(2, none), :vacated(0), :vacated(1), :vacated(2), :vacated(3)])
+  expect house.rooms == [:dirty, :dirty, :cleaning(0, 10), :dirty]
 }

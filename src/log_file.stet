@@ -209,6 +209,7 @@ fn parse_event(plan: Plan, words: [Str]) -> Event {
 
   match words {
     ["departed", room] => :departed(known_room(plan, room))
+    ["vacated", room] => :vacated(known_room(plan, room))
     ["started", room] => :started(known_room(plan, room), none)
     ["started", room, ..] => :started(known_room(plan, room), known_attendant(plan, words[2..]))
     ["inspected", room] => :inspected(known_room(plan, room))
@@ -320,6 +321,7 @@ pub fn continuation(log: Str, next_line: Str) -> Text {
 pub fn describe(plan: Plan, event: Event) -> Text {
   match event {
     :departed(room) => "departed {plan.number(room)}"
+    :vacated(room) => "vacated {plan.number(room)}"
     :started(room, none) => "started {plan.number(room)}"
     :started(room, some(by)) => "started {plan.number(room)} {plan.attendants[by].name}"
     :inspected(room) => "inspected {plan.number(room)}"

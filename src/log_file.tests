@@ -11,6 +11,7 @@ fn events(text: Str) -> List<Event> {
 test "each kind of line is written as it was read" {
   text = each("2027-01-08 09:05 ", "2027-01-09 00:30 ", "9999-12-31 23:59 ") + each(
     "departed 10",
+    "vacated 10",
     "started 10",
     "started 101 Ana B",
     "inspected 101",

@@ -13,9 +13,14 @@ const hotel = """
   guest 15:00 Okafors: king + twin; guest 13:15 Lee: suite
   """
 
-fn begin_day(log: Str) {
+const one_king = """
+  room 101 out 11:00: king; attendant Maria: 101
+  guest 11:30 Smith: king; guest 12:00 Jones: king
+  """
+
+fn begin_day(log: Str, plan: Str = hotel) {
   scenarios.move_clock((time.parse("2027-06-01T12:00:00Z") else panic("a time")) - Clock.now())
-  write_file("plan", plan_text(hotel))
+  write_file("plan", plan_text(plan))
   write_file("log", log_text(log))
 }
 
@@ -213,5 +218,18 @@ test "it says why it can't start" with scenarios {
       exit_code: 1,
       stderr: "rooms: can't use the plan: line 2: there's no room 1 above this line\n",
     }
+  })
+}
+
+const smith_checks_in = "10:00 started 101; 10:40 inspected 101; 11:30 checked-in 101 Smith"
+
+test "d vacates a room that's checked in, and u gives it back" with scenarios {
+  scenarios.run(main, autostart: false, () => {
+    begin_day(smith_checks_in, one_king)
+    board = open_board()
+    press(board, "2d", "101 king to be cleaned on no list")
+    expect scenarios.read_file("log") == log_text("{smith_checks_in}; 12:00 vacated 101")
+    press(board, "1", "no room Jones 12:00 king\n↳ Maria takes 101 next → 43 min")
+    press(board, "u2", "101 king checked in Smith")
   })
 }

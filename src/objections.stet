@@ -16,6 +16,7 @@ pub fn to_event(board: Board, event: Event) -> Text? {
   match event {
     :checked_in(check_in) => to_check_in(board, check_in)
     :departed(room) if rooms[room] is not :occupied(_) | :taken(_) => about(board, room, "is empty")
+    :vacated(room) if rooms[room] is not :taken(_) => about(board, room, "isn't checked in")
     :started(room, _) if rooms[room] is :cleaning(_, _) => about(board, room, "is being cleaned")
     :inspected(room) if rooms[room] is :ready(_) => about(board, room, "has already passed")
     :failed(room) if rooms[room] is :dirty => about(board, room, "hasn't been cleaned")
@@ -51,7 +52,7 @@ pub fn to_outcome(after: Board, entry: Entry, line: Str) -> Text? {
 
 fn shows(house: House, event: Event) -> Bool {
   match event {
-    :departed(room) => house.rooms[room] is not :occupied(_) | :taken(_)
+    :departed(room) | :vacated(room) => house.rooms[room] is not :occupied(_) | :taken(_)
     :started(room, _) => house.rooms[room] is :cleaning(_, _)
     :inspected(room) => house.rooms[room] is :ready(_)
     :failed(room) => house.rooms[room] is :dirty

@@ -21,7 +21,11 @@ pub fn show(edit app: App) {
 }
 
 fn handle_keys(edit app: App, room: RoomId) {
-  if ui.is_pressed(:char('d'), help: "departed") { _ = app.record(:departed(room)) }
+  if ui.is_pressed(:char('d'), help: "departed") {
+    is_let = app.desk.board.house().rooms[room] is :taken(_)
+    _ = app.record(if is_let { :vacated(room) } else { :departed(room) })
+  }
+
   if ui.is_pressed(:char('s'), help: "started") {
     _ = app.record(:started(room, app.desk.board.house().attendant_for(room)))
   }
