@@ -304,3 +304,12 @@ test "no line that's already in the log puts a failed or let room back on offer"
   status = desk.board.house().rooms[0]
   expect if event is :failed(_) { status is not :ready(_) } else { status is :taken(_) }
 }
+
+test "a departure isn't recorded for a room that another desk has just let" {
+  _ = open_at_noon()
+  write("plan", plan_text("room 1 out 11:00:"))
+  var desk = Desk.open(sources())
+  write("log", log_text("12:00 checked-in 1 Smith"))
+  expect desk.record(:departed(0)) fails Trouble { message: "1 is checked in" }
+  expect desk.board.house().rooms == [:taken("Smith")]
+}

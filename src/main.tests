@@ -223,12 +223,25 @@ test "it says why it can't start" with scenarios {
 
 const smith_checks_in = "10:00 started 101; 10:40 inspected 101; 11:30 checked-in 101 Smith"
 
+test "last night's departure doesn't empty the next guest's room" with scenarios {
+  earlier = each("", "09:50 departed 101")
+  scenarios.run(main, autostart: false, () => {
+    begin_day("{smith_checks_in}; 11:45 departed 101; {earlier}", one_king)
+    board = open_board()
+    see(board, "no room Jones 12:00 king\n↳ found no change in cleaning order that helps")
+    see(board, "Skipped 1 line of the log.")
+    press(board, "2", "101 king checked in Smith")
+    press(board, "4", "Skipped line 4, as that room is checked in (to empty it, log `vacated`")
+  })
+}
+
 test "d vacates a room that's checked in, and u gives it back" with scenarios {
   scenarios.run(main, autostart: false, () => {
-    begin_day(smith_checks_in, one_king)
+    morning = "{smith_checks_in}; 11:45 departed 101"
+    begin_day(morning, one_king)
     board = open_board()
     press(board, "2d", "101 king to be cleaned on no list")
-    expect scenarios.read_file("log") == log_text("{smith_checks_in}; 12:00 vacated 101")
+    expect scenarios.read_file("log") == log_text("{morning}; 12:00 vacated 101")
     press(board, "1", "no room Jones 12:00 king\n↳ Maria takes 101 next → 43 min")
     press(board, "u2", "101 king checked in Smith")
   })
