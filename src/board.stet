@@ -35,7 +35,7 @@ pub fn Board.new(take plan: Plan, journal: Journal, now: Minute) -> Board {
     every_check_in_counts(journal.records, now, party)
   }
 
-  // Whatever the clock says, a room isn't promised between a check-in and a departure.
+  // Whatever the clock says, a room that's checked in isn't promised until it's vacated.
   claim every promise in result.forecast.given.promises {
     every room: RoomId {
       if promise is some(offer) and offer.rooms.has(room) { is_vacated(journal.records, room) }
@@ -77,13 +77,11 @@ spec fn counted(records: [Record], now: Minute) -> [Entry] {
     .map(record => record.entry)
 }
 
-// Whether each check-in to the room is followed by a departure from it.
+// Whether each check-in to the room is followed by a line that vacates it.
 spec fn is_vacated(records: [Record], room: RoomId) -> Bool {
   every at, record in records {
     if record.entry.event is :checked_in(check_in) and check_in.rooms.has(room) {
-      any later in records[at + 1..] {
-        later.entry.event == :departed(room) or later.entry.event == :vacated(room)
-      }
+      any later in records[at + 1..] { later.entry.event == :vacated(room) }
     }
   }
 }

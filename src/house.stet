@@ -68,16 +68,16 @@ pub spec fn has_passed(entries: [Entry], room: RoomId) -> Bool {
   not puts_in_doubt(last.event, room) and has_passed(entries[..entries.size - 1], room)
 }
 
-// Whether somebody has checked in to the room, and hasn't left.
+// Whether somebody has checked in to the room, and it hasn't been vacated since.
 pub spec fn is_let(entries: [Entry], room: RoomId) -> Bool {
   last = entries.last() else return false
   if is_about(last.event, room) and last.event is :checked_in(_) { return true }
-  if is_about(last.event, room) and last.event is :departed(_) | :vacated(_) { return false }
+  if is_about(last.event, room) and last.event is :vacated(_) { return false }
   is_let(entries[..entries.size - 1], room)
 }
 
-// Whether a guest is in the room, from last night or from a check-in. A cleaning start shows that
-// last night's has left.
+// Whether a guest is in the room, from last night or from a check-in. A departure or a cleaning
+// start shows that last night's has left.
 pub spec fn is_occupied(plan: Plan, entries: [Entry], room: RoomId) -> Bool {
   last =
     entries.last() else return plan.rooms.get(room) is some(listed) and listed.due_out is not none
@@ -85,8 +85,8 @@ pub spec fn is_occupied(plan: Plan, entries: [Entry], room: RoomId) -> Bool {
   if not is_about(last.event, room) { return is_occupied(plan, earlier, room) }
   match last.event {
     :checked_in(_) => true
-    :departed(_) | :vacated(_) => false
-    :started(_, _) => is_let(earlier, room)
+    :vacated(_) => false
+    :departed(_) | :started(_, _) => is_let(earlier, room)
     else => is_occupied(plan, earlier, room)
   }
 }
@@ -211,12 +211,14 @@ pub spec fn House.follows(self, plan: Plan, entries: [Entry]) -> Bool {
     }
 }
 
-// An inspection is only refused for an occupied room, and a departure or a check-in never is.
+// An inspection is only refused for an occupied room, and a departure for one that's let. Vacating
+// and checking in never are.
 pub spec fn is_judged_rightly(plan: Plan, entries: [Entry], at: Int, refusal: Refusal?) -> Bool {
   entry = entries.get(at) else return false
   match entry.event {
     :inspected(room) => (refusal is not none) == is_occupied(plan, entries[..at], room)
-    :departed(_) | :vacated(_) | :checked_in(_) => refusal is none
+    :departed(room) => (refusal is not none) == is_let(entries[..at], room)
+    :vacated(_) | :checked_in(_) => refusal is none
     else => true
   }
 }
@@ -286,7 +288,7 @@ spec fn is_step(before: Status, after: Status, event: Event, room: RoomId) -> Bo
     and (after is :occupied(_)) == (before is :occupied(_) and event is :inspected(_) | :failed(_))
     and (after is :taken(_))
       == (event is :checked_in(_)
-        or (before is :taken(_) and event is not :departed(_) | :vacated(_)))
+        or (before is :taken(_) and event is not :vacated(_)))
 }
 
 spec fn next_presence(before: Presence, entry: Entry, party: Int) -> Presence {

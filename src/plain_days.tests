@@ -43,9 +43,13 @@ fn Day.step(edit self, edit rng: random.Rng) -> Text {
   (room, guest) = (rng.below(6), guests[rng.below(4)].0)
   is_empty = @rooms[room] is :empty | :passed
   match rng.below(14) {
-    0..=2 => {
-      @rooms[room] = :empty
+    0..=1 => {
+      if @rooms[room] is not :let { @rooms[room] = :empty }
       "departed {room + 1}"
+    }
+    2 => {
+      @rooms[room] = :empty
+      "vacated {room + 1}"
     }
     3..=4 => {
       if @rooms[room] is not :let { @rooms[room] = :empty }
