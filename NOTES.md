@@ -8,12 +8,11 @@
 - Rooms whose guests stay on aren't in the plan. Time spent on them only shows as a slower pace. Should the lists hold them?
 - A check-in to a room that isn't in the plan takes its party off the board. If the number was a slip, the room that they're really in is still offered until the line is corrected. Should they keep their promised room meanwhile?
 - A failure with a remark after it, or a start by somebody who isn't in the plan, is skipped and holds its room. Should the log allow those?
-- A departure doesn't say who left. If last night's guest's is logged after the next guest's check-in, the room counts as empty, and can be cleaned and promised again. Should a room's first departure always be last night's?
 - The log may check a family in to one room, which frees the other, or check two parties in to the same room. Both are believed with no warning. Should there be one?
 - With the top row selected, a key acts on whoever is at the top just then. That's also where the selection goes when its guest is checked in, so a second `c` is for somebody else. Should a guest have to be picked first?
 
 ## Rules that must always hold
-1. No room is promised to two parties, or promised once somebody has checked in to it.
+1. No room is promised to two parties. A room that's checked in is promised to nobody until it's vacated.
 2. Guests only get rooms that have what they need. A family that needs connecting rooms gets two with a door between them, and waits for both.
 3. A room is never shown as ready before it has passed inspection, or if a line that can't be read has mentioned it since.
 4. A flexible guest never takes the only room that suits another if an equally early alternative exists.
@@ -32,7 +31,7 @@
 - A room that's on nobody's list, and hasn't been started or inspected, is promised to nobody. A suggestion may give it to an attendant.
 - A room that fails inspection goes to the top of its attendant's list, at half the usual time. One that fails after passing is on no list.
 - An empty room can be inspected without being cleaned, as when it was clean overnight. An occupied one can't.
-- A cleaning start implies a departure. A departure that's logged after an inspection makes the room dirty again.
+- A cleaning start implies a departure. A `departed` or a `vacated` that's logged after an inspection makes the room dirty again.
 - A check-in in the log is believed, even for a walk-in or a room that wasn't ready. If it names a room that isn't in the plan, or no guest, the rest of it counts and the board asks for it to be corrected. The `+` between its rooms may have spaces around it.
 - Of the changes that it finds for a wait, the board suggests the one with the least waiting for everybody. It may delay others, and says so.
 - A log that's missing at the start is an empty one, and the first key creates it. The board won't start if the log is the plan's own file.
@@ -41,5 +40,5 @@
 - A log line is skipped, with a warning, if it's unreadable, impossible, unfinished, from before the plan's day, or over 5 minutes ahead of the clock. One that's less far ahead moves the board's clock up to it. A check-in, a failed inspection or a hold counts at once, however far ahead it's dated.
 - A ready room is held if its number is in a line that's unreadable or unfinished, or in a walk-in's name, as in `checked-in 101 102 Smith`. It's promised to nobody until the line is corrected or the room is inspected again. A line with no usable time counts as coming after the inspections above it.
 - A key is refused if its line would be skipped, as it would before the plan's day, or overridden at once by a line that's dated later. `a` is refused if the waits wouldn't be as suggested, as when the log or the minute has just changed.
-- If the log has an inspection of a room whose time hasn't come, `f` is dated to follow it. So is `c`, for such a departure.
+- If the log has an inspection of a room whose time hasn't come, `f` is dated to follow it. So is `c`, for such a `vacated`.
 - `u` only undoes what was keyed in since this board started. It's refused if that line no longer counts, or if somebody else has since logged the same thing for the same minute.

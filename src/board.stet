@@ -115,7 +115,7 @@ pub fn Board.now(self) -> Minute { @forecast.situation.now }
 pub fn Board.time_for(self, event: Event) -> Minute {
   last = @pending.last_where(record => match (event, record.entry.event) {
     (:failed(room), :inspected(passed)) => passed == room
-    (:checked_in(check_in), :departed(room) | :vacated(room)) => check_in.rooms.has(room)
+    (:checked_in(check_in), :vacated(room)) => check_in.rooms.has(room)
     else => false
   })
 

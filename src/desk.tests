@@ -51,7 +51,7 @@ test "the clock is the hotel's own, and runs on past midnight" {
 }
 
 test "a line from a fast clock counts at once, but one from much later doesn't" {
-  write("log", log_text("11:00 inspected 1; 12:05 checked-in 1 Kim; 12:06 departed 1"))
+  write("log", log_text("11:00 inspected 1; 12:05 checked-in 1 Kim; 12:06 vacated 1"))
   desk = open_at_noon()
   expect desk.board.house().rooms == [:taken("Kim")]
   expect desk.board.skipped.map(line => line.reason) == ["its time hasn't come yet"]
@@ -147,7 +147,6 @@ test "nothing is recorded that a line with a later time would override" {
   (later, event) = each(
     ("failed 1", Event.inspected(0)),
     ("failed 1", Event.started(0, none)),
-    ("checked-in 1 Lee", Event.departed(0)),
     ("checked-in 1 Lee", Event.vacated(0)),
   )
   write("log", log_text("13:00 {later}"))

@@ -4,8 +4,8 @@ import ./plan { AttendantId, PartyId, Plan, RoomId }
 import ./rota { Job, Move, Rota }
 
 pub type Event =
-  | departed(RoomId)
-  | vacated(RoomId)                // by today's guest
+  | departed(RoomId)               // last night's guest
+  | vacated(RoomId)                // today's guest
   | started(RoomId, AttendantId?)  // by whoever has it on their list, if nobody is named
   | inspected(RoomId)
   | failed(RoomId)
@@ -46,6 +46,7 @@ pub data Delay { minutes: Int, ended: Minute }
 
 pub table Refusal | message: Str {
   occupied        | "a guest is in that room"
+  checked_in      | "that room is checked in (to empty it, log `vacated` or press d on page 2)"
   not_waiting     | "that room isn't waiting to be cleaned"
   no_such_place   | "the room to go before isn't on a list"
   already_here    | "that guest is already here"
@@ -223,10 +224,11 @@ pub spec fn is_judged_rightly(plan: Plan, entries: [Entry], at: Int, refusal: Re
   }
 }
 
-// Says why an entry couldn't come next, if it couldn't. A departure or a check-in is always
-// believed, since doubting one could send a guest to a room that's dirty or in use.
+// Says why an entry couldn't come next, if it couldn't. Vacating or checking in is always
+// believed, since doubting it could send a guest to a room that's dirty or in use.
 pub fn House.refusal(self, event: Event) -> Refusal? {
   match event {
+    :departed(room) if @rooms[room] is :taken(_) => :checked_in
     :started(room, _) if @rooms[room] is :taken(_) => :occupied
     :inspected(room) | :failed(room) if @rooms[room] is :occupied(_) | :taken(_) => :occupied
     :arrived(party) if @parties[party] is not :expected => :already_here
@@ -287,8 +289,7 @@ spec fn is_step(before: Status, after: Status, event: Event, room: RoomId) -> Bo
   (after is :ready(_)) == (event is :inspected(_) and before is not :occupied(_) | :taken(_))
     and (after is :occupied(_)) == (before is :occupied(_) and event is :inspected(_) | :failed(_))
     and (after is :taken(_))
-      == (event is :checked_in(_)
-        or (before is :taken(_) and event is not :vacated(_)))
+      == (event is :checked_in(_) or (before is :taken(_) and event is not :vacated(_)))
 }
 
 spec fn next_presence(before: Presence, entry: Entry, party: Int) -> Presence {
