@@ -18,6 +18,14 @@ const one_king = """
   guest 11:30 Smith: king; guest 12:00 Jones: king
   """
 
+const two_early_kings = """
+  room 101: king; room 102: king; attendant Maria: 101 102
+  guest 14:00 Smith: king; guest 15:00 Jones: king
+  """
+
+const up = "\x1b[A"
+const down = "\x1b[B"
+
 fn begin_day(log: Str, plan: Str = hotel) {
   scenarios.move_clock((time.parse("2027-06-01T12:00:00Z") else panic("a time")) - Clock.now())
   write_file("plan", plan_text(plan))
@@ -244,5 +252,39 @@ test "d vacates a room that's checked in, and u gives it back" with scenarios {
     expect scenarios.read_file("log") == log_text("{morning}; 12:00 vacated 101")
     press(board, "1", "no room Jones 12:00 king\n↳ Maria takes 101 next → 43 min")
     press(board, "u2", "101 king checked in Smith")
+  })
+}
+
+const both_pass = "11:00 inspected 101; 11:00 inspected 102"
+
+test "c checks in the guest who was picked, and nobody else" with scenarios {
+  scenarios.run(main, autostart: false, () => {
+    begin_day(both_pass, two_early_kings)
+    board = open_board()
+    press(board, "c", "Not done: pick a guest first")
+    expect scenarios.read_file("log") == log_text(both_pass)
+
+    press(board, down, "Smith: king")
+    log = "{both_pass}; 12:00 arrived Jones"
+    write_file("log", log_text(log))
+    see(board, "When\nno wait Jones in lobby")
+    press(board, "c", "checked-in 102 Smith")
+    press(board, "c", "Not done: pick a guest first")
+    see(board, "When\nno wait Jones in lobby")
+    expect scenarios.read_file("log") == log_text("{log}; 12:00 checked-in 102 Smith")
+  })
+}
+
+test "nobody is picked once another desk has checked the picked guest in" with scenarios {
+  key = each("c", "l", "a")
+  scenarios.run(main, autostart: false, () => {
+    begin_day(both_pass, two_early_kings)
+    board = open_board()
+    press(board, up, "Smith: king")
+    log = log_text("{both_pass}; 12:00 checked-in 101 Smith")
+    write_file("log", log)
+    see(board, "When\nno wait Jones")
+    press(board, key, "Not done: pick a guest first")
+    expect scenarios.read_file("log") == log
   })
 }
