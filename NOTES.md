@@ -9,7 +9,6 @@
 - A check-in to a room that isn't in the plan takes its party off the board. If the number was a slip, the room that they're really in is still offered until the line is corrected. Should they keep their promised room meanwhile?
 - A failure with a remark after it, or a start by somebody who isn't in the plan, is skipped and holds its room. Should the log allow those?
 - The log may check a family in to one room, which frees the other, or check two parties in to the same room. Both are believed with no warning. Should there be one?
-- With the top row selected, a key acts on whoever is at the top just then. That's also where the selection goes when its guest is checked in, so a second `c` is for somebody else. Should a guest have to be picked first?
 
 ## Rules that must always hold
 1. No room is promised to two parties. A room that's checked in is promised to nobody until it's vacated.
@@ -19,6 +18,7 @@
 5. A suggested change shortens the wait by as much as it says, and drops no room from the lists.
 6. The longest waits are at the top, and no expected guest is missing from the board.
 7. What the board says it has recorded is in the log, and it never removes anything from the log.
+8. A key never acts on a guest who wasn't picked.
 
 ## Other rules
 - Guests in the lobby are served first, in the order that they came, and then the rest by expected time. A tie goes to the one listed first.
@@ -41,4 +41,5 @@
 - A ready room is held if its number is in a line that's unreadable or unfinished, or in a walk-in's name, as in `checked-in 101 102 Smith`. It's promised to nobody until the line is corrected or the room is inspected again. A line with no usable time counts as coming after the inspections above it.
 - A key is refused if its line would be skipped, as it would before the plan's day, or overridden at once by a line that's dated later. `a` is refused if the waits wouldn't be as suggested, as when the log or the minute has just changed.
 - If the log has an inspection of a room whose time hasn't come, `f` is dated to follow it. So is `c`, for such a `vacated`.
+- With nobody picked, the list shows from its top, and only an arrow picks, starting at the top row. Once somebody is picked, Home, End, the page keys and the mouse move the pick too.
 - `u` only undoes what was keyed in since this board started. It's refused if that line no longer counts, or if somebody else has since logged the same thing for the same minute.

@@ -1,6 +1,7 @@
 // The state of one screen.
 import ./advice { Suggestion }
 import ./advisor { Advisor }
+import ./demand { Turn }
 import ./desk { Desk, Trouble }
 import ./house { Event }
 
@@ -16,23 +17,29 @@ pub data App {
   advisor: Advisor = Advisor(),
   page: Page = :arrivals,
   selected_room: Size = 0,
-  // The list is always being reordered, so the selection is a name. With none, it's the top row.
-  selected_party: Text? = none,
+  // The list is always being reordered, so the guest that the arrows picked is kept by name.
+  picked_party: Text? = none,
   notice: Notice? = none,
 }
 
 // What became of the last key.
 pub type Notice = done(Text) | refused(Text)
 
+pub fn App.picked_turn(self) -> Turn? {
+  (name, board) = (try @picked_party, @desk.board)
+  board.ranked.first_where(turn => board.party(turn).name == name)
+}
+
 pub fn App.refresh(edit self) {
   revision = @desk.revision
   @desk.refresh()
-  @forget_advice_from(revision)
+  @catch_up_from(revision)
 }
 
 pub fn App.skip_ahead(edit self, length: Int) {
+  revision = @desk.revision
   @desk.skip_ahead(length)
-  @advisor = Advisor()
+  @catch_up_from(revision)
 }
 
 // Returns whether the event was recorded.
@@ -47,10 +54,13 @@ pub fn App.undo(edit self) { _ = @write((edit desk) => desk.undo()) }
 fn App.write(edit self, add_line: fn(edit Desk) -> Text fails Trouble) -> Bool {
   revision = @desk.revision
   @notice = Notice.done(add_line(edit @desk)) catch trouble { Notice.refused(trouble.message) }
-  @forget_advice_from(revision)
+  @catch_up_from(revision)
   @notice is some(:done(_))
 }
 
-fn App.forget_advice_from(edit self, revision: Int) {
-  if @desk.revision != revision { @advisor = Advisor() }
+// A guest who leaves the board isn't picked again by coming back to it.
+fn App.catch_up_from(edit self, revision: Int) {
+  if @desk.revision == revision { return }
+  @advisor = Advisor()
+  if @picked_turn() is none { @picked_party = none }
 }

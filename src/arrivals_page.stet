@@ -1,4 +1,4 @@
-// The expected guests, worst wait first, and the details of the one that's selected.
+// The expected guests, worst wait first, and the details of the one that's picked.
 import extra/term_ui as ui
 import extra/tui { Run, Style }
 import ./advisor { Advisor }
@@ -14,39 +14,62 @@ import ./wording
 pub fn show(edit app: App) {
   board = copy app.desk.board
   if board.ranked.is_empty() {
-    return ui.column(height: :fill, padding: (1, 1), () => ui.label("No more guests are expected."))
+    ui.column(height: :fill, padding: (1, 1), () => ui.label("No more guests are expected."))
+  } else {
+    guests(edit app, board)
+    picked = app.picked_turn()
+    details(board, app.advisor, picked)
+    think_about_visible_rows(edit app.advisor, board, picked)
   }
 
-  room_width: Size = max(9, 2 * board.plan.number_width() + "+".size)
-  columns(room_width, ["Wait", "Guest", "Due", "Needs", "Room", "When"], styles.muted, styles.muted)
-  before = board.ranked.find_where(turn => app.selected_party == board.party(turn).name) else 0
-  selected = ui.list("arrivals", board.ranked.size, before, row => {
-    arrival(board, app.advisor, board.ranked[row], room_width)
-  })
-
-  turn = board.ranked[selected]
-  if selected != before {
-    app.selected_party = if selected == 0 { none } else { board.party(turn).name }
+  if pressed_for(edit app, 'a', "apply the change") is some(turn) {
+    apply_suggestion(edit app, turn)
   }
 
-  details(board, app.advisor, turn)
-  think_about_visible_rows(edit app.advisor, board, turn)
-  if ui.is_pressed(:char('a'), help: "apply the change") { apply_suggestion(edit app, turn) }
-  if ui.is_pressed(:char('l'), help: "in the lobby") { note_arrival(edit app, board, turn) }
-  if ui.is_pressed(:char('c'), help: "check in") { check_in(edit app, board, turn) }
+  if pressed_for(edit app, 'l', "in the lobby") is some(turn) {
+    _ = app.record(:arrived(board.party_id(turn)))
+  }
+
+  if pressed_for(edit app, 'c', "check in") is some(turn) { check_in(edit app, board, turn) }
 }
 
-// Once a wait has been dealt with, the selection goes back to the worst one.
+fn guests(edit app: App, board: Board) {
+  room_width: Size = max(9, 2 * board.plan.number_width() + "+".size)
+  columns(room_width, ["Wait", "Guest", "Due", "Needs", "Room", "When"], styles.muted, styles.muted)
+  picked = app.picked_turn()
+  if board.ranked.find_where(turn => turn == picked) is some(before) {
+    selected = ui.list("picked", board.ranked.size, before, row => {
+      arrival(board, app.advisor, board.ranked[row], room_width)
+    })
+
+    if selected != before { app.picked_party = board.party(board.ranked[selected]).name }
+  } else {
+    // A `list` always marks a row.
+    ui.scroll_list("unpicked", board.ranked.size, takes_focus: false, row => {
+      arrival(board, app.advisor, board.ranked[row], room_width)
+    })
+
+    ui.scroll_to("unpicked", 0)
+    if ui.is_pressed(:up) or ui.is_pressed(:down) {
+      app.picked_party = board.party(board.ranked[0]).name
+    }
+  }
+}
+
+// Returns the picked guest if this key was pressed. With nobody picked, the key is refused.
+fn pressed_for(edit app: App, key: Char, help: Str) -> Turn? {
+  if not ui.is_pressed(:char(key), help: help) { return none }
+  picked = app.picked_turn()
+  if picked is none { app.notice = :refused("pick a guest first") }
+  picked
+}
+
 fn apply_suggestion(edit app: App, turn: Turn) {
   if app.advisor.answer(turn) is :suggested(advice) {
-    if app.follow(advice) { app.selected_party = none }
+    if app.follow(advice) { app.picked_party = none }
   } else {
     app.notice = :refused("there's no suggestion for this guest")
   }
-}
-
-fn note_arrival(edit app: App, board: Board, turn: Turn) {
-  if app.record(:arrived(board.party_id(turn))) { app.selected_party = board.party(turn).name }
 }
 
 fn check_in(edit app: App, board: Board, turn: Turn) {
@@ -58,10 +81,11 @@ fn check_in(edit app: App, board: Board, turn: Turn) {
   }
 }
 
-fn think_about_visible_rows(edit advisor: Advisor, board: Board, selected: Turn) {
+fn think_about_visible_rows(edit advisor: Advisor, board: Board, picked: Turn?) {
   // This range is from the last frame, when the list may have been longer.
-  (first, end) = ui.visible_items("arrivals")
-  turns = [selected] + board.ranked.first_items(end).last_items(end - first)
+  (first, end) = ui.visible_items(if picked is none { "unpicked" } else { "picked" })
+  var turns = copy board.ranked.first_items(end).last_items(end - first)
+  if picked is some(turn) { turns.insert(0, turn) }
   if advisor.next_question(board.forecast, turns) is not none and ui.every("think", 1ms) {
     advisor.think(board.forecast, turns)
   }
@@ -110,9 +134,16 @@ fn arrival(board: Board, advisor: Advisor, turn: Turn, room_width: Size) {
   })
 }
 
-fn details(board: Board, advisor: Advisor, turn: Turn) {
+fn details(board: Board, advisor: Advisor, picked: Turn?) {
+  height: ui.Length = :fixed(6)
+  turn = picked else return ui.panel(
+    "",
+    height: height,
+    () => ui.label("↑ or ↓ picks a guest.", style: styles.muted),
+  )
+
   party = board.party(turn)
-  ui.panel("{party.name}: {party.need.describe()}", height: :fixed(6), () => {
+  ui.panel("{party.name}: {party.need.describe()}", height: height, () => {
     if board.forecast.given.promises[turn] is some(offer) {
       for room in offer.rooms.list() { room_details(board, room) }
     } else {

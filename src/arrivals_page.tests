@@ -117,3 +117,27 @@ test "a key only acts on the marked guest, and only an arrow marks one" (steps: 
     expect guest_in(screen.marked) == picked
   }
 }
+
+test "with nobody picked, a long list shows from its top, and only an arrow picks" {
+  guests = List.filled_by(40, at => "guest 13:00 G{at.zero_pad(2)}: any").join(";")
+  var screen = open_at_noon("room 1:; {guests}", "")
+  screen.press("\x1b[B".repeat(31))
+  expect screen.marked.contains("G30") and not screen.text.contains("G00")
+
+  screen.hear(log_text("12:00 checked-in 1 G30"))
+  (page_down, end, wheel, click) = ("\x1b[6~", "\x1b[F", "\x1b[<65;20;8M", "\x1b[<0;20;8M")
+  screen.press(each("", page_down, end, wheel, click))
+  expect screen.marked == "" and screen.text.contains("G00")
+  screen.press(each("\x1b[A", "\x1b[B"))
+  expect screen.marked.contains("G00")
+}
+
+test "a guest who is taken off the plan and put back isn't picked" {
+  var screen = open_at_noon(hotel, "")
+  screen.press("\x1b[B")
+  for plan in ["", hotel] {
+    io.save("plan", plan_text(plan))
+    screen.hear("")
+    expect screen.line_for("l") == "" and screen.text.contains("Not done: pick a guest first")
+  }
+}

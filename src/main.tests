@@ -81,7 +81,7 @@ test "a suggestion is worked out again whenever the board changes" with scenario
     write_file("log", log_text("12:00 departed 103; 12:00 arrived Lee"))
     see(board, "↳ Ana cleans 103 before 101 → 40 min")
     press(board, "2s1", "↳ Ana cleans 103 before 102 → 70 min")
-    press(board, "a", "70 min Lee in lobby")
+    press(board, "{down}a", "70 min Lee in lobby")
     press(board, "uu", "↳ Ana cleans 103 before 101 → 40 min")
   })
 }
@@ -90,7 +90,7 @@ test "the selection stays with its guest as the list is reordered" with scenario
   scenarios.run(main, autostart: false, () => {
     begin_day("")
     board = open_board()
-    press(board, "\x1b[B", "Okafors: king + twin")
+    press(board, down + down, "Okafors: king + twin")
     write_file("log", log_text("12:00 arrived Okafors"))
     see(board, "When\n70 min Okafors in lobby")
     see(board, "Okafors: king + twin")
@@ -129,8 +129,8 @@ test "keys take a guest from a likely wait to their room" with scenarios {
     scenarios.remove_file("log")
     board = open_board()
     see(board, "↳ Ana cleans 103 before 102")
-    press(board, "a", "no wait Lee 13:15 suite 103 ~13:10")
-    press(board, "l", "70 min Lee in lobby")
+    press(board, "{down}a", "no wait Lee 13:15 suite 103 ~13:10")
+    press(board, "{down}l", "70 min Lee in lobby")
     press(board, "2\x1b[Fi", "Not done: a guest is in that room")
     press(board, "ds", "103 suite cleaning since 12:00")
     press(board, "f", "103 suite to be cleaned Ana ~12:20")
@@ -153,7 +153,7 @@ test "a family can't check in until both rooms have passed" with scenarios {
   scenarios.run(main, autostart: false, () => {
     begin_day("11:00 inspected 102; 11:59 arrived Okafors")
     (reception, office) = (open_board(), open_board())
-    press(reception, "c", "Not done: 101 hasn't passed inspection")
+    press(reception, "{down}c", "Not done: 101 hasn't passed inspection")
     press(office, "2i", "Logged")
     see(reception, "no wait Okafors in lobby king + twin 101+102 ready")
     press(reception, "c", "checked-in 101+102 Okafors")
@@ -165,7 +165,7 @@ test "a room isn't offered again because its check-in also names an unknown one"
     begin_day("11:00 departed 103; 11:30 inspected 103; 11:45 checked-in 103+999 Smith; 11:50 oops")
     board = open_board()
     see(board, "The log has 1 check-in to correct.")
-    press(board, "c", "Not done: there's no room for this guest")
+    press(board, "{down}c", "Not done: there's no room for this guest")
     press(board, "2", "103 suite checked in Smith")
     see(board, "Skipped 1 line of the log.")
     press(board, "4", "Line 3 counts, but the plan has no room 999:")
@@ -207,7 +207,7 @@ test "a signal stops the board, which gives back the screen and keeps its log" w
   scenarios.run(main, autostart: false, () => {
     begin_day("")
     board = open_board()
-    press(board, "l", "Logged")
+    press(board, "{down}l", "Logged")
     board.signal(signal)
     expect board.wait_for_exit(1s) == exit_code
     expect screen(board).is_blank() and board.stderr() == ""

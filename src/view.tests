@@ -31,7 +31,7 @@ test "every wait in the example has a suggestion, and none is cut short" {
 test "every page can be drawn at any size, even for an empty hotel" {
   var app = rehearse(each(example_plan, "day 2027-01-08".bytes), example_log)
   var session = ui.Session.new(each((0, 0), (1, 1), (12, 40), (60, 8), (250, 70)))
-  for keys in ["1", "alcu", "2", "dsif", "3", "4", "q"] {
+  for keys in ["1", "alcu", "\x1b[Balcu", "2", "dsif", "3", "4", "q"] {
     session.send_keys(keys)
     _ = render(edit session, edit app)
   }

@@ -79,7 +79,7 @@ fn main() {
   today = zone.local(system.time_zone()).to_local(Clock.now()).date
   drive(
     "day {today}\nroom 101:\nattendant Ana: 101\nguest 00:00 Lee: any\n",
-    [("", "1 wait, 40 min in all"), ("2i1c", "No more guests are expected.")],
+    [("", "1 wait, 40 min in all"), ("2i1\x1b[Bc", "No more guests are expected.")],
     :quit_key,
   )
   if not io.read_text("log").ends_with(" checked-in 101 Lee\n") { panic("it wasn't logged") }
