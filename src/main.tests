@@ -23,6 +23,11 @@ const two_early_kings = """
   guest 14:00 Smith: king; guest 15:00 Jones: king
   """
 
+const one_pair = """
+  room 101: king; room 102: twin; connect 101 102; attendant Maria: 101 102
+  guest 11:30 Okafor: king + twin; guest 12:00 Jones: twin
+  """
+
 const up = "\x1b[A"
 const down = "\x1b[B"
 
@@ -286,5 +291,35 @@ test "nobody is picked once another desk has checked the picked guest in" with s
     see(board, "When\nno wait Jones")
     press(board, key, "Not done: pick a guest first")
     expect scenarios.read_file("log") == log
+  })
+}
+
+const pair_passes = "10:00 inspected 101; 10:40 inspected 102"
+
+test "the other half of a family's pair is held" with scenarios {
+  rooms = each("101", "101+999", "101+101")
+  scenarios.run(main, autostart: false, () => {
+    begin_day("{pair_passes}; 11:30 checked-in {rooms} Okafor", one_pair)
+    board = open_board()
+    see(board, "no room Jones")
+    see(board, "The log has 1 check-in to correct.")
+    expect not screen(board).contains("Okafor")
+    press(board, "2", "102 twin held, see page 4")
+    press(board, "4", "Okafor has only 101")
+  })
+}
+
+test "a second room settles a family's check-in, and an inspection only ends the hold"
+    with scenarios {
+  (line, row, is_settled) = each(
+    ("11:32 checked-in 102 Okafor", "102 twin checked in Okafor", true),
+    ("11:40 inspected 102", "102 twin inspected at 11:40 ready Jones", false),
+  )
+  scenarios.run(main, autostart: false, () => {
+    begin_day("{pair_passes}; 11:30 checked-in 101 Okafor; {line}", one_pair)
+    board = open_board()
+    press(board, "2", "101 king checked in Okafor\n{row}")
+    expect screen(board).contains("Page 4 says why") == not is_settled
+    expect screen(board).contains("1 check-in to correct") == not is_settled
   })
 }
