@@ -89,3 +89,19 @@ test "no line that's dated later than now changes the pace" (seed: Int) {
     expect after.forecast.situation.pace == before.forecast.situation.pace
   }
 }
+
+test "on random days, just the right rooms are held and the right check-ins are warned of" {
+  plan = hotel(plain_days.plan)
+  var days_with_holds = 0
+  for seed in 0..3000 {
+    day = Day(seed)
+    board = Board(plan, log_file.parse(plan, day.log), at("12:00"))
+    held = day.rooms.map(state => state is :held)
+    expect (seed, board.house().rooms.map(status => status is :held)) == (seed, held)
+    warned = board.doubts.map(line => at(line.text.words().list()[1]) - at("11:00"))
+    expect (seed, warned) == (seed, day.lines_to_correct())
+    if held.has(true) { days_with_holds += 1 }
+  }
+
+  expect days_with_holds > 10
+}

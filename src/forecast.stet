@@ -60,7 +60,7 @@ pub fn Forecast.new(plan: Plan, entries: [Entry], now: Minute) -> Forecast {
   claim every at, entry in entries {
     if entry.event is :inspected(room)
         and result.refusals[at] is none
-        and not entries[at + 1..].any(later => house.may_be_about(later.event, room)) {
+        and house.is_left_alone(plan, entries, at, room) {
       house.is_ready(plan, entries, room)
     }
   } by {

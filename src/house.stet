@@ -63,10 +63,12 @@ pub type House {
 }
 
 // Whether the room has passed an inspection, and nothing has happened in it since.
-pub spec fn has_passed(entries: [Entry], room: RoomId) -> Bool {
+pub spec fn has_passed(plan: Plan, entries: [Entry], room: RoomId) -> Bool {
   last = entries.last() else return false
   if is_about(last.event, room) { return last.event is :inspected(_) }
-  not puts_in_doubt(last.event, room) and has_passed(entries[..entries.size - 1], room)
+  not puts_in_doubt(last.event, room)
+    and not may_be_other_half(plan, entries, room)
+    and has_passed(plan, entries[..entries.size - 1], room)
 }
 
 // Whether somebody has checked in to the room, and it hasn't been vacated since.
@@ -75,6 +77,34 @@ pub spec fn is_let(entries: [Entry], room: RoomId) -> Bool {
   if is_about(last.event, room) and last.event is :checked_in(_) { return true }
   if is_about(last.event, room) and last.event is :vacated(_) { return false }
   is_let(entries[..entries.size - 1], room)
+}
+
+// Whether the party has checked in to the room, and it hasn't been vacated since.
+pub spec fn has_room(entries: [Entry], party: PartyId, room: RoomId) -> Bool {
+  last = entries.last() else return false
+  match last.event {
+    :checked_in(check_in) if check_in.party == party and check_in.rooms.has(room) => true
+    :vacated(named) if named == room => false
+    else => has_room(entries[..entries.size - 1], party, room)
+  }
+}
+
+// Whether the last entry is a check-in that leaves a family with this room and no other.
+pub spec fn leaves_only(plan: Plan, entries: [Entry], room: RoomId) -> Bool {
+  entries.last() is some(last)
+    and last.event is :checked_in(check_in)
+    and check_in.party is some(party)
+    and plan.parties.get(party) is some(listed)
+    and listed.need.second is not none
+    and has_room(entries, party, room)
+    and every other: RoomId { other == room or not has_room(entries, party, other) }
+}
+
+pub spec fn may_be_other_half(plan: Plan, entries: [Entry], room: RoomId) -> Bool {
+  any (one, other) in plan.doors {
+    (one == room and leaves_only(plan, entries, other))
+      or (other == room and leaves_only(plan, entries, one))
+  }
 }
 
 // Whether a guest is in the room, from last night or from a check-in. A departure or a cleaning
@@ -93,7 +123,7 @@ pub spec fn is_occupied(plan: Plan, entries: [Entry], room: RoomId) -> Bool {
 }
 
 pub spec fn is_ready(plan: Plan, entries: [Entry], room: RoomId) -> Bool {
-  has_passed(entries, room) and not is_occupied(plan, entries, room)
+  has_passed(plan, entries, room) and not is_occupied(plan, entries, room)
 }
 
 pub spec fn has_checked_in(entries: [Entry], party: Int) -> Bool {
@@ -118,7 +148,7 @@ pub proof fn an_accepted_inspection_lasts(plan: Plan, entries: [Entry]) {
   claim every at, entry in entries {
     if entry.event is :inspected(room)
         and not is_occupied(plan, entries[..at], room)
-        and not entries[at + 1..].any(later => may_be_about(later.event, room)) {
+        and is_left_alone(plan, entries, at, room) {
       is_ready(plan, entries, room)
     }
   }
@@ -145,8 +175,13 @@ pub spec fn puts_in_doubt(event: Event, room: RoomId) -> Bool {
   }
 }
 
-pub spec fn may_be_about(event: Event, room: RoomId) -> Bool {
-  is_about(event, room) or puts_in_doubt(event, room)
+// Whether no entry after this one may be about the room.
+pub spec fn is_left_alone(plan: Plan, entries: [Entry], at: Size, room: RoomId) -> Bool {
+  every later in at + 1..entries.size {
+    not is_about(entries[later].event, room)
+      and not puts_in_doubt(entries[later].event, room)
+      and not may_be_other_half(plan, entries[..later + 1], room)
+  }
 }
 
 // Returns the house after these entries, and for each one the reason if it made no sense.

@@ -12,13 +12,18 @@ pub const plan = """
 
 pub const guests: List<(Text, Int)> = [("Lee", 690), ("Kim", 730), ("Ray", 730), ("Fam", 780)]
 
-pub type State = slept_in | empty | passed | let
+pub type State = slept_in | empty | passed | held | let
 
 pub data Day {
   log: Text = "",
   rooms: List<State> = [:slept_in, :slept_in, :slept_in, :empty, :empty, :empty],
   arrived: Set<Text> = Set(),
   housed: Set<Text> = Set(),
+  // For each room, everybody who has checked in since it was last vacated.
+  names: List<Set<Text>> = List.filled(6, Set()),
+  // The minutes of the check-ins that name an unknown room, and of those that left Fam with one.
+  slips: Set<Int> = Set(),
+  halves: Set<Int> = Set(),
 }
 
 // The lines are out of order, and some are undone or have a slip in them.
@@ -26,7 +31,7 @@ pub fn Day.new(seed: Int) -> Day {
   var rng = random.new(seed), day = Day {}, lines = List<Text>()
   for minute in 0..rng.below(25) {
     var next = copy day
-    line = "2027-06-01 11:{minute.zero_pad(2)} {next.step(edit rng)}\n"
+    line = "2027-06-01 11:{minute.zero_pad(2)} {next.step(minute, edit rng)}\n"
     if rng.below(8) == 0 {
       lines.push("{line}undo {line}")
     } else {
@@ -39,9 +44,11 @@ pub fn Day.new(seed: Int) -> Day {
   Day { ..day, log: lines.join("") }
 }
 
-fn Day.step(edit self, edit rng: random.Rng) -> Text {
+pub fn Day.lines_to_correct(self) -> List<Int> { @slips.union(@halves).keys().sorted() }
+
+fn Day.step(edit self, minute: Int, edit rng: random.Rng) -> Text {
   (room, guest) = (rng.below(6), guests[rng.below(4)].0)
-  is_empty = @rooms[room] is :empty | :passed
+  is_empty = @rooms[room] is :empty | :passed | :held
   match rng.below(14) {
     0..=1 => {
       if @rooms[room] is not :let { @rooms[room] = :empty }
@@ -49,6 +56,7 @@ fn Day.step(edit self, edit rng: random.Rng) -> Text {
     }
     2 => {
       @rooms[room] = :empty
+      @names[room] = Set()
       "vacated {room + 1}"
     }
     3..=4 => {
@@ -67,19 +75,34 @@ fn Day.step(edit self, edit rng: random.Rng) -> Text {
       @arrived.add(guest)
       "arrived {guest}"
     }
-    else => @check_in(room, if rng.below(2) == 0 { guest } else { "Walker" }, edit rng)
+    else => @check_in(minute, room, [guest, guest, "Fam", "Walker"][rng.below(4)], edit rng)
   }
 }
 
-fn Day.check_in(edit self, room: Int, name: Str, edit rng: random.Rng) -> Text {
-  @rooms[room] = :let
+fn Day.check_in(edit self, minute: Int, room: Int, name: Str, edit rng: random.Rng) -> Text {
+  (numbers, rooms): (Text, List<Int>) = match rng.below(4) {
+    0 => ("999+{room + 1}", [room])
+    1 => ("{room + 1} + 2", [room, 1])
+    else => ("{room + 1}", [room])
+  }
+
+  if numbers.contains("999") { @slips.add(minute) }
+  for taken in rooms {
+    @rooms[taken] = :let
+    @names[taken].add(name)
+  }
+
   @housed.add(name)
-  match rng.below(4) {
-    0 => "checked-in 999+{room + 1} {name}"
-    1 => {
-      @rooms[1] = :let
-      "checked-in {room + 1} + 2 {name}"
-    }
-    else => "checked-in {room + 1} {name}"
+  if name == "Fam" { @count_family_rooms(minute) }
+  "checked-in {numbers} {name}"
+}
+
+fn Day.count_family_rooms(edit self, minute: Int) {
+  count = @names.count(names => names.has("Fam"))
+  if count > 1 { @halves = Set() }
+  if count != 1 { return }
+  @halves.add(minute)
+  for (own, next_door) in [(0, 1), (1, 0)] {
+    if @names[own].has("Fam") and @rooms[next_door] is :passed { @rooms[next_door] = :held }
   }
 }

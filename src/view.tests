@@ -63,8 +63,9 @@ test "the rooms page agrees with a plain model of the day" (seed: Int) {
       else panic("a room is missing")
     expect row.words().has("ready") == (state is :passed)
     expect row.contains("checked in") == (state is :let)
+    expect row.contains("held") == (state is :held)
     expect row.contains("occupied") == (state is :slept_in)
-    expect row.has('~') or state is :passed | :let or row.contains("on no list")
+    expect row.has('~') or state is :passed | :held | :let or row.contains("on no list")
   }
 }
 
@@ -90,7 +91,7 @@ test "the arrivals page keeps the rules, by a plain model of the day" (seed: Int
   rows = page_of(day, :arrivals).filter_map(line => arrival_in(line))
   promised = rows.flat_map(row => row.rooms)
   expect Set.of(promised).size == promised.size
-  expect promised.all(room => day.rooms[room - 1] is not :let)
+  expect promised.all(room => day.rooms[room - 1] is not :held | :let)
   expect rows.map(row => row.wait else Int.max_value()).reversed().is_sorted()
   expect rows.size == plain_days.guests.count(((name, _)) => not day.housed.has(name))
 
