@@ -1,5 +1,6 @@
 // Everything that the screen shows. It follows from the plan, the log and the clock alone.
 import ./demand { Turn }
+import ./doubts
 import ./forecast { Forecast, Wait }
 import ./house { Entry, Event, House }
 import ./log_file { Journal, Record, Warning }
@@ -45,7 +46,8 @@ pub fn Board.new(take plan: Plan, journal: Journal, now: Minute) -> Board {
   }
 
   past = journal.records.filter(record => has_happened(record.entry, now))
-  forecast = Forecast(plan, past.map(record => record.entry), now)
+  entries = past.map(record => record.entry)
+  forecast = Forecast(plan, entries, now)
 
   var history = List<Record>(), skipped = journal.skipped
   for at, record in past {
@@ -62,10 +64,20 @@ pub fn Board.new(take plan: Plan, journal: Journal, now: Minute) -> Board {
   }
 
   skipped.sort_by(line => line.line_number)
-  doubts = history.filter_map(
-    record => warning(plan, record, try log_file.doubt(plan, record.entry.event))
-  )
-  Board { ranked: forecast.worst_first(), plan, forecast, history, pending, skipped, doubts }
+  var to_correct = List<Warning>()
+  for at, doubt in doubts.find(plan, entries) {
+    if doubt is some(reason) { to_correct.push(warning(plan, past[at], reason)) }
+  }
+
+  Board {
+    ranked: forecast.worst_first(),
+    plan,
+    forecast,
+    history,
+    pending,
+    skipped,
+    doubts: to_correct,
+  }
 }
 
 spec fn counted(records: [Record], now: Minute) -> [Entry] {

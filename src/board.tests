@@ -93,7 +93,7 @@ test "no line that's dated later than now changes the pace" (seed: Int) {
 test "on random days, just the right rooms are held and the right check-ins are warned of" {
   plan = hotel(plain_days.plan)
   var days_with_holds = 0
-  for seed in 0..3000 {
+  for seed in 0..10_000 {
     day = Day(seed)
     board = Board(plan, log_file.parse(plan, day.log), at("12:00"))
     held = day.rooms.map(state => state is :held)
@@ -104,4 +104,32 @@ test "on random days, just the right rooms are held and the right check-ins are 
   }
 
   expect days_with_holds > 10
+}
+
+const four_in_a_row = """
+  room 1:; room 2:; room 3:; room 4:; connect 1 2; connect 2 3; connect 3 4
+  guest 12:00 Fam: any + any
+  """
+
+// Returns the numbers of the held rooms, and how many check-ins there are to correct.
+fn held_after(log: Str) -> (List<Text>, Int) {
+  noon = board_at_noon(four_in_a_row, "9:00 inspected 1; 9:00 inspected 3; 9:00 inspected 4; {log}")
+  rooms: List<RoomId> = List.filled_by(4, room => room)
+  held = rooms.filter(room => noon.house().rooms[room] is :held)
+  (held.map(room => "{noon.plan.number(room)}"), noon.doubts.size)
+}
+
+test "a family with one room has every ready room next door held, and no other" {
+  expect held_after("{each("11:00", "19:00")} checked-in 2 fam") == (["1", "3"], 1)
+  expect held_after("11:00 checked-in 3 Fam") == (["4"], 1)
+  expect held_after("11:00 checked-in 2 Walker") == ([], 0)
+  expect held_after("11:00 checked-in 2 Fam; 11:05 checked-in 1 Fam") == (["3"], 0)
+}
+
+test "a family's rooms are counted as it checks in, without those that were vacated" {
+  expect held_after("11:00 checked-in 1+2 Fam; 11:05 vacated 1") == ([], 0)
+  expect held_after("11:00 checked-in 1+2 Fam; 11:05 checked-in 2 Fam") == ([], 0)
+  expect held_after("11:00 checked-in 1+2 Fam; 11:05 vacated 1; 11:10 checked-in 2 Fam")
+    == (["3"], 1)
+  expect held_after("11:00 checked-in 1 Fam; 11:05 checked-in 2 Fam; 11:10 vacated 2") == ([], 0)
 }

@@ -1,6 +1,7 @@
 // What has happened today, and the state that it has left the rooms, lists and guests in.
 import ./minutes { Minute }
 import ./plan { AttendantId, PartyId, Plan, RoomId }
+import ./register { Register }
 import ./rota { Job, Move, Rota }
 
 pub type Event =
@@ -56,6 +57,7 @@ pub type House {
   pub readonly rooms: List<Status>,
   pub readonly parties: List<Presence>,
   pub readonly rota: Rota,
+  register: Register = Register(),
   // Rooms that failed inspection, and only need touching up.
   pub readonly sent_back: Set<RoomId> = Set(),
   pub readonly cleanings: List<Timing> = [],
@@ -197,7 +199,7 @@ pub fn replay(plan: Plan, entries: [Entry]) -> (House, List<Refusal?>) {
     invariant if refusals.last() is some(none) { ends_with_its_moves(plan, entries[..at], house) }
     invariant house.follows(plan, entries[..at]) and refusals.size == at
 
-    refusals.push(house.apply(entry))
+    refusals.push(house.apply(plan, entry))
   }
 
   (house, refusals)
@@ -215,14 +217,14 @@ fn at_dawn(plan: Plan) -> House {
 // proof, these are none if the code doesn't return.
 pub spec fn replayed(plan: Plan, entries: [Entry]) -> House? {
   last = entries.last() else return first_house(plan)
-  next_house(try replayed(plan, entries[..entries.size - 1]), last)
+  next_house(plan, try replayed(plan, entries[..entries.size - 1]), last)
 }
 
 fn first_house(plan: Plan) -> House? { at_dawn(plan) }
 
-fn next_house(house: House, entry: Entry) -> House? {
+fn next_house(plan: Plan, house: House, entry: Entry) -> House? {
   var next = copy house
-  _ = next.apply(entry)
+  _ = next.apply(plan, entry)
   next
 }
 
@@ -239,6 +241,7 @@ pub spec fn House.differs_by(self, after: House, moves: [Move]) -> Bool {
 pub spec fn House.follows(self, plan: Plan, entries: [Entry]) -> Bool {
   @rooms.size == plan.rooms.size
     and @parties.size == plan.parties.size
+    and @register.follows(entries)
     and (every party, presence in @parties { presence == presence_after(entries, party) })
     and every room, status in @rooms {
       (status is :ready(_)) == is_ready(plan, entries, room)
@@ -289,7 +292,7 @@ pub fn House.room_in_hand(self, attendant: AttendantId) -> RoomId? {
   @rooms.find_where(status => status is :cleaning(cleaner, _) and cleaner == attendant)
 }
 
-fn House.apply(edit self, entry: Entry) -> Refusal? {
+fn House.apply(edit self, plan: Plan, entry: Entry) -> Refusal? {
   claim result == (old self).refusal(entry.event)
   claim if result is none and entry.event is :moved(moves) { (old self).differs_by(self, moves) }
   claim @rooms.size == (old @rooms).size
@@ -300,6 +303,7 @@ fn House.apply(edit self, entry: Entry) -> Refusal? {
   }
 
   if @refusal(entry.event) is some(reason) { return reason }
+  @register.note(entry.event)
   match entry.event {
     :departed(room) | :vacated(room) => @depart(room)
     :started(room, named) => @start(room, named else @attendant_for(room), entry.at)
@@ -311,6 +315,8 @@ fn House.apply(edit self, entry: Entry) -> Refusal? {
     :unclear(rooms) => @hold(rooms)
   }
 
+  // The family may really be in any room that connects to the one it has.
+  if @register.share(plan, entry.event) is some(:half(room)) { @hold(plan.next_door(room)) }
   none
 }
 

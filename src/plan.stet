@@ -41,6 +41,11 @@ pub fn Plan.number_width(self) -> Size {
   @rooms.map(room => unicode.display_width(room.number)).max() else 0
 }
 
+pub fn Plan.next_door(self, room: RoomId) -> List<RoomId> {
+  @doors.filter(door => door.0 == room).map(door => door.1)
+    + @doors.filter(door => door.1 == room).map(door => door.0)
+}
+
 pub fn Plan.find_room(self, number: Str) -> RoomId? {
   @rooms.find_where(room => room.number.equals_no_case_ascii(number))
 }

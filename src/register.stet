@@ -1,0 +1,41 @@
+// Who is checked in to which room. A room can have several parties, since the log is believed.
+import ./house { Entry, Event }
+import ./plan { PartyId, Plan, RoomId }
+
+pub data Stay { room: RoomId, party: PartyId? }
+
+pub type Register { stays: List<Stay> = [] }
+
+// What a family has once one of its check-ins has been noted.
+pub type Share = half(RoomId) | whole
+
+pub fn Register.new() -> Register { Register {} }
+
+pub spec fn Register.follows(self, entries: [Entry]) -> Bool {
+  every party: PartyId {
+    every room: RoomId { @has(party, room) == house.has_room(entries, party, room) }
+  }
+}
+
+spec fn Register.has(self, party: PartyId, room: RoomId) -> Bool {
+  any stay in @stays { stay.party == party and stay.room == room }
+}
+
+pub fn Register.note(edit self, event: Event) {
+  match event {
+    :checked_in(check_in) => {
+      @stays.append(check_in.rooms.map(room => Stay { room, party: check_in.party }))
+    }
+    :vacated(room) => @stays.retain(stay => stay.room != room)
+    else => {}
+  }
+}
+
+// This is none unless the event checks in a family, and the family has a room.
+pub fn Register.share(self, plan: Plan, event: Event) -> Share? {
+  :checked_in(check_in) = event else return none
+  party = try check_in.party
+  if plan.parties[party].need.second is none { return none }
+  room = (try @stays.first_where(stay => stay.party == party)).room
+  if @stays.any(stay => stay.party == party and stay.room != room) { :whole } else { :half(room) }
+}
