@@ -39,7 +39,7 @@
 - A plan with a mistake stops the board from starting. If a file goes bad later, the board keeps its last good copy and warns that it's out of date.
 - A log line is skipped, with a warning, if it's unreadable, impossible, unfinished, from before the plan's day, or over 5 minutes ahead of the clock. One that's less far ahead moves the board's clock up to it. A check-in, a failed inspection or a hold counts at once, however far ahead it's dated.
 - A ready room is held if its number is in a line that's unreadable or unfinished, or in a walk-in's name, as in `checked-in 101 102 Smith`. It's promised to nobody until the line is corrected or the room is inspected again. A line with no usable time counts as coming after the inspections above it.
-- A family's rooms are counted at each of its check-ins, without any that have been vacated. If it has just one, the ready rooms that connect to that one are held. One that isn't ready yet is promised as usual.
+- A family's rooms are counted at each of its check-ins, without any that have been vacated. If it has just one, the ready rooms that connect to that one are held. One that isn't ready yet is promised as usual. A second room ends the family's warning, but not the hold on a third, which page 4 still lists.
 - A key is refused if its line would be skipped, as it would before the plan's day, or overridden at once by a line that's dated later. `a` is refused if the waits wouldn't be as suggested, as when the log or the minute has just changed.
 - If the log has an inspection of a room whose time hasn't come, `f` is dated to follow it. So is `c`, for such a `vacated`.
 - With nobody picked, the list shows from its top, and only an arrow picks, starting at the top row. Once somebody is picked, Home, End, the page keys and the mouse move the pick too.

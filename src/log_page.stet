@@ -4,6 +4,7 @@ import extra/term_ui as ui
 import ./board { Board }
 import ./log_file
 import ./minutes
+import ./plan { RoomId }
 import ./styles
 
 pub fn show(board: Board) {
@@ -12,6 +13,7 @@ pub fn show(board: Board) {
     ui.label("Nothing has been logged yet.", style: styles.muted)
   }
 
+  held_rooms(board)
   ui.scroll_list("log", count, row => {
     if board.skipped.get(row) is some(line) {
       ui.text(
@@ -28,4 +30,16 @@ pub fn show(board: Board) {
       ui.label("{minutes.show(entry.at)}  {log_file.describe(board.plan, entry.event)}")
     }
   })
+}
+
+// A hold outlasts its warning if a family's second room turns out to be a different one.
+fn held_rooms(board: Board) {
+  rooms: List<RoomId> = List.filled_by(board.plan.rooms.size, room => room)
+  held =
+    rooms.filter(room => board.house().rooms[room] is :held).map(room => board.plan.number(room))
+  if held.is_empty() { return }
+  ui.label(
+    "Held until inspected again, or the line is corrected: {held.join(" ")}",
+    style: styles.caution,
+  )
 }

@@ -323,3 +323,15 @@ test "a second room settles a family's check-in, and an inspection only ends the
     expect screen(board).contains("1 check-in to correct") == not is_settled
   })
 }
+
+test "page 4 says how to end a hold that has outlasted its warning" with scenarios {
+  scenarios.run(main, autostart: false, () => {
+    begin_day(
+      "11:00 inspected 103; 11:30 checked-in 101 Okafor; 11:32 checked-in 102 Okafor",
+      "{one_pair}; room 103: twin; connect 101 103",
+    )
+    board = open_board()
+    press(board, "2", "103 twin held, see page 4")
+    press(board, "4", "Held until inspected again, or the line is corrected: 103\n11:32")
+  })
+}
