@@ -18,6 +18,11 @@ const one_king = """
   guest 11:30 Smith: king; guest 12:00 Jones: king
   """
 
+const two_kings = """
+  room 101 out 11:00: king; room 102: king; attendant Maria: 101 102
+  guest 11:30 Smith: king; guest 12:00 Jones: king
+  """
+
 const two_early_kings = """
   room 101: king; room 102: king; attendant Maria: 101 102
   guest 14:00 Smith: king; guest 15:00 Jones: king
@@ -333,5 +338,29 @@ test "page 4 says how to end a hold that has outlasted its warning" with scenari
     board = open_board()
     press(board, "2", "103 twin held, see page 4")
     press(board, "4", "Held until inspected again, or the line is corrected: 103\n11:32")
+  })
+}
+
+test "a party that's checked in to a mistyped room keeps its place until that's mended"
+    with scenarios {
+  is_mended_by_key = each(false, true)
+  scenarios.run(main, autostart: false, () => {
+    begin_day("11:00 inspected 102; 11:40 checked-in 120 Smith", two_kings)
+    board = open_board()
+    see(board, "no wait Smith in lobby king 102 ready")
+    see(board, "50 min Jones 12:00 king 101 ~12:50")
+    see(board, "The log has 1 check-in to correct.")
+    press(board, "4", "Line 2 counts, but the plan has no room 120:")
+
+    if is_mended_by_key {
+      press(board, "1{down}{down}c", "12:00 checked-in 102 Smith")
+    } else {
+      write_file("log", log_text("11:00 inspected 102; 11:40 checked-in 102 Smith"))
+    }
+
+    press(board, "2", "102 king checked in Smith")
+    press(board, "1", "50 min Jones 12:00 king 101 ~12:50")
+    expect not screen(board).contains("Smith in lobby")
+    expect screen(board).contains("Page 4 says why") == is_mended_by_key
   })
 }
