@@ -28,7 +28,7 @@ pub fn Board.new(take plan: Plan, journal: Journal, now: Minute) -> Board {
   claim identical(result.forecast, Forecast(old plan, counted(journal.records, now), now))
   claim result.ranked == result.forecast.worst_first()
 
-  // Whatever the clock says, a party is off the board just when a line checks it in.
+  // Whatever the clock says, a party is off the board just when a line checks it in to a real room.
   claim every party in 0..result.plan.parties.size {
     result.outlook().parties.has(party)
       == not any record in journal.records { house.checks_in(record.entry.event, party) }

@@ -132,13 +132,22 @@ pub spec fn has_checked_in(entries: [Entry], party: Int) -> Bool {
   any entry in entries { checks_in(entry.event, party) }
 }
 
+// Whether the event gives the party at least one of the plan's rooms.
 pub spec fn checks_in(event: Event, party: Int) -> Bool {
-  event is :checked_in(check_in) and check_in.party is some(named) and named == party
+  is_seen(event, party) and event is :checked_in(check_in) and not check_in.rooms.is_empty()
 }
 
-// When the party was first seen in the lobby.
+spec fn is_seen(event: Event, party: Int) -> Bool {
+  match event {
+    :arrived(named) => named == party
+    :checked_in(check_in) => check_in.party is some(named) and named == party
+    else => false
+  }
+}
+
+// When the party was first seen, in the lobby or at the desk.
 pub spec fn arrival_time(entries: [Entry], party: Int) -> Minute? {
-  entries.first_where(entry => entry.event is :arrived(named) and named == party)?.at
+  entries.first_where(entry => is_seen(entry.event, party))?.at
 }
 
 spec fn presence_after(entries: [Entry], party: Int) -> Presence {
@@ -334,11 +343,8 @@ spec fn is_step(before: Status, after: Status, event: Event, room: RoomId) -> Bo
 }
 
 spec fn next_presence(before: Presence, entry: Entry, party: Int) -> Presence {
-  match entry.event {
-    :checked_in(check_in) if check_in.party is some(named) and named == party => :checked_in
-    :arrived(named) if named == party and before is :expected => :in_lobby(entry.at)
-    else => before
-  }
+  if checks_in(entry.event, party) { return :checked_in }
+  if is_seen(entry.event, party) and before is :expected { :in_lobby(entry.at) } else { before }
 }
 
 fn House.depart(edit self, room: RoomId) {

@@ -68,3 +68,12 @@ test "any room can be vacated, which leaves it to be cleaned unless that has beg
   house = after([walk_in(1), :started(2, none), :vacated(0), :vacated(1), :vacated(2), :vacated(3)])
   expect house.rooms == [:dirty, :dirty, :cleaning(0, 10), :dirty]
 }
+
+test "a check-in to none of the plan's rooms only says that its party is here" {
+  slip: Event = :checked_in(CheckIn { rooms: [], name: "Lee", party: 0, unknown_rooms: ["9"] })
+  good: Event = :checked_in(CheckIn { rooms: [1], name: "Lee", party: 0 })
+  expect after([:departed(0), slip, slip]).parties == [:in_lobby(10)]
+  expect after([:arrived(0), slip]).parties == [:in_lobby(0)]
+  expect after([slip, good]).parties == [:checked_in]
+  expect after([good, :vacated(1), slip]).parties == [:checked_in]
+}

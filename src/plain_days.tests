@@ -80,9 +80,10 @@ fn Day.step(edit self, minute: Int, edit rng: random.Rng) -> Text {
 }
 
 fn Day.check_in(edit self, minute: Int, room: Int, name: Str, edit rng: random.Rng) -> Text {
-  (numbers, rooms): (Text, List<Int>) = match rng.below(4) {
+  (numbers, rooms): (Text, List<Int>) = match rng.below(5) {
     0 => ("999+{room + 1}", [room])
     1 => ("{room + 1} + 2", [room, 1])
+    2 => ("999", [])
     else => ("{room + 1}", [room])
   }
 
@@ -92,7 +93,7 @@ fn Day.check_in(edit self, minute: Int, room: Int, name: Str, edit rng: random.R
     @names[taken].add(name)
   }
 
-  @housed.add(name)
+  if rooms.is_empty() { @arrived.add(name) } else { @housed.add(name) }
   if name == "Fam" { @count_family_rooms(minute) }
   "checked-in {numbers} {name}"
 }
