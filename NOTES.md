@@ -6,7 +6,6 @@
 - "Equally early" is read from the guest's side: two rooms that are both ready by the time a guest comes are equally early.
 - The spec doesn't say who goes first. Having a room at all comes before anybody's wait, and after that it's first come, first served.
 - Rooms whose guests stay on aren't in the plan. Time spent on them only shows as a slower pace. Should the lists hold them?
-- A check-in to a room that isn't in the plan takes its party off the board. If the number was a slip, the room that they're really in is still offered until the line is corrected. Should they keep their promised room meanwhile?
 - A failure with a remark after it, or a start by somebody who isn't in the plan, is skipped and holds its room. Should the log allow those?
 - The log may check two parties in to the same room. That's believed with no warning. Should there be one?
 

@@ -319,7 +319,7 @@ fn House.apply(edit self, plan: Plan, entry: Entry) -> Refusal? {
     :inspected(room) => @pass(room, entry.at)
     :failed(room) => @send_back(room, entry.at)
     :arrived(party) => @parties[party] = :in_lobby(entry.at)
-    :checked_in(check_in) => @check_in(check_in)
+    :checked_in(check_in) => @check_in(check_in, entry.at)
     :moved(moves) => @rota = @rota.after(moves) else panic("it would have been refused")
     :unclear(rooms) => @hold(rooms)
   }
@@ -392,7 +392,7 @@ fn House.send_back(edit self, room: RoomId, now: Minute) {
   @rooms[room] = :dirty
 }
 
-fn House.check_in(edit self, check_in: CheckIn) {
+fn House.check_in(edit self, check_in: CheckIn, now: Minute) {
   for at, room in check_in.rooms {
     invariant every id, status in @rooms {
       if check_in.rooms[..at].has(id) { status is :taken(_) } else { status == (old @rooms)[id] }
@@ -402,7 +402,13 @@ fn House.check_in(edit self, check_in: CheckIn) {
   }
 
   @hold(check_in.unclear_rooms)
-  if check_in.party is some(party) { @parties[party] = :checked_in }
+  party = check_in.party else return
+  if not check_in.rooms.is_empty() {
+    @parties[party] = :checked_in
+  } else if @parties[party] is :expected {
+    // The number may be a slip, so they go on being promised a room.
+    @parties[party] = :in_lobby(now)
+  }
 }
 
 // A room that isn't ready is left alone, since it has an inspection to come anyway.
