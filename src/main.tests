@@ -364,3 +364,29 @@ test "a party that's checked in to a mistyped room keeps its place until that's 
     expect screen(board).contains("Page 4 says why") == is_mended_by_key
   })
 }
+
+test "a second party in one room is warned of, with both names" with scenarios {
+  scenarios.run(main, autostart: false, () => {
+    begin_day(
+      "11:00 inspected 102; 11:40 checked-in 102 Smith; 11:45 checked-in 102 Jones",
+      two_kings,
+    )
+    board = open_board()
+    see(board, "No more guests are expected.")
+    see(board, "The log has 1 check-in to correct.")
+    press(board, "4", "Line 3 counts, but Jones is in 102 with Smith:")
+  })
+}
+
+test "a check-in that's repeated under the same name isn't warned of" with scenarios {
+  name = each("Smith", "SMITH")
+  scenarios.run(main, autostart: false, () => {
+    begin_day(
+      "11:00 inspected 102; 11:40 checked-in 102 Smith; 11:45 checked-in 102 {name}",
+      two_kings,
+    )
+    board = open_board()
+    see(board, "50 min Jones 12:00 king 101 ~12:50")
+    expect not screen(board).contains("Page 4 says why")
+  })
+}
