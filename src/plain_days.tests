@@ -21,7 +21,8 @@ pub data Day {
   housed: Set<Text> = Set(),
   // For each room, everybody who has checked in since it was last vacated.
   names: List<Set<Text>> = List.filled(6, Set()),
-  // The minutes of the check-ins that name an unknown room, and of those that left Fam with one.
+  // The minutes of the check-ins to an unknown room or to somebody else's, and of those that left
+  // Fam with one room.
   slips: Set<Int> = Set(),
   halves: Set<Int> = Set(),
 }
@@ -89,6 +90,7 @@ fn Day.check_in(edit self, minute: Int, room: Int, name: Str, edit rng: random.R
 
   if numbers.contains("999") { @slips.add(minute) }
   for taken in rooms {
+    if @names[taken].any(other => other != name) { @slips.add(minute) }
     @rooms[taken] = :let
     @names[taken].add(name)
   }
