@@ -7,7 +7,6 @@
 - The spec doesn't say who goes first. Having a room at all comes before anybody's wait, and after that it's first come, first served.
 - Rooms whose guests stay on aren't in the plan. Time spent on them only shows as a slower pace. Should the lists hold them?
 - A failure with a remark after it, or a start by somebody who isn't in the plan, is skipped and holds its room. Should the log allow those?
-- The log may check two parties in to the same room. That's believed with no warning. Should there be one?
 
 ## Rules that must always hold
 1. No room is promised to two parties. A room that's checked in is promised to nobody until it's vacated.
@@ -18,6 +17,7 @@
 6. The longest waits are at the top, and no expected guest is missing from the board.
 7. What the board says it has recorded is in the log, and it never removes anything from the log.
 8. A key never acts on a guest who wasn't picked.
+9. A check-in to an unknown room, to half of a family's pair or to somebody else's room always brings a warning.
 
 ## Other rules
 - Guests in the lobby are served first, in the order that they came, and then the rest by expected time. A tie goes to the one listed first.
@@ -38,6 +38,7 @@
 - A plan with a mistake stops the board from starting. If a file goes bad later, the board keeps its last good copy and warns that it's out of date.
 - A log line is skipped, with a warning, if it's unreadable, impossible, unfinished, from before the plan's day, or over 5 minutes ahead of the clock. One that's less far ahead moves the board's clock up to it. A check-in, a failed inspection or a hold counts at once, however far ahead it's dated.
 - A ready room is held if its number is in a line that's unreadable or unfinished, or in a walk-in's name, as in `checked-in 101 102 Smith`. It's promised to nobody until the line is corrected or the room is inspected again. A line with no usable time counts as coming after the inspections above it.
+- A room is somebody else's if anybody has checked in to it under another name, or none, since it was last vacated. A line counts once among the check-ins to correct, and page 4 gives all that's wrong with it.
 - A family's rooms are counted at each of its check-ins, without any that have been vacated. If it has just one, the ready rooms that connect to that one are held. One that isn't ready yet is promised as usual. A second room ends the family's warning, but not the hold on a third, which page 4 still lists.
 - A key is refused if its line would be skipped, as it would before the plan's day, or overridden at once by a line that's dated later. `a` is refused if the waits wouldn't be as suggested, as when the log or the minute has just changed.
 - If the log has an inspection of a room whose time hasn't come, `f` is dated to follow it. So is `c`, for such a `vacated`.

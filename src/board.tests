@@ -133,3 +133,23 @@ test "a family's rooms are counted as it checks in, without those that were vaca
     == (["3"], 1)
   expect held_after("11:00 checked-in 1 Fam; 11:05 checked-in 2 Fam; 11:10 vacated 2") == ([], 0)
 }
+
+fn reasons_after(log: Str) -> List<Text> {
+  board_at_noon(four_in_a_row, log).doubts.map(line => "{line.line_number}: {line.reason}")
+}
+
+test "a line is one check-in to correct, with all that's wrong with it" {
+  expect reasons_after("11:00 checked-in 1 Smith; 11:05 checked-in 1+9+1 Fam") == [
+    "2: the plan has no room 9, and Fam is in 1 with Smith, and Fam has only 1, and needs two rooms",
+  ]
+  expect reasons_after("11:00 checked-in 1 Smith; 11:00 checked-in 2; 11:05 checked-in 1+2 Fam")
+    == ["2: it names no guest", "3: Fam is in 1 with Smith, and Fam is in 2 with an unnamed guest"]
+}
+
+test "a room is somebody else's until it's vacated, whoever has checked in since" {
+  expect reasons_after("11:00 checked-in 1 A; 11:05 checked-in 1 B; 11:10 checked-in 1 B")
+    == ["2: B is in 1 with A", "3: B is in 1 with A"]
+  expect reasons_after("19:00 checked-in 1 A; 11:05 checked-in 1 B") == ["1: A is in 1 with B"]
+  expect reasons_after("11:00 checked-in 1 A; 11:05 departed 1; 11:10 checked-in 1 B").size == 1
+  expect reasons_after("11:00 checked-in 1 A; 11:05 vacated 1; 11:10 checked-in 1 B").is_empty()
+}

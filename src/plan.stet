@@ -58,7 +58,7 @@ pub fn Plan.find_party(self, name: Str) -> PartyId? {
   @parties.find_where(party => is_same_name(party.name, name))
 }
 
-fn is_same_name(a: Str, b: Str) -> Bool { unicode.name_key(a) == unicode.name_key(b) }
+pub fn is_same_name(a: Str, b: Str) -> Bool { unicode.name_key(a) == unicode.name_key(b) }
 
 pub fn Need.describe(self) -> Text {
   second = @second else return describe_features(@first)

@@ -2,7 +2,7 @@
 import ./house { Entry, Event }
 import ./plan { PartyId, Plan, RoomId }
 
-pub data Stay { room: RoomId, party: PartyId? }
+pub data Stay { room: RoomId, name: Text, party: PartyId? }
 
 pub type Register { stays: List<Stay> = [] }
 
@@ -24,11 +24,25 @@ spec fn Register.has(self, party: PartyId, room: RoomId) -> Bool {
 pub fn Register.note(edit self, event: Event) {
   match event {
     :checked_in(check_in) => {
-      @stays.append(check_in.rooms.map(room => Stay { room, party: check_in.party }))
+      @stays.append(check_in.rooms.map(room => Stay {
+        room,
+        name: check_in.name,
+        party: check_in.party,
+      }))
     }
     :vacated(room) => @stays.retain(stay => stay.room != room)
     else => {}
   }
+}
+
+// For each room of a check-in that's somebody else's, returns the latest stay under another name.
+pub fn Register.clashes(self, event: Event) -> List<Stay> {
+  :checked_in(check_in) = event else return []
+  check_in.rooms.filter_map(
+    room => @stays.last_where(
+      stay => stay.room == room and not plan.is_same_name(stay.name, check_in.name)
+    )
+  )
 }
 
 // This is none unless the event checks in a family, and the family has a room.
