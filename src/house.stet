@@ -305,7 +305,17 @@ fn House.apply(edit self, plan: Plan, entry: Entry) -> Refusal? {
   claim result == (old self).refusal(entry.event)
   claim if result is none and entry.event is :moved(moves) { (old self).differs_by(self, moves) }
   claim @rooms.size == (old @rooms).size
-  claim every room, status in @rooms { is_step((old @rooms)[room], status, entry.event, room) }
+  claim @register.is_after(old @register, entry.event)
+  claim every room, status in @rooms {
+    is_step(
+      (old @rooms)[room],
+      status,
+      entry.event,
+      room,
+      @is_next_to_half(plan, entry.event, room),
+    )
+  }
+
   claim @parties.size == (old @parties).size
   claim every party, presence in @parties {
     presence == next_presence((old @parties)[party], entry, party)
@@ -329,9 +339,23 @@ fn House.apply(edit self, plan: Plan, entry: Entry) -> Refusal? {
   none
 }
 
-spec fn is_step(before: Status, after: Status, event: Event, room: RoomId) -> Bool {
+spec fn House.is_next_to_half(self, plan: Plan, event: Event, room: RoomId) -> Bool {
+  any (one, other) in plan.doors {
+    (one == room and @register.has_only(plan, event, other))
+      or (other == room and @register.has_only(plan, event, one))
+  }
+}
+
+spec fn is_step(
+  before: Status,
+  after: Status,
+  event: Event,
+  room: RoomId,
+  is_next_to_half: Bool,
+) -> Bool {
   if not is_about(event, room) {
-    return (after is :ready(_)) == (before is :ready(_) and not puts_in_doubt(event, room))
+    return (after is :ready(_))
+        == (before is :ready(_) and not puts_in_doubt(event, room) and not is_next_to_half)
       and (after is :taken(_)) == (before is :taken(_))
       and (after is :occupied(_)) == (before is :occupied(_))
   }

@@ -42,6 +42,10 @@ pub fn Plan.number_width(self) -> Size {
 }
 
 pub fn Plan.next_door(self, room: RoomId) -> List<RoomId> {
+  claim every other: RoomId {
+    result.has(other) == (@doors.has((room, other)) or @doors.has((other, room)))
+  }
+
   @doors.filter(door => door.0 == room).map(door => door.1)
     + @doors.filter(door => door.1 == room).map(door => door.0)
 }

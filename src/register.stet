@@ -21,7 +21,31 @@ spec fn Register.has(self, party: PartyId, room: RoomId) -> Bool {
   any stay in @stays { stay.party == party and stay.room == room }
 }
 
+pub spec fn Register.is_after(self, before: Register, event: Event) -> Bool {
+  every party: PartyId {
+    every room: RoomId {
+      @has(party, room) == match event {
+        :checked_in(check_in) if check_in.party == party and check_in.rooms.has(room) => true
+        :vacated(named) if named == room => false
+        else => before.has(party, room)
+      }
+    }
+  }
+}
+
+// Whether the event checks in a family that has this room and no other.
+pub spec fn Register.has_only(self, plan: Plan, event: Event, room: RoomId) -> Bool {
+  event is :checked_in(check_in)
+    and check_in.party is some(party)
+    and plan.parties.get(party) is some(listed)
+    and listed.need.second is not none
+    and @has(party, room)
+    and every other: RoomId { other == room or not @has(party, other) }
+}
+
 pub fn Register.note(edit self, event: Event) {
+  claim @is_after(old self, event)
+
   match event {
     :checked_in(check_in) => {
       @stays.append(check_in.rooms.map(room => Stay {
@@ -47,6 +71,8 @@ pub fn Register.clashes(self, event: Event) -> List<Stay> {
 
 // This is none unless the event checks in a family, and the family has a room.
 pub fn Register.share(self, plan: Plan, event: Event) -> Share? {
+  claim every room: RoomId { (result == :half(room)) == @has_only(plan, event, room) }
+
   :checked_in(check_in) = event else return none
   party = try check_in.party
   if plan.parties[party].need.second is none { return none }
