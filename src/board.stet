@@ -45,6 +45,13 @@ pub fn Board.new(take plan: Plan, journal: Journal, now: Minute) -> Board {
     no_check_in_is_left_out(journal.records, now, room)
   }
 
+  // Whatever the clock says, there's a warning for each check-in that needs correcting.
+  claim every at, record in counted_records(journal.records, now) {
+    if doubts.needs_correcting(old plan, counted(journal.records, now), at) {
+      any line in result.doubts { line.line_number == record.line_number }
+    }
+  }
+
   past = journal.records.filter(record => has_happened(record.entry, now))
   entries = past.map(record => record.entry)
   forecast = Forecast(plan, entries, now)
@@ -65,7 +72,12 @@ pub fn Board.new(take plan: Plan, journal: Journal, now: Minute) -> Board {
 
   skipped.sort_by(line => line.line_number)
   var to_correct = List<Warning>()
-  for at, doubt in doubts.find(plan, entries) {
+  reasons = doubts.find(plan, entries)
+  for at, doubt in reasons {
+    invariant every done in 0..at {
+      reasons[done] is none or any line in to_correct { line.line_number == past[done].line_number }
+    }
+
     if doubt is some(reason) { to_correct.push(warning(plan, past[at], reason)) }
   }
 
@@ -81,12 +93,14 @@ pub fn Board.new(take plan: Plan, journal: Journal, now: Minute) -> Board {
 }
 
 spec fn counted(records: [Record], now: Minute) -> [Entry] {
-  records
-    .filter(
-      record => record.entry.at <= now
-        or record.entry.event is :checked_in(_) | :failed(_) | :unclear(_)
-    )
-    .map(record => record.entry)
+  counted_records(records, now).map(record => record.entry)
+}
+
+spec fn counted_records(records: [Record], now: Minute) -> [Record] {
+  records.filter(
+    record => record.entry.at <= now
+      or record.entry.event is :checked_in(_) | :failed(_) | :unclear(_)
+  )
 }
 
 // Whether each check-in to the room is followed by a line that vacates it.

@@ -4,10 +4,10 @@ import ./plan { PartyId, Plan, RoomId }
 
 pub data Stay { room: RoomId, name: Text, party: PartyId? }
 
-pub type Register { stays: List<Stay> = [] }
+pub type Register { pub readonly stays: List<Stay> = [] }
 
 // What a family has once one of its check-ins has been noted.
-pub type Share = half(RoomId) | whole
+pub type Share = half(RoomId) | whole(PartyId)
 
 pub fn Register.new() -> Register { Register {} }
 
@@ -61,6 +61,14 @@ pub fn Register.note(edit self, event: Event) {
 
 // For each room of a check-in that's somebody else's, returns the latest stay under another name.
 pub fn Register.clashes(self, event: Event) -> List<Stay> {
+  claim if event is :checked_in(check_in) {
+    every stay in @stays {
+      if check_in.rooms.has(stay.room) and not plan.is_same_name(stay.name, check_in.name) {
+        not result.is_empty()
+      }
+    }
+  }
+
   :checked_in(check_in) = event else return []
   check_in.rooms.filter_map(
     room => @stays.last_where(
@@ -77,5 +85,9 @@ pub fn Register.share(self, plan: Plan, event: Event) -> Share? {
   party = try check_in.party
   if plan.parties[party].need.second is none { return none }
   room = (try @stays.first_where(stay => stay.party == party)).room
-  if @stays.any(stay => stay.party == party and stay.room != room) { :whole } else { :half(room) }
+  if @stays.any(stay => stay.party == party and stay.room != room) {
+    :whole(party)
+  } else {
+    :half(room)
+  }
 }
