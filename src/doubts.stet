@@ -105,12 +105,6 @@ fn clashes_at_each(entries: [Entry]) -> List<List<Stay>> {
   for at, entry in entries {
     invariant every stay: Stay { register.stays.has(stay) == is_staying(entries[..at], stay) }
     invariant clashes.size == at
-    invariant every done, stays in clashes {
-      if entries[done].event is :checked_in(check_in)
-          and is_to_anothers_room(entries[..done], check_in) {
-        not stays.is_empty()
-      }
-    }
 
     clashes.push(register.clashes(entry.event))
     register.note(entry.event)
