@@ -1,12 +1,9 @@
 # Notes
 
 ## Open questions
-- The spec gives no file formats. The board reads a plan and a log as plain text. Does the hotel's own system export something that it should read instead?
-- The log has no "finished cleaning". A cleaning is taken to end when its attendant starts another room, or when the room is inspected.
-- "Equally early" is read from the guest's side: two rooms that are both ready by the time a guest comes are equally early.
-- The spec doesn't say who goes first. Having a room at all comes before anybody's wait, and after that it's first come, first served.
-- Rooms whose guests stay on aren't in the plan. Time spent on them only shows as a slower pace. Should the lists hold them?
-- A failure with a remark after it, or a start by somebody who isn't in the plan, is skipped and holds its room. Should the log allow those?
+- If a family's one room has two doors, both rooms next door are held. Once the family is checked in to one of them, the other stays held until it's inspected again. Should it be freed?
+- A check-in to a room whose last guest hasn't been logged out brings no warning, since that departure is often posted late. Should it?
+- Once an arrow has picked somebody, Home, End, the page keys and the mouse still move the pick. Should only the arrows?
 
 ## Rules that must always hold
 1. No room is promised to two parties. A room that's checked in is promised to nobody until it's vacated.
@@ -20,10 +17,13 @@
 9. A check-in to an unknown room, to half of a family's pair or to somebody else's room always brings a warning.
 
 ## Other rules
-- Guests in the lobby are served first, in the order that they came, and then the rest by expected time. A tie goes to the one listed first.
+- "Equally early" is from the guest's side: two rooms that are both ready by the time a guest comes are equally early.
+- Having a room at all comes before anybody's wait. After that, guests in the lobby are served first, in the order that they came, and then the rest by expected time. A tie goes to the one listed first.
 - A wait counts from now or the expected time, whichever is later. A late guest keeps their place until they check in or are taken off the plan.
 - A promise may move to another room until check-in.
 - A party needs one room or two that connect. A larger group is entered as several parties.
+- Rooms whose guests stay on aren't in the plan. Time spent on them only shows as a slower pace.
+- A cleaning ends when its attendant starts another room, or when the room is inspected.
 - A pace is the median of today's timings. The plan's figure counts as one timing for the hotel, and the hotel's pace as one for each attendant. A line that's dated later than now gives no timing.
 - Every attendant is assumed to be at work, and to take the first room on their list that's empty.
 - An occupied room is assumed to stay so for at least 10 more minutes. An overdue cleaning or inspection is assumed to end in a minute.
@@ -37,10 +37,11 @@
 - If the disk fails during a write, the board says that it wasn't done, but all or part of the line may be in the log.
 - A plan with a mistake stops the board from starting. If a file goes bad later, the board keeps its last good copy and warns that it's out of date.
 - A log line is skipped, with a warning, if it's unreadable, impossible, unfinished, from before the plan's day, or over 5 minutes ahead of the clock. One that's less far ahead moves the board's clock up to it. A check-in, a failed inspection or a hold counts at once, however far ahead it's dated.
+- A remark after a failure, or an attendant who isn't in the plan, makes a line unreadable.
 - A ready room is held if its number is in a line that's unreadable or unfinished, or in a walk-in's name, as in `checked-in 101 102 Smith`. It's promised to nobody until the line is corrected or the room is inspected again. A line with no usable time counts as coming after the inspections above it.
 - A room is somebody else's if anybody has checked in to it under another name, or none, since it was last vacated. A line counts once among the check-ins to correct, and page 4 gives all that's wrong with it.
-- A family's rooms are counted at each of its check-ins, without any that have been vacated. If it has just one, the ready rooms that connect to that one are held. One that isn't ready yet is promised as usual. A second room ends the family's warning, but not the hold on a third, which page 4 still lists.
+- A family's rooms are counted at each of its check-ins, without any that have been vacated. If it has just one, the ready rooms that connect to that one are held. One that isn't ready yet is promised as usual. Page 4 lists every held room.
 - A key is refused if its line would be skipped, as it would before the plan's day, or overridden at once by a line that's dated later. `a` is refused if the waits wouldn't be as suggested, as when the log or the minute has just changed.
 - If the log has an inspection of a room whose time hasn't come, `f` is dated to follow it. So is `c`, for such a `vacated`.
-- With nobody picked, the list shows from its top, and only an arrow picks, starting at the top row. Once somebody is picked, Home, End, the page keys and the mouse move the pick too.
+- With nobody picked, the list shows from its top, and only an arrow picks, starting at the top row.
 - `u` only undoes what was keyed in since this board started. It's refused if that line no longer counts, or if somebody else has since logged the same thing for the same minute.
