@@ -84,8 +84,7 @@ fn check_in(edit app: App, board: Board, turn: Turn) {
 fn think_about_visible_rows(edit advisor: Advisor, board: Board, picked: Turn?) {
   // This range is from the last frame, when the list may have been longer.
   (first, end) = ui.visible_items(if picked is none { "unpicked" } else { "picked" })
-  var turns = copy board.ranked.first_items(end).last_items(end - first)
-  if picked is some(turn) { turns.insert(0, turn) }
+  turns = [picked else board.ranked[0]] + board.ranked.first_items(end).last_items(end - first)
   if advisor.next_question(board.forecast, turns) is not none and ui.every("think", 1ms) {
     advisor.think(board.forecast, turns)
   }

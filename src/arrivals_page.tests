@@ -4,6 +4,7 @@ import system { FakeDisk }
 import tasks
 import time
 import zone { Zone }
+import ./busy_hotels { busy_hotel_lines }
 import ./desk { Desk, Sources }
 import ./helpers { log_text, plan_text }
 import ./view
@@ -140,4 +141,12 @@ test "a guest who is taken off the plan and put back isn't picked" {
     screen.hear("")
     expect screen.line_for("l") == "" and screen.text.contains("Not done: pick a guest first")
   }
+}
+
+test "the search for suggestions doesn't pause at the start, or when a guest is picked" {
+  var screen = open_at_noon(busy_hotel_lines(1, 120), "")
+  expect screen.session.next_timeout() == 1ms
+  while not screen.text.contains("→") and not screen.text.contains("found no") { screen.press("") }
+  screen.press("\x1b[B")
+  expect screen.text.contains("↳ …") and screen.session.next_timeout() == 1ms
 }
