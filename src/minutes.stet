@@ -6,6 +6,13 @@ const per_day = 24 * 60
 // Minutes since the midnight that begins the plan's day. Other days fall outside 0 to 1,439.
 pub type Minute = Int
 
+// The minutes from `start` up to `end`, which isn't one of them.
+pub data Span { start: Minute, end: Minute }
+
+pub fn Span.overlaps(self, other: Span) -> Bool { @start < other.end and other.start < @end }
+
+pub fn Span.describe(self) -> Text { "{show(@start)} to {show(@end)}" }
+
 // Reads a time such as 9:05 or 13:30. One after midnight is written as 00:30+1.
 pub fn parse(text: Str) -> Minute? {
   if text.strip_suffix("+1") is some(tomorrow) { return per_day + try parse_time_of_day(tomorrow) }

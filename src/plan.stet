@@ -1,7 +1,7 @@
 // What's known before the day starts: the rooms to let, who cleans them and who is coming.
 import time
 import unicode
-import ./minutes { Minute }
+import ./minutes { Minute, Span }
 
 // These are positions in a Plan's lists.
 pub type RoomId = Size
@@ -14,7 +14,8 @@ pub type Features = List<Text>
 // `due_out` is none if nobody slept in the room.
 pub data Room { number: Text, features: Features, due_out: Minute? }
 
-pub data Attendant { name: Text, rooms: List<RoomId> }
+// With no shift, she works all day.
+pub data Attendant { name: Text, rooms: List<RoomId>, shift: Span? = none, breaks: List<Span> = [] }
 
 // A party that has a `second` needs two connecting rooms.
 pub data Need { first: Features, second: Features? = none }

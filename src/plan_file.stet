@@ -1,8 +1,8 @@
 // Reads a plan. README.md describes the format.
 import time
 import unicode
-import ./minutes { Minute }
-import ./plan { Attendant, Features, Need, Party, Plan, Room, RoomId }
+import ./minutes { Minute, Span }
+import ./plan { Attendant, AttendantId, Features, Need, Party, Plan, Room, RoomId }
 
 pub data Mistake { message: Text }
 
@@ -40,6 +40,8 @@ fn add_line(edit plan: Plan, line: Str) {
     ["room", number, "out", due] => add_room(edit plan, number, parse_time(due), details)
     ["connect", a, b] if tail is none => add_door(edit plan, a, b)
     ["attendant", _, ..] if line.has(':') => add_attendant(edit plan, words[1..].join(" "), details)
+    ["shift", _, ..] if tail is not none => add_shift(edit plan, words[1..].join(" "), details)
+    ["break", _, ..] if tail is not none => add_break(edit plan, words[1..].join(" "), details)
     ["guest", expected, _, ..] => add_party(edit plan, words[2..].join(" "), expected, details)
     ["cleaning", length] if tail is none => plan.cleaning_minutes = parse_length(length)
     ["inspection", length] if tail is none => plan.inspection_minutes = parse_length(length)
@@ -51,10 +53,12 @@ table expected_form(keyword: Str) -> Str {
   "room"       => "`room 101: king` or `room 101 out 11:00: king`"
   "connect"    => "`connect 101 102`"
   "attendant"  => "`attendant Maria: 101 102`"
+  "shift"      => "`shift Maria: 08:00 to 16:00`"
+  "break"      => "`break Maria: 12:30 to 13:00`"
   "guest"      => "`guest 14:00 Ms Lee: king`"
   "cleaning"   => "`cleaning 30`"
   "inspection" => "`inspection 10`"
-  else         => "room, connect, attendant, guest, cleaning or inspection"
+  else         => "room, connect, attendant, shift, break, guest, cleaning or inspection"
 }
 
 fn add_room(edit plan: Plan, number: Str, due_out: Minute?, features: Str) {
@@ -83,6 +87,23 @@ fn add_attendant(edit plan: Plan, name: Str, numbers: Str) {
   }
 
   plan.attendants.push(Attendant { name, rooms })
+}
+
+fn add_shift(edit plan: Plan, name: Str, times: Str) {
+  id = known_attendant(plan, name)
+  edit attendant = plan.attendants[id]
+  if attendant.shift is not none { fail listed_twice("{name}'s shift") }
+  attendant.shift = parse_span(times)
+}
+
+fn add_break(edit plan: Plan, name: Str, times: Str) {
+  (id, span) = (known_attendant(plan, name), parse_span(times))
+  edit breaks = plan.attendants[id].breaks
+  if breaks.first_where(other => other.overlaps(span)) is some(other) {
+    fail Mistake { message: "{name} already has a break from {other.describe()}" }
+  }
+
+  breaks.push(span)
 }
 
 fn add_party(edit plan: Plan, name: Str, expected: Str, need: Str) {
@@ -115,6 +136,22 @@ fn check_name(name: Str) {
 
 fn known_room(plan: Plan, number: Str) -> RoomId {
   plan.find_room(number) else fail Mistake { message: "there's no room {number} above this line" }
+}
+
+fn known_attendant(plan: Plan, name: Str) -> AttendantId {
+  plan.find_attendant(name)
+    else fail Mistake { message: "there's no attendant {name} above this line" }
+}
+
+fn parse_span(text: Str) -> Span {
+  [first, "to", last] = text.words().list()
+    else fail Mistake { message: "expected two times, as in `12:30 to 13:00`" }
+  (start, end) = (parse_time(first), parse_time(last))
+  if end <= start {
+    fail Mistake { message: "{last} isn't after {first} (a time after midnight has +1)" }
+  }
+
+  Span { start, end }
 }
 
 fn parse_time(text: Str) -> Minute {
