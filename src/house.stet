@@ -1,4 +1,5 @@
 // What has happened today, and the state that it has left the rooms, lists and guests in.
+import ./hours { Hours }
 import ./minutes { Minute }
 import ./plan { AttendantId, PartyId, Plan, RoomId }
 import ./register { Register }
@@ -57,6 +58,7 @@ pub type House {
   pub readonly rooms: List<Status>,
   pub readonly parties: List<Presence>,
   pub readonly rota: Rota,
+  pub readonly hours: List<Hours>,  // for each attendant
   register: Register = Register(),
   // Rooms that failed inspection, and only need touching up.
   pub readonly sent_back: Set<RoomId> = Set(),
@@ -219,6 +221,7 @@ fn at_dawn(plan: Plan) -> House {
     rooms: plan.rooms.map(room => room.due_out.map(due => Status.occupied(due)) else :dirty),
     parties: List.filled(plan.parties.size, Presence.expected),
     rota: Rota(plan.attendants),
+    hours: plan.attendants.map(attendant => Hours(attendant)),
   }
 }
 

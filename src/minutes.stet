@@ -9,6 +9,8 @@ pub type Minute = Int
 // The minutes from `start` up to `end`, which isn't one of them.
 pub data Span { start: Minute, end: Minute }
 
+pub fn Span.has(self, minute: Minute) -> Bool { @start <= minute < @end }
+
 pub fn Span.overlaps(self, other: Span) -> Bool { @start < other.end and other.start < @end }
 
 pub fn Span.describe(self) -> Text { "{show(@start)} to {show(@end)}" }

@@ -176,7 +176,8 @@ fn best_places(
   var by_time = Map<Minute, Place>()
   for at in 0..=others.size {
     finishes = situation.work_through(attendant, start, others[..at] + rooms + others[at..])
-    last = finishes.last_where(finish => rooms.has(finish.room)) else panic("they were on the list")
+    if finishes.count(finish => rooms.has(finish.room)) < rooms.size { break }
+    last = finishes.last_where(finish => rooms.has(finish.room)) else panic("they're all finished")
     served = max(situation.inspection_time(last.at), goal.aim)
     if served > goal.deadline or (by_time.size == places_per_list and not by_time.has(served)) {
       break

@@ -52,7 +52,11 @@ fn Situation.finish_times(self) -> List<Minute?> {
 
 fn Situation.finish_if_started(self, room: RoomId) -> Minute? {
   match @house.rooms[room] {
-    :cleaning(attendant, since) => max(since + @minutes_to_clean(room, attendant), @now + 1)
+    :cleaning(attendant, since) => {
+      length = @minutes_to_clean(room, attendant)
+      due = attendant.map(known => @house.hours[known].finish(since, length)) else (since + length)
+      max(due, @now + 1)
+    }
     :cleaned(_, since) => since
     else => none
   }
@@ -63,18 +67,23 @@ pub fn Situation.free_at(self, attendant: AttendantId) -> Minute {
   @finish_if_started(room) else panic("a room in hand has been started")
 }
 
-// An attendant takes the first room on the list that's empty, and waits only if none is.
+// Once she's at work, an attendant takes the first room on the list that's empty, and waits only if
+// none is. A room that she wouldn't finish within her shift is left over, and isn't in the result.
 pub fn Situation.work_through(
   self,
   attendant: AttendantId,
   start: Minute,
   take rooms: List<RoomId>,
 ) -> List<Finish> {
+  hours = @house.hours[attendant]
   var clock = start, finishes = List<Finish>()
-  while rooms.find_min_by(room => max(@vacant_at(room), clock)) is some(next) {
+  while rooms.find_min_by(room => hours.next_at_work(max(@vacant_at(room), clock))) is some(next) {
     room = rooms.remove(next)
-    clock = max(@vacant_at(room), clock) + @minutes_to_clean(room, attendant)
-    finishes.push(Finish { room, at: clock })
+    began = hours.next_at_work(max(@vacant_at(room), clock))
+    at = hours.finish(began, @minutes_to_clean(room, attendant))
+    if hours.end is some(end) and at > end { continue }
+    finishes.push(Finish { room, at })
+    clock = at
   }
 
   finishes

@@ -37,3 +37,34 @@ test "a room that's taken, or on nobody's list, has no time" {
   expect projected("room 1:; room 2:; room 3:", "11:00 checked-in 1 Lee; 11:50 started 3")
     == "- - 12:30"
 }
+
+test "a cleaning pauses for a break, unless it ends just as that begins" {
+  expect projected("{three_rooms}; break Ana: 12:45 to 13:15", "") == "12:40 13:40 14:10"
+  expect projected("{three_rooms}; break Ana: 13:00 to 13:30", "") == "12:40 13:10 14:10"
+  expect projected("{three_rooms}; break Ana: 11:45 to 12:15", "") == "12:55 13:25 13:55"
+  expect projected("{three_rooms}; break Ana: 12:20 to 12:25; break Ana: 12:10 to 12:20", "")
+    == "12:55 13:25 13:55"
+}
+
+test "after a break or at the start of a shift, she takes the first room that's empty by then" {
+  plan = "room 1 out 12:45:; room 2:; room 3:; attendant Ana: 1 2 3"
+  expect projected("{plan}; {each("shift Ana: 13:00 to 16:00", "break Ana: 12:00 to 13:00")}", "")
+    == "13:40 14:10 14:40"
+}
+
+test "a room that she wouldn't finish within her shift has no time, and she tries the next" {
+  expect projected("{three_rooms}; shift Ana: 8:00 to 13:30", "") == "12:40 13:10 13:40"
+  expect projected("{three_rooms}; shift Ana: 8:00 to 13:29", "") == "12:40 13:10 -"
+  expect projected("{three_rooms}; shift Ana: 8:00 to 12:45", "") == "12:40 - -"
+  expect projected(
+    "{three_rooms}; shift Ana: 8:00 to 12:45",
+    "11:00 failed 3; 11:05 moved 3 to Ana",
+  ) == "12:40 - 12:55"
+}
+
+test "the room in hand is finished after her shift, and in a minute if it's overdue" {
+  expect projected("{three_rooms}; shift Ana: 8:00 to 11:55", "11:50 started 1") == "12:30 - -"
+  on_a_break = "{three_rooms}; break Ana: 11:45 to 12:15"
+  expect projected(on_a_break, "11:00 started 1") == "12:11 12:55 13:25"
+  expect projected(on_a_break, "11:30 started 1") == "12:40 13:10 13:40"
+}
