@@ -153,3 +153,12 @@ test "a room is somebody else's until it's vacated, whoever has checked in since
   expect reasons_after("11:00 checked-in 1 A; 11:05 departed 1; 11:10 checked-in 1 B").size == 1
   expect reasons_after("11:00 checked-in 1 A; 11:05 vacated 1; 11:10 checked-in 1 B").is_empty()
 }
+
+test "a break is skipped during a logged one, and only then" {
+  noon = board_at_noon(
+    "attendant Ana:; break Ana: 11:00 to 11:30",
+    "11:10 break Ana; 11:39 break Ana; 11:40 break Ana; 11:45 back Ana; 11:45 back Ana",
+  )
+  expect noon.skipped.map(line => "{line.line_number}: {line.reason}")
+    == ["2: that attendant is already on a logged break"]
+}

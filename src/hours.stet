@@ -1,23 +1,68 @@
-// When one attendant is at work.
+// When one attendant is at work: what was planned, as the log has changed it.
 import ./minutes { Minute, Span }
 import ./plan { Attendant }
 
-// A shift has no start or no end if nothing has given it one. The breaks are in order of starting.
-pub type Hours { pub readonly start: Minute?, pub readonly end: Minute?, breaks: List<Span> }
+// A logged break replaces a planned one that starts within this many minutes of it.
+const replacing_distance = 60
+const extra_break_minutes = 15
+
+// A planned break keeps its length for the one that may replace it, even if it's cut short.
+type Source = planned(length: Int) | logged
+data Break { span: Span, source: Source }
+
+// A shift has no start or no end if nothing has given it one. The breaks are in order of starting,
+// and a logged one may overlap others.
+pub type Hours { pub readonly start: Minute?, pub readonly end: Minute?, breaks: List<Break> }
 
 pub fn Hours.new(attendant: Attendant) -> Hours {
   Hours {
     start: attendant.shift?.start,
     end: attendant.shift?.end,
-    breaks: attendant.breaks.sorted_by(span => span.start),
+    breaks: attendant.breaks
+      .map(span => Break { span, source: :planned(span.end - span.start) })
+      .sorted_by(pause => pause.span.start),
   }
+}
+
+pub fn Hours.is_on_logged_break(self, now: Minute) -> Bool {
+  @breaks.any(pause => pause.source is :logged and pause.span.has(now))
+}
+
+pub fn Hours.begin_break(edit self, now: Minute) {
+  length = @remove_planned_break(now) else extra_break_minutes
+  @breaks.push(Break { span: Span { start: now, end: now + length }, source: :logged })
+  @breaks.sort_by(pause => pause.span.start)
+}
+
+// Removes the planned break that one starting now replaces, and returns its length.
+fn Hours.remove_planned_break(edit self, now: Minute) -> Int? {
+  // A tie goes to the first, which is the earlier.
+  at = try @breaks.find_min_by(pause => (pause.source is :logged, (pause.span.start - now).abs()))
+  :planned(length) = @breaks[at].source else return none
+  if (@breaks[at].span.start - now).abs() > replacing_distance { return none }
+  _ = @breaks.remove(at)
+  length
+}
+
+pub fn Hours.end_break(edit self, now: Minute) {
+  for edit pause in @breaks {
+    if pause.span.has(now) { pause.span.end = now }
+  }
+}
+
+pub fn Hours.end_shift(edit self, end: Minute) { @end = end }
+
+// Starting a room is believed at any hour.
+pub fn Hours.start_work(edit self, now: Minute) {
+  @end_break(now)
+  @start = @start.map(planned => min(planned, now))
 }
 
 // Returns the first minute from this one on when her shift has begun and she isn't on a break.
 pub fn Hours.next_at_work(self, from: Minute) -> Minute {
   var clock = max(from, @start else from)
-  for span in @breaks {
-    if span.has(clock) { clock = span.end }
+  for pause in @breaks {
+    if pause.span.has(clock) { clock = pause.span.end }
   }
 
   clock
@@ -27,7 +72,8 @@ pub fn Hours.next_at_work(self, from: Minute) -> Minute {
 // shift.
 pub fn Hours.finish(self, from: Minute, length: Int) -> Minute {
   var clock = from, left = length
-  for span in @breaks {
+  for pause in @breaks {
+    span = pause.span
     if span.end <= clock { continue }
     if clock + left <= span.start { break }
     left -= max(span.start - clock, 0)

@@ -14,7 +14,10 @@ pub type Event =
   | arrived(PartyId)
   | checked_in(CheckIn)
   | moved(List<Move>)
-  | unclear(List<RoomId>)  // a line that can't be read mentions these rooms
+  | took_break(AttendantId)
+  | back(AttendantId)
+  | off(AttendantId, Minute?)  // at once, if no time is given
+  | unclear(List<RoomId>)      // a line that can't be read mentions these rooms
 
 // `party` is none for a walk-in. `unknown_rooms` has any numbers that aren't in the plan, and
 // `unclear_rooms` any rooms that are mentioned in those, or in a walk-in's name.
@@ -52,6 +55,7 @@ pub table Refusal | message: Str {
   not_waiting     | "that room isn't waiting to be cleaned"
   no_such_place   | "the room to go before isn't on a list"
   already_here    | "that guest is already here"
+  on_a_break      | "that attendant is already on a logged break"
 }
 
 pub type House {
@@ -176,7 +180,7 @@ pub spec fn is_about(event: Event, room: RoomId) -> Bool {
     :departed(named) | :vacated(named) => named == room
     :started(named, _) | :inspected(named) | :failed(named) => named == room
     :checked_in(check_in) => check_in.rooms.has(room)
-    :arrived(_) | :moved(_) | :unclear(_) => false
+    :arrived(_) | :moved(_) | :took_break(_) | :back(_) | :off(_, _) | :unclear(_) => false
   }
 }
 
@@ -276,7 +280,7 @@ pub spec fn is_judged_rightly(plan: Plan, entries: [Entry], at: Int, refusal: Re
 
 // Says why an entry couldn't come next, if it couldn't. Vacating or checking in is always
 // believed, since doubting it could send a guest to a room that's dirty or in use.
-pub fn House.refusal(self, event: Event) -> Refusal? {
+pub fn House.refusal(self, event: Event, now: Minute) -> Refusal? {
   match event {
     :departed(room) if @rooms[room] is :taken(_) => :checked_in
     :started(room, _) if @rooms[room] is :taken(_) => :occupied
@@ -284,6 +288,7 @@ pub fn House.refusal(self, event: Event) -> Refusal? {
     :arrived(party) if @parties[party] is not :expected => :already_here
     :moved(moves) if not moves.all(move => @needs_cleaning(move.room)) => :not_waiting
     :moved(moves) if @rota.after(moves) is none => :no_such_place
+    :took_break(attendant) if @hours[attendant].is_on_logged_break(now) => :on_a_break
     else => none
   }
 }
@@ -305,7 +310,7 @@ pub fn House.room_in_hand(self, attendant: AttendantId) -> RoomId? {
 }
 
 fn House.apply(edit self, plan: Plan, entry: Entry) -> Refusal? {
-  claim result == (old self).refusal(entry.event)
+  claim result == (old self).refusal(entry.event, entry.at)
   claim if result is none and entry.event is :moved(moves) { (old self).differs_by(self, moves) }
   claim @rooms.size == (old @rooms).size
   claim @register.is_after(old @register, entry.event)
@@ -324,7 +329,7 @@ fn House.apply(edit self, plan: Plan, entry: Entry) -> Refusal? {
     presence == next_presence((old @parties)[party], entry, party)
   }
 
-  if @refusal(entry.event) is some(reason) { return reason }
+  if @refusal(entry.event, entry.at) is some(reason) { return reason }
   @register.note(entry.event)
   match entry.event {
     :departed(room) | :vacated(room) => @depart(room)
@@ -334,6 +339,9 @@ fn House.apply(edit self, plan: Plan, entry: Entry) -> Refusal? {
     :arrived(party) => @parties[party] = :in_lobby(entry.at)
     :checked_in(check_in) => @check_in(check_in, entry.at)
     :moved(moves) => @rota = @rota.after(moves) else panic("it would have been refused")
+    :took_break(attendant) => @hours[attendant].begin_break(entry.at)
+    :back(attendant) => @hours[attendant].end_break(entry.at)
+    :off(attendant, end) => @hours[attendant].end_shift(end else entry.at)
     :unclear(rooms) => @hold(rooms)
   }
 
@@ -381,6 +389,7 @@ fn House.depart(edit self, room: RoomId) {
 }
 
 fn House.start(edit self, room: RoomId, attendant: AttendantId?, now: Minute) {
+  if attendant is some(known) { @hours[known].start_work(now) }
   if attendant is some(known) and @room_in_hand(known) is some(previous) {
     if previous == room { return }
     @end_cleaning(previous, now)

@@ -56,12 +56,12 @@ test "a check-in takes a room off the lists, even if it wasn't ready" {
 
 test "what can't have happened is refused" {
   house = after([walk_in(1), :arrived(0)])
-  expect house.refusal(:inspected(each(0, 1))) == :occupied
-  expect house.refusal(:departed(1)) == :checked_in
-  expect house.refusal(:started(1, 0)) == :occupied
-  expect house.refusal(:arrived(0)) == :already_here
-  expect house.refusal(:moved([Move { room: 1, place: :end_of(0) }])) == :not_waiting
-  expect house.refusal(:moved([Move { room: 2, place: :before(3) }])) == :no_such_place
+  expect house.refusal(:inspected(each(0, 1)), 20) == :occupied
+  expect house.refusal(:departed(1), 20) == :checked_in
+  expect house.refusal(:started(1, 0), 20) == :occupied
+  expect house.refusal(:arrived(0), 20) == :already_here
+  expect house.refusal(:moved([Move { room: 1, place: :end_of(0) }]), 20) == :not_waiting
+  expect house.refusal(:moved([Move { room: 2, place: :before(3) }]), 20) == :no_such_place
 }
 
 test "any room can be vacated, which leaves it to be cleaned unless that has begun" {

@@ -222,6 +222,9 @@ fn parse_event(plan: Plan, words: [Str]) -> Event {
     ["moved", _, ..] => {
       :moved(words[1..].split_where(word => word == "+").map(move => parse_move(plan, move)))
     }
+    ["break", _, ..] => :took_break(known_attendant(plan, words[1..]))
+    ["back", _, ..] => :back(known_attendant(plan, words[1..]))
+    ["off", _, ..] => parse_off(plan, words[1..])
     else => fail Unreadable { reason: "it isn't an event that the board knows" }
   }
 }
@@ -291,6 +294,18 @@ fn parse_move(plan: Plan, words: [Str]) -> Move {
   Move { room: known_room(plan, words[0]), place }
 }
 
+// A name may have the word `at` in it, but never a time.
+fn parse_off(plan: Plan, words: [Str]) -> Event {
+  name_end = words.size - 2
+  if name_end < 1 or words[name_end] != "at" or plan.find_attendant(words.join(" ")) is not none {
+    return :off(known_attendant(plan, words), none)
+  }
+
+  clock = words[name_end + 1]
+  end = minutes.parse(clock) else fail Unreadable { reason: "`{clock}` isn't a time such as 17:30" }
+  :off(known_attendant(plan, words[..name_end]), end)
+}
+
 fn known_room(plan: Plan, number: Str) -> RoomId {
   plan.find_room(number) else fail Unreadable { reason: "the plan has no room {number}" }
 }
@@ -329,6 +344,10 @@ pub fn describe(plan: Plan, event: Event) -> Text {
     :arrived(party) => "arrived {plan.parties[party].name}"
     :checked_in(check_in) => describe_check_in(plan, check_in)
     :moved(moves) => "moved {moves.map(move => describe_move(plan, move)).join(" + ")}"
+    :took_break(who) => "break {plan.attendants[who].name}"
+    :back(who) => "back {plan.attendants[who].name}"
+    :off(who, none) => "off {plan.attendants[who].name}"
+    :off(who, some(end)) => "off {plan.attendants[who].name} at {minutes.show(end)}"
     :unclear(_) => panic("an unclear line is shown as it was written")
   }
 }

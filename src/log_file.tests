@@ -22,6 +22,11 @@ test "each kind of line is written as it was read" {
     "checked-in 10+999 Ms Lee",
     "checked-in 10",
     "moved 10 before 101 + 101 to Ana B",
+    "break Ana B",
+    "back Ana B",
+    "off Ana B",
+    "off Ana B at 17:30",
+    "off Ana B at 00:30+1",
   )
   expect parse(hotel(), text + "\n").records.map(record => line(hotel(), record.entry)) == [text]
 }
@@ -47,6 +52,9 @@ test "a bad line is set aside with its reason, and the rest are read" {
     ("2027-01-07 12:00 inspected 10", "it's from before the plan's day"),
     ("2027-01-08 12:00 departed 11", "the plan has no room 11"),
     ("2027-01-08 12:00 started 10 Bo", "the plan has no attendant Bo"),
+    ("2027-01-08 12:00 break Bo", "the plan has no attendant Bo"),
+    ("2027-01-08 12:00 off Bo at 17:30", "the plan has no attendant Bo"),
+    ("2027-01-08 12:00 off Ana B at five", "`five` isn't a time such as 17:30"),
     ("2027-01-08 12:00 arrived Bo", "Bo isn't expected"),
     ("2027-01-08 12:00", "it isn't an event that the board knows"),
     ("2027-01-08 12:00 moved +", "expected `moved 204 before 201` or `moved 204 to Maria`"),
@@ -84,6 +92,12 @@ test "a guest's name may begin with a +" {
     == :checked_in(CheckIn { rooms: [0], name: "+1 for Lee", party: 0 })
 }
 
+test "an attendant's name may have the word at in it" {
+  plan = plan_file.parse("day 2027-01-08\nattendant Pat:\nattendant Pat at Annex:")
+  expect parse_entry(plan, "2027-01-08 12:00 off Pat at Annex").event == :off(1, none)
+  expect parse_entry(plan, "2027-01-08 12:00 off Pat at Annex at 13:00").event == :off(1, 780)
+}
+
 test "only an undo of the same rooms strikes out a check-in" {
   taken = "2027-01-08 12:00 checked-in 10+999 Bo\n"
   expect events(taken + undo_line(taken)).is_empty()
@@ -91,5 +105,5 @@ test "only an undo of the same rooms strikes out a check-in" {
 }
 
 test "no line makes the reader panic" (text: Text) {
-  _ = events("{each("", "2027-01-08 12:00 ")}{each("", "moved ", "checked-in ")}{text}\n")
+  _ = events("{each("", "2027-01-08 12:00 ")}{each("", "moved ", "checked-in ", "off ")}{text}\n")
 }

@@ -21,7 +21,7 @@ pub fn to_event(board: Board, event: Event) -> Text? {
     :started(room, _) if rooms[room] is :cleaning(_, _) => about(board, room, "is being cleaned")
     :inspected(room) if rooms[room] is :ready(_) => about(board, room, "has already passed")
     :failed(room) if rooms[room] is :dirty => about(board, room, "hasn't been cleaned")
-    else => board.house().refusal(event)?.message
+    else => board.house().refusal(event, board.now())?.message
   }
 }
 
@@ -58,6 +58,7 @@ fn shows(house: House, event: Event) -> Bool {
     :inspected(room) => house.rooms[room] is :ready(_)
     :failed(room) => house.rooms[room] is :dirty
     :arrived(_) | :checked_in(_) | :moved(_) | :unclear(_) => true
+    :took_break(_) | :back(_) | :off(_, _) => true
   }
 }
 

@@ -68,3 +68,44 @@ test "the room in hand is finished after her shift, and in a minute if it's over
   expect projected(on_a_break, "11:00 started 1") == "12:11 12:55 13:25"
   expect projected(on_a_break, "11:30 started 1") == "12:40 13:10 13:40"
 }
+
+test "a logged break replaces a planned one within an hour, and is otherwise 15 minutes more" {
+  expect projected("{three_rooms}; break Ana: 13:00 to 13:30", "12:00 break Ana")
+    == "13:10 13:40 14:10"
+  expect projected("{three_rooms}; break Ana: 13:01 to 13:31", "12:00 break Ana")
+    == "12:55 13:55 14:25"
+  expect projected("{three_rooms}; break Ana: 11:00 to 11:20", "12:00 break Ana")
+    == "13:00 13:30 14:00"
+  expect projected("{three_rooms}; break Ana: 10:59 to 11:19", "12:00 break Ana")
+    == "12:55 13:25 13:55"
+}
+
+test "a tie goes to the earlier break, and each is replaced once" {
+  plan = "{three_rooms}; break Ana: 12:20 to 13:00; break Ana: 11:40 to 11:45"
+  expect projected(plan, "12:00 break Ana") == "13:25 13:55 14:25"
+  again = "12:00 break Ana; 12:00 back Ana"
+  expect projected(plan, "{again}; 12:00 break Ana") == "13:20 13:50 14:20"
+  expect projected(plan, "{again}; {again}; 12:00 break Ana") == "12:55 13:25 13:55"
+}
+
+test "coming back or starting a room ends a break, and leaves the later ones" {
+  plan = "{three_rooms}; break Ana: 11:45 to 12:15; break Ana: 13:15 to 13:20"
+  logged = each("", "11:50 break Ana")
+  expect projected(plan, "{logged}; 11:55 back Ana") == "12:40 13:10 13:45"
+  expect projected(plan, "{logged}; 11:55 started 1") == "12:35 13:05 13:40"
+  expect projected(plan, "11:40 started 1; {logged}; 11:55 started 1 Ana")
+    == if logged == "" { "12:30 13:00 13:35" } else { "12:25 12:55 13:25" }
+  expect projected(plan, "11:44 back Ana; {logged}") == projected(plan, logged)
+}
+
+test "starting a room begins her shift, and doesn't lengthen it" {
+  plan = "room 1 out 12:45:; room 2:; room 3:; attendant Ana: 1 2 3"
+  expect projected("{plan}; shift Ana: 13:00 to 16:00", "11:50 started 2") == "13:30 12:30 13:00"
+  expect projected("{plan}; shift Ana: 8:00 to 11:00", "11:50 started 2") == "- 12:30 -"
+}
+
+test "the latest off sets the end of her shift" {
+  plan = three_rooms + each("", "; shift Ana: 8:00 to 12:30")
+  expect projected(plan, "11:00 off Ana at 18:00; 11:30 off Ana") == "- - -"
+  expect projected(plan, "11:30 off Ana at 13:00; 11:00 off Ana") == "12:40 13:10 -"
+}
