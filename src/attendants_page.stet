@@ -19,7 +19,7 @@ fn show_attendant(board: Board, attendant: AttendantId) {
   (house, situation) = (board.house(), board.forecast.situation)
   pace = situation.pace.cleaning[attendant]
   timed =
-    house.cleanings.count(timing => timing.attendant == attendant and timing.ended <= board.now())
+    house.timings().count(timing => timing.attendant == attendant and timing.ended <= board.now())
   ui.styled_text([
     Run { text: board.plan.attendants[attendant].name, style: styles.heading },
     Run { text: "  {pace} min a room, {timed} timed", style: styles.muted },

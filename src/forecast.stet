@@ -109,7 +109,7 @@ pub fn Forecast.new(plan: Plan, entries: [Entry], now: Minute) -> Forecast {
 
   (today, refusals) = house.replay(plan, entries)
   situation = Situation {
-    pace: pace.learn(plan, today.cleanings, today.inspection_delays, now),
+    pace: pace.learn(plan, today.timings(), today.inspection_delays, now),
     house: today,
     now,
   }

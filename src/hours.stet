@@ -82,3 +82,15 @@ pub fn Hours.finish(self, from: Minute, length: Int) -> Minute {
 
   clock + left
 }
+
+// Counts the minutes of a span that aren't in any break.
+pub fn Hours.minutes_worked(self, within: Span) -> Int {
+  var clock = within.start, worked = 0
+  for pause in @breaks {
+    if pause.span.start >= within.end { break }
+    worked += max(pause.span.start - clock, 0)
+    clock = max(clock, pause.span.end)
+  }
+
+  worked + max(within.end - clock, 0)
+}

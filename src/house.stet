@@ -1,6 +1,6 @@
 // What has happened today, and the state that it has left the rooms, lists and guests in.
 import ./hours { Hours }
-import ./minutes { Minute }
+import ./minutes { Minute, Span }
 import ./plan { AttendantId, PartyId, Plan, RoomId }
 import ./register { Register }
 import ./rota { Job, Move, Rota }
@@ -66,7 +66,8 @@ pub type House {
   register: Register = Register(),
   // Rooms that failed inspection, and only need touching up.
   pub readonly sent_back: Set<RoomId> = Set(),
-  pub readonly cleanings: List<Timing> = [],
+  // These still include any breaks.
+  cleanings: List<Timing> = [],
   pub readonly inspection_delays: List<Delay> = [],
 }
 
@@ -307,6 +308,16 @@ pub fn House.attendant_for(self, room: RoomId) -> AttendantId? {
 
 pub fn House.room_in_hand(self, attendant: AttendantId) -> RoomId? {
   @rooms.find_where(status => status is :cleaning(cleaner, _) and cleaner == attendant)
+}
+
+// The breaks are taken out last, since a later line may show that a planned one wasn't taken then.
+pub fn House.timings(self) -> List<Timing> {
+  @cleanings
+    .map(whole => {
+      span = Span { start: whole.ended - whole.minutes, end: whole.ended }
+      Timing { ..whole, minutes: @hours[whole.attendant].minutes_worked(span) }
+    })
+    .filter(timing => timing.minutes > 0)
 }
 
 fn House.apply(edit self, plan: Plan, entry: Entry) -> Refusal? {

@@ -22,7 +22,7 @@ pub fn learn(plan: Plan, timings: [Timing], delays: [Delay], now: Minute) -> Pac
   Pace { overall, cleaning, inspection: median(plan.inspection_minutes, inspection_delays) }
 }
 
-// A mean would be thrown by the room whose timing includes a lunch break.
+// A mean would be thrown by the room whose timing includes a break that nobody planned or logged.
 fn median(assumed: Int, seen: [Int]) -> Int {
   sorted = (seen + [assumed]).sorted()
   (sorted[(sorted.size - 1) / 2] + sorted[sorted.size / 2]).ceil_div(2)
