@@ -19,6 +19,7 @@ pub type Forecast {
   pub readonly situation: Situation,
   pub readonly refusals: List<Refusal?>,  // for each entry
   pub readonly ready: List<Minute?>,      // for each room
+  pub readonly left_over: List<RoomId>,
   pub readonly demand: Demand,
   pub readonly vital: List<Bool>,  // for each room
   pub readonly market: Market,
@@ -120,6 +121,7 @@ pub fn Forecast.new(plan: Plan, entries: [Entry], now: Minute) -> Forecast {
   vital = demand.vital_rooms(situation.house.rooms)
   given = match_guests(market, vital)
   Forecast {
+    left_over: situation.left_over(ready),
     situation,
     refusals,
     ready,

@@ -390,3 +390,78 @@ test "a check-in that's repeated under the same name isn't warned of" with scena
     expect not screen(board).contains("Page 4 says why")
   })
 }
+
+const three_guests = """
+  room 101: king; room 102: twin; room 103: suite; attendant Maria: 101 102 103
+  guest 12:00 Smith: king; guest 12:00 Jones: twin; guest 12:00 Lee: suite
+  """
+
+// Checks what page 2 says of 101, 102 and 103, and leaves it open.
+fn see_times(board: HostProcess, times: Str) {
+  shown = ["101", "102", "103"]
+  board.type_text("2")
+  see(board, "Room Has Status")
+  _ = becomes_true(2s, () => shown.map(room => time_of(board, room)).join(", ") == times)
+  expect shown.map(room => time_of(board, room)).join(", ") == times
+}
+
+fn time_of(board: HostProcess, room: Str) -> Text {
+  text = screen(board)
+  row = text.lines().first_where(line => line.starts_with("{room} ")) else panic("it isn't shown")
+  if row.ends_with("left over") { return "left over" }
+  (row.words().first_where(word => word.starts_with("~")) else "~none")[1..]
+}
+
+fn with_lunch_until(end: Str) -> Text {
+  "{three_guests}; shift Maria: 08:00 to {end}; break Maria: 12:45 to 13:15"
+}
+
+test "a shift that's just long enough leaves nothing over" with scenarios {
+  (end, log) = each(("14:00", ""), ("13:59", "11:00 off Maria; 11:30 off Maria at 14:00"))
+  scenarios.run(main, autostart: false, () => {
+    begin_day(log, with_lunch_until(end))
+    board = open_board()
+    see_times(board, "12:40, 13:40, 14:10")
+    expect not screen(board).contains("left over")
+  })
+}
+
+test "a left-over room is counted on every page, and promised to nobody" with scenarios {
+  scenarios.run(main, autostart: false, () => {
+    begin_day("", with_lunch_until("13:59"))
+    board = open_board()
+    see(board, "no room Lee 12:00 suite\n")
+    press(board, down, "Whatever suits them is left over")
+    see_times(board, "12:40, 13:40, left over")
+    for (key, text) in [("1", "Wait Guest"), ("2", "Room Has"), ("3", "Today"), ("4", "Nothing")] {
+      press(board, key, text)
+      see(board, "\n1 room left over.")
+    }
+  })
+}
+
+test "a late shift begins early if she starts a room, and can't run backwards" with scenarios {
+  scenarios.run(main, autostart: false, () => {
+    plan = three_guests.replace("room 101:", "room 101 out 12:45:")
+    begin_day("", "{plan}; shift Maria: 13:00 to 16:00")
+    board = open_board()
+    see_times(board, "13:40, 14:10, 14:40")
+    write_file("log", log_text("11:50 started 102"))
+    see_times(board, "13:30, 12:30, 13:00")
+
+    write_file("plan", plan_text("{plan}; shift Maria: 16:00 to 13:00"))
+    refused = run_command("plan log")
+    expect refused.exit_code == 1 and refused.stderr.contains("line 9: 13:00 isn't after 16:00")
+  })
+}
+
+test "a break doesn't slow an attendant's pace" with scenarios {
+  scenarios.run(main, autostart: false, () => {
+    begin_day("10:50 started 101; 11:50 started 102", "{three_guests}; break Maria: 11:00 to 11:30")
+    board = open_board()
+    see_times(board, "12:01, 12:30, 13:00")
+    press(board, "3", "Maria 30 min a room, 1 timed")
+    write_file("plan", plan_text(three_guests))
+    see(board, "Maria 53 min a room, 1 timed")
+  })
+}

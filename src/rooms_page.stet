@@ -7,15 +7,23 @@ import ./plan { RoomId }
 import ./styles
 import ./wording
 
+const left_over_mark = "left over"
+
+data Widths { room: Size, when: Size }
+
 pub fn show(edit app: App) {
   board = app.desk.board
-  room_width = max(5, board.plan.number_width())
-  columns(room_width, ["Room", "Has", "Status", "Attendant", "When", "For"], styles.muted)
+  widths = Widths {
+    room: max(5, board.plan.number_width()),
+    when: if board.forecast.left_over.is_empty() { 8 } else { left_over_mark.size },
+  }
+
+  columns(widths, ["Room", "Has", "Status", "Attendant", "When", "For"], styles.muted)
   app.selected_room = ui.list(
     "rooms",
     board.plan.rooms.size,
     app.selected_room,
-    room => show_room(board, room, room_width),
+    room => show_room(board, room, widths),
   )
   if not board.plan.rooms.is_empty() { handle_keys(edit app, app.selected_room) }
 }
@@ -34,31 +42,36 @@ fn handle_keys(edit app: App, room: RoomId) {
   if ui.is_pressed(:char('f'), help: "failed") { _ = app.record(:failed(room)) }
 }
 
-fn columns(room_width: Size, cells: [Text; 6], style: Style) {
-  widths: [ui.Length; 6] = [
-    :fixed(room_width),
+fn columns(widths: Widths, cells: [Text; 6], style: Style) {
+  lengths: [ui.Length; 6] = [
+    :fixed(widths.room),
     :fixed(15),
     :fixed(23),
     :fixed(10),
-    :fixed(8),
+    :fixed(widths.when),
     :fill,
   ]
-  ui.row(gap: 1, () => for at, cell in cells { ui.label(cell, style: style, width: widths[at]) })
+  ui.row(gap: 1, () => for at, cell in cells { ui.label(cell, style: style, width: lengths[at]) })
 }
 
-fn show_room(board: Board, room: RoomId, room_width: Size) {
+fn show_room(board: Board, room: RoomId, widths: Widths) {
   status = board.house().rooms[room]
+  is_left_over = board.forecast.left_over.has(room)
   columns(
-    room_width,
+    widths,
     [
       board.plan.number(room),
       board.plan.rooms[room].features.join(" "),
       wording.status(status),
       wording.cleaner(board, room) else "",
-      wording.ready_time(board.forecast.ready[room], board.now()),
+      if is_left_over {
+        left_over_mark
+      } else {
+        wording.ready_time(board.forecast.ready[room], board.now())
+      },
       guest_for(board, room) else "",
     ],
-    styles.for_status(status),
+    if is_left_over { styles.alarm } else { styles.for_status(status) },
   )
 }
 

@@ -27,6 +27,11 @@ pub spec fn is_honest(ready: Minute?, status: Status, now: Minute) -> Bool {
   status is not :held | :taken(_) and (at <= now) == (status is :ready(_))
 }
 
+// Lists the rooms that are on a list and still have no time, as a shift ends too soon.
+pub fn Situation.left_over(self, ready: [Minute?]) -> List<RoomId> {
+  @house.rota.jobs.map(job => job.room).filter(room => ready[room] is none)
+}
+
 fn Situation.ready_time(self, status: Status, finish: Minute?) -> Minute? {
   match status {
     :held | :taken(_) => none

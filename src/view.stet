@@ -73,6 +73,11 @@ fn warnings(desk: Desk) {
     ui.label("This plan is for {board.plan.day}, which isn't today.", style: styles.caution)
   }
 
+  if not board.forecast.left_over.is_empty() {
+    count = board.forecast.left_over.size.with_noun("room", "rooms")
+    ui.label("{count} left over. Page 3 says who would have to stay.", style: styles.caution)
+  }
+
   if not board.skipped.is_empty() {
     count = board.skipped.size.with_noun("line", "lines")
     ui.label("Skipped {count} of the log. Page 4 says why.", style: styles.caution)
