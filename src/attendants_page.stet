@@ -1,4 +1,4 @@
-// Each attendant's pace, and their rooms in the order that they should be ready.
+// Each attendant's pace and hours, and their rooms in the order that they should be ready.
 import extra/term_ui as ui
 import extra/tui { Run }
 import ./board { Board }
@@ -17,12 +17,13 @@ pub fn show(board: Board) {
 
 fn show_attendant(board: Board, attendant: AttendantId) {
   (house, situation) = (board.house(), board.forecast.situation)
-  pace = situation.pace.cleaning[attendant]
+  (pace, hours) = (situation.pace.cleaning[attendant], house.hours[attendant])
   timed =
     house.timings().count(timing => timing.attendant == attendant and timing.ended <= board.now())
   ui.styled_text([
     Run { text: board.plan.attendants[attendant].name, style: styles.heading },
     Run { text: "  {pace} min a room, {timed} timed", style: styles.muted },
+    Run { text: "  {wording.whereabouts(hours.whereabouts(board.now()))}", style: styles.caution },
   ])
 
   var runs = List<Run>()
@@ -32,8 +33,14 @@ fn show_attendant(board: Board, attendant: AttendantId) {
     runs.push(describe_room(board, finish.room, ""))
   }
 
-  if runs.is_empty() { runs.push(Run { text: "no rooms left" }) }
-  ui.column(padding: (2, 0), () => ui.styled_text(runs))
+  left_over = wording.left_over(board, attendant)
+  if runs.is_empty() and left_over is none { runs.push(Run { text: "no rooms left" }) }
+  ui.column(padding: (2, 0), () => {
+    if wording.working_hours(hours) is some(text) { ui.text(text, style: styles.muted) }
+    if not runs.is_empty() { ui.styled_text(runs) }
+    if left_over is some(text) { ui.text(text, style: styles.alarm) }
+  })
+
   ui.label("")
 }
 

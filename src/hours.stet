@@ -14,6 +14,8 @@ data Break { span: Span, source: Source }
 // and a logged one may overlap others.
 pub type Hours { pub readonly start: Minute?, pub readonly end: Minute?, breaks: List<Break> }
 
+pub type Whereabouts = not_in_yet | at_work | on_a_break | gone
+
 pub fn Hours.new(attendant: Attendant) -> Hours {
   Hours {
     start: attendant.shift?.start,
@@ -22,6 +24,17 @@ pub fn Hours.new(attendant: Attendant) -> Hours {
       .map(span => Break { span, source: :planned(span.end - span.start) })
       .sorted_by(pause => pause.span.start),
   }
+}
+
+pub fn Hours.whereabouts(self, now: Minute) -> Whereabouts {
+  if @end is some(end) and end <= now { return :gone }
+  if @start is some(start) and now < start { return :not_in_yet }
+  if @breaks.any(pause => pause.span.has(now)) { :on_a_break } else { :at_work }
+}
+
+// This leaves out any that ended as soon as they began.
+pub fn Hours.break_times(self) -> List<Span> {
+  @breaks.map(pause => pause.span).filter(span => span.start < span.end)
 }
 
 pub fn Hours.is_on_logged_break(self, now: Minute) -> Bool {

@@ -465,3 +465,36 @@ test "a break doesn't slow an attendant's pace" with scenarios {
     see(board, "Maria 53 min a room, 1 timed")
   })
 }
+
+test "page 3 says how long she'd have to stay for her left-over rooms" with scenarios {
+  scenarios.run(main, autostart: false, () => {
+    begin_day("", with_lunch_until("13:59"))
+    board = open_board()
+    press(
+      board,
+      "3",
+      """
+        Maria 30 min a room, 0 timed
+        shift 08:00 to 13:59 · break 12:45 to 13:15
+        101!\u{a0}~12:40 102!\u{a0}~13:40
+        Left over: 103. Maria would have to stay until 14:00.
+        """,
+    )
+    write_file("log", log_text("11:00 off Maria"))
+    see(board, "gone\nshift 08:00 to 11:00 · break 12:45 to 13:15\nLeft over: 101 102 103. Maria")
+  })
+}
+
+test "an attendant is on a break until she's back or starts a room" with scenarios {
+  (line, times) =
+    each(("11:55 back Maria", "12:40, 13:10, 13:40"), ("11:55 started 101", "12:35, 13:05, 13:35"))
+  scenarios.run(main, autostart: false, () => {
+    begin_day("", "{three_guests}; break Maria: 11:45 to 12:15")
+    board = open_board()
+    see_times(board, "12:55, 13:25, 13:55")
+    press(board, "3", "0 timed on a break\nall day · break 11:45 to 12:15")
+    write_file("log", log_text(line))
+    see(board, "0 timed\nall day · break 11:45 to 11:55")
+    see_times(board, times)
+  })
+}

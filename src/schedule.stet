@@ -72,12 +72,28 @@ pub fn Situation.free_at(self, attendant: AttendantId) -> Minute {
   @finish_if_started(room) else panic("a room in hand has been started")
 }
 
-// Once she's at work, an attendant takes the first room on the list that's empty, and waits only if
-// none is. A room that she wouldn't finish within her shift is left over, and isn't in the result.
+// A room that she wouldn't finish within her shift is left over, and isn't in the result.
 pub fn Situation.work_through(
   self,
   attendant: AttendantId,
   start: Minute,
+  take rooms: List<RoomId>,
+) -> List<Finish> {
+  @work_until(attendant, start, @house.hours[attendant].end, rooms)
+}
+
+// Returns when she'd finish her whole list if she stayed on, unless it's empty.
+pub fn Situation.end_of_list(self, attendant: AttendantId) -> Minute? {
+  @work_until(attendant, @free_at(attendant), none, @house.rota.list(attendant)).last()?.at
+}
+
+// Once she's at work, an attendant takes the first room on the list that's empty, and waits only if
+// none is.
+fn Situation.work_until(
+  self,
+  attendant: AttendantId,
+  start: Minute,
+  end: Minute?,
   take rooms: List<RoomId>,
 ) -> List<Finish> {
   hours = @house.hours[attendant]
@@ -86,7 +102,7 @@ pub fn Situation.work_through(
     room = rooms.remove(next)
     began = hours.next_at_work(max(@vacant_at(room), clock))
     at = hours.finish(began, @minutes_to_clean(room, attendant))
-    if hours.end is some(end) and at > end { continue }
+    if end is some(limit) and at > limit { continue }
     finishes.push(Finish { room, at })
     clock = at
   }

@@ -3,8 +3,9 @@ import ./advice { Suggestion }
 import ./board { Board }
 import ./demand { Turn }
 import ./forecast { Wait }
+import ./hours { Hours, Whereabouts }
 import ./house { Status }
-import ./minutes { Minute }
+import ./minutes { Minute, Span }
 import ./plan { AttendantId, RoomId }
 import ./rota
 
@@ -41,6 +42,37 @@ pub fn cleaner(board: Board, room: RoomId) -> Text? {
   if board.house().rooms[room] is :ready(_) | :held | :taken(_) { return none }
   attendant = board.house().attendant_for(room) else return "on no list"
   board.plan.attendants[attendant].name
+}
+
+pub table whereabouts(state: Whereabouts) -> Str {
+  :not_in_yet => "not in yet"
+  :at_work    => ""
+  :on_a_break => "on a break"
+  :gone       => "gone"
+}
+
+// For example, "shift 08:00 to 16:00 · break 12:30 to 13:00". It's none if she just works all day.
+pub fn working_hours(day: Hours) -> Text? {
+  breaks = day.break_times().map(span => "break {span.describe()}")
+  shift: Text = match (day.start, day.end) {
+    (_, none) if breaks.is_empty() => return none
+    (_, none) => "all day"
+    (none, some(end)) => "shift until {minutes.show(end)}"
+    (some(start), some(end)) if end < start => "shift from {minutes.show(start)} called off"
+    (some(start), some(end)) => "shift {Span { start, end }.describe()}"
+  }
+
+  ([shift] + breaks).join(" · ")
+}
+
+// For example, "Left over: 102 103. Maria would have to stay until 14:00."
+pub fn left_over(board: Board, attendant: AttendantId) -> Text? {
+  rooms = board.house().rota.list(attendant).filter(room => board.forecast.left_over.has(room))
+  if rooms.is_empty() { return none }
+  end = board.forecast.situation.end_of_list(attendant) else panic("her list has these rooms")
+  numbers = rooms.map(room => board.plan.number(room)).join(" ")
+  name = board.plan.attendants[attendant].name
+  "Left over: {numbers}. {name} would have to stay until {minutes.show(end)}."
 }
 
 pub fn no_room_reason(board: Board, turn: Turn) -> Str {

@@ -26,3 +26,22 @@ expect summary(board_at_noon("", "")) == "No waits"
 expect summary(
   board_at_noon("room 1:; attendant Ana: 1; guest 12:00 A: any; guest 13:00 B: any", "")
 ) == "1 with no room · 1 wait, 40 min in all"
+
+// Returns what page 3 says at noon of Ana's hours, and of where she is.
+fn anas_day(lines: Str, log: Str) -> (Text, Text) {
+  day = board_at_noon("attendant Ana:; {lines}", log).house().hours[0]
+  (working_hours(day) else "", whereabouts(day.whereabouts(720)))
+}
+
+test "an attendant's hours are given as they now stand" {
+  expect anas_day("", "11:00 break Ana; 11:00 back Ana") == ("", "")
+  expect anas_day("", "11:00 off Ana at 12:01") == ("shift until 12:01", "")
+  expect anas_day("", "11:50 break Ana; 12:00 off Ana")
+    == ("shift until 12:00 · break 11:50 to 12:05", "gone")
+  expect anas_day("break Ana: 15:00 to 15:10; break Ana: 12:30 to 13:00", "12:00 break Ana")
+    == ("all day · break 12:00 to 12:30 · break 15:00 to 15:10", "on a break")
+
+  late = "shift Ana: 12:01 to 01:00+1"
+  expect anas_day(late, "") == ("shift 12:01 to 01:00+1", "not in yet")
+  expect anas_day(late, "11:00 off Ana") == ("shift from 12:01 called off", "gone")
+}
