@@ -17,6 +17,7 @@ pub data App {
   advisor: Advisor = Advisor(),
   page: Page = :arrivals,
   selected_room: Size = 0,
+  selected_attendant: Size = 0,
   // The list is always being reordered, so the guest that the arrows picked is kept by name.
   picked_party: Text? = none,
   notice: Notice? = none,

@@ -1,18 +1,29 @@
 // Each attendant's pace and hours, and their rooms in the order that they should be ready.
 import extra/term_ui as ui
 import extra/tui { Run }
+import ./app { App }
 import ./board { Board }
 import ./plan { AttendantId, RoomId }
 import ./styles
 import ./wording
 
-pub fn show(board: Board) {
+pub fn show(edit app: App) {
+  board = app.desk.board
   pace = board.forecast.situation.pace
   ui.label(
     "Today: {pace.overall} min a room, {pace.inspection} more to inspect. ▸ in hand  ! keeps a guest waiting",
     style: styles.muted,
   )
-  ui.scroll_list("attendants", board.plan.attendants.size, id => show_attendant(board, id))
+  count = board.plan.attendants.size
+  app.selected_attendant =
+    ui.list("attendants", count, app.selected_attendant, id => show_attendant(board, id))
+  if count > 0 { handle_keys(edit app, app.selected_attendant) }
+}
+
+fn handle_keys(edit app: App, attendant: AttendantId) {
+  if ui.is_pressed(:char('b'), help: "break") { _ = app.record(:took_break(attendant)) }
+  if ui.is_pressed(:char('w'), help: "back") { _ = app.record(:back(attendant)) }
+  if ui.is_pressed(:char('o'), help: "off") { _ = app.record(:off(attendant, none)) }
 }
 
 fn show_attendant(board: Board, attendant: AttendantId) {

@@ -498,3 +498,40 @@ test "an attendant is on a break until she's back or starts a room" with scenari
     see_times(board, times)
   })
 }
+
+test "b takes a planned break early, once, and u puts it back" with scenarios {
+  scenarios.run(main, autostart: false, () => {
+    begin_day("", "{three_guests}; break Maria: 13:00 to 13:30")
+    board = open_board()
+    see_times(board, "12:40, 13:10, 14:10")
+    press(board, "3b", "Logged: 2027-06-01 12:00 break Maria")
+    see_times(board, "13:10, 13:40, 14:10")
+    press(board, "3b", "Not done: that attendant is already on a logged break")
+    expect scenarios.read_file("log") == log_text("12:00 break Maria")
+    press(board, "u", "Logged: undo")
+    see_times(board, "12:40, 13:10, 14:10")
+  })
+}
+
+test "b adds a short break if the planned one is over an hour away" with scenarios {
+  scenarios.run(main, autostart: false, () => {
+    begin_day("", "{three_guests}; break Maria: 13:01 to 13:31")
+    board = open_board()
+    press(board, "3b", "on a break")
+    see_times(board, "12:55, 13:55, 14:25")
+  })
+}
+
+test "b, w and o act on the selected attendant, and u undoes each" with scenarios {
+  scenarios.run(main, autostart: false, () => {
+    begin_day("", "{three_guests}; attendant Bo:")
+    (board, other_desk) = (open_board(), open_board())
+    press(board, "3{down}b", "Bo 30 min a room, 0 timed on a break")
+    press(other_desk, "3{down}b", "Not done: that attendant is already on a logged break")
+    press(board, "w", "Bo 30 min a room, 0 timed\nno rooms left")
+    press(board, "{up}o", "Maria 30 min a room, 0 timed gone")
+    expect scenarios.read_file("log") == log_text("12:00 break Bo; 12:00 back Bo; 12:00 off Maria")
+    press(board, "uu", "Bo 30 min a room, 0 timed on a break")
+    expect not screen(board).contains("gone")
+  })
+}

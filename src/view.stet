@@ -19,7 +19,7 @@ pub fn show(edit app: App) {
   match app.page {
     :arrivals => arrivals_page.show(edit app)
     :rooms => rooms_page.show(edit app)
-    :attendants => attendants_page.show(app.desk.board)
+    :attendants => attendants_page.show(edit app)
     :log => log_page.show(app.desk.board)
   }
 
