@@ -1,4 +1,5 @@
-import ./helpers { at_noon, hotel }
+import ./helpers { at_noon, board_at_noon, hotel }
+import ./plain_shifts { Morning }
 
 const three_rooms = "room 1:; room 2:; room 3:; attendant Ana: 1 2 3"
 
@@ -108,4 +109,37 @@ test "the latest off sets the end of her shift" {
   plan = three_rooms + each("", "; shift Ana: 8:00 to 12:30")
   expect projected(plan, "11:00 off Ana at 18:00; 11:30 off Ana") == "- - -"
   expect projected(plan, "11:30 off Ana at 13:00; 11:00 off Ana") == "12:40 13:10 -"
+}
+
+test "on random mornings, the timings and the times agree with a plain model" {
+  var with_left_overs = 0
+  for seed in 0..5000 {
+    morning = Morning(seed)
+    noon = board_at_noon(morning.plan, morning.log).forecast
+    situation = noon.situation
+    var left_over = Set<Int>()
+    for who, worker in morning.workers {
+      timings = situation.house.timings().filter(timing => timing.attendant == who)
+      expect (seed, timings.map(timing => timing.minutes)) == (seed, morning.timings(who))
+
+      pace = situation.pace.cleaning[who]
+      finishes = morning.finishes(who, pace, worker.to)
+      for (room, at) in finishes { expect (seed, noon.ready[room]) == (seed, some(at + 10)) }
+      left_over.extend(worker.list.filter(room => not finishes.any(done => done.0 == room)))
+      if worker.list.is_empty() { continue }
+
+      // This is the first end of her shift that leaves nothing over.
+      end = situation.end_of_list(who) else panic("she has a list")
+      whole = morning.finishes(who, pace, 9999)
+      expect morning.finishes(who, pace, end) == whole
+      expect morning.finishes(who, pace, end - 1).size < whole.size
+    }
+
+    expect Set.of(noon.left_over.map(room => Int(room))) == left_over
+    expect noon.left_over.all(room => noon.given.holders[room] is none)
+    if not left_over.is_empty() { with_left_overs += 1 }
+  }
+
+  // Both kinds of morning are common.
+  expect 500 < with_left_overs < 4500
 }
