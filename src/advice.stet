@@ -37,6 +37,11 @@ pub fn Inquiry.step(edit self, forecast: Forecast) {
       and if forecast.wait(@turn) is some(before) { after < before }
   }
 
+  // Nobody who is served earlier loses their room.
+  claim if @best is some(suggestion) and not identical(@best, old @best) {
+    keeps_rooms_before(@turn, forecast.waits, suggestion.waits)
+  }
+
   moves = @proposals.get(@tried) else return @widen(forecast)
   @tried += 1
   found = try_out(forecast, @turn, moves) else return
@@ -57,8 +62,18 @@ fn try_out(forecast: Forecast, turn: Turn, moves: [Move]) -> Suggestion? {
       and if forecast.wait(turn) is some(before) { after < before }
   }
 
+  claim if result is some(suggestion) { keeps_rooms_before(turn, forecast.waits, suggestion.waits) }
+
   waits = try forecast.waits_after(moves)
-  if is_shorter(waits[turn], forecast.wait(turn)) { Suggestion { moves, waits } } else { none }
+  if not is_shorter(waits[turn], forecast.wait(turn)) { return none }
+  suggestion = Suggestion { moves, waits }
+  if suggestion.stranded(forecast).any(other => other < turn) { none } else { suggestion }
+}
+
+spec fn keeps_rooms_before(turn: Turn, before: [Wait], after: [Wait]) -> Bool {
+  every earlier in 0..turn {
+    if before.get(earlier) is some(some(_)) { after.get(earlier) is some(some(_)) }
+  }
 }
 
 fn is_shorter(wait: Wait, other: Wait) -> Bool {
@@ -66,18 +81,23 @@ fn is_shorter(wait: Wait, other: Wait) -> Bool {
   length < (other else return true)
 }
 
-// Lists the parties that would be worse off.
-pub fn Suggestion.delayed(self, forecast: Forecast) -> List<Turn> {
+// Lists the parties that would wait longer, or lose their rooms.
+pub fn Suggestion.worse_off(self, forecast: Forecast) -> List<Turn> {
   turns: List<Turn> = List.filled_by(@waits.size, turn => turn)
   turns.filter(turn => is_shorter(forecast.wait(turn), @waits[turn]))
+}
+
+// Lists the parties that have a room, and would have none.
+pub fn Suggestion.stranded(self, forecast: Forecast) -> List<Turn> {
+  @worse_off(forecast).filter(turn => @waits[turn] is none)
 }
 
 fn Suggestion.cost(self, forecast: Forecast, turn: Turn) -> [Int; 5] {
   rota = forecast.situation.house.rota
   without_rooms = @waits.count(wait => wait is none)
   total_wait = @waits.filter_map(wait => wait).sum()
-  delayed = @delayed(forecast).size
+  worse_off = @worse_off(forecast).size
   own_wait = @waits[turn] else panic("a suggestion gets its party a room")
   handovers = @moves.count(move => rota.attendant_for(move.room) != rota.attendant_at(move.place))
-  [without_rooms, total_wait, delayed, own_wait, handovers]
+  [without_rooms, total_wait, worse_off, own_wait, handovers]
 }

@@ -122,3 +122,18 @@ test "on random days, a move that gets a party a room is never missed, and few o
   expect missed.count(wait => wait is none) == 0
   expect waits > 2000 and missed.size * 200 <= waits
 }
+
+const two_rooms_left = "{floor}; shift Ana: 8:00 to 13:00"
+
+test "a change never takes the room of a guest who is served earlier" {
+  guests = "guest 12:00 Kim: a; guest 12:00 Ray: b; guest 12:00 Lee: c"
+  expect advice("{two_rooms_left}; {guests}") == "nothing"
+}
+
+test "that holds with no shifts too, where cleaning 2 would pass G's rooms to F and Lee" {
+  rooms = "room 1: a; room 2: b; room 3: c; connect 1 2; connect 1 3; attendant Ana: 1 3"
+  plan = "{rooms}; guest 12:00 F: a + b; guest 12:10 G: a + c; guest 12:20 Lee: c"
+  expect at_noon(hotel(plan), "").waits_after([Move { room: 1, place: :end_of(0) }])
+    == [some(100), none, some(50)]
+  expect advice(plan) == "nothing"
+}

@@ -91,9 +91,19 @@ pub fn suggestion(board: Board, turn: Turn, advice: Suggestion) -> Text {
   orders = advice.moves
     .chunks_by(move => move.place)
     .map(moves => { order(board, moves.map(move => move.room), moves[0].place) })
-  delayed = advice.delayed(board.forecast).size
-  price = if delayed == 0 { "" } else { ", delays {delayed.with_noun("other", "others")}" }
-  "{orders.join("; ")} → {wait(advice.waits[turn])}{price}"
+  "{orders.join("; ")} → {wait(advice.waits[turn])}{price(board, advice)}"
+}
+
+fn price(board: Board, advice: Suggestion) -> Text {
+  stranded = advice.stranded(board.forecast).size
+  delayed = advice.worse_off(board.forecast).size - stranded
+  var text = ""
+  if delayed > 0 { text.add(", delays {delayed.with_noun("other", "others")}") }
+  if stranded > 0 {
+    text.add(", leaves {stranded.with_noun("guest", "guests")} with no room")
+  }
+
+  text
 }
 
 fn order(board: Board, rooms: [RoomId], place: rota.Place) -> Text {
@@ -109,12 +119,12 @@ fn order(board: Board, rooms: [RoomId], place: rota.Place) -> Text {
   "{board.plan.attendants[attendant].name} {verb} {numbers} {position}"
 }
 
-// Lists what a suggestion does to the other parties, beginning with those that it delays.
+// Lists what a suggestion does to the other parties, beginning with those that are worse off.
 pub fn side_effects(board: Board, turn: Turn, advice: Suggestion) -> Text {
-  delayed = advice.delayed(board.forecast)
+  worse_off = advice.worse_off(board.forecast)
   changes = board.ranked
     .filter(other => other != turn and advice.waits[other] != board.forecast.wait(other))
-    .sorted_by(other => not delayed.has(other))
+    .sorted_by(other => not worse_off.has(other))
     .map(other => {
       "{board.party(other).name} {wait(board.forecast.wait(other))} → {wait(advice.waits[other])}"
     })

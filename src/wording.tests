@@ -45,3 +45,17 @@ test "an attendant's hours are given as they now stand" {
   expect anas_day(late, "") == ("shift 12:01 to 01:00+1", "not in yet")
   expect anas_day(late, "11:00 off Ana") == ("shift from 12:01 called off", "gone")
 }
+
+// Returns the suggestion for whoever is served first.
+fn advice_for_first_guest(lines: Str) -> Text {
+  noon = board_at_noon(lines, "")
+  var inquiry = Inquiry(0)
+  while not inquiry.is_over() { inquiry.step(noon.forecast) }
+  suggestion(noon, 0, inquiry.best else panic("there's no suggestion"))
+}
+
+test "a guest who loses their room isn't called delayed" {
+  rooms = "room 1: a; room 2: b; connect 1 2; attendant Ana: 1"
+  expect advice_for_first_guest("{rooms}; guest 14:00 F: a + b; guest 15:00 Kim: a")
+    == "Ana takes 2 last → no wait, leaves 1 guest with no room"
+}
