@@ -1,6 +1,7 @@
 // Picks the change in cleaning order to suggest for a wait.
 import ./demand { Turn }
-import ./forecast { Forecast, Wait }
+import ./forecast { Forecast, Outcome, Wait }
+import ./plan { RoomId }
 import ./reorderings { Effort }
 import ./rota { Move }
 
@@ -8,8 +9,16 @@ import ./rota { Move }
 const enough_trials = 24
 const most_trials = 300
 
-// `waits` is what each request's wait would become.
-pub type Suggestion { pub readonly moves: List<Move>, pub readonly waits: List<Wait> }
+// `waits` is what each request's wait would become, and `left_over` all that would be left over.
+pub type Suggestion {
+  pub readonly moves: List<Move>,
+  pub readonly waits: List<Wait>,
+  pub readonly left_over: List<RoomId>,
+}
+  // A room is only moved to somebody who would finish it.
+  claim every move in @moves { not @left_over.has(move.room) }
+
+spec fn Suggestion.outcome(self) -> Outcome { Outcome { waits: @waits, left_over: @left_over } }
 
 // Looks for the change that shortens one party's wait and is best for the whole lobby. It goes a
 // trial at a time, so that the screen of a large hotel can answer keys in between.
@@ -30,9 +39,9 @@ pub fn Inquiry.is_over(self) -> Bool {
 }
 
 pub fn Inquiry.step(edit self, forecast: Forecast) {
-  // Whatever it takes as the best gives the waits that it says, and shortens this party's.
+  // Whatever it takes as the best has the outcome that it says, and shortens this party's.
   claim if @best is some(suggestion) and not identical(@best, old @best) {
-    forecast.waits_after(suggestion.moves) == suggestion.waits
+    forecast.outcome_of(suggestion.moves) == suggestion.outcome()
       and suggestion.waits[@turn] is some(after)
       and if forecast.wait(@turn) is some(before) { after < before }
   }
@@ -57,16 +66,17 @@ fn Inquiry.widen(edit self, forecast: Forecast) {
 // This is the only way to make a Suggestion.
 fn try_out(forecast: Forecast, turn: Turn, moves: [Move]) -> Suggestion? {
   claim if result is some(suggestion) {
-    forecast.waits_after(suggestion.moves) == suggestion.waits
+    forecast.outcome_of(suggestion.moves) == suggestion.outcome()
       and suggestion.waits[turn] is some(after)
       and if forecast.wait(turn) is some(before) { after < before }
   }
 
   claim if result is some(suggestion) { keeps_rooms_before(turn, forecast.waits, suggestion.waits) }
 
-  waits = try forecast.waits_after(moves)
+  Outcome { waits, left_over } = try forecast.outcome_of(moves)
+  if moves.any(move => left_over.has(move.room)) { return none }
   if not is_shorter(waits[turn], forecast.wait(turn)) { return none }
-  suggestion = Suggestion { moves, waits }
+  suggestion = Suggestion { moves, waits, left_over }
   if suggestion.stranded(forecast).any(other => other < turn) { none } else { suggestion }
 }
 
@@ -92,12 +102,17 @@ pub fn Suggestion.stranded(self, forecast: Forecast) -> List<Turn> {
   @worse_off(forecast).filter(turn => @waits[turn] is none)
 }
 
-fn Suggestion.cost(self, forecast: Forecast, turn: Turn) -> [Int; 5] {
+// Counts the rooms that would be left over, and aren't now.
+pub fn Suggestion.rooms_dropped(self, forecast: Forecast) -> Int {
+  @left_over.count(room => not forecast.left_over.has(room))
+}
+
+fn Suggestion.cost(self, forecast: Forecast, turn: Turn) -> [Int; 6] {
   rota = forecast.situation.house.rota
   without_rooms = @waits.count(wait => wait is none)
   total_wait = @waits.filter_map(wait => wait).sum()
   worse_off = @worse_off(forecast).size
   own_wait = @waits[turn] else panic("a suggestion gets its party a room")
   handovers = @moves.count(move => rota.attendant_for(move.room) != rota.attendant_at(move.place))
-  [without_rooms, total_wait, worse_off, own_wait, handovers]
+  [without_rooms, total_wait, worse_off, own_wait, @left_over.size, handovers]
 }

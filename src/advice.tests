@@ -71,7 +71,8 @@ test "nothing is suggested if no order would help" {
 fn can_one_move_help(noon: Forecast, turn: Turn) -> Bool {
   jobs = noon.situation.house.rota.jobs
   jobs.any(job => jobs.any(next => {
-    waits = noon.waits_after([Move { room: job.room, place: :before(next.room) }]) else return false
+    waits =
+      noon.outcome_of([Move { room: job.room, place: :before(next.room) }])?.waits else return false
     waits[turn] is some(after) and noon.wait(turn) is some(before) and after < before
   }))
 }
@@ -113,7 +114,7 @@ test "on random days, a move that gets a party a room is never missed, and few o
     for turn in noon.worst_first().filter(turn => noon.wait(turn) != 0) {
       waits += 1
       if suggest(noon, turn) is not none { continue }
-      best = every_move(noon).filter_map(move => (try noon.waits_after([move]))[turn]).min()
+      best = every_move(noon).filter_map(move => (try noon.outcome_of([move])).waits[turn]).min()
         else continue
       if best < (noon.wait(turn) else Int.max_value()) { missed.push(noon.wait(turn)) }
     }
@@ -133,7 +134,18 @@ test "a change never takes the room of a guest who is served earlier" {
 test "that holds with no shifts too, where cleaning 2 would pass G's rooms to F and Lee" {
   rooms = "room 1: a; room 2: b; room 3: c; connect 1 2; connect 1 3; attendant Ana: 1 3"
   plan = "{rooms}; guest 12:00 F: a + b; guest 12:10 G: a + c; guest 12:20 Lee: c"
-  expect at_noon(hotel(plan), "").waits_after([Move { room: 1, place: :end_of(0) }])
+  expect at_noon(hotel(plan), "").outcome_of([Move { room: 1, place: :end_of(0) }])?.waits
     == [some(100), none, some(50)]
   expect advice(plan) == "nothing"
+}
+
+test "a room isn't got out of the way by giving it to somebody who won't finish it" {
+  rooms = "room 1:; room 2 out 12:20: b; attendant Ana: 1 2; attendant Bo:"
+  expect advice("{rooms}; shift Bo: 8:00 to 12:30; guest 12:00 Lee: b") == "moved 1 to Bo [60]"
+  expect advice("{rooms}; shift Bo: 8:00 to 12:29; guest 12:00 Lee: b") == "nothing"
+}
+
+test "of two changes with the same waits, the one that leaves less over is suggested" {
+  rooms = "room 1:; room 2: b; attendant Ana: 1 2; shift Ana: 8:00 to 12:30; attendant Bo:"
+  expect advice("{rooms}; guest 12:00 Lee: b") == "moved 2 to Bo [40]"
 }

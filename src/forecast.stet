@@ -14,6 +14,9 @@ import ./search
 // The minutes that a party has yet to spend in the lobby, or none if there's no room for it.
 pub type Wait = Int?
 
+// What a change would lead to. `waits` has an item for each request.
+pub data Outcome { waits: List<Wait>, left_over: List<RoomId> }
+
 // Only `new` makes one, so its claims are true of every forecast.
 pub type Forecast {
   pub readonly situation: Situation,
@@ -177,16 +180,20 @@ fn waits_of(market: Market, given: Allocation) -> List<Wait> {
 
 pub fn Forecast.wait(self, turn: Turn) -> Wait { @waits[turn] }
 
-// Returns what everybody's wait would be after these moves, if they can be made.
-pub fn Forecast.waits_after(self, moves: [Move]) -> List<Wait>? {
+// Returns what these moves would lead to, if they can be made.
+pub fn Forecast.outcome_of(self, moves: [Move]) -> Outcome? {
   moved = try @situation.house.after(moves)
   trial = Situation { house: moved, pace: @situation.pace, now: @situation.now }
-  market = @demand.market(trial.ready_times())
-  waits_of(market, match_guests(market, @vital))
+  ready = trial.ready_times()
+  market = @demand.market(ready)
+  Outcome {
+    waits: waits_of(market, match_guests(market, @vital)),
+    left_over: trial.left_over(ready),
+  }
 }
 
-// A move that's accepted as the log's last entry gives the same queue, and the trial's waits.
-pub proof fn a_logged_move_gives_the_trials_waits(
+// A move that's accepted as the log's last entry gives the same queue, and the trial's outcome.
+pub proof fn a_logged_move_gives_the_trials_outcome(
   plan: Plan,
   entries: [Entry],
   now: Minute,
@@ -200,7 +207,9 @@ pub proof fn a_logged_move_gives_the_trials_waits(
   require Forecast(plan, entries, now) returns _, identical(after, Forecast(plan, entries, now))
   require after.refusals.last() is some(none)
   claim after.market.requests == before.market.requests
-  claim if before.waits_after(moves) returns waits { waits == after.waits }
+  claim if before.outcome_of(moves) returns outcome {
+    outcome == Outcome { waits: after.waits, left_over: after.left_over }
+  }
 
   // The two forecasts start from houses that differ only in their lists.
   prove before.situation.house.differs_by(after.situation.house, moves)

@@ -430,7 +430,7 @@ test "a left-over room is counted on every page, and promised to nobody" with sc
   scenarios.run(main, autostart: false, () => {
     begin_day("", with_lunch_until("13:59"))
     board = open_board()
-    see(board, "no room Lee 12:00 suite\n")
+    see(board, "no room Lee 12:00 suite\n↳ found no change in cleaning order that helps")
     press(board, down, "Whatever suits them is left over")
     see_times(board, "12:40, 13:40, left over")
     for (key, text) in [("1", "Wait Guest"), ("2", "Room Has"), ("3", "Today"), ("4", "Nothing")] {
@@ -533,5 +533,33 @@ test "b, w and o act on the selected attendant, and u undoes each" with scenario
     expect scenarios.read_file("log") == log_text("12:00 break Bo; 12:00 back Bo; 12:00 off Maria")
     press(board, "uu", "Bo 30 min a room, 0 timed on a break")
     expect not screen(board).contains("gone")
+  })
+}
+
+test "a guest in the lobby gets a left-over room at a later guest's cost, and keeps it"
+    with scenarios {
+  scenarios.run(main, autostart: false, () => {
+    begin_day("11:58 arrived Lee", with_lunch_until("13:59"))
+    board = open_board()
+    see(board, "↳ Maria cleans 103 before 102 → 100 min, leaves 1 room over, leaves 1")
+    expect screen(board).replace("\n", " ").contains("leaves 1 guest with no room")
+    press(board, "{down}a", "100 min Lee in lobby suite 103")
+    see(board, "1 with no room")
+    see(board, "no room Jones 12:00 twin\n↳ found no change in cleaning order that helps")
+  })
+}
+
+test "a change only counts the rooms that it leaves over itself" with scenarios {
+  scenarios.run(main, autostart: false, () => {
+    rooms = "room 101: king; room 102: twin; room 103: suite; attendant Maria: 101 102 103"
+    begin_day("", "{rooms}; guest 12:00 Jones: twin; shift Maria: 08:00 to 12:45")
+    board = open_board()
+    see(
+      board,
+      "no room Jones 12:00 twin\n↳ Maria cleans 102 before 101 → 40 min, leaves 1 room over\n",
+    )
+    see_times(board, "12:40, left over, left over")
+    write_file("log", log_text("11:00 failed 103; 11:05 moved 103 to Maria"))
+    see_times(board, "12:40, left over, 12:55")
   })
 }

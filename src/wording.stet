@@ -97,8 +97,13 @@ pub fn suggestion(board: Board, turn: Turn, advice: Suggestion) -> Text {
 fn price(board: Board, advice: Suggestion) -> Text {
   stranded = advice.stranded(board.forecast).size
   delayed = advice.worse_off(board.forecast).size - stranded
+  dropped = advice.rooms_dropped(board.forecast)
   var text = ""
   if delayed > 0 { text.add(", delays {delayed.with_noun("other", "others")}") }
+  if dropped > 0 {
+    text.add(", leaves {dropped.with_noun("room", "rooms")} over")
+  }
+
   if stranded > 0 {
     text.add(", leaves {stranded.with_noun("guest", "guests")} with no room")
   }
