@@ -149,3 +149,17 @@ test "of two changes with the same waits, the one that leaves less over is sugge
   rooms = "room 1:; room 2: b; attendant Ana: 1 2; shift Ana: 8:00 to 12:30; attendant Bo:"
   expect advice("{rooms}; guest 12:00 Lee: b") == "moved 2 to Bo [40]"
 }
+
+test "those who can't help in time don't crowd out one who can" {
+  hours = each(
+    "shift X: 6:00 to 11:00",
+    "shift X: 6:00 to 12:20",
+    "shift X: 18:00 to 23:00",
+    "break X: 11:30 to 15:00",
+    "break X: 12:10 to 15:00",
+  )
+  others = List.filled_by(6, at => "attendant X:; {hours}".replace("X", "X{at}")).join(";")
+  rooms = "room 1:; room 2: b; room 3:; room 4:; attendant Ana: 1 2; {others}; attendant Bo: 3 4"
+  log = "11:45 started 3; 11:50 started 1{each("", "; 12:00 off Ana")}"
+  expect advice("{rooms}; guest 12:00 Lee: b", log) == "moved 2 before 4 [55]"
+}

@@ -563,3 +563,19 @@ test "a change only counts the rooms that it leaves over itself" with scenarios 
     see_times(board, "12:40, left over, 12:55")
   })
 }
+
+test "once o sends an attendant home, her rooms are offered to one who is still here"
+    with scenarios {
+  gone = List.filled_by(6, at => "attendant G{at}:; shift G{at}: 06:00 to 11:00").join(";")
+  scenarios.run(main, autostart: false, () => {
+    begin_day(
+      "11:45 started 104; 11:50 started 101",
+      "{three_guests}; room 104: single; {gone}; attendant Bo: 104",
+    )
+    board = open_board()
+    press(board, "3o", "Logged: 2027-06-01 12:00 off Maria")
+    see_times(board, "12:30, left over, left over")
+    press(board, "1", "no room Jones 12:00 twin\n↳ Bo takes 102 next → 55 min\n")
+    see(board, "30 min Smith 12:00 king 101 ~12:30")
+  })
+}

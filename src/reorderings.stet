@@ -49,27 +49,36 @@ fn ways_to_share_a_pair(forecast: Forecast, turn: Turn, effort: Effort) -> List<
   rooms.flat_map(room => ways_to_hurry(situation, [room], goal, effort))
 }
 
-// A room that's on no list needn't suit the party, if it lets another give up one that does.
+// A room that's left over or on no list needn't suit the party, if it lets another give up one that
+// does.
 fn ways_to_add_a_room(forecast: Forecast, turn: Turn) -> List<List<Move>> {
   if forecast.wait(turn) is not none or forecast.market.offers_for(turn).is_empty() { return [] }
-  helper = idlest(forecast.situation) else return []
   house = forecast.situation.house
   rooms: List<RoomId> = List.filled_by(house.rooms.size, room => room)
-  rooms
-    .filter(room => house.needs_cleaning(room) and not house.rota.has(room))
-    .map(room => List.filled(1, Move { room, place: :end_of(helper) }))
+  hand_over(
+    forecast.situation,
+    rooms.filter(room => house.needs_cleaning(room) and forecast.ready[room] is none),
+  )
 }
 
 // A room that comes before the party's is handed to the attendant with the least to do.
 fn ways_to_clear_the_path(forecast: Forecast, turn: Turn) -> List<List<Move>> {
   offer = forecast.given.promises[turn] else return []
-  helper = idlest(forecast.situation) else return []
   rota = forecast.situation.house.rota
   owners = offer.rooms.list().filter_map(room => rota.attendant_for(room))
-  rota.jobs
+  in_the_way = rota.jobs
     .filter(job => owners.has(job.attendant) and not offer.rooms.has(job.room))
     .filter(job => forecast.ready[job.room] is some(at) and at < offer.ready)
-    .map(job => List.filled(1, Move { room: job.room, place: :end_of(helper) }))
+  hand_over(forecast.situation, in_the_way.map(job => job.room))
+}
+
+// Proposes each room for the end of the idlest list that has time for it.
+fn hand_over(situation: Situation, rooms: [RoomId]) -> List<List<Move>> {
+  helpers = idlest_first(situation)
+  rooms.filter_map(room => {
+    helper = try helpers.first_where(attendant => has_time_for(situation, attendant, [room]))
+    List.filled(1, Move { room, place: :end_of(helper) })
+  })
 }
 
 // Either the party gets an earlier room, or a rival who has one gets another and gives it up.
@@ -145,18 +154,54 @@ fn placings(situation: Situation, rooms: [RoomId], goal: Goal, effort: Effort) -
 }
 
 // Lists whoever has the rooms now, those who are free soonest and the one with the least to do.
+// Only those who could finish the rooms count, so that those who have gone home don't crowd them
+// out.
 fn shortlist(situation: Situation, rooms: [RoomId], effort: Effort) -> List<AttendantId> {
   rota = situation.house.rota
   by_free_time = staff(situation)
-    .sorted_by(attendant => { (situation.free_at(attendant), rota.list(attendant).size) })
+    .filter(attendant => would_finish(situation, attendant, rooms, rooms))
+    .sorted_by(attendant => {
+      (available_at(situation, attendant), rota.list(attendant).size)
+    })
+
   var chosen = Set.of(rooms.filter_map(room => rota.attendant_for(room)))
   chosen.extend(by_free_time.first_items(effort.helpers))
-  if idlest(situation) is some(attendant) { chosen.add(attendant) }
+  idlest = idlest_first(situation).first_where(helper => has_time_for(situation, helper, rooms))
+  if idlest is some(attendant) { chosen.add(attendant) }
   chosen.keys()
 }
 
-fn idlest(situation: Situation) -> AttendantId? {
-  staff(situation).min_by(attendant => situation.house.rota.list(attendant).size)
+// Returns when she's free, put back by any time that her next room would spend waiting for her.
+fn available_at(situation: Situation, attendant: AttendantId) -> Minute {
+  (hours, length) = (situation.house.hours[attendant], situation.pace.cleaning[attendant])
+  hours.finish(hours.next_at_work(situation.free_at(attendant)), length) - length
+}
+
+// This goes by the length of each list, and by any breaks or late start that would hold it up.
+fn idlest_first(situation: Situation) -> List<AttendantId> {
+  done_at = staff(situation).map(attendant => {
+    (hours, count) = (situation.house.hours[attendant], situation.house.rota.list(attendant).size)
+    hours.finish(hours.next_at_work(situation.now), (count + 1) * situation.pace.overall)
+  })
+
+  staff(situation).sorted_by(attendant => done_at[attendant])
+}
+
+// Whether she'd finish these rooms if they were last on her list.
+fn has_time_for(situation: Situation, attendant: AttendantId, rooms: [RoomId]) -> Bool {
+  others = situation.house.rota.list(attendant).filter(room => not rooms.has(room))
+  would_finish(situation, attendant, others + rooms, rooms)
+}
+
+fn would_finish(
+  situation: Situation,
+  attendant: AttendantId,
+  list: [RoomId],
+  rooms: [RoomId],
+) -> Bool {
+  if situation.house.hours[attendant].end is none { return true }
+  finishes = situation.work_through(attendant, situation.free_at(attendant), list)
+  finishes.count(finish => rooms.has(finish.room)) == rooms.size
 }
 
 fn staff(situation: Situation) -> List<AttendantId> {
