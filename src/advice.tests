@@ -1,8 +1,9 @@
 import ./board { Board }
 import ./busy_hotels { busy_hotel, morning_log }
-import ./helpers { at, at_noon, hotel }
+import ./helpers { at, at_noon, board_at_noon, hotel }
 import ./log_file
 import ./plain_days { Day }
+import ./plain_shifts { Morning }
 
 fn suggest(forecast: Forecast, turn: Turn) -> Suggestion? {
   var inquiry = Inquiry(turn)
@@ -162,4 +163,47 @@ test "those who can't help in time don't crowd out one who can" {
   rooms = "room 1:; room 2: b; room 3:; room 4:; attendant Ana: 1 2; {others}; attendant Bo: 3 4"
   log = "11:45 started 3; 11:50 started 1{each("", "; 12:00 off Ana")}"
   expect advice("{rooms}; guest 12:00 Lee: b", log) == "moved 2 before 4 [55]"
+}
+
+test "a room that nobody needs is left over instead, though promised ones follow it" {
+  expect advice("{two_rooms_left}; guest 12:00 Kim: b; guest 12:00 Lee: c")
+    == "moved 2 before 1 + 3 before 1 [40, 70]"
+}
+
+test "a room is handed over to make time for one that the helper can't wait for" {
+  rooms = "room 1: a; room 2 out 12:20: b; attendant Ana: 1 2; attendant Bo:"
+  shifts = "shift Ana: 8:00 to 12:50; shift Bo: 8:00 to 12:30"
+  expect advice("{rooms}; {shifts}; guest 12:00 Kim: a; guest 12:00 Lee: b")
+    == "moved 1 to Bo [40, 60]"
+}
+
+// Whether the moves help this party, are all finished, and take no room from anybody ahead of it.
+fn is_sound(noon: Forecast, turn: Turn, moves: [Move]) -> Bool {
+  outcome = noon.outcome_of(moves) else return false
+  for ahead in 0..turn {
+    if noon.wait(ahead) is not none and outcome.waits[ahead] is none { return false }
+  }
+
+  (outcome.waits[turn] else Int.max_value()) < (noon.wait(turn) else Int.max_value())
+    and moves.all(move => not outcome.left_over.has(move.room))
+}
+
+test "with random shifts, a move that gets a party a room is never missed, and few others are" {
+  set_time_limit(120s)
+  var waits = 0, missed = List<(Int, Wait)>()
+  for seed in 0..2000 {
+    morning = Morning(seed)
+    noon = board_at_noon(morning.plan, morning.log).forecast
+    for turn in noon.worst_first().filter(turn => noon.wait(turn) != 0) {
+      waits += 1
+      if suggest(noon, turn) is some(suggestion) {
+        expect is_sound(noon, turn, suggestion.moves)
+      } else if every_move(noon).any(move => is_sound(noon, turn, [move])) {
+        missed.push((seed, noon.wait(turn)))
+      }
+    }
+  }
+
+  expect missed.filter(((_, wait)) => wait is none) == []
+  expect waits > 5000 and missed.size * 100 <= waits
 }

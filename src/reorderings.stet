@@ -38,6 +38,7 @@ pub fn propose(forecast: Forecast, turn: Turn, effort: Effort) -> List<List<Move
     + ways_to_clear_the_path(forecast, turn)
     + ways_to_share_a_pair(forecast, turn, effort)
     + ways_to_add_a_room(forecast, turn)
+    + ways_to_fit_in_a_room(forecast, turn, effort)
 }
 
 // Somebody else takes one of a family's rooms, so that the other is started sooner.
@@ -59,6 +60,42 @@ fn ways_to_add_a_room(forecast: Forecast, turn: Turn) -> List<List<Move>> {
     forecast.situation,
     rooms.filter(room => house.needs_cleaning(room) and forecast.ready[room] is none),
   )
+}
+
+// A left-over room is cleaned in place of another, or somebody takes a room that's in its way.
+fn ways_to_fit_in_a_room(forecast: Forecast, turn: Turn, effort: Effort) -> List<List<Move>> {
+  (situation, rota) = (forecast.situation, forecast.situation.house.rota)
+  wanted = useful_left_overs(forecast, turn)
+  var rooms = copy wanted.first_items(effort.rooms)
+  put_off = rooms.filter_map(room => way_to_put_off_a_spare_room(forecast, room))
+  if forecast.wait(turn) is none {
+    owners = Set.of(rooms.filter_map(room => rota.attendant_for(room))).keys()
+    in_the_way =
+      owners.flat_map(owner => rota.list(owner)).filter(room => forecast.ready[room] is not none)
+    rooms.extend(in_the_way.first_items(effort.rooms))
+  }
+
+  goal = Goal { turn, aim: forecast.market.requests[turn].due, deadline: Minute.max_value() }
+  put_off + rooms.flat_map(room => ways_to_hurry(situation, [room], goal, effort))
+}
+
+// Those that suit the party come first. Any other may let a rival give up a room that does.
+fn useful_left_overs(forecast: Forecast, turn: Turn) -> List<RoomId> {
+  choices = forecast.demand.kinds[forecast.market.requests[turn].kind].choices
+  suitable = forecast.left_over.filter(room => choices.any(rooms => rooms.has(room)))
+  if forecast.market.offers_for(turn).is_empty() { return suitable }
+  Set.of(suitable + forecast.left_over).keys()
+}
+
+// Moving up a left-over room alone would push out the last on the list, which may be promised. So
+// the promised ones go with it, ahead of the last room that nobody is counting on.
+fn way_to_put_off_a_spare_room(forecast: Forecast, wanted: RoomId) -> List<Move>? {
+  (rota, holders) = (forecast.situation.house.rota, forecast.given.holders)
+  list = rota.list(try rota.attendant_for(wanted))
+  spare =
+    try list.find_last_where(room => forecast.ready[room] is not none and holders[room] is none)
+  promised = list[spare + 1..].filter(room => holders[room] is not none)
+  (promised + [wanted]).map(room => Move { room, place: :before(list[spare]) })
 }
 
 // A room that comes before the party's is handed to the attendant with the least to do.
