@@ -19,8 +19,8 @@ pub type Board {
   pub readonly doubts: List<Warning>,
 }
 
-// The parties in the order that they're served, and how long each waits.
-pub data Outlook { parties: List<PartyId>, waits: List<Wait> }
+// The parties in the order that they're served, how long each waits, and the left-over rooms.
+pub data Outlook { parties: List<PartyId>, waits: List<Wait>, left_over: List<RoomId> }
 
 pub fn Board.new(take plan: Plan, journal: Journal, now: Minute) -> Board {
   // So all that's claimed of a forecast is true of the board, for the entries that count.
@@ -154,6 +154,7 @@ pub fn Board.outlook(self) -> Outlook {
   Outlook {
     parties: @forecast.market.requests.map(request => request.party),
     waits: @forecast.waits,
+    left_over: @forecast.left_over,
   }
 }
 

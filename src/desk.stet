@@ -3,13 +3,13 @@ import io
 import zone { Zone }
 import ./advice { Suggestion }
 import ./board { Board, Outlook }
+import ./demand { Turn }
 import ./house { Entry, Event }
 import ./log_file { Journal }
 import ./minutes { Minute }
 import ./objections
 import ./plan { Plan }
 import ./plan_file
-import ./rota { Move }
 
 // Other programs write to the log, and their clocks may be this many minutes ahead.
 const clock_slack = 5
@@ -25,7 +25,10 @@ pub data Trouble { message: Text }
 // What a board is made from.
 data Inputs { plan: Plan, log: Text, clock: Minute }
 
-type Action = record(Event) | follow(List<Move>, promised: Outlook) | undo(Written)
+type Action =
+  | record(Event)
+  | follow(Suggestion, promised: Outlook, stranded: List<Turn>)
+  | undo(Written)
 
 // `copies` is how many of the log's entries said the same just after the line was written.
 data Written { line: Text, copies: Int }
@@ -104,14 +107,21 @@ pub fn Desk.record(edit self, event: Event) -> Text {
 pub fn Desk.follow(edit self, suggestion: Suggestion) -> Text {
   claim if succeeds and not @is_rehearsal() { is_saved(result) }
 
-  // With the line read back, the same parties wait as long as it said. `draft` checks this.
+  // With the line read back, the same parties wait as long as it said, and the rooms that it said
+  // are left over. `draft` checks this.
   claim if succeeds {
     @board.forecast.waits == suggestion.waits
+      and @board.forecast.left_over == suggestion.left_over
       and @board.outlook().parties == (old @board).outlook().parties
   }
 
-  promised = Outlook { parties: @board.outlook().parties, waits: suggestion.waits }
-  line = @append(:follow(suggestion.moves, promised))
+  promised = Outlook {
+    parties: @board.outlook().parties,
+    waits: suggestion.waits,
+    left_over: suggestion.left_over,
+  }
+
+  line = @append(:follow(suggestion, promised, suggestion.stranded(@board.forecast)))
   @remember(line)
   line
 }
@@ -172,9 +182,17 @@ fn Desk.draft(self, action: Action) -> Draft {
 
   match action {
     :record(event) => @draft_event(event)
-    :follow(moves, promised) => {
-      draft = @draft_event(:moved(moves))
-      if draft.board.outlook() == promised { return draft }
+    :follow(suggestion, promised, stranded) => {
+      draft = @draft_event(:moved(suggestion.moves))
+      if draft.board.forecast.left_over != promised.left_over {
+        fail Trouble { message: "the left-over rooms wouldn't be as suggested" }
+      }
+
+      // Somebody may have been given a room since, which the move would take away again.
+      if draft.board.outlook() == promised and suggestion.stranded(@board.forecast) == stranded {
+        return draft
+      }
+
       fail Trouble { message: "the waits wouldn't be as suggested" }
     }
     :undo(written) => @draft_undo(written)

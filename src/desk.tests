@@ -188,6 +188,31 @@ test "a suggestion isn't applied if a failure with a later time would push it ba
   expect io.read_text("log") == log_text("13:00 failed 1")
 }
 
+test "a suggestion isn't applied if whoever takes a room has just gone home" {
+  _ = open_at_noon()
+  rooms = "room 1:; room 2 out 12:20: b; attendant Ana: 1 2; attendant Bo:; shift Bo: 8:00 to 12:30"
+  write("plan", plan_text("{rooms}; guest 12:00 Lee: b"))
+  var desk = Desk.open(sources())
+  suggestion = desk.suggestion(0) else panic("there's no suggestion")
+  io.append_lines("log", log_text("12:00 off Bo"))
+  expect desk.follow(suggestion) fails Trouble {
+    message: "the left-over rooms wouldn't be as suggested",
+  }
+
+  expect io.read_text("log") == log_text("12:00 off Bo")
+}
+
+test "a suggestion isn't applied if it would take a room that an earlier guest has just got" {
+  _ = open_at_noon()
+  rooms = "room 1:; room 2:; room 3: b; connect 1 2; attendant Ana: 2 3; shift Ana: 8:00 to 12:30"
+  write("plan", plan_text("{rooms}; guest 12:00 Fam: any + any; guest 12:00 Lee: b"))
+  var desk = Desk.open(sources())
+  suggestion = desk.suggestion(1) else panic("there's no suggestion")
+  io.append_lines("log", log_text("12:00 inspected 1"))
+  expect desk.follow(suggestion) fails Trouble { message: "the waits wouldn't be as suggested" }
+  expect desk.first_wait() == 40
+}
+
 test "a board that's opened after a suggestion was applied shows the waits that it gave" {
   _ = open_at_noon()
   var applied = 0
