@@ -36,6 +36,13 @@ attendant Maria: 101 102 103 104 105 106 107 108
 attendant Dmitri: 201 202 203 204 205 206 207 208
 attendant Grace: 301 302 303 304 305 306 307 308
 
+shift Maria: 08:00 to 16:00
+break Maria: 12:30 to 13:00
+shift Dmitri: 08:00 to 16:00
+break Dmitri: 13:00 to 13:30
+shift Grace: 09:00 to 17:00
+break Grace: 13:30 to 14:00
+
 guest 11:15 Mr Adeyemi: any
 guest 11:30 Ms Novak: twin
 guest 11:30 Dr Haddad: king

@@ -24,7 +24,7 @@ test "every wait in the example has a suggestion, and none is cut short" {
   var app = rehearse(example_plan, example_log), session = ui.Session.new((80, 24))
   for _ in 0..3 { _ = render(edit session, edit app) }
   screen = render(edit session, edit app)
-  expect screen.contains("4 waits, 176 min in all") and screen.count("→") == 4
+  expect screen.contains("4 waits, 266 min in all") and screen.count("→") == 4
   expect not screen.contains("…")
 }
 
