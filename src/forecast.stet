@@ -88,6 +88,17 @@ pub fn Forecast.new(plan: Plan, entries: [Entry], now: Minute) -> Forecast {
     }
   }
 
+  // Unless its cleaning has begun, a promised room is cleaned within somebody's shift, and not
+  // during her breaks. So one that's left over is promised to nobody.
+  claim every promise in result.given.promises {
+    every room, status in result.situation.house.rooms {
+      if promise is some(offer) and offer.rooms.has(room) {
+        not result.left_over.has(room)
+          and if status is :occupied(_) | :dirty { result.situation.has_time(room, offer.ready) }
+      }
+    }
+  }
+
   // Promises are made fairly, from all the rooms that suit a party and no others.
   claim result.given.is_from(result.market) and fairness.is_fair(result.market, result.given)
   claim every turn, request in result.market.requests {

@@ -10,9 +10,11 @@ const extra_break_minutes = 15
 type Source = planned(length: Int) | logged
 data Break { span: Span, source: Source }
 
-// A shift has no start or no end if nothing has given it one. The breaks are in order of starting,
-// and a logged one may overlap others.
+// A shift has no start or no end if nothing has given it one. A logged break may overlap others.
 pub type Hours { pub readonly start: Minute?, pub readonly end: Minute?, breaks: List<Break> }
+  claim every later, pause in @breaks {
+    every earlier in @breaks[..later] { earlier.span.start <= pause.span.start }
+  }
 
 pub type Whereabouts = not_in_yet | at_work | on_a_break | gone
 
@@ -73,6 +75,8 @@ pub fn Hours.start_work(edit self, now: Minute) {
 
 // Returns the first minute from this one on when her shift has begun and she isn't on a break.
 pub fn Hours.next_at_work(self, from: Minute) -> Minute {
+  claim from <= result and if @start is some(start) { start <= result }
+
   var clock = max(from, @start else from)
   for pause in @breaks {
     if pause.span.has(clock) { clock = pause.span.end }
@@ -84,26 +88,73 @@ pub fn Hours.next_at_work(self, from: Minute) -> Minute {
 // Returns when this many minutes of work would be done. It pauses for breaks, and ignores the
 // shift.
 pub fn Hours.finish(self, from: Minute, length: Int) -> Minute {
+  require length >= 0
+  claim from <= result and @free_minutes(from, result) == length
+
   var clock = from, left = length
-  for pause in @breaks {
+  for at, pause in @breaks {
+    invariant from <= clock and left >= 0 and @free_minutes(from, clock) + left == length
+    invariant every earlier in @breaks[..at] { earlier.span.end <= clock }
+
     span = pause.span
     if span.end <= clock { continue }
     if clock + left <= span.start { break }
+    proof counts_all(self, from, clock, max(span.start, clock))
+    proof counts_none(self, from, max(span.start, clock), span.end)
     left -= max(span.start - clock, 0)
     clock = span.end
   }
 
+  proof counts_all(self, from, clock, clock + left)
   clock + left
 }
 
 // Counts the minutes of a span that aren't in any break.
 pub fn Hours.minutes_worked(self, within: Span) -> Int {
+  claim result == @free_minutes(within.start, within.end)
+
   var clock = within.start, worked = 0
-  for pause in @breaks {
+  for at, pause in @breaks {
+    invariant within.start <= clock
+      and worked == @free_minutes(within.start, min(clock, within.end))
+    invariant every earlier in @breaks[..at] { earlier.span.end <= clock }
+
     if pause.span.start >= within.end { break }
+    spec paused = min(max(pause.span.start, clock), within.end)
+    proof counts_all(self, within.start, min(clock, within.end), paused)
+    proof counts_none(self, within.start, paused, min(max(clock, pause.span.end), within.end))
     worked += max(pause.span.start - clock, 0)
     clock = max(clock, pause.span.end)
   }
 
+  proof counts_all(self, within.start, min(clock, within.end), within.end)
   worked + max(within.end - clock, 0)
+}
+
+spec fn Hours.is_break(self, minute: Int) -> Bool {
+  any pause in @breaks { pause.span.start <= minute < pause.span.end }
+}
+
+// Counts the minutes from one time up to another that aren't in any break, one at a time.
+pub spec fn Hours.free_minutes(self, from: Int, to: Int) -> Int {
+  decreases max(to - from, 0)
+
+  if to <= from { return 0 }
+  @free_minutes(from, to - 1) + if @is_break(to - 1) { 0 } else { 1 }
+}
+
+proof fn counts_all(day: Hours, from: Int, start: Int, end: Int) {
+  require from <= start <= end, every minute in start..end { not day.is_break(minute) }
+  claim day.free_minutes(from, end) == day.free_minutes(from, start) + end - start
+  decreases end - start
+
+  if start < end { counts_all(day, from, start, end - 1) }
+}
+
+proof fn counts_none(day: Hours, from: Int, start: Int, end: Int) {
+  require from <= start <= end, every minute in start..end { day.is_break(minute) }
+  claim day.free_minutes(from, end) == day.free_minutes(from, start)
+  decreases end - start
+
+  if start < end { counts_none(day, from, start, end - 1) }
 }

@@ -7,7 +7,7 @@ const per_day = 24 * 60
 pub type Minute = Int
 
 // The minutes from `start` up to `end`, which isn't one of them.
-pub data Span { start: Minute, end: Minute }
+pub data Span { start: Minute, end: Minute } where start <= end
 
 pub fn Span.has(self, minute: Minute) -> Bool { @start <= minute < @end }
 

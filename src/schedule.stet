@@ -10,12 +10,15 @@ const minutes_to_leave = 10
 // All that a projection depends on.
 pub data Situation { house: House, pace: Pace, now: Minute }
 
-pub data Finish { room: RoomId, at: Minute }
+pub data Finish { room: RoomId, began: Minute, at: Minute }
 
 // Returns when each room can be let. That's none if it's taken, or if nobody is going to clean it.
 pub fn Situation.ready_times(self) -> List<Minute?> {
   claim result.size == @house.rooms.size
   claim every room, ready in result { is_honest(ready, @house.rooms[room], @now) }
+  claim every room, ready in result {
+    if ready is some(at) and @house.rooms[room] is :occupied(_) | :dirty { @has_time(room, at) }
+  }
 
   finishes = @finish_times()
   List.filled_by(@house.rooms.size, room => @ready_time(@house.rooms[room], finishes[room]))
@@ -25,6 +28,32 @@ pub fn Situation.ready_times(self) -> List<Minute?> {
 pub spec fn is_honest(ready: Minute?, status: Status, now: Minute) -> Bool {
   at = ready else return status is not :ready(_)
   status is not :held | :taken(_) and (at <= now) == (status is :ready(_))
+}
+
+// Whether the room is on the list of somebody who can clean it in her working hours, and leave time
+// for its inspection.
+pub spec fn Situation.has_time(self, room: RoomId, ready: Minute) -> Bool {
+  any finish: Finish {
+    finish.room == room and finish.at + @pace.inspection <= ready and @is_planned(finish)
+  }
+}
+
+spec fn Situation.is_planned(self, finish: Finish) -> Bool {
+  @now <= finish.began and any job in @house.rota.jobs {
+    job.room == finish.room
+      and @house.hours.get(job.attendant) is some(hours)
+      and @fits(job.attendant, finish, hours.end)
+  }
+}
+
+// Whether a cleaning lies between the start of her shift and `end`, and has all the minutes that it
+// needs besides any breaks.
+spec fn Situation.fits(self, attendant: AttendantId, finish: Finish, end: Minute?) -> Bool {
+  @house.hours.get(attendant) is some(hours)
+    and (hours.start else finish.began) <= finish.began <= finish.at <= (end else finish.at)
+    and @pace.cleaning.get(attendant) is some(usual)
+    and hours.free_minutes(finish.began, finish.at)
+      == if @house.sent_back.has(finish.room) { usual.ceil_div(2) } else { usual }
 }
 
 // Lists the rooms that are on a list and still have no time, as a shift ends too soon.
@@ -45,6 +74,15 @@ pub fn Situation.inspection_time(self, finish: Minute) -> Minute {
 }
 
 fn Situation.finish_times(self) -> List<Minute?> {
+  claim result.size == @house.rooms.size
+  claim every room, time in result {
+    if time is some(at) and @house.rooms[room] is :occupied(_) | :dirty {
+      any finish: Finish {
+        finish.room == room and finish.at == at and @is_planned(finish)
+      }
+    }
+  }
+
   var finishes = List.filled_by(@house.rooms.size, room => @finish_if_started(room))
   for attendant in 0..@pace.cleaning.size {
     for finish in @work_through(attendant, @free_at(attendant), @house.rota.list(attendant)) {
@@ -96,6 +134,13 @@ fn Situation.work_until(
   end: Minute?,
   take rooms: List<RoomId>,
 ) -> List<Finish> {
+  claim every finish in result {
+    (old rooms).has(finish.room) and start <= finish.began and @fits(attendant, finish, end)
+  }
+
+  // She does one room at a time.
+  claim every next in 1..result.size { result[next - 1].at <= result[next].began }
+
   hours = @house.hours[attendant]
   var clock = start, finishes = List<Finish>()
   while rooms.find_min_by(room => hours.next_at_work(max(@vacant_at(room), clock))) is some(next) {
@@ -103,7 +148,7 @@ fn Situation.work_until(
     began = hours.next_at_work(max(@vacant_at(room), clock))
     at = hours.finish(began, @minutes_to_clean(room, attendant))
     if end is some(limit) and at > limit { continue }
-    finishes.push(Finish { room, at })
+    finishes.push(Finish { room, began, at })
     clock = at
   }
 
