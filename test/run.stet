@@ -90,4 +90,17 @@ fn main() {
     [("", "400 waits"), ("2\x1b[B\x1b[Bi1", "399 waits"), ("3", "Today"), ("1", "↳")],
     :sigterm,
   )
+
+  // The first attendant takes a break, comes back and goes home.
+  drive(
+    "day {today}\n{large_hotel()}",
+    [
+      ("", "400 waits"),
+      ("3b", "on a break"),
+      ("w", "back A0"),
+      ("o", "14 rooms left over"),
+      ("1", "↳"),
+    ],
+    :quit_key,
+  )
 }
