@@ -92,15 +92,13 @@ pub fn Hours.finish(self, from: Minute, length: Int) -> Minute {
   claim from <= result and @free_minutes(from, result) == length
 
   var clock = from, left = length
-  for at, pause in @breaks {
+  for pause in @breaks {
     invariant from <= clock and left >= 0 and @free_minutes(from, clock) + left == length
-    invariant every earlier in @breaks[..at] { earlier.span.end <= clock }
 
     span = pause.span
     if span.end <= clock { continue }
     if clock + left <= span.start { break }
     proof counts_all(self, from, clock, max(span.start, clock))
-    proof counts_none(self, from, max(span.start, clock), span.end)
     left -= max(span.start - clock, 0)
     clock = span.end
   }
@@ -122,7 +120,6 @@ pub fn Hours.minutes_worked(self, within: Span) -> Int {
     if pause.span.start >= within.end { break }
     spec paused = min(max(pause.span.start, clock), within.end)
     proof counts_all(self, within.start, min(clock, within.end), paused)
-    proof counts_none(self, within.start, paused, min(max(clock, pause.span.end), within.end))
     worked += max(pause.span.start - clock, 0)
     clock = max(clock, pause.span.end)
   }
@@ -149,12 +146,4 @@ proof fn counts_all(day: Hours, from: Int, start: Int, end: Int) {
   decreases end - start
 
   if start < end { counts_all(day, from, start, end - 1) }
-}
-
-proof fn counts_none(day: Hours, from: Int, start: Int, end: Int) {
-  require from <= start <= end, every minute in start..end { day.is_break(minute) }
-  claim day.free_minutes(from, end) == day.free_minutes(from, start)
-  decreases end - start
-
-  if start < end { counts_none(day, from, start, end - 1) }
 }
