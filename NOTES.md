@@ -41,7 +41,7 @@
 - An empty room can be inspected without being cleaned, as when it was clean overnight. An occupied one can't.
 - A cleaning start implies a departure. A `departed` or a `vacated` that's logged after an inspection makes the room dirty again.
 - A check-in in the log is believed, even for a walk-in or a room that wasn't ready. If it names a room that isn't in the plan, or no guest, the rest of it counts and the board asks for it to be corrected. The `+` between its rooms may have spaces around it.
-- Of the changes that it finds for a wait, the board suggests the one with the least waiting for everybody. It may delay others, leave later guests with no room or make other rooms left over, and says how many of each. Rooms that were already left over aren't counted.
+- Of the changes that it finds for a wait, the board suggests the one with the least waiting for everybody, and of two with the same waits the one that leaves fewer rooms over. It may delay others, leave later guests with no room or make other rooms left over, and says how many of each. Rooms that were already left over aren't counted.
 - A suggestion moves a room only to somebody who would finish it, even within her own list.
 - A log that's missing at the start is an empty one, and the first key creates it. The board won't start if the log is the plan's own file.
 - If the disk fails during a write, the board says that it wasn't done, but all or part of the line may be in the log.
