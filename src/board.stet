@@ -99,7 +99,7 @@ spec fn counted(records: [Record], now: Minute) -> [Entry] {
 spec fn counted_records(records: [Record], now: Minute) -> [Record] {
   records.filter(
     record => record.entry.at <= now
-      or record.entry.event is :checked_in(_) | :failed(_) | :unclear(_)
+      or record.entry.event is :checked_in(_) | :failed(_) | :leaving(_, _) | :unclear(_)
   )
 }
 
@@ -125,9 +125,10 @@ proof fn no_check_in_is_left_out(records: [Record], now: Minute, room: RoomId) {
   }
 }
 
-// A clock that's set back mustn't free a room that has been let, has failed or is held.
+// A clock that's set back mustn't free a room that has been let, has failed, has a guest
+// still in it or is held.
 fn has_happened(entry: Entry, now: Minute) -> Bool {
-  entry.at <= now or entry.event is :checked_in(_) | :failed(_) | :unclear(_)
+  entry.at <= now or entry.event is :checked_in(_) | :failed(_) | :leaving(_, _) | :unclear(_)
 }
 
 fn warning(plan: Plan, record: Record, reason: Str) -> Warning {

@@ -10,6 +10,7 @@ const withdrawals = [
   "started A-2",
   "departed a-2",
   "vacated A-2",
+  "leaving A-2 at 14:00",
   "checked-in A-2 Smith",
   "checked-in 99 + A-2 Smiths",
 ]
@@ -50,6 +51,11 @@ test "however a line that withdraws a room is spoiled, just that room is withdra
   }
 }
 
+test "a late checkout counts at once, even with its two times swapped" {
+  board = board_after(log_text("14:00 leaving A-2 at 11:30"))
+  expect board.house().rooms[1] == :occupied(at("11:30")) and board.skipped.is_empty()
+}
+
 test "a held room is ready again once it's inspected, unless the bad line is dated later" {
   (line, is_ready) = each(
     ("2027-06-01 11:30 failed A-2 hair", true),
@@ -82,9 +88,10 @@ test "no line that's dated later than now changes the pace" (seed: Int) {
   (plan, log) = (hotel(plain_days.plan), Day(seed).log)
   before = Board(plan, log_file.parse(plan, log), at("12:00"))
   for event in [
-    "departed", "vacated", "started", "inspected", "failed", "checked-in", "unreadable",
+    "departed", "vacated", "started", "inspected", "failed", "checked-in", "leaving", "unreadable",
   ] {
-    later = List.filled_by(6, room => log_text("19:00 {event} {room + 1}")).join("")
+    rest = if event == "leaving" { " at 20:00" } else { "" }
+    later = List.filled_by(6, room => log_text("19:00 {event} {room + 1}{rest}")).join("")
     after = Board(plan, log_file.parse(plan, log + later), at("12:00"))
     expect after.forecast.situation.pace == before.forecast.situation.pace
   }

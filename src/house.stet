@@ -8,6 +8,7 @@ import ./rota { Job, Move, Rota }
 pub type Event =
   | departed(RoomId)               // last night's guest
   | vacated(RoomId)                // today's guest
+  | leaving(RoomId, Minute)        // a guest is still in the room, and will leave at this time
   | started(RoomId, AttendantId?)  // by whoever has it on their list, if nobody is named
   | inspected(RoomId)
   | failed(RoomId)
@@ -116,15 +117,15 @@ pub spec fn may_be_other_half(plan: Plan, entries: [Entry], room: RoomId) -> Boo
   }
 }
 
-// Whether a guest is in the room, from last night or from a check-in. A departure or a cleaning
-// start shows that last night's has left.
+// Whether a guest is in the room, by the plan, a late checkout or a check-in. A departure or a
+// cleaning start shows that last night's has left.
 pub spec fn is_occupied(plan: Plan, entries: [Entry], room: RoomId) -> Bool {
   last =
     entries.last() else return plan.rooms.get(room) is some(listed) and listed.due_out is not none
   earlier = entries[..entries.size - 1]
   if not is_about(last.event, room) { return is_occupied(plan, earlier, room) }
   match last.event {
-    :checked_in(_) => true
+    :checked_in(_) | :leaving(_, _) => true
     :vacated(_) => false
     :departed(_) | :started(_, _) => is_let(earlier, room)
     else => is_occupied(plan, earlier, room)
@@ -178,7 +179,7 @@ pub proof fn an_accepted_inspection_lasts(plan: Plan, entries: [Entry]) {
 
 pub spec fn is_about(event: Event, room: RoomId) -> Bool {
   match event {
-    :departed(named) | :vacated(named) => named == room
+    :departed(named) | :vacated(named) | :leaving(named, _) => named == room
     :started(named, _) | :inspected(named) | :failed(named) => named == room
     :checked_in(check_in) => check_in.rooms.has(room)
     :arrived(_) | :moved(_) | :took_break(_) | :back(_) | :off(_, _) | :unclear(_) => false
@@ -267,13 +268,13 @@ pub spec fn House.follows(self, plan: Plan, entries: [Entry]) -> Bool {
     }
 }
 
-// An inspection is only refused for an occupied room, and a departure for one that's let. Vacating
-// and checking in never are.
+// An inspection is only refused for an occupied room, and a departure or a late checkout for one
+// that's let. Vacating and checking in never are.
 pub spec fn is_judged_rightly(plan: Plan, entries: [Entry], at: Int, refusal: Refusal?) -> Bool {
   entry = entries.get(at) else return false
   match entry.event {
     :inspected(room) => (refusal is not none) == is_occupied(plan, entries[..at], room)
-    :departed(room) => (refusal is not none) == is_let(entries[..at], room)
+    :departed(room) | :leaving(room, _) => (refusal is not none) == is_let(entries[..at], room)
     :vacated(_) | :checked_in(_) => refusal is none
     else => true
   }
@@ -283,7 +284,7 @@ pub spec fn is_judged_rightly(plan: Plan, entries: [Entry], at: Int, refusal: Re
 // believed, since doubting it could send a guest to a room that's dirty or in use.
 pub fn House.refusal(self, event: Event, now: Minute) -> Refusal? {
   match event {
-    :departed(room) if @rooms[room] is :taken(_) => :checked_in
+    :departed(room) | :leaving(room, _) if @rooms[room] is :taken(_) => :checked_in
     :started(room, _) if @rooms[room] is :taken(_) => :occupied
     :inspected(room) | :failed(room) if @rooms[room] is :occupied(_) | :taken(_) => :occupied
     :arrived(party) if @parties[party] is not :expected => :already_here
@@ -344,6 +345,7 @@ fn House.apply(edit self, plan: Plan, entry: Entry) -> Refusal? {
   @register.note(entry.event)
   match entry.event {
     :departed(room) | :vacated(room) => @depart(room)
+    :leaving(room, due_out) => @occupy(plan, room, due_out)
     :started(room, named) => @start(room, named else @attendant_for(room), entry.at)
     :inspected(room) => @pass(room, entry.at)
     :failed(room) => @send_back(room, entry.at)
@@ -383,7 +385,9 @@ spec fn is_step(
   }
 
   (after is :ready(_)) == (event is :inspected(_) and before is not :occupied(_) | :taken(_))
-    and (after is :occupied(_)) == (before is :occupied(_) and event is :inspected(_) | :failed(_))
+    and (after is :occupied(_))
+      == ((before is :occupied(_) and event is :inspected(_) | :failed(_))
+        or (before is not :taken(_) and event is :leaving(_, _)))
     and (after is :taken(_))
       == (event is :checked_in(_) or (before is :taken(_) and event is not :vacated(_)))
 }
@@ -397,6 +401,17 @@ fn House.depart(edit self, room: RoomId) {
   // The desk often logs a departure after the attendant has found the room empty and begun.
   if @rooms[room] is :cleaning(_, _) | :cleaned(_, _) { return }
   @rooms[room] = :dirty
+}
+
+// Whatever cleaning was done or begun in the room has to be done again.
+fn House.occupy(edit self, plan: Plan, room: RoomId, due_out: Minute) {
+  if not @rota.has(room)
+      and (@attendant_for(room) else plan.attendant_for(room)) is some(attendant) {
+    @rota.put_last(Job { room, attendant })
+  }
+
+  @sent_back.swap_remove(room)
+  @rooms[room] = :occupied(due_out)
 }
 
 fn House.start(edit self, room: RoomId, attendant: AttendantId?, now: Minute) {

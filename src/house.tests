@@ -7,6 +7,7 @@ const hotel = """
   room 2: king
   room 3: king
   attendant Ana: 0 1 2
+  attendant Bo:
   guest 13:00 Lee: king
   """
 
@@ -33,8 +34,14 @@ test "a cleaning ends at the next start, but only an inspection makes the room r
 }
 
 test "whatever happens in a ready room, it needs another inspection" {
-  event =
-    each(Event.departed(1), Event.vacated(1), Event.started(1, none), Event.failed(1), walk_in(1))
+  event = each(
+    Event.departed(1),
+    Event.vacated(1),
+    Event.leaving(1, 0),
+    Event.started(1, none),
+    Event.failed(1),
+    walk_in(1),
+  )
   expect after([:inspected(1), event]).rooms[1] is not :ready(_)
 }
 
@@ -58,6 +65,7 @@ test "what can't have happened is refused" {
   house = after([walk_in(1), :arrived(0)])
   expect house.refusal(:inspected(each(0, 1)), 20) == :occupied
   expect house.refusal(:departed(1), 20) == :checked_in
+  expect house.refusal(:leaving(1, 840), 20) == :checked_in
   expect house.refusal(:started(1, 0), 20) == :occupied
   expect house.refusal(:arrived(0), 20) == :already_here
   expect house.refusal(:moved([Move { room: 1, place: :end_of(0) }]), 20) == :not_waiting
@@ -76,4 +84,37 @@ test "a check-in to none of the plan's rooms only says that its party is here" {
   expect after([:arrived(0), slip]).parties == [:in_lobby(0)]
   expect after([slip, good]).parties == [:checked_in]
   expect after([good, :vacated(1), slip]).parties == [:checked_in]
+}
+
+test "a late checkout drops the cleaning that's under way, and keeps the finished timings" {
+  house = after([:started(1, none), :started(2, none), :leaving(2, 840), :leaving(1, 5)])
+  expect house.rooms == [:occupied(660), :occupied(5), :occupied(840), :dirty]
+  expect house.room_in_hand(0) is none and house.inspection_delays.is_empty()
+  expect house.cleanings == [Timing { attendant: 0, minutes: 10, ended: 10 }]
+}
+
+test "after a late checkout, a room that had failed has a whole cleaning, which is timed" {
+  house = after([:failed(2), :leaving(2, 15), :started(2, none), :inspected(2)])
+  expect house.cleanings == [Timing { attendant: 0, minutes: 10, ended: 30 }]
+}
+
+test "a late checkout keeps its place, or goes last for its cleaner, or else as the plan has it" {
+  (events, lists): (List<Event>, List<List<RoomId>>) = each(
+    ([], [[0, 1, 2], []]),
+    ([:moved([Move { room: 1, place: :end_of(1) }])], [[0, 2], [1]]),
+    ([:started(1, 1)], [[0, 2], [1]]),
+    ([:started(1, 1), :started(3, 1)], [[0, 2], [1]]),
+    ([:started(1, 1), :inspected(1)], [[0, 2, 1], []]),
+    ([:inspected(1), :unclear([1])], [[0, 2, 1], []]),
+    ([:inspected(1), :failed(1)], [[0, 2, 1], []]),
+    ([:inspected(1), :started(1, none)], [[0, 2, 1], []]),
+    ([walk_in(1), :vacated(1)], [[0, 2, 1], []]),
+  )
+  house = after(events + [Event.leaving(1, 840)])
+  expect house.rooms[1] == :occupied(840) and [house.rota.list(0), house.rota.list(1)] == lists
+}
+
+test "a late checkout that nobody has, now or in the plan, is on no list" {
+  expect not after([:started(3, none), :leaving(3, 840)]).rota.has(3)
+  expect not after([:started(3, 1), :inspected(3), :leaving(3, 840)]).rota.has(3)
 }

@@ -210,6 +210,8 @@ fn parse_event(plan: Plan, words: [Str]) -> Event {
   match words {
     ["departed", room] => :departed(known_room(plan, room))
     ["vacated", room] => :vacated(known_room(plan, room))
+    ["leaving", room, "at", clock] => :leaving(known_room(plan, room), parse_time(clock))
+    ["leaving", ..] => fail Unreadable { reason: "expected `leaving 204 at 14:00`" }
     ["started", room] => :started(known_room(plan, room), none)
     ["started", room, ..] => :started(known_room(plan, room), known_attendant(plan, words[2..]))
     ["inspected", room] => :inspected(known_room(plan, room))
@@ -301,9 +303,12 @@ fn parse_off(plan: Plan, words: [Str]) -> Event {
     return :off(known_attendant(plan, words), none)
   }
 
-  clock = words[name_end + 1]
-  end = minutes.parse(clock) else fail Unreadable { reason: "`{clock}` isn't a time such as 17:30" }
+  end = parse_time(words[name_end + 1])
   :off(known_attendant(plan, words[..name_end]), end)
+}
+
+fn parse_time(clock: Str) -> Minute {
+  minutes.parse(clock) else fail Unreadable { reason: "`{clock}` isn't a time such as 17:30" }
 }
 
 fn known_room(plan: Plan, number: Str) -> RoomId {
@@ -337,6 +342,7 @@ pub fn describe(plan: Plan, event: Event) -> Text {
   match event {
     :departed(room) => "departed {plan.number(room)}"
     :vacated(room) => "vacated {plan.number(room)}"
+    :leaving(room, due_out) => "leaving {plan.number(room)} at {minutes.show(due_out)}"
     :started(room, none) => "started {plan.number(room)}"
     :started(room, some(by)) => "started {plan.number(room)} {plan.attendants[by].name}"
     :inspected(room) => "inspected {plan.number(room)}"

@@ -12,6 +12,8 @@ test "each kind of line is written as it was read" {
   text = each("2027-01-08 09:05 ", "2027-01-09 00:30 ", "9999-12-31 23:59 ") + each(
     "departed 10",
     "vacated 10",
+    "leaving 10 at 14:00",
+    "leaving 101 at 00:30+1",
     "started 10",
     "started 101 Ana B",
     "inspected 101",
@@ -105,5 +107,6 @@ test "only an undo of the same rooms strikes out a check-in" {
 }
 
 test "no line makes the reader panic" (text: Text) {
-  _ = events("{each("", "2027-01-08 12:00 ")}{each("", "moved ", "checked-in ", "off ")}{text}\n")
+  keyword = each("", "moved ", "checked-in ", "off ", "leaving ", "leaving 10 at ")
+  _ = events("{each("", "2027-01-08 12:00 ")}{keyword}{text}\n")
 }

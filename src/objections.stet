@@ -54,6 +54,7 @@ pub fn to_outcome(after: Board, entry: Entry, line: Str) -> Text? {
 fn shows(house: House, event: Event) -> Bool {
   match event {
     :departed(room) | :vacated(room) => house.rooms[room] is not :occupied(_) | :taken(_)
+    :leaving(room, due_out) => house.rooms[room] == :occupied(due_out)
     :started(room, _) => house.rooms[room] is :cleaning(_, _)
     :inspected(room) => house.rooms[room] is :ready(_)
     :failed(room) => house.rooms[room] is :dirty

@@ -51,6 +51,10 @@ pub fn Plan.next_door(self, room: RoomId) -> List<RoomId> {
     + @doors.filter(door => door.1 == room).map(door => door.0)
 }
 
+pub fn Plan.attendant_for(self, room: RoomId) -> AttendantId? {
+  @attendants.find_where(attendant => attendant.rooms.has(room))
+}
+
 pub fn Plan.find_room(self, number: Str) -> RoomId? {
   @rooms.find_where(room => room.number.equals_no_case_ascii(number))
 }

@@ -42,6 +42,11 @@ pub fn Rota.put_first(edit self, job: Job) {
   @jobs.insert(0, job)
 }
 
+pub fn Rota.put_last(edit self, job: Job) {
+  @remove(job.room)
+  @jobs.push(job)
+}
+
 // Moves a room, which needn't be on a list yet. Returns false if there's no such place.
 fn Rota.apply(edit self, move: Move) -> Bool {
   // It's only refused if the room to go before isn't another listed one.
