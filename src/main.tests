@@ -656,6 +656,7 @@ test "a checkout may be after midnight" with scenarios {
     begin_day("11:50 leaving 101 at 00:30+1", with_101_due_out())
     board = open_board()
     see_times(board, "01:10+1, 12:40, 13:10")
+    see(board, "101 king occupied, due out 00:30+1 Maria")
   })
 }
 

@@ -9,12 +9,13 @@ import ./wording
 
 const left_over_mark = "left over"
 
-data Widths { room: Size, when: Size }
+data Widths { room: Size, status: Size, when: Size }
 
 pub fn show(edit app: App) {
   board = app.desk.board
   widths = Widths {
     room: max(5, board.plan.number_width()),
+    status: max(23, board.house().rooms.map(status => wording.status(status).size).max() else 0),
     when: if board.forecast.left_over.is_empty() { 8 } else { left_over_mark.size },
   }
 
@@ -46,7 +47,7 @@ fn columns(widths: Widths, cells: [Text; 6], style: Style) {
   lengths: [ui.Length; 6] = [
     :fixed(widths.room),
     :fixed(15),
-    :fixed(23),
+    :fixed(widths.status),
     :fixed(10),
     :fixed(widths.when),
     :fill,
