@@ -4,6 +4,7 @@ import ./advisor { Advisor }
 import ./demand { Turn }
 import ./desk { Desk, Trouble }
 import ./house { Event }
+import ./plan { RoomId }
 
 pub table Page | key: Char | title: Str {
   arrivals     | '1'       | "Arrivals"
@@ -45,6 +46,10 @@ pub fn App.skip_ahead(edit self, length: Int) {
 
 // Returns whether the event was recorded.
 pub fn App.record(edit self, event: Event) -> Bool { @write((edit desk) => desk.record(event)) }
+
+pub fn App.give_more_time(edit self, room: RoomId) {
+  _ = @write((edit desk) => desk.give_more_time(room))
+}
 
 pub fn App.follow(edit self, suggestion: Suggestion) -> Bool {
   @write((edit desk) => desk.follow(suggestion))

@@ -7,6 +7,8 @@ import ./log_file { Journal, Record, Warning }
 import ./minutes { Minute }
 import ./plan { Party, PartyId, Plan, RoomId }
 
+const more_time_minutes = 30
+
 pub type Board {
   pub readonly plan: Plan,
   pub readonly forecast: Forecast,
@@ -138,15 +140,22 @@ fn warning(plan: Plan, record: Record, reason: Str) -> Warning {
 pub fn Board.now(self) -> Minute { @forecast.situation.now }
 
 // Returns the time to log an event at. A line that's already in the log came first, whatever its
-// time, so it mustn't pass a room that fails now, or empty one that's let now.
+// time, so it mustn't pass a room that fails now, or empty one that's let or given more time now.
 pub fn Board.time_for(self, event: Event) -> Minute {
   last = @pending.last_where(record => match (event, record.entry.event) {
     (:failed(room), :inspected(passed)) => passed == room
     (:checked_in(check_in), :vacated(room)) => check_in.rooms.has(room)
+    (:leaving(room, _), :departed(left) | :vacated(left) | :started(left, _)) => left == room
     else => false
   })
 
   last?.entry.at else @now()
+}
+
+// Returns when the room would be due out if its guest were given more time.
+pub fn Board.later_checkout(self, room: RoomId) -> Minute {
+  from = if @house().rooms[room] is :occupied(due_out) { max(due_out, @now()) } else { @now() }
+  from + more_time_minutes
 }
 
 pub fn Board.house(self) -> read House { @forecast.situation.house }

@@ -8,7 +8,7 @@ import ./house { Entry, Event }
 import ./log_file { Journal }
 import ./minutes { Minute }
 import ./objections
-import ./plan { Plan }
+import ./plan { Plan, RoomId }
 import ./plan_file
 
 // Other programs write to the log, and their clocks may be this many minutes ahead.
@@ -27,6 +27,7 @@ data Inputs { plan: Plan, log: Text, clock: Minute }
 
 type Action =
   | record(Event)
+  | give_more_time(RoomId)
   | follow(Suggestion, promised: Outlook, stranded: List<Turn>)
   | undo(Written)
 
@@ -99,6 +100,16 @@ pub fn Desk.record(edit self, event: Event) -> Text {
   }
 
   line = @append(:record(event))
+  @remember(line)
+  line
+}
+
+// Records a late checkout. Its time is only worked out as the line is drafted, so that it can't cut
+// short what another desk has just given.
+pub fn Desk.give_more_time(edit self, room: RoomId) -> Text {
+  claim if succeeds and not @is_rehearsal() { is_saved(result) }
+
+  line = @append(:give_more_time(room))
   @remember(line)
   line
 }
@@ -182,6 +193,7 @@ fn Desk.draft(self, action: Action) -> Draft {
 
   match action {
     :record(event) => @draft_event(event)
+    :give_more_time(room) => @draft_event(:leaving(room, @board.later_checkout(room)))
     :follow(suggestion, promised, stranded) => {
       draft = @draft_event(:moved(suggestion.moves))
       if draft.board.forecast.left_over != promised.left_over {

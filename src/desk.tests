@@ -148,6 +148,8 @@ test "nothing is recorded that a line with a later time would override" {
     ("failed 1", Event.inspected(0)),
     ("failed 1", Event.started(0, none)),
     ("checked-in 1 Lee", Event.vacated(0)),
+    ("leaving 1 at 14:00", Event.departed(0)),
+    ("leaving 1 at 14:00", Event.leaving(0, at("14:30"))),
   )
   write("log", log_text("13:00 {later}"))
   var desk = open_at_noon()
@@ -336,4 +338,48 @@ test "a departure isn't recorded for a room that another desk has just let" {
   write("log", log_text("12:00 checked-in 1 Smith"))
   expect desk.record(:departed(0)) fails Trouble { message: "1 is checked in" }
   expect desk.board.house().rooms == [:taken("Smith")]
+}
+
+test "more time is added to what another desk has just given" {
+  var desk = open_at_noon()
+  write("log", log_text("12:00 leaving 1 at 23:45"))
+  expect desk.give_more_time(0) == "2027-06-01 12:00 leaving 1 at 00:15+1"
+}
+
+fn gives_more_time(take desk: Desk) -> Text { desk.give_more_time(0) }
+
+test "boards that give one guest more time at once each add 30 minutes" {
+  desks = List.filled(3, open_at_noon())
+  _ = tasks.map(desks, desk => gives_more_time(desk))
+  expect io.read_text("log")
+    == log_text("12:00 leaving 1 at 12:30; 12:00 leaving 1 at 13:00; 12:00 leaving 1 at 13:30")
+}
+
+test "more time isn't given for a room that another desk has just let" {
+  var desk = open_at_noon()
+  write("log", log_text("12:00 checked-in 1 Kim"))
+  expect desk.give_more_time(0) fails Trouble { message: "1 is checked in" }
+  expect io.read_text("log") == log_text("12:00 checked-in 1 Kim")
+}
+
+test "more time isn't given beyond the last time that a line can say" {
+  write("log", log_text("11:00 leaving 1 at 23:30+1"))
+  var desk = open_at_noon()
+  expect desk.give_more_time(0) fails Trouble {
+    message: "the line would be skipped, as `00:00+2` isn't a time such as 17:30",
+  }
+
+  expect io.read_text("log") == log_text("11:00 leaving 1 at 23:30+1")
+}
+
+test "no line that's already in the log empties a room whose guest is given more time" {
+  (clock, other) =
+    (each("12:03", "12:06", "19:00"), each("departed", "vacated", "started", "inspected", "failed"))
+  write("log", log_text("11:00 leaving 1 at 14:00; {clock} {other} 1"))
+  var desk = open_at_noon()
+  _ = desk.give_more_time(0)
+  given = copy desk.board.house().rooms
+  _ = tasks.sleep(8h)
+  desk.refresh()
+  expect given is [:occupied(_)] and desk.board.house().rooms == given
 }

@@ -680,6 +680,32 @@ test "a late checkout doesn't put a room that's checked in back on offer" with s
     board = open_board()
     see(board, "no room Jones 12:00 king\n↳ found no change in cleaning order that helps")
     press(board, "2", "101 king checked in Smith")
+    press(board, "t", "Not done: 101 is checked in")
     press(board, "4", "Skipped line 4, as that room is checked in")
+  })
+}
+
+test "each t gives the guest 30 minutes more, and u takes back the last" with scenarios {
+  scenarios.run(main, autostart: false, () => {
+    begin_day("", with_101_due_out())
+    board = open_board()
+    press(board, "2t", "Logged: 2027-06-01 12:00 leaving 101 at 12:30")
+    press(board, "tt", "101 king occupied, due out 13:30")
+    see_times(board, "14:10, 12:40, 13:10")
+    expect scenarios.read_file("log") == log_text(
+      "12:00 leaving 101 at 12:30; 12:00 leaving 101 at 13:00; 12:00 leaving 101 at 13:30"
+    )
+    press(board, "u", "101 king occupied, due out 13:00")
+    see_times(board, "13:40, 12:40, 13:10")
+  })
+}
+
+test "t counts from now for a room that has no due-out time" with scenarios {
+  scenarios.run(main, autostart: false, () => {
+    begin_day("", with_101_due_out())
+    board = open_board()
+    press(board, "2{down}t", "102 twin occupied, due out 12:30")
+    see_times(board, "13:10, 13:40, 12:40")
+    expect scenarios.read_file("log") == log_text("12:00 leaving 102 at 12:30")
   })
 }

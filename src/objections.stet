@@ -15,7 +15,8 @@ pub fn to_event(board: Board, event: Event) -> Text? {
   rooms = board.house().rooms
   match event {
     :checked_in(check_in) => to_check_in(board, check_in)
-    :departed(room) if rooms[room] is :taken(_) => about(board, room, "is checked in")
+    :departed(room) | :leaving(room, _) if rooms[room] is :taken(_) =>
+      about(board, room, "is checked in")
     :departed(room) if rooms[room] is not :occupied(_) => about(board, room, "is empty")
     :vacated(room) if rooms[room] is not :taken(_) => about(board, room, "isn't checked in")
     :started(room, _) if rooms[room] is :cleaning(_, _) => about(board, room, "is being cleaned")

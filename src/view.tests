@@ -31,7 +31,7 @@ test "every wait in the example has a suggestion, and none is cut short" {
 test "every page can be drawn at any size, even for an empty hotel" {
   var app = rehearse(each(example_plan, "day 2027-01-08".bytes), example_log)
   var session = ui.Session.new(each((0, 0), (1, 1), (12, 40), (60, 8), (250, 70)))
-  for keys in ["1", "alcu", "\x1b[Balcu", "2", "dsif", "3", "bwou", "4", "q"] {
+  for keys in ["1", "alcu", "\x1b[Balcu", "2", "dsift", "3", "bwou", "4", "q"] {
     session.send_keys(keys)
     _ = render(edit session, edit app)
   }
@@ -41,7 +41,7 @@ test "every page can be drawn at any size, even for an empty hotel" {
 
 test "whatever keys are pressed, no room is shown as ready unless i was one" (choices: List<u8>) {
   var app = rehearse(example_plan, ""), session = ui.Session.new((80, 24))
-  keys = "1 2 3 \x1b[B \x1b[A a l c d s f b w o u ++++++++".words().list()
+  keys = "1 2 3 \x1b[B \x1b[A a l c d s f t b w o u ++++++++".words().list()
   for choice in choices.first_items(12) {
     session.send_keys(keys[choice % keys.size])
     expect not render(edit session, edit app).words().has("ready")
@@ -126,4 +126,14 @@ test "room numbers of any length are shown whole, with their times" {
   expect screen.contains("{stem}8")
   expect screen.lines()
     .any(line => "\n{line}".contains("{joint}{stem}9") and line.contains("~13:10"))
+}
+
+test "all of page 2's keys fit in 80 columns" {
+  var app = rehearse(example_plan, example_log), session = ui.Session.new((80, 24))
+  app.page = :rooms
+  expect render(edit session, edit app)
+    .words()
+    .list()
+    .join(" ")
+    .ends_with("d departed s started i inspected f failed t more time u undo + 5 min q quit")
 }
