@@ -50,7 +50,7 @@ pub fn Day.lines_to_correct(self) -> List<Int> { @slips.union(@halves).keys().so
 fn Day.step(edit self, minute: Int, edit rng: random.Rng) -> Text {
   (room, guest) = (rng.below(6), guests[rng.below(4)].0)
   is_empty = @rooms[room] is :empty | :passed | :held
-  match rng.below(14) {
+  match rng.below(15) {
     0..=1 => {
       if @rooms[room] is not :let { @rooms[room] = :empty }
       "departed {room + 1}"
@@ -75,6 +75,10 @@ fn Day.step(edit self, minute: Int, edit rng: random.Rng) -> Text {
     11 => {
       @arrived.add(guest)
       "arrived {guest}"
+    }
+    12 => {
+      if @rooms[room] is not :let { @rooms[room] = :slept_in }
+      "leaving {room + 1} at {11 + rng.below(3)}:30"
     }
     else => @check_in(minute, room, [guest, guest, "Fam", "Walker"][rng.below(4)], edit rng)
   }

@@ -1,5 +1,5 @@
-// Random shifts, breaks and mornings, and a plain model of them that goes a minute at a time. The
-// model uses none of the program's code.
+// Random mornings with shifts, breaks and late checkouts, and a plain model of them that goes a
+// minute at a time. The model uses none of the program's code.
 import random
 
 const noon = 720
@@ -7,13 +7,14 @@ const needs = ["king", "twin", "suite", "any"]
 
 data Pause { from: Int, to: Int, length: Int, is_logged: Bool }
 
+data Start { room: Int, at: Int, is_touch_up: Bool, is_dropped: Bool = false }
+
 pub data Worker {
   list: List<Int> = [],
   from: Int = 0,
   to: Int = 9999,
   pauses: List<Pause> = [],
-  // Each room that she has started, and when.
-  starts: List<(Int, Int)> = [],
+  starts: List<Start> = [],
 }
 
 // Each attendant is named for her position, as in A0, and so is each room.
@@ -78,7 +79,7 @@ fn Morning.add_hours(edit self, who: Int, edit rng: random.Rng) {
 fn Morning.step(edit self, who: Int, now: Int, edit rng: random.Rng) {
   edit worker = @workers[who]
   room = rng.choice(worker.list) else -1
-  line: Text = match rng.below(12) {
+  line: Text = match rng.below(14) {
     0..=2 => {
       worker.take_break(now)
       "break A{who}"
@@ -101,8 +102,18 @@ fn Morning.step(edit self, who: Int, now: Int, edit rng: random.Rng) {
       worker.come_back(now)
       worker.from = min(worker.from, now)
       worker.list.retain(other => other != room)
-      worker.starts.push((room, now))
+      worker.starts.push(Start { room, at: now, is_touch_up: @failed.has(room) })
       "started {room}"
+    }
+    10..=11 => {
+      hers = worker.list + worker.starts.map(start => start.room)
+      late = rng.choice(hers) else return
+      due = near(edit rng, 700, 20)
+      worker.list.push_unique(late)
+      if edit worker.starts.last() is some(start) and start.room == late { start.is_dropped = true }
+      @failed.swap_remove(late)
+      @empty_at[late] = max(due, noon + 10)
+      "leaving {late} at {clock(due)}"
     }
     else => return
   }
@@ -149,9 +160,10 @@ pub fn Morning.timings(self, who: Int) -> List<Int> {
   var lengths = List<Int>()
   worker = @workers[who]
   for next in 1..worker.starts.size {
-    ((room, from), (_, to)) = (worker.starts[next - 1], worker.starts[next])
-    length = List.filled_by(to - from, at => from + at).count(at => not worker.is_resting(at))
-    if length > 0 and not @failed.has(room) { lengths.push(length) }
+    (start, to) = (worker.starts[next - 1], worker.starts[next].at)
+    length =
+      List.filled_by(to - start.at, at => start.at + at).count(at => not worker.is_resting(at))
+    if length > 0 and not start.is_touch_up and not start.is_dropped { lengths.push(length) }
   }
 
   lengths
@@ -165,9 +177,9 @@ fn Morning.length(self, room: Int, pace: Int) -> Int {
 pub fn Morning.finishes(self, who: Int, pace: Int, end: Int) -> List<(Int, Int)> {
   worker = @workers[who]
   var now = noon, list = copy worker.list, finishes = List<(Int, Int)>()
-  if worker.starts.last() is some((room, since)) {
-    now = max(worker.done_at(since, @length(room, pace)), noon + 1)
-    finishes.push((room, now))
+  if worker.starts.last() is some(start) and not start.is_dropped {
+    now = max(worker.done_at(start.at, @length(start.room, pace)), noon + 1)
+    finishes.push((start.room, now))
   }
 
   while not list.is_empty() {
