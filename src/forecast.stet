@@ -99,6 +99,25 @@ pub fn Forecast.new(plan: Plan, entries: [Entry], now: Minute) -> Forecast {
     }
   }
 
+  // While a guest is in a room, no time that's shown or promised for it counts on cleaning it
+  // before they last said that they'd leave.
+  claim every room, ready_at in result.ready {
+    if ready_at is some(at) and house.leaving_time(plan, entries, room) is some(leaves) {
+      result.situation.has_time_after(leaves, room, at)
+    }
+  }
+
+  // So nobody is told that they can have a room before its guest has left and it's been inspected.
+  claim every promise in result.given.promises {
+    every room: RoomId {
+      if promise is some(offer)
+          and offer.rooms.has(room)
+          and house.leaving_time(plan, entries, room) is some(leaves) {
+        leaves + result.situation.pace.inspection <= offer.ready
+      }
+    }
+  }
+
   // Promises are made fairly, from all the rooms that suit a party and no others.
   claim result.given.is_from(result.market) and fairness.is_fair(result.market, result.given)
   claim every turn, request in result.market.requests {

@@ -132,6 +132,23 @@ pub spec fn is_occupied(plan: Plan, entries: [Entry], room: RoomId) -> Bool {
   }
 }
 
+// The time that the guest in the room last gave for leaving, in the log or else in the plan. It's
+// none once they've left, and for a room that's checked in.
+pub spec fn leaving_time(plan: Plan, entries: [Entry], room: RoomId) -> Minute? {
+  last = entries.last() else return (try plan.rooms.get(room)).due_out
+  earlier = entries[..entries.size - 1]
+  if not is_about(last.event, room) { return leaving_time(plan, earlier, room) }
+  match last.event {
+    :leaving(_, given) if not is_let(earlier, room) => given
+    :inspected(_) | :failed(_) => leaving_time(plan, earlier, room)
+    else => none
+  }
+}
+
+pub spec fn due_out_of(status: Status) -> Minute? {
+  if status is :occupied(due_out) { due_out } else { none }
+}
+
 pub spec fn is_ready(plan: Plan, entries: [Entry], room: RoomId) -> Bool {
   has_passed(plan, entries, room) and not is_occupied(plan, entries, room)
 }
@@ -265,6 +282,7 @@ pub spec fn House.follows(self, plan: Plan, entries: [Entry]) -> Bool {
       (status is :ready(_)) == is_ready(plan, entries, room)
         and (status is :taken(_)) == is_let(entries, room)
         and (status is :occupied(_) | :taken(_)) == is_occupied(plan, entries, room)
+        and due_out_of(status) == leaving_time(plan, entries, room)
     }
 }
 
@@ -381,15 +399,21 @@ spec fn is_step(
     return (after is :ready(_))
         == (before is :ready(_) and not puts_in_doubt(event, room) and not is_next_to_half)
       and (after is :taken(_)) == (before is :taken(_))
-      and (after is :occupied(_)) == (before is :occupied(_))
+      and due_out_of(after) == due_out_of(before)
   }
 
   (after is :ready(_)) == (event is :inspected(_) and before is not :occupied(_) | :taken(_))
-    and (after is :occupied(_))
-      == ((before is :occupied(_) and event is :inspected(_) | :failed(_))
-        or (before is not :taken(_) and event is :leaving(_, _)))
+    and due_out_of(after) == next_due_out(before, event)
     and (after is :taken(_))
       == (event is :checked_in(_) or (before is :taken(_) and event is not :vacated(_)))
+}
+
+spec fn next_due_out(before: Status, event: Event) -> Minute? {
+  match event {
+    :leaving(_, given) if before is not :taken(_) => given
+    :inspected(_) | :failed(_) => due_out_of(before)
+    else => none
+  }
 }
 
 spec fn next_presence(before: Presence, entry: Entry, party: Int) -> Presence {

@@ -207,6 +207,16 @@ fn parse_event(plan: Plan, words: [Str]) -> Event {
         == (words is ["failed", number] and plan.find_room(number) == room)
   }
 
+  // A late checkout is read just when a line names one of the plan's rooms and a time.
+  claim every room: RoomId {
+    every due_out: Minute {
+      (succeeds and result == :leaving(room, due_out))
+        == (words is ["leaving", number, "at", clock]
+          and plan.find_room(number) == room
+          and minutes.parse(clock) == due_out)
+    }
+  }
+
   match words {
     ["departed", room] => :departed(known_room(plan, room))
     ["vacated", room] => :vacated(known_room(plan, room))

@@ -38,6 +38,16 @@ pub spec fn Situation.has_time(self, room: RoomId, ready: Minute) -> Bool {
   }
 }
 
+// Whether all of that can be done without beginning before `from`.
+pub spec fn Situation.has_time_after(self, from: Minute, room: RoomId, ready: Minute) -> Bool {
+  any finish: Finish {
+    finish.room == room
+      and from <= finish.began
+      and finish.at + @pace.inspection <= ready
+      and @is_planned(finish)
+  }
+}
+
 spec fn Situation.is_planned(self, finish: Finish) -> Bool {
   @now <= finish.began and any job in @house.rota.jobs {
     job.room == finish.room
@@ -46,11 +56,12 @@ spec fn Situation.is_planned(self, finish: Finish) -> Bool {
   }
 }
 
-// Whether a cleaning lies between the start of her shift and `end`, and has all the minutes that it
-// needs besides any breaks.
+// Whether a cleaning lies between the start of her shift and `end`, doesn't begin before the room's
+// guest is due out, and has all the minutes that it needs besides any breaks.
 spec fn Situation.fits(self, attendant: AttendantId, finish: Finish, end: Minute?) -> Bool {
   @house.hours.get(attendant) is some(hours)
     and (hours.start else finish.began) <= finish.began <= finish.at <= (end else finish.at)
+    and (if @house.rooms.get(finish.room) is some(:occupied(due_out)) { due_out <= finish.began })
     and @pace.cleaning.get(attendant) is some(usual)
     and hours.free_minutes(finish.began, finish.at)
       == if @house.sent_back.has(finish.room) { usual.ceil_div(2) } else { usual }
