@@ -41,7 +41,7 @@ fn handle_keys(edit app: App, room: RoomId) {
 
   if ui.is_pressed(:char('i'), help: "inspected") { _ = app.record(:inspected(room)) }
   if ui.is_pressed(:char('f'), help: "failed") { _ = app.record(:failed(room)) }
-  if ui.is_pressed(:char('t'), help: "more time") { app.give_more_time(room) }
+  if ui.is_pressed(:char('t'), help: "extend") { app.give_more_time(room) }
 }
 
 fn columns(widths: Widths, cells: [Text; 6], style: Style) {

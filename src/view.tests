@@ -128,12 +128,10 @@ test "room numbers of any length are shown whole, with their times" {
     .any(line => "\n{line}".contains("{joint}{stem}9") and line.contains("~13:10"))
 }
 
-test "all of page 2's keys fit in 80 columns" {
+test "all of page 2's keys fit on one line of 80 columns" {
   var app = rehearse(example_plan, example_log), session = ui.Session.new((80, 24))
   app.page = :rooms
-  expect render(edit session, edit app)
-    .words()
-    .list()
-    .join(" ")
-    .ends_with("d departed s started i inspected f failed t more time u undo + 5 min q quit")
+  screen = render(edit session, edit app)
+  expect screen.lines().last()
+    == "d departed  s started  i inspected  f failed  t extend  u undo  + 5 min  q quit"
 }
