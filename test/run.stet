@@ -103,4 +103,17 @@ fn main() {
     ],
     :quit_key,
   )
+
+  // A guest is found in a room that had passed, and is given more time, which is then taken back.
+  drive(
+    "day {today}\n{large_hotel()}",
+    [
+      ("", "400 waits"),
+      ("2\x1b[B\x1b[Bi", "399 waits"),
+      ("t", "occupied, due out"),
+      ("1", "400 waits"),
+      ("u", "399 waits"),
+    ],
+    :quit_key,
+  )
 }
