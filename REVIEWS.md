@@ -46,7 +46,7 @@ I saw each of these. The first seven are gaps that README.md or NOTES.md names.
 2. **Should a `leaving` line that's dated in the future bring a warning?** `14:00 leaving 101 at 11:50`, with its times swapped, brings none, and 101 is promised for 13:10. If 101 is then logged as departed, started and inspected by 12:45, it's still "occupied" at 13:00, and `d` is refused. `t` can write such a line itself: after a `departed 101` with tomorrow's date, it dates its own line tomorrow too.
 3. **Should the room next to a family's only one be held if it passes later?** With `11:40 checked-in 101 Okafor family` and then `11:50 inspected 102`, 102 is ready for Jones, though the family may have its key. The check-in is warned of.
 4. **Is a warning enough for a mistyped room?** After `checked-in 130 Jones`, any ready room may be the one that Jones is in, and none is held.
-5. **Is the smaller search acceptable from 256 rooms?** Take `room 101 out 13:50: king; room 102: twin; room 103 out 13:50: twin; room 104: twin view; room 105: king; connect 101 102; connect 101 104; connect 102 103; connect 103 105; attendant Ann: 101 104 103; shift Ann: 08:00 to 15:00; attendant Bo: 105 102; guest 12:50 A: any + any; guest 13:30 B: twin + any; guest 13:40 C: king`. With 250 more rooms, all on no list, C has 105 and no wait. With 251, C has "no room". Such misses came in about 1 of 250 random tangles of doors, and in none of 1,200 where the doors ran along a corridor.
+5. **Is the smaller search acceptable from 256 rooms?** Take `room 101 out 13:50: king; room 102: twin; room 103 out 13:50: twin; room 104: twin view; room 105: king; connect 101 102; connect 101 104; connect 102 103; connect 103 105; attendant Ann: 101 104 103; shift Ann: 08:00 to 15:00; attendant Bo: 105 102; guest 12:50 A: any + any; guest 13:30 B: twin + any; guest 13:40 C: king`. With 250 more rooms, all on no list, C has 105 and no wait. With 251, C has "no room". Such misses came in 7 of 2,000 random tangles of doors, and in none of 1,200 where the doors ran along a corridor.
 6. **Should a guest who needs two left-over rooms fitted in get a suggestion?** With two left-over kings, two guests for them and an idle attendant, the second guest's line says "found no change in cleaning order that helps".
 7. **Should `leaving` work on a room that's checked in?** This is NOTES.md's open question. The line is skipped with a warning, and `t` is refused.
 8. **Should a log that gets shorter bring a warning?** If it's replaced while in use by a copy without `checked-in 102 Brown`, as an editor's save could do, 102 is ready for Jones again and nothing is said.
