@@ -53,3 +53,44 @@ I saw each of these. The first seven are gaps that README.md or NOTES.md names.
 9. **Should a due-out time that's long past be questioned?** `11:50 leaving 101 at 2:00`, meant as 2 pm, is read as 02:00, and 101 is promised for 13:10.
 10. **Should page 2's selection follow its room?** With 102 selected, adding a room at the top of the plan moves the selection to 101, and `t` then acts on 101.
 11. **Should a `#` within a plan's line be refused?** `room 101: king # not accessible` is promised to a guest who needs `accessible`.
+
+## 2027-01-08, second review, at e532a90
+
+I ran the built program on a terminal, live and in rehearsal, and found two more bugs. The code hasn't changed since the review above, so its bugs stand. Bugs and questions are numbered on from there, and cases are written the same way.
+
+What I tried:
+- 2,760 full or nearly full hotels of 20 to 400 rooms, each built from a known answer in which nobody waits. That found bug 4.
+- Every single move, against the suggestions for 2,704 waits in hotels of 24 to 80 rooms, with shifts. A move that helps was missed for 38 of them, or 3% in the worst batch, and never one that gave a party a room.
+- Keys in a burst, pasted text, unusual keys, a hang-up, time zones, and a log that another program has locked. All behaved.
+- Logs with 12-hour times, lines out of order, a byte order mark, CRLF, escape codes, the same day twice, and a year of earlier days at the top.
+
+### Bugs, worst first
+
+**4. A guest is told "no room", or made to wait, when there's a room for everybody. It happens in a hotel of 10 rooms, where no room has more than one door.**
+- Rooms: `room 101: king; room 102: king; room 103: king; room 104: twin; room 105: twin; room 106: twin; room 107: king; room 108: twin; room 109: twin; room 110: twin; connect 101 102; connect 103 104; connect 105 106; connect 107 108; connect 109 110`. The log has all ten inspected at 11:00.
+- Guests: `guest 13:00 A: any + any; guest 14:00 B: king; guest 15:00 C: any + any; guest 16:00 D: any + any; guest 17:00 E: any + any; guest 18:00 F: king`.
+- Right: nobody waits. B and F have 101 and 102, and the four families have the other four pairs. NOTES.md says that having a room at all comes before anybody's wait. The board finds this answer itself once `11:50 checked-in 101 B` is logged.
+- Seen: F has "no room", while 104 is ready and promised to nobody. A, who would take any pair, is promised 101+102. `c` checks A in there with no warning, and then the hotel really is a room short.
+- Two families are enough from 128 rooms. Take `room 101: king; room 102: king; room 103: twin; room 104: king; room 105: king; room 106: twin; connect 101 102; connect 103 104; connect 105 106; guest 13:00 A: any + any; guest 14:00 B: king; guest 15:00 C: any + any; guest 16:00 D: king`, with all six inspected. With 121 more rooms, all checked in, nobody waits. With 122, D has "no room".
+- Needless waits are common on a tight day. I built sold-out hotels with about a quarter of their rooms in pairs, half of those pairs wanted by families, and each guest due up to 20 minutes after their own room would be ready. Of 60 at each size, the board showed a wait in 1 at 40 rooms, 6 at 80, 35 at 150 and 58 at 400. With every room ready already, none of 840 similar hotels went wrong.
+- This goes well beyond question 5 and README.md, which put such misses "from 256 rooms", "mostly where a room has several doors".
+
+**5. A room that has failed or been let stays ready, and is let, if the line's time is written as `1:05 PM`.**
+- Input: the hotel, with `12:30 inspected 102; 1:05 PM failed 102`, and the board at 13:10 or later.
+- Right: 102 is held, as it is for `1:05pm failed 102`. The line can't be read, and both its place and its time are after the inspection. Rule 3 in NOTES.md says that a room is never shown as ready if such a line has mentioned it since.
+- Seen: the board warns of a skipped line, but 102 is ready for Jones, and `c` logs `checked-in 102 Jones`.
+- The same happens after `1:05 pm checked-in 102 Brown`, so one room goes to two parties, and after `1:05 PM leaving 102 at 16:00`.
+
+### For the owner to decide
+
+I saw each of these. Most follow from a rule in README.md or NOTES.md.
+
+12. **Should a failure that's dated before the inspection above it bring a warning?** After `12:30 inspected 102; 1:05 failed 102`, meant as 1 pm, 102 is ready and nothing is said. It's the same after `11:42 inspected 102; 11:40 failed 102`, as from a slow clock.
+13. **Should an inspection clear an unreadable check-in?** After `11:10 started 102; 11:40 Checked-in 102 Brown; 11:45 inspected 102`, with a capital C, 102 is ready for Jones. The line is warned of, but only rooms that are already ready are held.
+14. **Should a family's check-in be questioned if its rooms don't connect, or its name is shortened?** Where the Okafor family's only pair is 101 and 102, neither `checked-in 101+103 Okafor family` nor `checked-in 101 Okafor` brings a warning. Both leave 102 ready for somebody else.
+15. **Should a room in hand still be promised once its attendant has gone?** After `11:55 started 102; 11:56 off Maria`, Jones is still told 11 minutes at 15:00. With an idle Bo in the plan there's no suggestion, `moved 102 to Bo` is skipped and `s` is refused.
+16. **Should a guest come back on the board if their only room is vacated?** After `11:40 checked-in 102 Jones; 11:45 vacated 102`, as when they refuse the room, Jones isn't on the board and is promised nothing.
+17. **Should an `undo` that matches no line hold the room?** After `11:30 inspected 102` and an undo of it that says 11:31, the undo is warned of and 102 stays ready.
+18. **Should the board suggest waiting a few minutes for a room?** With `room 101 out 12:10: king; room 102: twin; attendant Maria: 101 102; guest 12:00 Smith: king`, Maria does 102 first, which nobody needs. Smith waits 70 minutes with no suggestion, and would wait 50 if she held on for 101.
+19. **Should `u` get past a line that no longer counts?** If another program has undone this board's last line, every `u` is refused, so the lines before it can't be undone by key.
+20. **Should a missing log bring a warning?** A mistyped name for it gives a board on which nothing has happened today, and page 1 doesn't say so.
