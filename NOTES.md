@@ -1,7 +1,7 @@
 # Notes
 
 ## Open questions
-- Should `leaving` work on a room that's checked in today? The ticket says "whatever the log has said of the room so far", but promising that room before it's vacated would break rule 1. So the line is skipped with a warning, `t` is refused, and the room stays checked in.
+None.
 
 ## Rules that must always hold
 1. No room is promised to two parties. A room that's checked in is promised to nobody until it's vacated.
@@ -35,7 +35,7 @@
 - `back`, or starting a room, ends every break that she's on. A start also begins her shift if that's still to come, but never moves its end.
 - The latest `off` sets the end of her shift, even to before it begins. Its time counts from the plan's day, whatever the line's date, so one after midnight needs `+1`.
 - Page 3 starts with its first attendant selected. `w` and `o` are logged even if she's not on a break or has gone.
-- `leaving` makes a room occupied and due out at its time, as if the plan had said so, unless it's checked in. That time counts from the plan's day, and may be past. The latest such line counts, until a `departed`, a `vacated`, a start or a check-in.
+- `leaving` makes a room occupied and due out at its time, as if the plan had said so. For a room that's checked in, it's skipped and `t` is refused. That time counts from the plan's day, and may be past. The latest such line counts, until a `departed`, a `vacated`, a start or a check-in.
 - `leaving` drops a cleaning that's under way, which gives no timing and frees its attendant. Finished timings still count. The room needs a whole cleaning, even if it had failed inspection.
 - After `leaving`, a room on a list keeps its place. Any other goes last on the list of the attendant that page 2 names for it, or else of whoever has it in the plan, or else on no list.
 - `t` logs `leaving` for 30 minutes after the room is due out, or after now if that's later or it has no such time. It goes by the log as it is when the line is written, so it adds to what another desk has just given.
