@@ -47,3 +47,42 @@ test "a family with a choice of pairs leaves half of another's only one" {
   noon = at_noon(plan, "11:00 inspected 2; 11:00 inspected 3; 11:00 inspected 4")
   expect noon.given.holders == [none, none, 0, 0]
 }
+
+fn all_inspected(plan: Plan) -> Text {
+  plan.rooms.map(room => "11:00 inspected {room.number}").join(";")
+}
+
+fn rooms_of(plan: Plan, noon: Forecast, name: Str) -> Text {
+  turn = noon.market.requests.find_where(request => plan.parties[request.party].name == name)
+    else panic("that guest isn't expected")
+  noon.given.promises[turn].map(offer => plan.numbers(offer.rooms.list())) else "-"
+}
+
+test "four families leave the only two kings that connect to two single guests" {
+  plan = hotel("""
+    room 101: king; room 102: king; room 103: king; room 104: twin; room 105: twin
+    room 106: twin; room 107: king; room 108: twin; room 109: twin; room 110: twin
+    connect 101 102; connect 103 104; connect 105 106; connect 107 108; connect 109 110
+    guest 13:00 A: any + any; guest 14:00 B: king; guest 15:00 C: any + any
+    guest 16:00 D: any + any; guest 17:00 E: any + any; guest 18:00 F: king
+    """)
+  noon = at_noon(plan, all_inspected(plan))
+  expect noon.waits.all(wait => wait == 0)
+  expect [rooms_of(plan, noon, "B"), rooms_of(plan, noon, "F")].sorted() == ["101", "102"]
+}
+
+test "so do two families, however many other rooms the hotel has" {
+  (count, are_let) = (each(0, 122, 394), each(false, true))
+  suites = List.filled_by(count, at => "room S{at}: suite")
+  guests = List.filled_by(if are_let { 0 } else { count }, at => "guest 17:00 G{at}: suite")
+  plan = hotel("""
+    room 101: king; room 102: king; room 103: twin; room 104: king; room 105: king; room 106: twin
+    connect 101 102; connect 103 104; connect 105 106
+    guest 13:00 A: any + any; guest 14:00 B: king; guest 15:00 C: any + any; guest 16:00 D: king
+    {(suites + guests).join(";")}
+    """)
+  check_ins = List.filled_by(if are_let { count } else { 0 }, at => "11:30 checked-in S{at} W{at}")
+  noon = at_noon(plan, "{all_inspected(plan)}; {check_ins.join(";")}")
+  expect noon.waits.all(wait => wait == 0)
+  expect [rooms_of(plan, noon, "B"), rooms_of(plan, noon, "D")].sorted() == ["101", "102"]
+}
