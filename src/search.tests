@@ -1,5 +1,6 @@
-import ./helpers { hotel }
+import ./helpers { at_noon, hotel }
 import ./small_hotels { SmallHotel }
+import ./sold_out_hotels { small_sold_out_hotel, sold_out_hotel, with_suites }
 
 fn rooms_given(lines: Str, take ready: List<Minute?>) -> Text {
   plan = hotel(lines)
@@ -53,4 +54,43 @@ test "the search finds the best of all allocations" {
 
     expect (seed, times) == (seed, small.best_times())
   }
+}
+
+fn has_a_wait(small: SmallHotel) -> Bool {
+  market = small.market()
+  promises = allocate(market).promises
+  for turn, request in market.requests {
+    if not (promises[turn] is some(offer) and offer.ready <= request.due) { return true }
+  }
+
+  false
+}
+
+// Lists the seeds for which something goes wrong.
+fn misses(seeds: Size, is_missed: fn(Int) -> Bool) -> List<Int> {
+  List.filled_by(seeds, seed => Int(seed)).filter(seed => is_missed(seed))
+}
+
+test "nobody waits needlessly in a small hotel that's full of families" {
+  set_time_limit(120s)
+  door_spacing = each(2, 1)
+  expect misses(3000, seed => has_a_wait(small_sold_out_hotel(seed, door_spacing))) == []
+}
+
+test "that's so too when it's part of a large one, whose other pairs are all needed" {
+  set_time_limit(120s)
+  (seeds, suites, kinds) = each((150, 140, 1), (20, 390, 1), (30, 100, 100))
+  expect misses(seeds, seed => {
+    has_a_wait(with_suites(small_sold_out_hotel(seed, 2), suites, kinds))
+  }) == []
+}
+
+test "on a sold-out day when nobody need wait, at most one hotel in twenty shows a wait" {
+  set_time_limit(120s)
+  room_count = each(80, 150)
+  missed = misses(60, seed => {
+    at_noon(sold_out_hotel(seed, room_count), "").waits.any(wait => wait != 0)
+  })
+
+  expect missed.size <= 3
 }
