@@ -50,6 +50,10 @@ spec fn Allocation.has_free(self, rooms: Rooms) -> Bool {
   }
 }
 
+pub fn Allocation.are_free(self, rooms: Rooms) -> Bool {
+  rooms.ends().all(room => @holders[room] is none)
+}
+
 pub fn Allocation.promise(edit self, turn: Turn, offer: Offer) {
   proved require @promises.get(turn) is some(none) and @has_free(offer.rooms)
 

@@ -151,6 +151,11 @@ pub fn Demand.market(self, ready: [Minute?]) -> Market {
 
 pub fn Market.offers_for(self, turn: Turn) -> [Offer] { @offers[@requests[turn].kind] }
 
+// Whether the party's offers are pairs of rooms.
+pub fn Market.needs_a_pair(self, turn: Turn) -> Bool {
+  @offers_for(turn).first()?.rooms.second is not none
+}
+
 pub spec fn Market.is_offered(self, turn: Int, offer: Offer) -> Bool {
   @requests.get(turn) is some(request)
     and @offers.get(request.kind) is some(list)

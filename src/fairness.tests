@@ -2,16 +2,12 @@ import ./helpers { hotel }
 import ./search
 import ./small_hotels { SmallHotel }
 
-fn are_free(given: Allocation, rooms: Rooms) -> Bool {
-  rooms.list().all(room => given.holders[room] is none)
-}
-
 // Gives each party the first free rooms, with no thought for the next.
 fn greedy(market: Market) -> Allocation {
   var given = Allocation(market)
   for turn in 0..market.requests.size {
     offer =
-      market.offers_for(turn).first_where(listed => are_free(given, listed.rooms)) else continue
+      market.offers_for(turn).first_where(listed => given.are_free(listed.rooms)) else continue
     given.promise(turn, offer)
   }
 

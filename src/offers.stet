@@ -17,6 +17,9 @@ pub fn Rooms.list(self) -> List<RoomId> {
   if @second is some(second) { [@first, second] } else { [@first] }
 }
 
+// This is for loops that can't afford a list. A single room is in it twice.
+pub fn Rooms.ends(self) -> [RoomId; 2] { [@first, @second else @first] }
+
 pub spec fn suits(plan: Plan, need: Need, rooms: Rooms) -> Bool {
   if not provides(plan, rooms.first, need.first) { return false }
   wanted = need.second else return rooms.second is none

@@ -49,9 +49,11 @@ pub fn with_suites(take small: SmallHotel, count: Size, kinds: Int) -> SmallHote
     small.plan.rooms.push(Room { number: "{room}", features, due_out: none })
     small.ready.push(0)
     if suite % 2 == 1 { small.plan.doors.push((room - 1, room)) }
-    small.plan.parties.push(
-      Party { name: "G{room}", expected: suite % 60, need: Need { first: features } }
-    )
+    small.plan.parties.push(Party {
+      name: "G{room}",
+      expected: suite % 60,
+      need: Need { first: features },
+    })
   }
 
   small
@@ -78,8 +80,16 @@ fn with_guests(
   edit rng: random.Rng,
 ) -> Plan {
   for (a, b) in pairs {
-    need = Need { first: wishes(plan.rooms[a], tastes.family, edit rng), second: wishes(plan.rooms[b], tastes.family, edit rng) }
-    plan.parties.push(Party { name: "F{a}", expected: max(ready[a], ready[b]) + rng.below(21), need })
+    need = Need {
+      first: wishes(plan.rooms[a], tastes.family, edit rng),
+      second: wishes(plan.rooms[b], tastes.family, edit rng),
+    }
+
+    plan.parties.push(Party {
+      name: "F{a}",
+      expected: max(ready[a], ready[b]) + rng.below(21),
+      need,
+    })
   }
 
   for room in 0..plan.rooms.size {

@@ -1,0 +1,97 @@
+// Decides whom to turn out when no chain ends in free rooms, as single guests and families are in
+// each other's way.
+//
+// Trying every way can take exponential time. So a room's price goes up whenever single guests run
+// short of rooms like it, or a family is turned out of it, and a family takes the cheapest pair
+// that it can reach. That steers the families to the pairs that the others can spare.
+import random
+import ./allocation { Allocation }
+import ./chains { Chains, Step }
+import ./demand { Market }
+import ./offers { Rooms }
+import ./plan { RoomId }
+
+data History {
+  shortages: Int = 0,
+  families_turned_out: Int = 0,
+  // Single guests have been short of just this room, so no family can have it.
+  is_for_singles: Bool = false,
+}
+
+// One attempt to place a party.
+pub type Contest {
+  rooms: List<History>,
+  // How often a family has been turned out of rooms for the first time, and how often again.
+  pairs: Int = 0,
+  repeats: Int = 0,
+  // The seed is fixed, so that the same day always gives the same board.
+  lots: random.Rng = random.new(0),
+}
+
+pub fn Contest.new(market: Market) -> Contest {
+  Contest { rooms: List.filled(market.room_count, History {}) }
+}
+
+// Returns the blocked step to take, or none to give up.
+pub fn Contest.choose(edit self, market: Market, given: Allocation, chains: Chains) -> Step? {
+  if @is_spent() { return none }
+  step = try if market.needs_a_pair((try chains.blocked.first()).turn) {
+    @choose_pair(market, given, chains)
+  } else {
+    @choose_room(market, chains)
+  }
+
+  @note_turning_out(market, given, step.offer(market).rooms)
+  step
+}
+
+// The hotel's size doesn't come into this. A contest over many pairs is costly, and has so many
+// ways out that it seldom needs a repeat, while one over a few may have just one.
+fn Contest.is_spent(self) -> Bool {
+  @repeats > if @pairs <= 8 { 32 * @pairs } else { 64 }
+}
+
+// This grows with the repeats, or a contest could go round in circles and never try the right pair.
+fn Contest.luck(edit self) -> Int { @lots.below(1 + @repeats) }
+
+// The families that are in the way take turns to make room.
+fn Contest.choose_room(edit self, market: Market, chains: Chains) -> Step? {
+  for room, is_wanted in chains.is_wanted {
+    if is_wanted { @rooms[room].shortages += 1 }
+  }
+
+  if chains.blocked is [only] { @rooms[only.offer(market).rooms.first].is_for_singles = true }
+  chains.blocked.min_by(step => {
+    (@rooms[step.offer(market).rooms.first].families_turned_out, @luck())
+  })
+}
+
+fn Contest.choose_pair(edit self, market: Market, given: Allocation, chains: Chains) -> Step? {
+  chains.blocked
+    .filter(step => not step.offer(market).rooms.ends().any(room => @rooms[room].is_for_singles))
+    .min_by(step => {
+      price = step.offer(market).rooms.ends().sum(room => @price(market, given, room))
+      2 * price + @luck()
+    })
+}
+
+// A family is harder to move than two single guests.
+fn Contest.price(self, market: Market, given: Allocation, room: RoomId) -> Int {
+  history = @rooms[room]
+  upheaval = match given.holders[room] {
+    none => 0
+    some(holder) => if market.needs_a_pair(holder) { 3 } else { 1 }
+  }
+
+  history.shortages + history.families_turned_out + upheaval
+}
+
+fn Contest.note_turning_out(edit self, market: Market, given: Allocation, taken: Rooms) {
+  for room in taken.list() {
+    holder = given.holders[room] else continue
+    if not market.needs_a_pair(holder) { continue }
+    if @rooms[room].families_turned_out == 0 { @pairs += 1 } else { @repeats += 1 }
+    lost = given.promises[holder] else panic("a holder has a promise")
+    for half in lost.rooms.ends() { @rooms[half].families_turned_out += 1 }
+  }
+}
