@@ -86,3 +86,32 @@ test "so do two families, however many other rooms the hotel has" {
   expect noon.waits.all(wait => wait == 0)
   expect [rooms_of(plan, noon, "B"), rooms_of(plan, noon, "D")].sorted() == ["101", "102"]
 }
+
+const late_pair = """
+  room 101: king; room 102: twin; room 103: king view; room 104: twin view; connect 101 102
+  attendant Maria: 102; shift Maria: 08:00 to 14:00
+  guest 12:00 Smith: king; guest 15:00 Jones: view; guest 15:00 Okafor family: king + twin
+  """
+
+// Returns the rooms of these guests, none of whom has to wait, while 102 is left over.
+fn rooms_beside_late_pair(lines: Str, inspected: [Str], names: [Str]) -> List<Text> {
+  plan = hotel(lines)
+  log = inspected.map(room => "11:00 inspected {room}").join(";")
+  noon = at_noon(plan, "{log}; 11:50 leaving 102 at 13:45")
+  expect noon.left_over == [1] and rooms_of(plan, noon, "Okafor family") == "-"
+  expect noon.waits.count(wait => wait == 0) == names.size
+  names.map(name => rooms_of(plan, noon, name))
+}
+
+test "half of a family's only pair is kept free, however many guests have to move for it" {
+  expect rooms_beside_late_pair(late_pair, ["101", "103", "104"], ["Smith", "Jones"])
+    == ["103", "104"]
+  longer = late_pair.replace("twin view", "twin view balcony")
+    + "; room 105: suite balcony; guest 15:00 Lee: balcony"
+  expect rooms_beside_late_pair(longer, ["101", "103", "104", "105"], ["Smith", "Jones", "Lee"])
+    == ["103", "104", "105"]
+}
+
+test "it isn't kept free if somebody would be left without a room" {
+  expect rooms_beside_late_pair(late_pair, ["101", "103"], ["Smith", "Jones"]) == ["101", "103"]
+}

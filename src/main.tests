@@ -709,3 +709,21 @@ test "t counts from now for a room that has no due-out time" with scenarios {
     expect scenarios.read_file("log") == log_text("12:00 leaving 102 at 12:30")
   })
 }
+
+test "a family still has its only pair after a flexible guest has checked in" with scenarios {
+  scenarios.run(main, autostart: false, () => {
+    log =
+      "11:00 inspected 101; 11:00 inspected 103; 11:00 inspected 104; 11:50 leaving 102 at 13:45"
+    begin_day(log, """
+      room 101: king; room 102: twin; room 103: king view; room 104: twin view; connect 101 102
+      attendant Maria: 102; shift Maria: 08:00 to 14:00
+      guest 12:00 Smith: king; guest 15:00 Jones: view; guest 15:00 Okafor family: king + twin
+      """)
+    board = open_board()
+    see(board, "no room Okafor family")
+    press(board, "{down}{down}c", "checked-in 103 Smith")
+    write_file("log", log_text("{log}; 12:00 checked-in 103 Smith; 12:00 off Maria at 14:30"))
+    see(board, "no wait Okafor family 15:00 king + twin 101+102 ~14:25")
+    see(board, "no wait Jones 15:00 view 104 ready")
+  })
+}
