@@ -1,6 +1,9 @@
+import random
 import ./helpers { hotel }
+import ./minutes { Minute }
 import ./search
 import ./small_hotels { SmallHotel }
+import ./sold_out_hotels { small_sold_out_hotel }
 
 // Gives each party the first free rooms, with no thought for the next.
 fn greedy(market: Market) -> Allocation {
@@ -44,4 +47,63 @@ test "settling delays nobody, and leaves the search's answer alone" {
   }
 
   expect changed > 20
+}
+
+fn times_in(market: Market, given: Allocation) -> List<Minute?> {
+  List.filled_by(given.promises.size, turn => {
+    given.promises[turn].map(offer => market.requests[turn].served_at(offer))
+  })
+}
+
+// It has a few rooms to spare, and most guests can only reach them if others move.
+fn nearly_full_hotel(seed: Int) -> SmallHotel {
+  var small = small_sold_out_hotel(seed, 1 + seed % 2)
+  _ = small.plan.parties.remove(seed % small.plan.parties.size)
+  small.plan.parties.sort_by(party => party.expected)
+  small
+}
+
+test "no vital room is promised if the same guests could all be as early without it" {
+  set_time_limit(120s)
+  is_nearly_full = each(false, true)
+  var rng = random.new(0), missed = List<Int>(), freed = 0
+  for seed in 0..3000 {
+    small = if is_nearly_full { nearly_full_hotel(seed) } else { SmallHotel(seed) }
+    market = small.market()
+    vital = List.filled_by(market.room_count, _ => rng.below(4) == 0)
+    before = search.allocate(market)
+    var given = copy before
+    settle(market, vital, edit given)
+    times = times_in(market, given)
+    expect (seed, times) == (seed, times_in(market, before))
+
+    rooms = List.filled_by(market.room_count, room => Int(room)).filter(room => vital[room])
+    kept = rooms.filter(room => given.holders[room] is none)
+    if rooms.any(room => not kept.has(room) and small.can_do_without(kept + [room], times)) {
+      missed.push(seed)
+    }
+
+    expect rooms.all(room => kept.has(room) or before.holders[room] is not none)
+    if given != before { freed += 1 }
+  }
+
+  expect missed == [] and freed > 300
+}
+
+test "a vital room is freed by a chain of any length, of single guests or of families" {
+  (length, size) = (each(1, 2, 3, 150), each(1, 2))
+  var lines = List<Text>()
+  for link in 0..=length {
+    lines.push("room {link}a: to{link} to{link + 1}; room {link}b:; connect {link}a {link}b")
+    if link > 0 {
+      lines.push("guest 0:00 G{link}: to{link}{if size == 2 { " + any" } else { "" }}")
+    }
+  }
+
+  plan = hotel(lines.join(";"))
+  market = SmallHotel { plan, ready: List.filled(plan.rooms.size, 0) }.market()
+  var given = search.allocate(market)
+  expect given.holders[0] == 0
+  settle(market, List.filled_by(market.room_count, room => room == 0), edit given)
+  expect given.holders[0] is none and given.promises.all(promise => promise is not none)
 }
