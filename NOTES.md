@@ -19,6 +19,7 @@ None.
 
 ## Other rules
 - "Equally early" is from the guest's side: two rooms that are both ready by the time a guest comes are equally early.
+- The only room that suits a guest, or half of a family's only pair, is kept free even while that party can't have it, however many others have to change rooms, so long as nobody waits longer. It isn't kept free by giving away another such room.
 - Having a room at all comes before anybody's wait. After that, guests in the lobby are served first, in the order that they came, and then the rest by expected time. A tie goes to the one listed first.
 - A wait counts from now or the expected time, whichever is later. A late guest keeps their place until they check in or are taken off the plan.
 - A promise may move to another room until check-in.

@@ -149,6 +149,16 @@ pub fn Demand.market(self, ready: [Minute?]) -> Market {
   }
 }
 
+// Returns the market as it would be if these rooms couldn't be offered.
+pub fn Market.without(self, is_barred: [Bool]) -> Market {
+  Market {
+    ..self,
+    offers: @offers.map(
+      list => list.filter(offer => not offer.rooms.ends().any(room => is_barred[room]))
+    ),
+  }
+}
+
 pub fn Market.offers_for(self, turn: Turn) -> [Offer] { @offers[@requests[turn].kind] }
 
 // Whether the party's offers are pairs of rooms.

@@ -1,10 +1,13 @@
 // A flexible guest never keeps another waiting if an equally early alternative exists.
 //
-// The search normally leaves nothing to do here. But it may give up on a tangle of families, and
-// it doesn't see a pair that has a room with no time. The rule has to hold then too.
+// The search may give up on a tangle of families, and it doesn't see a pair that has a room with no
+// time. The rule has to hold then too. The swaps here are simple enough to be proved to miss
+// nothing, and longer ways to free a room are left to the search.
 import ./allocation { Allocation }
 import ./demand { Market, Turn }
 import ./offers { Offer, Rooms }
+import ./plan { RoomId }
+import ./search
 
 data Change { turn: Turn, offer: Offer }
 
@@ -89,8 +92,49 @@ spec fn is_shared_by(given: Allocation, room: Int, a: Turn, b: Turn) -> Bool {
   if given.holders.get(room) is some(some(holder)) { holder == a or holder == b }
 }
 
-// Each swap delays nobody, and helps one party or frees a vital room. So they run out.
+// Each change delays nobody, and helps one party or frees a vital room. So they run out.
 pub fn settle(market: Market, vital: [Bool], edit given: Allocation) {
+  proved require given.is_from(market)
+  claim given.is_from(market) and is_fair(market, given) and spares(market, given, vital)
+
+  loop {
+    make_swaps(market, vital, edit given)
+    given = free_a_vital_room(market, given, vital) else return
+  }
+}
+
+fn free_a_vital_room(market: Market, given: Allocation, vital: [Bool]) -> Allocation? {
+  proved require given.is_from(market)
+  claim if result is some(after) { after.is_from(market) }
+
+  for room, is_vital in vital {
+    if is_vital and move_out_of(room, market, given, vital) is some(after) { return after }
+  }
+
+  none
+}
+
+// Any number of parties may move, but none into a vital room that's free.
+fn move_out_of(room: RoomId, market: Market, given: Allocation, vital: [Bool]) -> Allocation? {
+  proved require given.is_from(market)
+  claim if result is some(after) { after.is_from(market) }
+
+  turn = try given.holders[room]
+
+  // It's usually with the party that can't do without it.
+  if market.offers_for(turn).all(offer => offer.rooms.has(room)) { return none }
+
+  current = given.promises[turn] else panic("a room's holder has a promise")
+  rest = market.without(List.filled_by(vital.size, other => {
+    other == room or (vital[other] and given.holders[other] is none)
+  }))
+
+  var others = copy given
+  others.release(turn)
+  search.rehouse(rest, others, turn, market.requests[turn].served_at(current))
+}
+
+fn make_swaps(market: Market, vital: [Bool], edit given: Allocation) {
   proved require given.is_from(market)
   claim given.is_from(market) and is_fair(market, given) and spares(market, given, vital)
 

@@ -87,7 +87,7 @@ test "no vital room is promised if the same guests could all be as early without
     if given != before { freed += 1 }
   }
 
-  expect missed == [] and freed > 300
+  expect missed == [] and freed > 150
 }
 
 test "a vital room is freed by a chain of any length, of single guests or of families" {

@@ -22,6 +22,26 @@ pub fn allocate(market: Market) -> Allocation {
   search.given
 }
 
+// Finds rooms for a party that has given up its own, by the deadline. Anybody else may have to
+// move, but nobody waits longer.
+pub fn rehouse(
+  market: Market,
+  take given: Allocation,
+  turn: Turn,
+  deadline: Minute,
+) -> Allocation? {
+  proved require given.is_from(market)
+  claim if result is some(after) { after.is_from(market) }
+
+  windows = List.filled_by(market.requests.size, other => {
+    offer = given.promises[other] else return Window(0)
+    ready_by(market, other, market.requests[other].served_at(offer))
+  })
+
+  var search = Search { given, windows }
+  if search.place(market, turn, deadline) { search.given } else { none }
+}
+
 // Gets a party in as early as possible, and holds later searches to that time.
 fn Search.hurry(edit self, market: Market, turn: Turn) {
   proved require @given.is_from(market)

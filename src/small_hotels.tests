@@ -82,7 +82,12 @@ fn SmallHotel.choices(self, need: Need) -> List<List<Int>> {
 
 // Whether the rooms could be given out so that everybody who has a time gets in by then, with none
 // of the barred rooms.
-pub fn SmallHotel.can_do_without(self, barred: [Int], times: [Minute?], first_party: Int = 0) -> Bool {
+pub fn SmallHotel.can_do_without(
+  self,
+  barred: [Int],
+  times: [Minute?],
+  first_party: Int = 0,
+) -> Bool {
   party = @plan.parties.get(first_party) else return true
   served = times[first_party] else return @can_do_without(barred, times, first_party + 1)
   for rooms in @choices(party.need) {
