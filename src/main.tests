@@ -727,3 +727,36 @@ test "a family still has its only pair after a flexible guest has checked in" wi
     see(board, "no wait Jones 15:00 view 104 ready")
   })
 }
+
+const twin_and_suite_pass = "11:30 inspected 102; 11:30 inspected 103"
+
+test "a room is held whatever space or punctuation its number touches" with scenarios {
+  line = each(
+    log_text("11:40 failed 102—stain"),
+    log_text("11:40 failed 102’s shower"),
+    log_text("11:40 failed “102”"),
+    log_text("11:40 leaving 102—2pm"),
+    log_text("11:40,failed,102"),
+    "2027-06-01,11:40,failed,102\n",
+    log_text("11:40 checked-in 102\u{a0}Brown"),
+  )
+  scenarios.run(main, autostart: false, () => {
+    begin_day("", with_101_due_out())
+    write_file("log", log_text(twin_and_suite_pass) + line)
+    board = open_board()
+    press(board, "2", "102 twin held, see page 4\n103 suite inspected at 11:30 ready Lee")
+    press(board, "1{down}", "Jones: twin")
+    press(board, "c", "Not done: there's no room for this guest")
+  })
+}
+
+test "a dash sets two numbers apart, but a longer number is still another room's" with scenarios {
+  (line, held) = each(("11:40 checked-in 102–103 Okafor", 2), ("11:40 failed 1020—stain", 0))
+  scenarios.run(main, autostart: false, () => {
+    begin_day("{twin_and_suite_pass}; {line}", with_101_due_out())
+    board = open_board()
+    press(board, "2", "103 suite")
+    see(board, "Room Has Status")
+    expect screen(board).count("held, see page 4") == held
+  })
+}
