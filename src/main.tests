@@ -760,3 +760,39 @@ test "a dash sets two numbers apart, but a longer number is still another room's
     expect screen(board).count("held, see page 4") == held
   })
 }
+
+// Checks what page 2 says of 102 at 13:10, live or in a rehearsal.
+fn see_102_after(log: Str, is_rehearsal: Bool, expected: Str) {
+  begin_day(log, with_101_due_out())
+  scenarios.move_clock(70m)
+  press(open_board(if is_rehearsal { "--at 13:10" } else { "" }), "2", "102 twin {expected}")
+}
+
+test "a line that can't be read comes after the inspection above it, whatever time it gives"
+    with scenarios {
+  line = each(
+    "1:05 PM failed 102",
+    "1:05 pm checked-in 102 Brown",
+    "1:05 PM leaving 102 at 16:00",
+    "12:20 failed 102 stain",
+  )
+  (below, expected) = each(("", "held"), ("13:08 inspected 102", "inspected at 13:08 ready Jones"))
+  is_rehearsal = each(false, true)
+  scenarios.run(main, autostart: false, () => {
+    see_102_after("12:30 inspected 102; {line}; {below}", is_rehearsal, expected)
+  })
+}
+
+test "its own time still counts against an inspection below it" with scenarios {
+  (clock, expected) = each(("12:20", "inspected at 12:30 ready Jones"), ("13:05", "held"))
+  is_rehearsal = each(false, true)
+  scenarios.run(main, autostart: false, () => {
+    see_102_after("{clock} failed 102 stain; 12:30 inspected 102", is_rehearsal, expected)
+  })
+}
+
+test "its own time counts in a rehearsal too, before a later inspection above it" with scenarios {
+  scenarios.run(main, autostart: false, () => {
+    see_102_after("12:00 inspected 102; 14:00 inspected 102; 12:20 failed 102 stain", true, "held")
+  })
+}
