@@ -69,6 +69,43 @@ test "a held room is ready again once it's inspected, unless the bad line is dat
     == [true, is_ready, true]
 }
 
+// A line about room 11 or 30. One that's bad can't be read, and may have no usable time.
+data Note { room: RoomId, is_bad: Bool, time: Minute? }
+
+fn is_left_ready(notes: [Note]) -> Bool {
+  latest =
+    notes.filter(note => not note.is_bad).filter_map(note => note.time).max() else return false
+  place = notes.find_where(note => note.time == latest) else panic("it's one of them")
+  not notes[place..].any(note => note.is_bad)
+    and not notes.any(note => note.is_bad and note.time is some(time) and time > latest)
+}
+
+test "a room is ready just when no bad line is below its latest inspection, or dated after it" {
+  plan = hotel(three_rooms)
+  var rng = random.new(1)
+  for _ in 0..2000 {
+    // The times are all different, and in any order.
+    notes = rng.sample(List.filled_by(24, half_hours => 30 * half_hours), 6).map(time => {
+      is_bad = rng.below(3) == 0
+      Note {
+        room: [0, 2][rng.below(2)],
+        is_bad,
+        time: if is_bad and rng.below(3) == 0 { none } else { time },
+      }
+    })
+
+    log = notes
+      .map(note => {
+        clock = note.time.map(time => minutes.show(time)) else "noonish"
+        "{clock} {if note.is_bad { "PM failed" } else { "inspected" }} {plan.number(note.room)}"
+      })
+      .join(";")
+
+    expected = List.filled_by(3, room => is_left_ready(notes.filter(note => note.room == room)))
+    expect (log, board_at_noon(three_rooms, log).ready_rooms()) == (log, expected)
+  }
+}
+
 test "a room isn't held for a longer number, or for an expected guest's name" {
   expect board_after(log_text("11:30 failed 110 A-22 130")).ready_rooms() == [true, true, true]
   noon = board_at_noon(

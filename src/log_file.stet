@@ -26,11 +26,12 @@ data Line { text: Text, meaning: Meaning }
 // meant that a room has failed or been let, so it leaves an unclear entry for those it mentions.
 pub fn parse(plan: Plan, text: Str) -> Journal {
   claim result.is_faithful_to(read_lines(plan, text)) and is_in_order(result.records)
+  claim result.has_holds_for(plan, read_lines(plan, text))
 
   lines = read_lines(plan, text)
   var journal = Journal {}
   for index, line in lines {
-    invariant journal.is_faithful_to(lines[..index])
+    invariant journal.is_faithful_to(lines[..index]) and journal.has_holds_for(plan, lines[..index])
     invariant every later, record in journal.records {
       every earlier in journal.records[..later] { earlier.line_number < record.line_number }
     }
@@ -57,6 +58,26 @@ spec fn Journal.is_faithful_to(self, lines: [Line]) -> Bool {
         :nothing | :undoes(_) => true
       }
     }
+}
+
+// Whether each line that can't be read puts the rooms that it mentions in doubt, after any
+// inspection of them that's above it.
+spec fn Journal.has_holds_for(self, plan: Plan, lines: [Line]) -> Bool {
+  every index, line in lines {
+    every passed in @records {
+      if line.meaning is :unreadable(_)
+          and passed.line_number <= index
+          and passed.entry.event is :inspected(room)
+          and mentions.rooms_in(plan, line.text) returns rooms
+          and rooms.has(room) {
+        any hold in @records {
+          hold.line_number == index + 1
+            and hold.entry.at >= passed.entry.at
+            and house.puts_in_doubt(hold.entry.event, room)
+        }
+      }
+    }
+  }
 }
 
 // Lines of the same minute keep their order, and none counts twice.
