@@ -53,7 +53,8 @@ None.
 - A plan with a mistake stops the board from starting. If a file goes bad later, the board keeps its last good copy and warns that it's out of date.
 - A log line is skipped, with a warning, if it's unreadable, impossible, unfinished, from before the plan's day, or over 5 minutes ahead of the clock. One that's less far ahead moves the board's clock up to it. A check-in, a failed inspection, a `leaving` or a hold counts at once, however far ahead it's dated.
 - A remark after a failure, or an attendant who isn't in the plan, makes a line unreadable.
-- A ready room is held if its number is in a line that's unreadable or unfinished, or in a walk-in's name, as in `checked-in 101 102 Smith`. It's promised to nobody until the line is corrected or the room is inspected again. A line with no usable time counts as coming after the inspections above it.
+- A ready room is held if its number is in a line that's unreadable or unfinished, or in a walk-in's name, as in `checked-in 101 102 Smith`. It's promised to nobody until the line is corrected or the room is inspected again.
+- A line that's unreadable or unfinished counts at its own time, if it has a usable one, and also after the inspections above it of the rooms that it mentions. Other rooms' inspections don't move it.
 - A room is somebody else's if anybody has checked in to it under another name, or none, since it was last vacated. Last night's guest doesn't count, even if they aren't logged out yet. A line counts once among the check-ins to correct, and page 4 gives all that's wrong with it.
 - A family's rooms are counted at each of its check-ins, without any that have been vacated. If it has just one, the ready rooms that connect to that one are held. One that isn't ready yet is promised as usual. One that's held stays so even if the family then gets another. Page 4 lists every held room.
 - A key is refused if its line would be skipped, as it would before the plan's day, or overridden at once by a line that's dated later. `a` is refused if the waits, the left-over rooms or the guests who lose their rooms wouldn't be as suggested, as when the log or the minute has just changed.

@@ -33,7 +33,9 @@ pub fn parse(plan: Plan, text: Str) -> Journal {
   for index, line in lines {
     invariant journal.is_faithful_to(lines[..index]) and journal.has_holds_for(plan, lines[..index])
     invariant every later, record in journal.records {
-      every earlier in journal.records[..later] { earlier.line_number < record.line_number }
+      every earlier in journal.records[..later] {
+        (earlier.line_number, earlier.entry.at) < (record.line_number, record.entry.at)
+      }
     }
 
     journal.add(plan, line, index + 1)
@@ -65,22 +67,32 @@ spec fn Journal.is_faithful_to(self, lines: [Line]) -> Bool {
 spec fn Journal.has_holds_for(self, plan: Plan, lines: [Line]) -> Bool {
   every index, line in lines {
     every passed in @records {
-      if line.meaning is :unreadable(_)
-          and passed.line_number <= index
-          and passed.entry.event is :inspected(room)
-          and mentions.rooms_in(plan, line.text) returns rooms
-          and rooms.has(room) {
-        any hold in @records {
-          hold.line_number == index + 1
-            and hold.entry.at >= passed.entry.at
-            and house.puts_in_doubt(hold.entry.event, room)
-        }
+      if line.meaning is :unreadable(_) and passed.line_number <= index {
+        is_held_after(plan, passed.entry, line.text, index + 1, @records)
       }
     }
   }
 }
 
-// Lines of the same minute keep their order, and none counts twice.
+spec fn is_held_after(
+  plan: Plan,
+  passed: Entry,
+  line: Str,
+  line_number: Int,
+  records: [Record],
+) -> Bool {
+  if passed.event is :inspected(room)
+      and mentions.rooms_in(plan, line) returns rooms
+      and rooms.has(room) {
+    any hold in records {
+      hold.line_number == line_number
+        and hold.entry.at >= passed.at
+        and hold.entry.event == :unclear(rooms)
+    }
+  }
+}
+
+// Lines of the same minute keep their order, and none counts twice at one time.
 spec fn is_in_order(records: [Record]) -> Bool {
   every later, record in records {
     every earlier in records[..later] {
@@ -104,23 +116,30 @@ fn Journal.add(edit self, plan: Plan, line: Line, line_number: Int) {
     }
     :unreadable(reason) => {
       @skipped.push(Warning { line_number, text: line.text, reason })
-      if unclear_entry(plan, line.text, @records) is some(entry) {
-        @records.push(Record { line_number, entry })
-      }
+      @records.append(holds(plan, line.text, line_number, @records))
     }
   }
 }
 
-// A line with no usable time is taken to follow the inspections that are above it.
-fn unclear_entry(plan: Plan, line: Str, above: [Record]) -> Entry? {
+// A line's time may be misread, as 1:05 PM is, so it's also taken to follow the inspections above
+// it. Its own time still counts, since a rehearsal may not have reached those yet.
+fn holds(plan: Plan, line: Str, line_number: Int, above: [Record]) -> List<Record> {
+  claim every passed in above { is_held_after(plan, passed.entry, line, line_number, result) }
+
   stated = stated_time(plan, line)
 
   // This saves searching the earlier days at the top of a long log.
-  if stated is none and above.is_empty() { return none }
+  if stated is none and above.is_empty() { return [] }
 
   rooms = mentions.rooms_in(plan, line)
-  if rooms.is_empty() { return none }
-  Entry { at: try (stated else last_inspection(above, rooms)), event: :unclear(rooms) }
+  if rooms.is_empty() { return [] }
+  times: List<Minute> = match (stated, last_inspection(above, rooms)) {
+    (some(own), some(passed)) if own < passed => [own, passed]
+    (some(at), _) | (none, some(at)) => [at]
+    (none, none) => []
+  }
+
+  times.map(at => Record { line_number, entry: Entry { at, event: :unclear(rooms) } })
 }
 
 fn stated_time(plan: Plan, line: Str) -> Minute? {
@@ -131,6 +150,12 @@ fn stated_time(plan: Plan, line: Str) -> Minute? {
 }
 
 fn last_inspection(records: [Record], rooms: [RoomId]) -> Minute? {
+  claim every record in records {
+    if record.entry.event is :inspected(room) and rooms.has(room) {
+      result is some(last) and record.entry.at <= last
+    }
+  }
+
   records
     .filter_map(record => {
       if record.entry.event is :inspected(room) and rooms.has(room) {
@@ -149,6 +174,11 @@ fn read_lines(plan: Plan, text: Str) -> List<Line> {
     line.text == text.lines()[index].trim()
       and (line.meaning is :nothing) == (line.text.is_empty() or line.text.starts_with("#"))
       and if line.meaning is :happened(entry) { parse_entry(plan, line.text) == entry }
+  }
+
+  // An undo can't strike out a hold.
+  claim every line in result {
+    if line.meaning is :undoes(entry) { entry.event is not :unclear(_) }
   }
 
   // A finished line that reads as an entry is never set aside.
@@ -173,6 +203,8 @@ fn read_lines(plan: Plan, text: Str) -> List<Line> {
 }
 
 fn meaning_of(plan: Plan, line: Str, has_newline: Bool) -> Meaning {
+  claim if succeeds and result is :undoes(entry) { entry.event is not :unclear(_) }
+
   if line.is_empty() or line.starts_with("#") { return :nothing }
   if not has_newline {
     fail Unreadable { reason: "it doesn't end in a newline yet" }
@@ -215,6 +247,8 @@ fn parse_entry(plan: Plan, line: Str) -> Entry {
 }
 
 fn parse_event(plan: Plan, words: [Str]) -> Event {
+  claim if succeeds { result is not :unclear(_) }
+
   // A check-in is always read, and takes each of the plan's rooms that its first word names.
   claim if words is ["checked-in", numbers, ..] {
     succeeds and result is :checked_in(check_in) and takes_all(plan, check_in, numbers)
