@@ -1,7 +1,7 @@
 // These drive the view through a rehearsal of the example hotel.
 import system { FakeDisk }
 import ./desk { Sources }
-import ./helpers { plan_text }
+import ./helpers { log_text, plan_text }
 import ./plain_days { Day }
 
 const example_plan: [u8] = embed "../example/plan.txt"
@@ -134,4 +134,27 @@ test "all of page 2's keys fit on one line of 80 columns" {
   screen = render(edit session, edit app)
   expect screen.lines().last()
     == "d departed  s started  i inspected  f failed  t extend  u undo  + 5 min  q quit"
+}
+
+// Returns page 4 after every room has passed, and a line that can't be read has named them all.
+fn with_all_held(numbers: [Text]) -> App {
+  plan = numbers.map(number => "room {number}:").join(";")
+  passes = numbers.map(number => "11:00 inspected {number}").join(";")
+  var app = rehearse(plan_text(plan), log_text("{passes}; 11:30 failed {numbers.join(" ")}"))
+  app.page = :log
+  app
+}
+
+// Returns the words from the start of the list of held rooms to the skipped line.
+fn held_list(page: Str) -> List<Text> {
+  (_, some(from_list)) = page.cut_text("the line is corrected:") else panic("there's no list")
+  from_list.cut_text("Skipped line").0.words().map(word => "{word}")
+}
+
+test "page 4 lists forty held rooms, and says why the line was skipped" {
+  numbers = List.filled_by(40, room => "{101 + room}")
+  var app = with_all_held(numbers), session = ui.Session.new((80, 24))
+  screen = render(edit session, edit app)
+  expect held_list(screen).filter(word => word.to_int() is not none) == numbers
+  expect screen.contains("Skipped line 41, as it isn't an event that the board knows")
 }
