@@ -158,3 +158,34 @@ test "page 4 lists forty held rooms, and says why the line was skipped" {
   expect held_list(screen).filter(word => word.to_int() is not none) == numbers
   expect screen.contains("Skipped line 41, as it isn't an event that the board knows")
 }
+
+test "every held room can be read on page 4, and then the reason, however many there are" {
+  set_time_limit(120s)
+  (count, size) = (each(2, 7, 150, 1000), each((80, 24), (60, 12), (200, 50)))
+  stem = each("", "Villa-")
+  numbers = List.filled_by(count, room => "{stem}{101 + room}")
+  var app = with_all_held(numbers), session = ui.Session.new(size), seen = Set<Text>()
+  for _ in 0..=count {
+    screen = render(edit session, edit app)
+    (list, below) = screen.cut_text("Skipped line {count + 1}, as it isn't an event")
+    seen.extend(list.words().map(word => "{word}"))
+    if below is not none {
+      expect numbers.filter(number => not seen.has(number)) == []
+      return
+    }
+
+    session.send_keys("\x1b[B")
+  }
+
+  panic("the reason never came into view")
+}
+
+test "a long line of the log isn't cut off on page 4 either" {
+  numbers = List.filled_by(12, room => "{101 + room}")
+  plan = numbers.map(number => "room {number}:").join(";") + "; attendant Ana:"
+  moves = numbers.map(number => "{number} to Ana").join(" + ")
+  var app = rehearse(plan_text(plan), log_text("11:00 moved {moves}"))
+  var session = ui.Session.new((80, 24))
+  app.page = :log
+  expect render(edit session, edit app).words().list().join(" ").contains(moves)
+}
