@@ -16,6 +16,7 @@ None.
 10. Apart from the room in hand, no promise counts on an attendant working during a break or outside her shift.
 11. A change suggested for one guest never turns an earlier guest's wait into "no room".
 12. While a guest is in a room, the board never counts on cleaning it before the time that they last gave.
+13. Page 4 lists every held room.
 
 ## Other rules
 - "Equally early" is from the guest's side: two rooms that are both ready by the time a guest comes are equally early.
@@ -56,7 +57,7 @@ None.
 - A ready room is held if its number is in a line that's unreadable or unfinished, or in a walk-in's name, as in `checked-in 101 102 Smith`. It's promised to nobody until the line is corrected or the room is inspected again.
 - A line that's unreadable or unfinished counts at its own time, if it has a usable one, and also after the inspections above it of the rooms that it mentions. Other rooms' inspections don't move it.
 - A room is somebody else's if anybody has checked in to it under another name, or none, since it was last vacated. Last night's guest doesn't count, even if they aren't logged out yet. A line counts once among the check-ins to correct, and page 4 gives all that's wrong with it.
-- A family's rooms are counted at each of its check-ins, without any that have been vacated. If it has just one, the ready rooms that connect to that one are held. One that isn't ready yet is promised as usual. One that's held stays so even if the family then gets another. Page 4 lists every held room.
+- A family's rooms are counted at each of its check-ins, without any that have been vacated. If it has just one, the ready rooms that connect to that one are held. One that isn't ready yet is promised as usual. One that's held stays so even if the family then gets another.
 - A key is refused if its line would be skipped, as it would before the plan's day, or overridden at once by a line that's dated later. `a` is refused if the waits, the left-over rooms or the guests who lose their rooms wouldn't be as suggested, as when the log or the minute has just changed.
 - If the log has an inspection of a room whose time hasn't come, `f` is dated to follow it. So is `c`, for such a `vacated`, and `t`, for such a `departed`, `vacated` or start.
 - With nobody picked, the list shows from its top, and only an arrow picks, starting at the top row. After that Home, End, the page keys and the mouse move the pick too.
