@@ -14,6 +14,7 @@ import ./plan { RoomId }
 data History {
   shortages: Int = 0,
   families_turned_out: Int = 0,
+  has_been_fought_for: Bool = false,
   // Single guests have been short of just this room, so no family can have it.
   is_for_singles: Bool = false,
 }
@@ -54,7 +55,8 @@ fn Contest.is_spent(self) -> Bool {
 // This grows with the repeats, or a contest could go round in circles and never try the right pair.
 fn Contest.luck(edit self) -> Int { @lots.below(1 + @repeats) }
 
-// The families that are in the way take turns to make room.
+// The families that are in the way take turns to make room. One that has just won its rooms goes
+// last, or a long series of moves would keep being undone.
 fn Contest.choose_room(edit self, market: Market, chains: Chains) -> Step? {
   for room, is_wanted in chains.is_wanted {
     if is_wanted { @rooms[room].shortages += 1 }
@@ -62,7 +64,8 @@ fn Contest.choose_room(edit self, market: Market, chains: Chains) -> Step? {
 
   if chains.blocked is [only] { @rooms[only.offer(market).rooms.first].is_for_singles = true }
   chains.blocked.min_by(step => {
-    (@rooms[step.offer(market).rooms.first].families_turned_out, @luck())
+    history = @rooms[step.offer(market).rooms.first]
+    (history.families_turned_out, history.has_been_fought_for, @luck())
   })
 }
 
@@ -88,6 +91,7 @@ fn Contest.price(self, market: Market, given: Allocation, room: RoomId) -> Int {
 
 fn Contest.note_turning_out(edit self, market: Market, given: Allocation, taken: Rooms) {
   for room in taken.list() {
+    @rooms[room].has_been_fought_for = true
     holder = given.holders[room] else continue
     if not market.needs_a_pair(holder) { continue }
     if @rooms[room].families_turned_out == 0 { @pairs += 1 } else { @repeats += 1 }

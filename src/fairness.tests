@@ -107,3 +107,41 @@ test "a vital room is freed by a chain of any length, of single guests or of fam
   settle(market, List.filled_by(market.room_count, room => room == 0), edit given)
   expect given.holders[0] is none and given.promises.all(promise => promise is not none)
 }
+
+// Each link is a pair of rooms, and its party would take that or the next. They start out as early
+// in the chain as they can be, and the rooms are in any order in the plan.
+fn mixed_chain(length: Size, edit rng: random.Rng) -> (Market, List<Bool>, Allocation) {
+  var links: List<Int> = List.filled_by(length + 1, link => link), lines = List<Text>()
+  rng.shuffle(edit links)
+  for link in links {
+    lines.push("room {link}a: to{link} to{link + 1}; room {link}b:; connect {link}a {link}b")
+  }
+
+  for link in 1..=length {
+    lines.push("guest 0:00 G{link}: to{link}{if rng.below(2) == 0 { " + any" } else { "" }}")
+  }
+
+  plan = hotel(lines.join(";"))
+  market = SmallHotel { plan, ready: List.filled(plan.rooms.size, 0) }.market()
+  var given = Allocation(market)
+  for turn in 0..length {
+    offer =
+      market.offers_for(turn).first_where(listed => plan.number(listed.rooms.first) == "{turn}a")
+    given.promise(turn, offer else panic("that room suits the party"))
+  }
+
+  (market, plan.rooms.map(room => room.number == "0a"), given)
+}
+
+test "a vital room is freed by a long chain that mixes single guests and families" {
+  set_time_limit(120s)
+  length = each(3, 10, 30, 150)
+  var rng = random.new(0)
+  for _ in 0..20 {
+    (market, vital, before) = mixed_chain(length, edit rng)
+    var given = copy before
+    settle(market, vital, edit given)
+    expect given.holders[vital.find(true) else panic("one is vital")] is none
+    expect given.promises.all(promise => promise is not none)
+  }
+}
