@@ -1,5 +1,7 @@
 # Reviews
 
+Bugs 1 to 5 below have since been mended, and so has the case in question 5. The owner has decided that the other questions stand as built.
+
 ## 2027-01-08, at 2fd0ecf
 
 I ran the built program on a terminal, live and in rehearsal, and found three bugs. None is in how `leaving` or `t` is carried out.
