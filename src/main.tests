@@ -796,3 +796,121 @@ test "its own time counts in a rehearsal too, before a later inspection above it
     see_102_after("12:00 inspected 102; 14:00 inspected 102; 12:20 failed 102 stain", true, "held")
   })
 }
+
+test "a key that makes no sense for its room is refused, and logs nothing" with scenarios {
+  morning = "11:30 inspected 102; 11:50 started 103"
+  (log, keys, reason) = each(
+    (morning, "{down}d", "102 is empty"),
+    (morning, "{down}i", "102 has already passed"),
+    (morning, "{down}{down}s", "103 is being cleaned"),
+    ("", "{down}f", "102 hasn't been cleaned"),
+  )
+  scenarios.run(main, autostart: false, () => {
+    begin_day(log, with_101_due_out())
+    press(open_board(), "2{keys}", "Not done: {reason}")
+    expect scenarios.read_file("log") == log_text(log)
+  })
+}
+
+test "a guest whom no room suits is at the top, and has no suggestion to apply" with scenarios {
+  scenarios.run(main, autostart: false, () => {
+    begin_day("", "{with_101_due_out()}; guest 12:00 Kim: cot")
+    board = open_board()
+    see(board, "When\nno room Kim 12:00 cot\n↳ found no change in cleaning order that helps")
+    press(board, down, "Nothing in the plan suits them.")
+    press(board, "a", "Not done: there's no suggestion for this guest")
+  })
+}
+
+test "an unfinished line holds its room, before and after a key cuts it off" with scenarios {
+  scenarios.run(main, autostart: false, () => {
+    begin_day("", with_101_due_out())
+    write_file("log", log_text("11:30 inspected 102; 11:40 failed 102").trim())
+    board = open_board()
+    press(board, "2", "102 twin held, see page 4")
+    press(board, "4", "Skipped line 2, as it doesn't end in a newline yet")
+    press(board, "3b", "Logged")
+    press(board, "2", "102 twin held, see page 4")
+    press(
+      board,
+      "4",
+      "Skipped line 2, as it was never finished: 2027-06-01 11:40 failed 102 [cut off]",
+    )
+  })
+}
+
+test "page 4 says why each impossible line was skipped, and then lists the rest, newest first"
+    with scenarios {
+  scenarios.run(main, autostart: false, () => {
+    begin_day(
+      "11:40 moved 102 before 102; 11:41 started 103; 11:42 moved 103 before 101"
+        + "; 11:43 arrived Lee; 11:44 arrived Lee",
+      with_101_due_out(),
+    )
+    press(
+      open_board(),
+      "4",
+      """
+        Skipped line 1, as the room to go before isn't on a list: 2027-06-01 11:40
+        moved 102 before 102
+        Skipped line 3, as that room isn't waiting to be cleaned: 2027-06-01 11:42
+        moved 103 before 101
+        Skipped line 5, as that guest is already here: 2027-06-01 11:44 arrived Lee
+        11:43 arrived Lee
+        11:41 started 103
+        """,
+    )
+  })
+}
+
+test "a rehearsal runs on past midnight, and then warns that the plan isn't today's"
+    with scenarios {
+  scenarios.run(main, autostart: false, () => {
+    begin_day("", with_101_due_out())
+    board = open_board("--at 23:55")
+    see(board, "40 min Jones 12:00 twin 102 ~00:35+1")
+    expect not screen(board).contains("isn't today") and not screen(board).contains("Page ")
+    press(board, "+", "Rooms Ready 2027-06-02 00:00")
+    see(board, "This plan is for 2027-06-01, which isn't today.")
+    see(board, "40 min Jones 12:00 twin 102 ~00:40+1")
+  })
+}
+
+test "the board says that it's out of date for as long as the plan is spoiled" with scenarios {
+  scenarios.run(main, autostart: false, () => {
+    begin_day("11:30 inspected 102", with_101_due_out())
+    board = open_board()
+    write_file("plan", "")
+    see(board, "Out of date: can't use the plan: it's empty")
+    see(board, "no wait Jones 12:00 twin 102 ready")
+    write_file("plan", plan_text(with_101_due_out()))
+    expect becomes_true(2s, () => not screen(board).contains("Out of date"))
+    see(board, "no wait Jones 12:00 twin 102 ready")
+  })
+}
+
+test "a bad line holds no room whose number touches a letter, or that's inspected after it"
+    with scenarios {
+  log = each(
+    "11:30 inspected 102; 11:40 failed rm102",
+    "11:10 started 102; 11:40 Checked-in 102 Brown; 11:45 inspected 102",
+  )
+  scenarios.run(main, autostart: false, () => {
+    begin_day(log, with_101_due_out())
+    board = open_board()
+    see(board, "Skipped 1 line of the log.")
+    see(board, "no wait Jones 12:00 twin 102 ready")
+  })
+}
+
+test "the room in hand is still promised hours after its attendant has gone" with scenarios {
+  scenarios.run(main, autostart: false, () => {
+    begin_day("11:55 started 102; 11:56 off Maria", with_101_due_out())
+    scenarios.move_clock(3h)
+    board = open_board()
+    see(board, "11 min Jones 12:00 twin 102 ~15:11")
+    see(board, "2 rooms left over.")
+    see(board, "no room Smith")
+    see(board, "no room Lee")
+  })
+}
