@@ -1,4 +1,7 @@
 // What has happened today, and the state that it has left the rooms, lists and guests in.
+// house_spec.stet defines the claims' terms, and house_proofs.stet ties the code to them.
+part house_spec, house_proofs
+
 import ./hours { Hours }
 import ./minutes { Minute, Span }
 import ./plan { AttendantId, PartyId, Plan, RoomId }
@@ -72,151 +75,44 @@ pub type House {
   pub readonly inspection_delays: List<Delay> = [],
 }
 
-// Whether the room has passed an inspection, and nothing has happened in it since.
-pub spec fn has_passed(plan: Plan, entries: [Entry], room: RoomId) -> Bool {
-  last = entries.last() else return false
-  if is_about(last.event, room) { return last.event is :inspected(_) }
-  not puts_in_doubt(last.event, room)
-    and not may_be_other_half(plan, entries, room)
-    and has_passed(plan, entries[..entries.size - 1], room)
-}
+pub fn House.needs_cleaning(self, room: RoomId) -> Bool { @rooms[room] is :occupied(_) | :dirty }
 
-// Whether somebody has checked in to the room, and it hasn't been vacated since.
-pub spec fn is_let(entries: [Entry], room: RoomId) -> Bool {
-  last = entries.last() else return false
-  if is_about(last.event, room) and last.event is :checked_in(_) { return true }
-  if is_about(last.event, room) and last.event is :vacated(_) { return false }
-  is_let(entries[..entries.size - 1], room)
-}
-
-// Whether the party has checked in to the room, and it hasn't been vacated since.
-pub spec fn has_room(entries: [Entry], party: PartyId, room: RoomId) -> Bool {
-  last = entries.last() else return false
-  match last.event {
-    :checked_in(check_in) if check_in.party == party and check_in.rooms.has(room) => true
-    :vacated(named) if named == room => false
-    else => has_room(entries[..entries.size - 1], party, room)
+pub fn House.attendant_for(self, room: RoomId) -> AttendantId? {
+  match @rooms[room] {
+    :cleaning(attendant, _) | :cleaned(attendant, _) => attendant
+    else => @rota.attendant_for(room)
   }
 }
 
-// Whether the last entry is a check-in that leaves a family with this room and no other.
-pub spec fn leaves_only(plan: Plan, entries: [Entry], room: RoomId) -> Bool {
-  entries.last() is some(last)
-    and last.event is :checked_in(check_in)
-    and check_in.party is some(party)
-    and plan.parties.get(party) is some(listed)
-    and listed.need.second is not none
-    and has_room(entries, party, room)
-    and every other: RoomId { other == room or not has_room(entries, party, other) }
+pub fn House.room_in_hand(self, attendant: AttendantId) -> RoomId? {
+  @rooms.find_where(status => status is :cleaning(cleaner, _) and cleaner == attendant)
 }
 
-pub spec fn may_be_other_half(plan: Plan, entries: [Entry], room: RoomId) -> Bool {
-  any (one, other) in plan.doors {
-    (one == room and leaves_only(plan, entries, other))
-      or (other == room and leaves_only(plan, entries, one))
-  }
+// The breaks are taken out last, since a later line may show that a planned one wasn't taken then.
+pub fn House.timings(self) -> List<Timing> {
+  @cleanings
+    .map(whole => {
+      span = Span { start: whole.ended - whole.minutes, end: whole.ended }
+      Timing { ..whole, minutes: @hours[whole.attendant].minutes_worked(span) }
+    })
+    .filter(timing => timing.minutes > 0)
 }
 
-// Whether a guest is in the room, by the plan, a late checkout or a check-in. A departure or a
-// cleaning start shows that last night's has left.
-pub spec fn is_occupied(plan: Plan, entries: [Entry], room: RoomId) -> Bool {
-  last =
-    entries.last() else return plan.rooms.get(room) is some(listed) and listed.due_out is not none
-  earlier = entries[..entries.size - 1]
-  if not is_about(last.event, room) { return is_occupied(plan, earlier, room) }
-  match last.event {
-    :checked_in(_) | :leaving(_, _) => true
-    :vacated(_) => false
-    :departed(_) | :started(_, _) => is_let(earlier, room)
-    else => is_occupied(plan, earlier, room)
-  }
-}
+// Returns the house as it would be after these moves, if there are such places.
+pub fn House.after(self, moves: [Move]) -> House? { House { ..self, rota: try @rota.after(moves) } }
 
-// The time that the guest in the room last gave for leaving, in the log or else in the plan. It's
-// none once they've left, and for a room that's checked in.
-pub spec fn leaving_time(plan: Plan, entries: [Entry], room: RoomId) -> Minute? {
-  last = entries.last() else return (try plan.rooms.get(room)).due_out
-  earlier = entries[..entries.size - 1]
-  if not is_about(last.event, room) { return leaving_time(plan, earlier, room) }
-  match last.event {
-    :leaving(_, given) if not is_let(earlier, room) => given
-    :inspected(_) | :failed(_) => leaving_time(plan, earlier, room)
+// Says why an entry couldn't come next, if it couldn't. Vacating or checking in is always
+// believed, since doubting it could send a guest to a room that's dirty or in use.
+pub fn House.refusal(self, event: Event, now: Minute) -> Refusal? {
+  match event {
+    :departed(room) | :leaving(room, _) if @rooms[room] is :taken(_) => :checked_in
+    :started(room, _) if @rooms[room] is :taken(_) => :occupied
+    :inspected(room) | :failed(room) if @rooms[room] is :occupied(_) | :taken(_) => :occupied
+    :arrived(party) if @parties[party] is not :expected => :already_here
+    :moved(moves) if not moves.all(move => @needs_cleaning(move.room)) => :not_waiting
+    :moved(moves) if @rota.after(moves) is none => :no_such_place
+    :took_break(attendant) if @hours[attendant].is_on_logged_break(now) => :on_a_break
     else => none
-  }
-}
-
-pub spec fn due_out_of(status: Status) -> Minute? {
-  if status is :occupied(due_out) { due_out } else { none }
-}
-
-pub spec fn is_ready(plan: Plan, entries: [Entry], room: RoomId) -> Bool {
-  has_passed(plan, entries, room) and not is_occupied(plan, entries, room)
-}
-
-pub spec fn has_checked_in(entries: [Entry], party: Int) -> Bool {
-  any entry in entries { checks_in(entry.event, party) }
-}
-
-// Whether the event gives the party at least one of the plan's rooms.
-pub spec fn checks_in(event: Event, party: Int) -> Bool {
-  is_seen(event, party) and event is :checked_in(check_in) and not check_in.rooms.is_empty()
-}
-
-spec fn is_seen(event: Event, party: Int) -> Bool {
-  match event {
-    :arrived(named) => named == party
-    :checked_in(check_in) => check_in.party is some(named) and named == party
-    else => false
-  }
-}
-
-// When the party was first seen, in the lobby or at the desk.
-pub spec fn arrival_time(entries: [Entry], party: Int) -> Minute? {
-  entries.first_where(entry => is_seen(entry.event, party))?.at
-}
-
-spec fn presence_after(entries: [Entry], party: Int) -> Presence {
-  if has_checked_in(entries, party) { return :checked_in }
-  if arrival_time(entries, party) is some(since) { :in_lobby(since) } else { :expected }
-}
-
-pub proof fn an_accepted_inspection_lasts(plan: Plan, entries: [Entry]) {
-  claim every at, entry in entries {
-    if entry.event is :inspected(room)
-        and not is_occupied(plan, entries[..at], room)
-        and is_left_alone(plan, entries, at, room) {
-      is_ready(plan, entries, room)
-    }
-  }
-
-  if not entries.is_empty() {
-    an_accepted_inspection_lasts(plan, entries[..entries.size - 1])
-  }
-}
-
-pub spec fn is_about(event: Event, room: RoomId) -> Bool {
-  match event {
-    :departed(named) | :vacated(named) | :leaving(named, _) => named == room
-    :started(named, _) | :inspected(named) | :failed(named) => named == room
-    :checked_in(check_in) => check_in.rooms.has(room)
-    :arrived(_) | :moved(_) | :took_break(_) | :back(_) | :off(_, _) | :unclear(_) => false
-  }
-}
-
-pub spec fn puts_in_doubt(event: Event, room: RoomId) -> Bool {
-  match event {
-    :unclear(rooms) => rooms.has(room)
-    :checked_in(check_in) => check_in.unclear_rooms.has(room)
-    else => false
-  }
-}
-
-// Whether no entry after this one may be about the room.
-pub spec fn is_left_alone(plan: Plan, entries: [Entry], at: Size, room: RoomId) -> Bool {
-  every later in at + 1..entries.size {
-    not is_about(entries[later].event, room)
-      and not puts_in_doubt(entries[later].event, room)
-      and not may_be_other_half(plan, entries[..later + 1], room)
   }
 }
 
@@ -246,97 +142,6 @@ fn at_dawn(plan: Plan) -> House {
     rota: Rota(plan.attendants),
     hours: plan.attendants.map(attendant => Hours(attendant)),
   }
-}
-
-// This is `replay` an entry at a time, so that proofs can compare a log with a longer one. To a
-// proof, these are none if the code doesn't return.
-pub spec fn replayed(plan: Plan, entries: [Entry]) -> House? {
-  last = entries.last() else return first_house(plan)
-  next_house(plan, try replayed(plan, entries[..entries.size - 1]), last)
-}
-
-fn first_house(plan: Plan) -> House? { at_dawn(plan) }
-
-fn next_house(plan: Plan, house: House, entry: Entry) -> House? {
-  var next = copy house
-  _ = next.apply(plan, entry)
-  next
-}
-
-pub spec fn ends_with_its_moves(plan: Plan, entries: [Entry], house: House) -> Bool {
-  if entries.last() is some(last) and last.event is :moved(moves) {
-    replayed(plan, entries[..entries.size - 1]) is some(before) and before.differs_by(house, moves)
-  }
-}
-
-pub spec fn House.differs_by(self, after: House, moves: [Move]) -> Bool {
-  @rota.after(moves) is some(rota) and identical(after, House { ..self, rota })
-}
-
-pub spec fn House.follows(self, plan: Plan, entries: [Entry]) -> Bool {
-  @rooms.size == plan.rooms.size
-    and @parties.size == plan.parties.size
-    and @register.follows(entries)
-    and (every party, presence in @parties { presence == presence_after(entries, party) })
-    and every room, status in @rooms {
-      (status is :ready(_)) == is_ready(plan, entries, room)
-        and (status is :taken(_)) == is_let(entries, room)
-        and (status is :occupied(_) | :taken(_)) == is_occupied(plan, entries, room)
-        and due_out_of(status) == leaving_time(plan, entries, room)
-    }
-}
-
-// An inspection is only refused for an occupied room, and a departure or a late checkout for one
-// that's let. Vacating and checking in never are.
-pub spec fn is_judged_rightly(plan: Plan, entries: [Entry], at: Int, refusal: Refusal?) -> Bool {
-  entry = entries.get(at) else return false
-  match entry.event {
-    :inspected(room) => (refusal is not none) == is_occupied(plan, entries[..at], room)
-    :departed(room) | :leaving(room, _) => (refusal is not none) == is_let(entries[..at], room)
-    :vacated(_) | :checked_in(_) => refusal is none
-    else => true
-  }
-}
-
-// Says why an entry couldn't come next, if it couldn't. Vacating or checking in is always
-// believed, since doubting it could send a guest to a room that's dirty or in use.
-pub fn House.refusal(self, event: Event, now: Minute) -> Refusal? {
-  match event {
-    :departed(room) | :leaving(room, _) if @rooms[room] is :taken(_) => :checked_in
-    :started(room, _) if @rooms[room] is :taken(_) => :occupied
-    :inspected(room) | :failed(room) if @rooms[room] is :occupied(_) | :taken(_) => :occupied
-    :arrived(party) if @parties[party] is not :expected => :already_here
-    :moved(moves) if not moves.all(move => @needs_cleaning(move.room)) => :not_waiting
-    :moved(moves) if @rota.after(moves) is none => :no_such_place
-    :took_break(attendant) if @hours[attendant].is_on_logged_break(now) => :on_a_break
-    else => none
-  }
-}
-
-// Returns the house as it would be after these moves, if there are such places.
-pub fn House.after(self, moves: [Move]) -> House? { House { ..self, rota: try @rota.after(moves) } }
-
-pub fn House.needs_cleaning(self, room: RoomId) -> Bool { @rooms[room] is :occupied(_) | :dirty }
-
-pub fn House.attendant_for(self, room: RoomId) -> AttendantId? {
-  match @rooms[room] {
-    :cleaning(attendant, _) | :cleaned(attendant, _) => attendant
-    else => @rota.attendant_for(room)
-  }
-}
-
-pub fn House.room_in_hand(self, attendant: AttendantId) -> RoomId? {
-  @rooms.find_where(status => status is :cleaning(cleaner, _) and cleaner == attendant)
-}
-
-// The breaks are taken out last, since a later line may show that a planned one wasn't taken then.
-pub fn House.timings(self) -> List<Timing> {
-  @cleanings
-    .map(whole => {
-      span = Span { start: whole.ended - whole.minutes, end: whole.ended }
-      Timing { ..whole, minutes: @hours[whole.attendant].minutes_worked(span) }
-    })
-    .filter(timing => timing.minutes > 0)
 }
 
 fn House.apply(edit self, plan: Plan, entry: Entry) -> Refusal? {
@@ -379,46 +184,6 @@ fn House.apply(edit self, plan: Plan, entry: Entry) -> Refusal? {
   // The family may really be in any room that connects to the one it has.
   if @register.share(plan, entry.event) is some(:half(room)) { @hold(plan.next_door(room)) }
   none
-}
-
-spec fn House.is_next_to_half(self, plan: Plan, event: Event, room: RoomId) -> Bool {
-  any (one, other) in plan.doors {
-    (one == room and @register.has_only(plan, event, other))
-      or (other == room and @register.has_only(plan, event, one))
-  }
-}
-
-spec fn is_step(
-  before: Status,
-  after: Status,
-  event: Event,
-  room: RoomId,
-  is_next_to_half: Bool,
-) -> Bool {
-  if not is_about(event, room) {
-    return (after is :ready(_))
-        == (before is :ready(_) and not puts_in_doubt(event, room) and not is_next_to_half)
-      and (after is :taken(_)) == (before is :taken(_))
-      and due_out_of(after) == due_out_of(before)
-  }
-
-  (after is :ready(_)) == (event is :inspected(_) and before is not :occupied(_) | :taken(_))
-    and due_out_of(after) == next_due_out(before, event)
-    and (after is :taken(_))
-      == (event is :checked_in(_) or (before is :taken(_) and event is not :vacated(_)))
-}
-
-spec fn next_due_out(before: Status, event: Event) -> Minute? {
-  match event {
-    :leaving(_, given) if before is not :taken(_) => given
-    :inspected(_) | :failed(_) => due_out_of(before)
-    else => none
-  }
-}
-
-spec fn next_presence(before: Presence, entry: Entry, party: Int) -> Presence {
-  if checks_in(entry.event, party) { return :checked_in }
-  if is_seen(entry.event, party) and before is :expected { :in_lobby(entry.at) } else { before }
 }
 
 fn House.depart(edit self, room: RoomId) {
