@@ -47,7 +47,10 @@ pub type Status =
 
 pub type Presence = expected | in_lobby(since: Minute) | checked_in
 
-// How long one cleaning took.
+// One cleaning from its start to its end, whatever breaks fell in between.
+data Cleaning { attendant: AttendantId, span: Span }
+
+// How many minutes of work one cleaning took, which leaves out any breaks.
 pub data Timing { attendant: AttendantId, minutes: Int, ended: Minute }
 
 // The time from the end of a cleaning to its inspection.
@@ -70,8 +73,7 @@ pub type House {
   register: Register = Register(),
   // Rooms that failed inspection, and only need touching up.
   pub readonly sent_back: Set<RoomId> = Set(),
-  // These still include any breaks.
-  cleanings: List<Timing> = [],
+  cleanings: List<Cleaning> = [],
   pub readonly inspection_delays: List<Delay> = [],
 }
 
@@ -91,9 +93,10 @@ pub fn House.room_in_hand(self, attendant: AttendantId) -> RoomId? {
 // The breaks are taken out last, since a later line may show that a planned one wasn't taken then.
 pub fn House.timings(self) -> List<Timing> {
   @cleanings
-    .map(whole => {
-      span = Span { start: whole.ended - whole.minutes, end: whole.ended }
-      Timing { ..whole, minutes: @hours[whole.attendant].minutes_worked(span) }
+    .map(cleaning => Timing {
+      attendant: cleaning.attendant,
+      minutes: @hours[cleaning.attendant].minutes_worked(cleaning.span),
+      ended: cleaning.span.end,
     })
     .filter(timing => timing.minutes > 0)
 }
@@ -220,7 +223,7 @@ fn House.end_cleaning(edit self, room: RoomId, now: Minute) {
 
   // Neither a touch-up nor entries that were keyed in together say anything about the pace.
   if attendant is some(known) and now > since and not @sent_back.has(room) {
-    @cleanings.push(Timing { attendant: known, minutes: now - since, ended: now })
+    @cleanings.push(Cleaning { attendant: known, span: Span { start: since, end: now } })
   }
 }
 

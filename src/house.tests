@@ -29,7 +29,7 @@ test "a cleaning ends at the next start, but only an inspection makes the room r
 
   house = after([:started(1, none), :departed(0), :started(2, none), :inspected(1)])
   expect house.rooms[1] == :ready(30) and house.rota.list(0) == [0]
-  expect house.cleanings == [Timing { attendant: 0, minutes: 20, ended: 20 }]
+  expect house.cleanings == [Cleaning { attendant: 0, span: Span { start: 0, end: 20 } }]
   expect house.inspection_delays == [Delay { minutes: 10, ended: 30 }]
 }
 
@@ -90,12 +90,12 @@ test "a late checkout drops the cleaning that's under way, and keeps the finishe
   house = after([:started(1, none), :started(2, none), :leaving(2, 840), :leaving(1, 5)])
   expect house.rooms == [:occupied(660), :occupied(5), :occupied(840), :dirty]
   expect house.room_in_hand(0) is none and house.inspection_delays.is_empty()
-  expect house.cleanings == [Timing { attendant: 0, minutes: 10, ended: 10 }]
+  expect house.cleanings == [Cleaning { attendant: 0, span: Span { start: 0, end: 10 } }]
 }
 
 test "after a late checkout, a room that had failed has a whole cleaning, which is timed" {
   house = after([:failed(2), :leaving(2, 15), :started(2, none), :inspected(2)])
-  expect house.cleanings == [Timing { attendant: 0, minutes: 10, ended: 30 }]
+  expect house.cleanings == [Cleaning { attendant: 0, span: Span { start: 20, end: 30 } }]
 }
 
 test "a late checkout keeps its place, or goes last for its cleaner, or else as the plan has it" {
