@@ -2,6 +2,7 @@ import ./board { Board }
 import ./busy_hotels { busy_hotel, morning_log }
 import ./helpers { at, at_noon, board_at_noon, hotel }
 import ./log_file
+import ./log_wording
 import ./plain_days { Day }
 import ./plain_shifts { Morning }
 
@@ -16,7 +17,7 @@ fn advice(lines: Str, log: Str = "") -> Text {
   plan = hotel(lines)
   suggestion = suggest(at_noon(plan, log), plan.parties.size - 1) else return "nothing"
   waits = suggestion.waits.filter_map(wait => wait)
-  "{log_file.describe(plan, :moved(suggestion.moves))} {waits}"
+  "{log_wording.describe(plan, :moved(suggestion.moves))} {waits}"
 }
 
 const floor = "room 1: a; room 2: b; room 3: c; room 4: d; connect 3 4; attendant Ana: 1 2 3 4"

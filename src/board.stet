@@ -4,6 +4,7 @@ import ./doubts
 import ./forecast { Forecast, Wait }
 import ./house { Entry, Event, House }
 import ./log_file { Journal, Record, Warning }
+import ./log_wording
 import ./minutes { Minute }
 import ./plan { Party, PartyId, Plan, RoomId }
 
@@ -134,7 +135,7 @@ fn has_happened(entry: Entry, now: Minute) -> Bool {
 }
 
 fn warning(plan: Plan, record: Record, reason: Str) -> Warning {
-  Warning { line_number: record.line_number, text: log_file.line(plan, record.entry), reason }
+  Warning { line_number: record.line_number, text: log_wording.line(plan, record.entry), reason }
 }
 
 pub fn Board.now(self) -> Minute { @forecast.situation.now }

@@ -6,6 +6,7 @@ import ./board { Board, Outlook }
 import ./demand { Turn }
 import ./house { Entry, Event }
 import ./log_file { Journal }
+import ./log_wording
 import ./minutes { Minute }
 import ./objections
 import ./plan { Plan, RoomId }
@@ -175,7 +176,7 @@ fn Desk.append_to_file(edit self, action: Action) -> Text {
   @update(Inputs { plan: @inputs.plan, log, clock: read_clock(@sources, @inputs.plan) })
 
   draft = @draft(action)
-  appender.add(log_file.continuation(log, draft.line))
+  appender.add(log_wording.continuation(log, draft.line))
   appender.sync()
   @adopt(draft)
 }
@@ -219,13 +220,13 @@ fn Desk.draft_undo(self, written: Written) -> Draft {
     fail Trouble { message: "somebody else has logged the same thing since" }
   }
 
-  @read_back(log_file.undo_line(written.line))
+  @read_back(log_wording.undo_line(written.line))
 }
 
 fn Desk.draft_event(self, event: Event) -> Draft {
   if objections.to_event(@board, event) is some(message) { fail Trouble { message } }
   entry = Entry { at: @board.time_for(event), event }
-  draft = @read_back(log_file.line(@board.plan, entry))
+  draft = @read_back(log_wording.line(@board.plan, entry))
   if objections.to_outcome(draft.board, entry, draft.line) is some(message) {
     fail Trouble { message }
   }
@@ -234,7 +235,7 @@ fn Desk.draft_event(self, event: Event) -> Draft {
 }
 
 fn Desk.read_back(self, take line: Text) -> Draft {
-  log = @inputs.log + log_file.continuation(@inputs.log, line)
+  log = @inputs.log + log_wording.continuation(@inputs.log, line)
   inputs = Inputs { plan: @inputs.plan, log, clock: @inputs.clock }
   Draft { line, board: inputs.board(@sources.mode), inputs }
 }

@@ -1,4 +1,4 @@
-// Reads the log's text, and words new lines for it. README.md describes the format.
+// Reads the log's text. README.md describes the format.
 import time
 import ./house { CheckIn, Entry, Event }
 import ./minutes { Minute }
@@ -7,7 +7,7 @@ import ./plan { AttendantId, Plan, RoomId }
 import ./rota { Move }
 
 // This ends a line that its writer left unfinished. `inspected 10` may have been `inspected 101`.
-const cut_off_mark = " [cut off]"
+pub const cut_off_mark = " [cut off]"
 
 pub data Record { line_number: Int, entry: Entry }
 
@@ -43,6 +43,12 @@ pub fn parse(plan: Plan, text: Str) -> Journal {
 
   journal.records.sort_by(record => record.entry.at)
   journal
+}
+
+// Counts the log's entries that say the same as this line, and haven't been undone.
+pub fn count_copies(plan: Plan, log: Str, original: Str) -> Int {
+  entry = parse_entry(plan, original) catch _ { return 0 }
+  parse(plan, log).records.count(record => record.entry == entry)
 }
 
 // Whether no entry is made up, and no line is left out unless it's undone or warned of.
@@ -383,54 +389,4 @@ fn known_room(plan: Plan, number: Str) -> RoomId {
 fn known_attendant(plan: Plan, words: [Str]) -> AttendantId {
   name = words.join(" ")
   plan.find_attendant(name) else fail Unreadable { reason: "the plan has no attendant {name}" }
-}
-
-pub fn line(plan: Plan, entry: Entry) -> Text {
-  "{minutes.stamp(plan.day, entry.at)} {describe(plan, entry.event)}"
-}
-
-// Counts the log's entries that say the same as this line, and haven't been undone.
-pub fn count_copies(plan: Plan, log: Str, original: Str) -> Int {
-  entry = parse_entry(plan, original) catch _ { return 0 }
-  parse(plan, log).records.count(record => record.entry == entry)
-}
-
-pub fn undo_line(original: Str) -> Text { "undo {original}" }
-
-// Returns what to add to a log so that it ends with this line.
-pub fn continuation(log: Str, next_line: Str) -> Text {
-  is_whole = log.is_empty() or log.ends_with("\n")
-  if is_whole { "{next_line}\n" } else { "{cut_off_mark}\n{next_line}\n" }
-}
-
-pub fn describe(plan: Plan, event: Event) -> Text {
-  match event {
-    :departed(room) => "departed {plan.number(room)}"
-    :vacated(room) => "vacated {plan.number(room)}"
-    :leaving(room, due_out) => "leaving {plan.number(room)} at {minutes.show(due_out)}"
-    :started(room, none) => "started {plan.number(room)}"
-    :started(room, some(by)) => "started {plan.number(room)} {plan.attendants[by].name}"
-    :inspected(room) => "inspected {plan.number(room)}"
-    :failed(room) => "failed {plan.number(room)}"
-    :arrived(party) => "arrived {plan.parties[party].name}"
-    :checked_in(check_in) => describe_check_in(plan, check_in)
-    :moved(moves) => "moved {moves.map(move => describe_move(plan, move)).join(" + ")}"
-    :took_break(who) => "break {plan.attendants[who].name}"
-    :back(who) => "back {plan.attendants[who].name}"
-    :off(who, none) => "off {plan.attendants[who].name}"
-    :off(who, some(end)) => "off {plan.attendants[who].name} at {minutes.show(end)}"
-    :unclear(_) => panic("an unclear line is shown as it was written")
-  }
-}
-
-fn describe_check_in(plan: Plan, check_in: CheckIn) -> Text {
-  numbers = check_in.rooms.map(room => plan.rooms[room].number) + check_in.unknown_rooms
-  "checked-in {numbers.join("+")} {check_in.name}".trim_end()
-}
-
-fn describe_move(plan: Plan, move: Move) -> Text {
-  match move.place {
-    :before(next) => "{plan.number(move.room)} before {plan.number(next)}"
-    :end_of(attendant) => "{plan.number(move.room)} to {plan.attendants[attendant].name}"
-  }
 }

@@ -1,3 +1,4 @@
+import ./log_wording { line, undo_line }
 import ./plan_file
 
 fn hotel() -> Plan {

@@ -2,7 +2,7 @@
 // happened, newest first. They all wrap and scroll, since any may be longer than the screen.
 import extra/term_ui as ui
 import ./board { Board }
-import ./log_file
+import ./log_wording
 import ./minutes
 import ./plan { RoomId }
 import ./styles
@@ -31,7 +31,7 @@ pub fn show(board: Board) {
       )
     } else {
       entry = board.history[count - 1 - row].entry
-      ui.text("{minutes.show(entry.at)}  {log_file.describe(board.plan, entry.event)}")
+      ui.text("{minutes.show(entry.at)}  {log_wording.describe(board.plan, entry.event)}")
     }
   })
 }
