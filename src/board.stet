@@ -1,6 +1,6 @@
 // Everything that the screen shows. It follows from the plan, the log and the clock alone.
+import ./corrections
 import ./demand { Turn }
-import ./doubts
 import ./forecast { Forecast, Wait }
 import ./house { Entry, Event, House }
 import ./log_file { Journal, Record, Warning }
@@ -18,8 +18,8 @@ pub type Board {
   // Entries whose time hasn't come.
   pending: List<Record>,
   pub readonly skipped: List<Warning>,
-  // Lines that count, though something is wrong with them.
-  pub readonly doubts: List<Warning>,
+  // Check-ins that count, though something is wrong with them.
+  pub readonly to_correct: List<Warning>,
 }
 
 // The parties in the order that they're served, how long each waits, and the left-over rooms.
@@ -50,8 +50,8 @@ pub fn Board.new(take plan: Plan, journal: Journal, now: Minute) -> Board {
 
   // Whatever the clock says, there's a warning for each check-in that needs correcting.
   claim every at, record in counted_records(journal.records, now) {
-    if doubts.needs_correcting(old plan, counted(journal.records, now), at) {
-      any line in result.doubts { line.line_number == record.line_number }
+    if corrections.needs_correcting(old plan, counted(journal.records, now), at) {
+      any line in result.to_correct { line.line_number == record.line_number }
     }
   }
 
@@ -75,24 +75,16 @@ pub fn Board.new(take plan: Plan, journal: Journal, now: Minute) -> Board {
 
   skipped.sort_by(line => line.line_number)
   var to_correct = List<Warning>()
-  reasons = doubts.find(plan, entries)
-  for at, doubt in reasons {
+  reasons = corrections.find(plan, entries)
+  for at, found in reasons {
     invariant every done in 0..at {
       reasons[done] is none or any line in to_correct { line.line_number == past[done].line_number }
     }
 
-    if doubt is some(reason) { to_correct.push(warning(plan, past[at], reason)) }
+    if found is some(reason) { to_correct.push(warning(plan, past[at], reason)) }
   }
 
-  Board {
-    ranked: forecast.worst_first(),
-    plan,
-    forecast,
-    history,
-    pending,
-    skipped,
-    doubts: to_correct,
-  }
+  Board { ranked: forecast.worst_first(), plan, forecast, history, pending, skipped, to_correct }
 }
 
 spec fn counted(records: [Record], now: Minute) -> [Entry] {

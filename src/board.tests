@@ -112,7 +112,7 @@ test "a room isn't held for a longer number, or for an expected guest's name" {
     "room 1:; room 2:; guest 12:00 Party of 2: any",
     "11:00 inspected 2; 11:30 checked-in 1 Party of 2",
   )
-  expect noon.ready_rooms() == [false, true] and noon.doubts.is_empty()
+  expect noon.ready_rooms() == [false, true] and noon.to_correct.is_empty()
 }
 
 test "a failure with tomorrow's date isn't taken for a day-long cleaning" {
@@ -142,7 +142,7 @@ test "on random days, just the right rooms are held and the right check-ins are 
     board = Board(plan, log_file.parse(plan, day.log), at("12:00"))
     held = day.rooms.map(state => state is :held)
     expect (seed, board.house().rooms.map(status => status is :held)) == (seed, held)
-    warned = board.doubts.map(line => at(line.text.words().list()[1]) - at("11:00"))
+    warned = board.to_correct.map(line => at(line.text.words().list()[1]) - at("11:00"))
     expect (seed, warned) == (seed, day.lines_to_correct())
     if held.has(true) { days_with_holds += 1 }
   }
@@ -160,7 +160,7 @@ fn held_after(log: Str) -> (List<Text>, Int) {
   noon = board_at_noon(four_in_a_row, "9:00 inspected 1; 9:00 inspected 3; 9:00 inspected 4; {log}")
   rooms: List<RoomId> = List.filled_by(4, room => room)
   held = rooms.filter(room => noon.house().rooms[room] is :held)
-  (held.map(room => "{noon.plan.number(room)}"), noon.doubts.size)
+  (held.map(room => "{noon.plan.number(room)}"), noon.to_correct.size)
 }
 
 test "a family with one room has every ready room next door held, and no other" {
@@ -179,7 +179,7 @@ test "a family's rooms are counted as it checks in, without those that were vaca
 }
 
 fn reasons_after(log: Str) -> List<Text> {
-  board_at_noon(four_in_a_row, log).doubts.map(line => "{line.line_number}: {line.reason}")
+  board_at_noon(four_in_a_row, log).to_correct.map(line => "{line.line_number}: {line.reason}")
 }
 
 test "a line is one check-in to correct, with all that's wrong with it" {

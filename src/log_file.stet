@@ -348,15 +348,6 @@ fn count_room_words(plan: Plan, words: [Str]) -> Size {
   words.size
 }
 
-// Says what's wrong with an event that's believed all the same.
-pub fn doubt(plan: Plan, event: Event) -> Text? {
-  :checked_in(check_in) = event else return none
-  if check_in.unknown_rooms.first() is some(number) { return "the plan has no room {number}" }
-  if check_in.unclear_rooms.first() is some(room) { return "it also mentions {plan.number(room)}" }
-  if check_in.rooms.is_empty() { return "it names no room" }
-  if check_in.name.is_empty() { "it names no guest" } else { none }
-}
-
 fn parse_move(plan: Plan, words: [Str]) -> Move {
   place: rota.Place = match words {
     [_, "before", next] => :before(known_room(plan, next))

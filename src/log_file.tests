@@ -73,22 +73,6 @@ test "a bad line is set aside with its reason, and the rest are read" {
     }
 }
 
-fn check_in(details: Str) -> (List<RoomId>, Bool, Text?) {
-  [event] = events("2027-01-08 12:00 checked-in {details}\n") else panic("it was skipped")
-  :checked_in(found) = event else panic("it isn't a check-in")
-  (found.rooms, found.party == 0, doubt(hotel(), event))
-}
-
-test "a check-in with a slip in it still takes the rooms that it names" {
-  expect check_in(each("101+999 Ms Lee", "999+101 Ms Lee"))
-    == ([1], true, "the plan has no room 999")
-  expect check_in("999 Ms Lee") == ([], true, "the plan has no room 999")
-  expect check_in("+ Ms Lee") == ([], true, "it names no room")
-  expect check_in("101") == ([1], false, "it names no guest")
-  expect check_in("10{each("+", " + ", "+ ", " +", "++")}101 Ms Lee") == ([0, 1], true, none)
-  expect check_in("10 Bo + Cy") == ([0], false, none)
-}
-
 test "a guest's name may begin with a +" {
   plan = plan_file.parse("day 2027-01-08\nroom 1:\nguest 13:00 +1 for Lee: any")
   expect parse_entry(plan, "2027-01-08 12:00 checked-in 1 +1 for Lee").event

@@ -8,7 +8,7 @@ import ./plan { RoomId }
 import ./styles
 
 pub fn show(board: Board) {
-  count = board.skipped.size + board.doubts.size + board.history.size
+  count = board.skipped.size + board.to_correct.size + board.history.size
   if count == 0 {
     ui.label("Nothing has been logged yet.", style: styles.muted)
   }
@@ -24,7 +24,7 @@ pub fn show(board: Board) {
         "Skipped line {line.line_number}, as {line.reason}: {line.text}",
         style: styles.caution,
       )
-    } else if board.doubts.get(row - board.skipped.size) is some(line) {
+    } else if board.to_correct.get(row - board.skipped.size) is some(line) {
       ui.text(
         "Line {line.line_number} counts, but {line.reason}: {line.text}",
         style: styles.caution,

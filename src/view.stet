@@ -83,8 +83,8 @@ fn warnings(desk: Desk) {
     ui.label("Skipped {count} of the log. Page 4 says why.", style: styles.caution)
   }
 
-  if not board.doubts.is_empty() {
-    count = board.doubts.size.with_noun("check-in", "check-ins")
+  if not board.to_correct.is_empty() {
+    count = board.to_correct.size.with_noun("check-in", "check-ins")
     ui.label("The log has {count} to correct. Page 4 says why.", style: styles.caution)
   }
 }

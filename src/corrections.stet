@@ -1,7 +1,6 @@
 // Finds the check-ins to correct. They count all the same, since setting one aside would offer its
 // rooms to somebody else.
 import ./house { CheckIn, Entry }
-import ./log_file
 import ./plan { PartyId, Plan, RoomId }
 import ./register { Register, Share, Stay }
 
@@ -33,12 +32,20 @@ fn describe(plan: Plan, check_in: CheckIn, clashes: [Stay], only_room: RoomId?) 
 
   var reasons =
     clashes.map(stay => "{who(check_in.name)} is in {plan.number(stay.room)} with {who(stay.name)}")
-  if log_file.doubt(plan, :checked_in(check_in)) is some(slip) { reasons.insert(0, slip) }
+  if slip_in(plan, check_in) is some(slip) { reasons.insert(0, slip) }
   if only_room is some(room) {
     reasons.push("{check_in.name} has only {plan.number(room)}, and needs two rooms")
   }
 
   if reasons.is_empty() { none } else { Set.of(reasons).keys().join(", and ") }
+}
+
+// Says what's wrong with the way that a check-in was written, whatever came before it.
+fn slip_in(plan: Plan, check_in: CheckIn) -> Text? {
+  if check_in.unknown_rooms.first() is some(number) { return "the plan has no room {number}" }
+  if check_in.unclear_rooms.first() is some(room) { return "it also mentions {plan.number(room)}" }
+  if check_in.rooms.is_empty() { return "it names no room" }
+  if check_in.name.is_empty() { "it names no guest" } else { none }
 }
 
 fn who(name: Str) -> Str {
