@@ -62,8 +62,8 @@ pub fn Board.new(take plan: Plan, journal: Journal, now: Minute) -> Board {
   var history = List<Record>(), skipped = journal.skipped
   for at, record in past {
     match forecast.refusals[at] {
-      // An unclear entry's line is already among the skipped ones.
-      none => if record.entry.event is not :unclear(_) { history.push(record) }
+      // A hold's line is already among the skipped ones.
+      none => if record.entry.event is not :hold(_) { history.push(record) }
       some(refusal) => skipped.push(warning(plan, record, refusal.message))
     }
   }
@@ -94,7 +94,7 @@ spec fn counted(records: [Record], now: Minute) -> [Entry] {
 spec fn counted_records(records: [Record], now: Minute) -> [Record] {
   records.filter(
     record => record.entry.at <= now
-      or record.entry.event is :checked_in(_) | :failed(_) | :leaving(_, _) | :unclear(_)
+      or record.entry.event is :checked_in(_) | :failed(_) | :leaving(_, _) | :hold(_)
   )
 }
 
@@ -123,7 +123,7 @@ proof fn no_check_in_is_left_out(records: [Record], now: Minute, room: RoomId) {
 // A clock that's set back mustn't free a room that has been let, has failed, has a guest
 // still in it or is held.
 fn has_happened(entry: Entry, now: Minute) -> Bool {
-  entry.at <= now or entry.event is :checked_in(_) | :failed(_) | :leaving(_, _) | :unclear(_)
+  entry.at <= now or entry.event is :checked_in(_) | :failed(_) | :leaving(_, _) | :hold(_)
 }
 
 fn warning(plan: Plan, record: Record, reason: Str) -> Warning {

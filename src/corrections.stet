@@ -43,7 +43,7 @@ fn describe(plan: Plan, check_in: CheckIn, clashes: [Stay], only_room: RoomId?) 
 // Says what's wrong with the way that a check-in was written, whatever came before it.
 fn slip_in(plan: Plan, check_in: CheckIn) -> Text? {
   if check_in.unknown_rooms.first() is some(number) { return "the plan has no room {number}" }
-  if check_in.unclear_rooms.first() is some(room) { return "it also mentions {plan.number(room)}" }
+  if check_in.rooms_to_hold.first() is some(room) { return "it also mentions {plan.number(room)}" }
   if check_in.rooms.is_empty() { return "it names no room" }
   if check_in.name.is_empty() { "it names no guest" } else { none }
 }

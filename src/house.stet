@@ -21,16 +21,16 @@ pub type Event =
   | took_break(AttendantId)
   | back(AttendantId)
   | off(AttendantId, Minute?)  // at once, if no time is given
-  | unclear(List<RoomId>)      // a line that can't be read mentions these rooms
+  | hold(List<RoomId>)         // a line that can't be read mentions these rooms
 
 // `party` is none for a walk-in. `unknown_rooms` has any numbers that aren't in the plan, and
-// `unclear_rooms` any rooms that are mentioned in those, or in a walk-in's name.
+// `rooms_to_hold` any rooms that are mentioned in those, or in a walk-in's name.
 pub data CheckIn {
   rooms: List<RoomId>,
   name: Text,
   party: PartyId?,
   unknown_rooms: List<Text> = [],
-  unclear_rooms: List<RoomId> = [],
+  rooms_to_hold: List<RoomId> = [],
 }
 
 pub data Entry { at: Minute, event: Event }
@@ -42,7 +42,7 @@ pub type Status =
   | cleaning(attendant: AttendantId?, since: Minute)
   | cleaned(attendant: AttendantId?, since: Minute)
   | ready(since: Minute)
-  | held  // It was ready, but something unclear has happened since.
+  | held  // It was ready, but a faulty line may have meant that it has failed or been let.
   | taken(name: Text)
 
 pub type Presence = expected | in_lobby(since: Minute) | checked_in
@@ -181,7 +181,7 @@ fn House.apply(edit self, plan: Plan, entry: Entry) -> Refusal? {
     :took_break(attendant) => @hours[attendant].begin_break(entry.at)
     :back(attendant) => @hours[attendant].end_break(entry.at)
     :off(attendant, end) => @hours[attendant].end_shift(end else entry.at)
-    :unclear(rooms) => @hold(rooms)
+    :hold(rooms) => @hold(rooms)
   }
 
   // The family may really be in any room that connects to the one it has.
@@ -255,7 +255,7 @@ fn House.check_in(edit self, check_in: CheckIn, now: Minute) {
     @close(room, :taken(check_in.name))
   }
 
-  @hold(check_in.unclear_rooms)
+  @hold(check_in.rooms_to_hold)
   party = check_in.party else return
   if not check_in.rooms.is_empty() {
     @parties[party] = :checked_in

@@ -105,7 +105,7 @@ test "a late checkout keeps its place, or goes last for its cleaner, or else as 
     ([:started(1, 1)], [[0, 2], [1]]),
     ([:started(1, 1), :started(3, 1)], [[0, 2], [1]]),
     ([:started(1, 1), :inspected(1)], [[0, 2, 1], []]),
-    ([:inspected(1), :unclear([1])], [[0, 2, 1], []]),
+    ([:inspected(1), :hold([1])], [[0, 2, 1], []]),
     ([:inspected(1), :failed(1)], [[0, 2, 1], []]),
     ([:inspected(1), :started(1, none)], [[0, 2, 1], []]),
     ([walk_in(1), :vacated(1)], [[0, 2, 1], []]),

@@ -86,7 +86,7 @@ spec fn is_step(
 ) -> Bool {
   if not is_about(event, room) {
     return (after is :ready(_))
-        == (before is :ready(_) and not puts_in_doubt(event, room) and not is_next_to_half)
+        == (before is :ready(_) and not asks_to_hold(event, room) and not is_next_to_half)
       and (after is :taken(_)) == (before is :taken(_))
       and due_out_of(after) == due_out_of(before)
   }

@@ -10,7 +10,7 @@ pub spec fn is_ready(plan: Plan, entries: [Entry], room: RoomId) -> Bool {
 pub spec fn has_passed(plan: Plan, entries: [Entry], room: RoomId) -> Bool {
   last = entries.last() else return false
   if is_about(last.event, room) { return last.event is :inspected(_) }
-  not puts_in_doubt(last.event, room)
+  not asks_to_hold(last.event, room)
     and not may_be_other_half(plan, entries, room)
     and has_passed(plan, entries[..entries.size - 1], room)
 }
@@ -19,7 +19,7 @@ pub spec fn has_passed(plan: Plan, entries: [Entry], room: RoomId) -> Bool {
 pub spec fn is_left_alone(plan: Plan, entries: [Entry], at: Size, room: RoomId) -> Bool {
   every later in at + 1..entries.size {
     not is_about(entries[later].event, room)
-      and not puts_in_doubt(entries[later].event, room)
+      and not asks_to_hold(entries[later].event, room)
       and not may_be_other_half(plan, entries[..later + 1], room)
   }
 }
@@ -29,14 +29,14 @@ pub spec fn is_about(event: Event, room: RoomId) -> Bool {
     :departed(named) | :vacated(named) | :leaving(named, _) => named == room
     :started(named, _) | :inspected(named) | :failed(named) => named == room
     :checked_in(check_in) => check_in.rooms.has(room)
-    :arrived(_) | :moved(_) | :took_break(_) | :back(_) | :off(_, _) | :unclear(_) => false
+    :arrived(_) | :moved(_) | :took_break(_) | :back(_) | :off(_, _) | :hold(_) => false
   }
 }
 
-pub spec fn puts_in_doubt(event: Event, room: RoomId) -> Bool {
+pub spec fn asks_to_hold(event: Event, room: RoomId) -> Bool {
   match event {
-    :unclear(rooms) => rooms.has(room)
-    :checked_in(check_in) => check_in.unclear_rooms.has(room)
+    :hold(rooms) => rooms.has(room)
+    :checked_in(check_in) => check_in.rooms_to_hold.has(room)
     else => false
   }
 }

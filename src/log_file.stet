@@ -23,7 +23,7 @@ type Meaning = nothing | happened(Entry) | undoes(Entry) | unreadable(reason: Te
 data Line { text: Text, meaning: Meaning }
 
 // A bad line is set aside, so that one slip at the desk doesn't stop the board. But it may have
-// meant that a room has failed or been let, so it leaves an unclear entry for those it mentions.
+// meant that a room has failed or been let, so it leaves a hold on those that it mentions.
 pub fn parse(plan: Plan, text: Str) -> Journal {
   claim result.is_faithful_to(read_lines(plan, text)) and is_in_order(result.records)
   claim result.has_holds_for(plan, read_lines(plan, text))
@@ -56,7 +56,7 @@ spec fn Journal.is_faithful_to(self, lines: [Line]) -> Bool {
   (every record in @records {
     lines.get(record.line_number - 1) is some(line)
       and (line.meaning == :happened(record.entry)
-        or (line.meaning is :unreadable(_) and record.entry.event is :unclear(_)))
+        or (line.meaning is :unreadable(_) and record.entry.event is :hold(_)))
   })
     and every index, line in lines {
       match line.meaning {
@@ -68,7 +68,7 @@ spec fn Journal.is_faithful_to(self, lines: [Line]) -> Bool {
     }
 }
 
-// Whether each line that can't be read puts the rooms that it mentions in doubt, after any
+// Whether each line that can't be read leaves a hold on the rooms that it mentions, after any
 // inspection of them that's above it.
 spec fn Journal.has_holds_for(self, plan: Plan, lines: [Line]) -> Bool {
   every index, line in lines {
@@ -93,7 +93,7 @@ spec fn is_held_after(
     any hold in records {
       hold.line_number == line_number
         and hold.entry.at >= passed.at
-        and hold.entry.event == :unclear(rooms)
+        and hold.entry.event == :hold(rooms)
     }
   }
 }
@@ -145,7 +145,7 @@ fn holds(plan: Plan, line: Str, line_number: Int, above: [Record]) -> List<Recor
     (none, none) => []
   }
 
-  times.map(at => Record { line_number, entry: Entry { at, event: :unclear(rooms) } })
+  times.map(at => Record { line_number, entry: Entry { at, event: :hold(rooms) } })
 }
 
 fn stated_time(plan: Plan, line: Str) -> Minute? {
@@ -184,7 +184,7 @@ fn read_lines(plan: Plan, text: Str) -> List<Line> {
 
   // An undo can't strike out a hold.
   claim every line in result {
-    if line.meaning is :undoes(entry) { entry.event is not :unclear(_) }
+    if line.meaning is :undoes(entry) { entry.event is not :hold(_) }
   }
 
   // A finished line that reads as an entry is never set aside.
@@ -209,7 +209,7 @@ fn read_lines(plan: Plan, text: Str) -> List<Line> {
 }
 
 fn meaning_of(plan: Plan, line: Str, has_newline: Bool) -> Meaning {
-  claim if succeeds and result is :undoes(entry) { entry.event is not :unclear(_) }
+  claim if succeeds and result is :undoes(entry) { entry.event is not :hold(_) }
 
   if line.is_empty() or line.starts_with("#") { return :nothing }
   if not has_newline {
@@ -253,7 +253,7 @@ fn parse_entry(plan: Plan, line: Str) -> Entry {
 }
 
 fn parse_event(plan: Plan, words: [Str]) -> Event {
-  claim if succeeds { result is not :unclear(_) }
+  claim if succeeds { result is not :hold(_) }
 
   // A check-in is always read, and takes each of the plan's rooms that its first word names.
   claim if words is ["checked-in", numbers, ..] {
@@ -329,7 +329,7 @@ fn parse_check_in(plan: Plan, words: [Str]) -> CheckIn {
   leftovers = if party is none { unknown_rooms + [name] } else { unknown_rooms }
   CheckIn {
     rooms: numbers.filter_map(number => plan.find_room(number)),
-    unclear_rooms: mentions.rooms_in(plan, leftovers.join(" ")),
+    rooms_to_hold: mentions.rooms_in(plan, leftovers.join(" ")),
     unknown_rooms,
     party,
     name,

@@ -46,7 +46,7 @@ test "an undo strikes out one line" {
 }
 
 test "half a line doesn't pass the wrong room" {
-  expect events("2027-01-08 12:00 inspected 10" + each("", " [cut off]\n")) == [:unclear([0])]
+  expect events("2027-01-08 12:00 inspected 10" + each("", " [cut off]\n")) == [:hold([0])]
 }
 
 test "a bad line is set aside with its reason, and the rest are read" {
@@ -67,7 +67,7 @@ test "a bad line is set aside with its reason, and the rest are read" {
   expect journal.skipped == [Warning { line_number: 2, text, reason }]
   expect journal.records.map(record => (record.line_number, record.entry.event))
     == if text.ends_with("started 10 Bo") {
-      [(2, Event.unclear([0])), (3, Event.departed(0))]
+      [(2, Event.hold([0])), (3, Event.departed(0))]
     } else {
       [(3, Event.departed(0))]
     }

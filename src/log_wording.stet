@@ -33,7 +33,7 @@ pub fn describe(plan: Plan, event: Event) -> Text {
     :back(who) => "back {plan.attendants[who].name}"
     :off(who, none) => "off {plan.attendants[who].name}"
     :off(who, some(end)) => "off {plan.attendants[who].name} at {minutes.show(end)}"
-    :unclear(_) => panic("an unclear line is shown as it was written")
+    :hold(_) => panic("a hold's line is shown as it was written")
   }
 }
 

@@ -59,7 +59,7 @@ fn shows(house: House, event: Event) -> Bool {
     :started(room, _) => house.rooms[room] is :cleaning(_, _)
     :inspected(room) => house.rooms[room] is :ready(_)
     :failed(room) => house.rooms[room] is :dirty
-    :arrived(_) | :checked_in(_) | :moved(_) | :unclear(_) => true
+    :arrived(_) | :checked_in(_) | :moved(_) | :hold(_) => true
     :took_break(_) | :back(_) | :off(_, _) => true
   }
 }
