@@ -1,5 +1,6 @@
 // Reads the log's text. README.md describes the format.
 import time
+import ./holds
 import ./house { CheckIn, Entry, Event }
 import ./minutes { Minute }
 import ./mentions
@@ -19,6 +20,9 @@ pub data Journal { records: List<Record> = [], skipped: List<Warning> = [] }
 type Unreadable { reason: Text }
 
 type Meaning = nothing | happened(Entry) | undoes(Entry) | unreadable(reason: Text)
+
+// The date and time that a line begins with. It's too early if it's from before the plan's day.
+type Stamp = at(Minute) | too_early | missing
 
 data Line { text: Text, meaning: Meaning }
 
@@ -74,26 +78,8 @@ spec fn Journal.has_holds_for(self, plan: Plan, lines: [Line]) -> Bool {
   every index, line in lines {
     every passed in @records {
       if line.meaning is :unreadable(_) and passed.line_number <= index {
-        is_held_after(plan, passed.entry, line.text, index + 1, @records)
+        holds.is_held_after(plan, passed.entry, line.text, index + 1, @records)
       }
-    }
-  }
-}
-
-spec fn is_held_after(
-  plan: Plan,
-  passed: Entry,
-  line: Str,
-  line_number: Int,
-  records: [Record],
-) -> Bool {
-  if passed.event is :inspected(room)
-      and mentions.rooms_in(plan, line) returns rooms
-      and rooms.has(room) {
-    any hold in records {
-      hold.line_number == line_number
-        and hold.entry.at >= passed.at
-        and hold.entry.event == :hold(rooms)
     }
   }
 }
@@ -122,55 +108,10 @@ fn Journal.add(edit self, plan: Plan, line: Line, line_number: Int) {
     }
     :unreadable(reason) => {
       @skipped.push(Warning { line_number, text: line.text, reason })
-      @records.append(holds(plan, line.text, line_number, @records))
+      stated = if parse_stamp(plan, line.text.words().list()) is :at(at) { some(at) } else { none }
+      @records.append(holds.for_line(plan, line.text, line_number, stated, @records))
     }
   }
-}
-
-// A line's time may be misread, as 1:05 PM is, so it's also taken to follow the inspections above
-// it. Its own time still counts, since a rehearsal may not have reached those yet.
-fn holds(plan: Plan, line: Str, line_number: Int, above: [Record]) -> List<Record> {
-  claim every passed in above { is_held_after(plan, passed.entry, line, line_number, result) }
-
-  stated = stated_time(plan, line)
-
-  // This saves searching the earlier days at the top of a long log.
-  if stated is none and above.is_empty() { return [] }
-
-  rooms = mentions.rooms_in(plan, line)
-  if rooms.is_empty() { return [] }
-  times: List<Minute> = match (stated, last_inspection(above, rooms)) {
-    (some(own), some(passed)) if own < passed => [own, passed]
-    (some(at), _) | (none, some(at)) => [at]
-    (none, none) => []
-  }
-
-  times.map(at => Record { line_number, entry: Entry { at, event: :hold(rooms) } })
-}
-
-fn stated_time(plan: Plan, line: Str) -> Minute? {
-  [day, clock, ..] = line.words().list() else return none
-  date = try time.Date.parse(day)
-  if date.is_before(plan.day) { return none }
-  minutes.on_date(plan.day, date, try minutes.parse_time_of_day(clock))
-}
-
-fn last_inspection(records: [Record], rooms: [RoomId]) -> Minute? {
-  claim every record in records {
-    if record.entry.event is :inspected(room) and rooms.has(room) {
-      result is some(last) and record.entry.at <= last
-    }
-  }
-
-  records
-    .filter_map(record => {
-      if record.entry.event is :inspected(room) and rooms.has(room) {
-        some(record.entry.at)
-      } else {
-        none
-      }
-    })
-    .max()
 }
 
 fn read_lines(plan: Plan, text: Str) -> List<Line> {
@@ -236,20 +177,18 @@ fn parse_entry(plan: Plan, line: Str) -> Entry {
   }
 
   words = line.words().list()
-  if words is [day, clock, ..]
-      and time.Date.parse(day) is some(date)
-      and minutes.parse_time_of_day(clock) is some(minute) {
-    if date.is_before(plan.day) {
-      fail Unreadable { reason: "it's from before the plan's day" }
-    }
-
-    return Entry {
-      at: minutes.on_date(plan.day, date, minute),
-      event: parse_event(plan, words[2..]),
-    }
+  match parse_stamp(plan, words) {
+    :at(at) => Entry { at, event: parse_event(plan, words[2..]) }
+    :too_early => fail Unreadable { reason: "it's from before the plan's day" }
+    :missing => fail Unreadable { reason: "it doesn't begin with a date and a time" }
   }
+}
 
-  fail Unreadable { reason: "it doesn't begin with a date and a time" }
+fn parse_stamp(plan: Plan, words: [Str]) -> Stamp {
+  [day, clock, ..] = words else return :missing
+  date = time.Date.parse(day) else return :missing
+  minute = minutes.parse_time_of_day(clock) else return :missing
+  if date.is_before(plan.day) { :too_early } else { :at(minutes.on_date(plan.day, date, minute)) }
 }
 
 fn parse_event(plan: Plan, words: [Str]) -> Event {
