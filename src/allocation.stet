@@ -3,15 +3,15 @@ import ./demand { Market, Turn }
 import ./offers { Offer, Rooms }
 import ./plan { RoomId }
 
-// `promises` has an item for each request, and `holders` one for each room.
-pub type Allocation { pub readonly promises: List<Offer?>, pub readonly holders: List<Turn?> }
-  // A promised room is held by that party. A room has one holder, so it can't be promised to two.
+// `promises` has an item for each request, and `promised_to` one for each room.
+pub type Allocation { pub readonly promises: List<Offer?>, pub readonly promised_to: List<Turn?> }
+  // The two lists agree. A room has one item in `promised_to`, so it can't be promised to two.
   claim every turn, promise in @promises {
-    if promise is some(offer) { are_held_by(@holders, offer.rooms, turn) }
+    if promise is some(offer) { are_promised_to(@promised_to, offer.rooms, turn) }
   }
-  // No room is held back without a promise.
-  claim every room, holder in @holders {
-    if holder is some(turn) {
+  // No room is kept back without a promise.
+  claim every room, party in @promised_to {
+    if party is some(turn) {
       @promises.get(turn) is some(some(offer)) and offer.rooms.has(room)
     }
   }
@@ -23,10 +23,10 @@ pub proof fn no_room_is_promised_twice(given: Allocation, a: Turn, b: Turn) {
   }
 }
 
-spec fn are_held_by(holders: [Turn?], rooms: Rooms, turn: Int) -> Bool {
-  (holders.get(rooms.first) is some(some(holder)) and holder == turn)
+spec fn are_promised_to(promised_to: [Turn?], rooms: Rooms, turn: Int) -> Bool {
+  (promised_to.get(rooms.first) is some(some(party)) and party == turn)
     and if rooms.second is some(second) {
-      holders.get(second) is some(some(other)) and other == turn
+      promised_to.get(second) is some(some(other)) and other == turn
     }
 }
 
@@ -40,31 +40,31 @@ pub spec fn Allocation.is_from(self, market: Market) -> Bool {
 pub fn Allocation.new(market: Market) -> Allocation {
   Allocation {
     promises: List.filled(market.requests.size, none),
-    holders: List.filled(market.room_count, none),
+    promised_to: List.filled(market.room_count, none),
   }
 }
 
 spec fn Allocation.has_free(self, rooms: Rooms) -> Bool {
   every room: RoomId {
-    if rooms.has(room) { @holders.get(room) is not some(some(_)) }
+    if rooms.has(room) { @promised_to.get(room) is not some(some(_)) }
   }
 }
 
 pub fn Allocation.are_free(self, rooms: Rooms) -> Bool {
-  rooms.ends().all(room => @holders[room] is none)
+  rooms.ends().all(room => @promised_to[room] is none)
 }
 
 pub fn Allocation.promise(edit self, turn: Turn, offer: Offer) {
   proved require @promises.get(turn) is some(none) and @has_free(offer.rooms)
 
   @promises[turn] = offer
-  @holders[offer.rooms.first] = turn
-  if offer.rooms.second is some(second) { @holders[second] = turn }
+  @promised_to[offer.rooms.first] = turn
+  if offer.rooms.second is some(second) { @promised_to[second] = turn }
 }
 
 pub fn Allocation.release(edit self, turn: Turn) {
   offer = @promises[turn] else return
-  @holders[offer.rooms.first] = none
-  if offer.rooms.second is some(second) { @holders[second] = none }
+  @promised_to[offer.rooms.first] = none
+  if offer.rooms.second is some(second) { @promised_to[second] = none }
   @promises[turn] = none
 }

@@ -57,7 +57,7 @@ fn show_attendant(board: Board, attendant: AttendantId) {
 
 fn describe_room(board: Board, room: RoomId, marker: Str) -> Run {
   forecast = board.forecast
-  is_late = forecast.given.holders[room] is some(turn)
+  is_late = forecast.given.promised_to[room] is some(turn)
     and forecast.ready[room] is some(at)
     and at > forecast.market.requests[turn].due
   when = wording.ready_time(forecast.ready[room], board.now())

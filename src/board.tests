@@ -47,7 +47,7 @@ test "however a line that withdraws a room is spoiled, just that room is withdra
     line = spoiled("2027-06-01 11:30 {withdrawals[rng.below(withdrawals.size)]}", edit rng)
     board = board_after(line)
     expect (line, board.ready_rooms()) == (line, [true, false, true])
-    expect board.forecast.given.holders[1] is none
+    expect board.forecast.given.promised_to[1] is none
   }
 }
 

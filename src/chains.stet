@@ -47,14 +47,14 @@ pub fn Chains.new(market: Market, given: Allocation, windows: [Window], first: T
         return chains
       }
 
-      holder = holder_of_just(market, given, rooms) else {
+      rival = party_with_just(market, given, rooms) else {
         chains.blocked.push(step)
         continue
       }
 
-      if chains.pushed_by[holder] is none {
-        chains.pushed_by[holder] = step
-        queue.push(holder)
+      if chains.pushed_by[rival] is none {
+        chains.pushed_by[rival] = step
+        queue.push(rival)
       }
     }
 
@@ -65,15 +65,15 @@ pub fn Chains.new(market: Market, given: Allocation, windows: [Window], first: T
 }
 
 // Returns the party that has these rooms and no other.
-fn holder_of_just(market: Market, given: Allocation, rooms: Rooms) -> Turn? {
-  holder = try given.holders[rooms.first]
+fn party_with_just(market: Market, given: Allocation, rooms: Rooms) -> Turn? {
+  rival = try given.promised_to[rooms.first]
   is_exact = if rooms.second is some(second) {
-    given.holders[second] == holder
+    given.promised_to[second] == rival
   } else {
-    not market.needs_a_pair(holder)
+    not market.needs_a_pair(rival)
   }
 
-  if is_exact { holder } else { none }
+  if is_exact { rival } else { none }
 }
 
 // Whether the first party plainly can't be placed, whoever moves. This gathers rooms until that
@@ -95,7 +95,7 @@ pub fn is_hopeless(market: Market, given: Allocation, windows: [Window], first: 
       wanted = if has_two { rooms } else { Rooms { first: scarcer(given, rooms) } }
       for room in wanted.ends() {
         if replace(edit is_gathered[room], true) { continue }
-        queue.push(given.holders[room] else return false)
+        queue.push(given.promised_to[room] else return false)
       }
     }
 
@@ -105,8 +105,8 @@ pub fn is_hopeless(market: Market, given: Allocation, windows: [Window], first: 
   true
 }
 
-// Of two rooms, the one whose holder is served first is likelier to be in short supply.
+// Of two rooms, the one whose party is served first is likelier to be in short supply.
 fn scarcer(given: Allocation, rooms: Rooms) -> RoomId {
-  rooms.ends().min_by(room => given.holders[room] else given.promises.size)
+  rooms.ends().min_by(room => given.promised_to[room] else given.promises.size)
     else panic("there's always a first room")
 }

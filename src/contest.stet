@@ -81,9 +81,9 @@ fn Contest.choose_pair(edit self, market: Market, given: Allocation, chains: Cha
 // A family is harder to move than two single guests.
 fn Contest.price(self, market: Market, given: Allocation, room: RoomId) -> Int {
   history = @rooms[room]
-  upheaval = match given.holders[room] {
+  upheaval = match given.promised_to[room] {
     none => 0
-    some(holder) => if market.needs_a_pair(holder) { 3 } else { 1 }
+    some(rival) => if market.needs_a_pair(rival) { 3 } else { 1 }
   }
 
   history.shortages + history.families_turned_out + upheaval
@@ -92,10 +92,10 @@ fn Contest.price(self, market: Market, given: Allocation, room: RoomId) -> Int {
 fn Contest.note_turning_out(edit self, market: Market, given: Allocation, taken: Rooms) {
   for room in taken.list() {
     @rooms[room].has_been_fought_for = true
-    holder = given.holders[room] else continue
-    if not market.needs_a_pair(holder) { continue }
+    rival = given.promised_to[room] else continue
+    if not market.needs_a_pair(rival) { continue }
     if @rooms[room].families_turned_out == 0 { @pairs += 1 } else { @repeats += 1 }
-    lost = given.promises[holder] else panic("a holder has a promise")
+    lost = given.promises[rival] else panic("that room is promised to this party")
     for half in lost.rooms.ends() { @rooms[half].families_turned_out += 1 }
   }
 }

@@ -89,7 +89,7 @@ spec fn are_shared_by(given: Allocation, rooms: Rooms, a: Turn, b: Turn) -> Bool
 }
 
 spec fn is_shared_by(given: Allocation, room: Int, a: Turn, b: Turn) -> Bool {
-  if given.holders.get(room) is some(some(holder)) { holder == a or holder == b }
+  if given.promised_to.get(room) is some(some(party)) { party == a or party == b }
 }
 
 // Each change delays nobody, and helps one party or frees a vital room. So they run out.
@@ -119,14 +119,14 @@ fn move_out_of(room: RoomId, market: Market, given: Allocation, vital: [Bool]) -
   proved require given.is_from(market)
   claim if result is some(after) { after.is_from(market) }
 
-  turn = try given.holders[room]
+  turn = try given.promised_to[room]
 
   // It's usually with the party that can't do without it.
   if market.offers_for(turn).all(offer => offer.rooms.has(room)) { return none }
 
-  current = given.promises[turn] else panic("a room's holder has a promise")
+  current = given.promises[turn] else panic("that room is promised to this party")
   rest = market.without(List.filled_by(vital.size, other => {
-    other == room or (vital[other] and given.holders[other] is none)
+    other == room or (vital[other] and given.promised_to[other] is none)
   }))
 
   var others = copy given
@@ -211,7 +211,7 @@ fn swap_for(market: Market, given: Allocation, gain: Change) -> Swap? {
   flexible = third_party(given, wanted, waiting, waiting) else return Swap { gain, make_way: none }
   if third_party(given, wanted, waiting, flexible) is not none { return none }
 
-  current = given.promises[flexible] else panic("a room's holder has a promise")
+  current = given.promises[flexible] else panic("that room is promised to this party")
   deadline = market.requests[flexible].served_at(current)
   offer = try market.offers_for(flexible).first_where(alternative => {
     alternative.ready <= deadline
@@ -247,7 +247,7 @@ fn step_aside(market: Market, given: Allocation, vital: [Bool]) -> Swap? {
 
 // Returns a party besides these two that has been promised one of the rooms.
 fn third_party(given: Allocation, rooms: Rooms, a: Turn, b: Turn) -> Turn? {
-  if given.holders[rooms.first] is some(holder) and holder != a and holder != b { return holder }
-  other = try given.holders[try rooms.second]
+  if given.promised_to[rooms.first] is some(party) and party != a and party != b { return party }
+  other = try given.promised_to[try rooms.second]
   if other != a and other != b { other } else { none }
 }

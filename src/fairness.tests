@@ -78,12 +78,12 @@ test "no vital room is promised if the same guests could all be as early without
     expect (seed, times) == (seed, times_in(market, before))
 
     rooms = List.filled_by(market.room_count, room => Int(room)).filter(room => vital[room])
-    kept = rooms.filter(room => given.holders[room] is none)
+    kept = rooms.filter(room => given.promised_to[room] is none)
     if rooms.any(room => not kept.has(room) and small.can_do_without(kept + [room], times)) {
       missed.push(seed)
     }
 
-    expect rooms.all(room => kept.has(room) or before.holders[room] is not none)
+    expect rooms.all(room => kept.has(room) or before.promised_to[room] is not none)
     if given != before { freed += 1 }
   }
 
@@ -103,9 +103,9 @@ test "a vital room is freed by a chain of any length, of single guests or of fam
   plan = hotel(lines.join(";"))
   market = SmallHotel { plan, ready: List.filled(plan.rooms.size, 0) }.market()
   var given = search.allocate(market)
-  expect given.holders[0] == 0
+  expect given.promised_to[0] == 0
   settle(market, List.filled_by(market.room_count, room => room == 0), edit given)
-  expect given.holders[0] is none and given.promises.all(promise => promise is not none)
+  expect given.promised_to[0] is none and given.promises.all(promise => promise is not none)
 }
 
 // Each link is a pair of rooms, and its party would take that or the next. They start out as early
@@ -141,7 +141,7 @@ test "a vital room is freed by a long chain that mixes single guests and familie
     (market, vital, before) = mixed_chain(length, edit rng)
     var given = copy before
     settle(market, vital, edit given)
-    expect given.holders[vital.find(true) else panic("one is vital")] is none
+    expect given.promised_to[vital.find(true) else panic("one is vital")] is none
     expect given.promises.all(promise => promise is not none)
   }
 }

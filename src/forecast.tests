@@ -45,7 +45,7 @@ test "a family with a choice of pairs leaves half of another's only one" {
       + "; guest 12:00 A: any + any; guest 14:00 B: cot + any"
   )
   noon = at_noon(plan, "11:00 inspected 2; 11:00 inspected 3; 11:00 inspected 4")
-  expect noon.given.holders == [none, none, 0, 0]
+  expect noon.given.promised_to == [none, none, 0, 0]
 }
 
 fn all_inspected(plan: Plan) -> Text {

@@ -90,11 +90,11 @@ fn useful_left_overs(forecast: Forecast, turn: Turn) -> List<RoomId> {
 // Moving up a left-over room alone would push out the last on the list, which may be promised. So
 // the promised ones go with it, ahead of the last room that nobody is counting on.
 fn way_to_put_off_a_spare_room(forecast: Forecast, wanted: RoomId) -> List<Move>? {
-  (rota, holders) = (forecast.situation.house.rota, forecast.given.holders)
+  (rota, promised_to) = (forecast.situation.house.rota, forecast.given.promised_to)
   list = rota.list(try rota.attendant_for(wanted))
   spare =
-    try list.find_last_where(room => forecast.ready[room] is not none and holders[room] is none)
-  promised = list[spare + 1..].filter(room => holders[room] is not none)
+    try list.find_last_where(room => forecast.ready[room] is not none and promised_to[room] is none)
+  promised = list[spare + 1..].filter(room => promised_to[room] is not none)
   (promised + [wanted]).map(room => Move { room, place: :before(list[spare]) })
 }
 
@@ -126,9 +126,10 @@ fn goals(forecast: Forecast, turn: Turn, effort: Effort) -> List<Goal> {
   for offer in forecast.market.offers_for(turn) {
     if offer.ready > deadline or found.size > effort.rivals { break }
     for room in offer.rooms.list() {
-      rival = forecast.given.holders[room] else continue
+      rival = forecast.given.promised_to[room] else continue
       if found.any(goal => requests[goal.turn].kind == requests[rival].kind) { continue }
-      served = requests[rival].served_at(promises[rival] else panic("a holder has a promise"))
+      served =
+        requests[rival].served_at(promises[rival] else panic("that room is promised to this party"))
       found.push(Goal { turn: rival, aim: served, deadline: served })
     }
   }
@@ -156,8 +157,8 @@ fn late_rooms(forecast: Forecast, goal: Goal) -> List<List<RoomId>> {
 }
 
 fn preference(forecast: Forecast, turn: Turn, rooms: Rooms) -> (Int, Int) {
-  holder = rooms.list().filter_map(room => forecast.given.holders[room]).min() else return (1, 0)
-  if holder == turn { (0, 0) } else { (2, -holder) }
+  party = rooms.list().filter_map(room => forecast.given.promised_to[room]).min() else return (1, 0)
+  if party == turn { (0, 0) } else { (2, -party) }
 }
 
 // One attendant does all the rooms, or two attendants do one each.

@@ -79,5 +79,5 @@ fn show_room(board: Board, room: RoomId, widths: Widths) {
 
 fn guest_for(board: Board, room: RoomId) -> Text? {
   if board.house().rooms[room] is :taken(name) { return name }
-  board.party(try board.forecast.given.holders[room]).name
+  board.party(try board.forecast.given.promised_to[room]).name
 }

@@ -136,7 +136,7 @@ test "on random mornings, the timings and the times agree with a plain model" {
     }
 
     expect Set.of(noon.left_over.map(room => Int(room))) == left_over
-    expect noon.left_over.all(room => noon.given.holders[room] is none)
+    expect noon.left_over.all(room => noon.given.promised_to[room] is none)
     if not left_over.is_empty() { with_left_overs += 1 }
   }
 

@@ -42,7 +42,7 @@ pub fn rehouse(
   if search.place(market, turn, deadline) { search.given } else { none }
 }
 
-// Gets a party in as early as possible, and holds later searches to that time.
+// Gets a party in as early as possible, and keeps later searches to that time.
 fn Search.hurry(edit self, market: Market, turn: Turn) {
   proved require @given.is_from(market)
   claim @given.is_from(market)
@@ -113,9 +113,9 @@ fn Search.move_along(edit self, market: Market, found: Chains, last: Step) -> Li
     offer = step.offer(market)
     @given.release(step.turn)
     for room in offer.rooms.ends() {
-      holder = @given.holders[room] else continue
-      losers.push(holder)
-      @given.release(holder)
+      loser = @given.promised_to[room] else continue
+      losers.push(loser)
+      @given.release(loser)
     }
 
     @given.promise(step.turn, offer)
