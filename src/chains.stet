@@ -70,42 +70,56 @@ fn party_with_just(market: Market, given: Allocation, rooms: Rooms) -> Turn? {
   is_exact = if rooms.second is some(second) {
     given.promised_to[second] == rival
   } else {
-    not market.needs_a_pair(rival)
+    not market.is_offered_pairs(rival)
   }
 
   if is_exact { rival } else { none }
 }
 
-// Whether the first party plainly can't be placed, whoever moves. This gathers rooms until that
-// party can't avoid them, and nobody who has one or two of them could do with fewer. If none of
-// them is free, they're overbooked.
+// Whether the first party, which has no rooms, can't be placed whoever moves. This only saves the
+// time of a contest that would fail. So a wrong "no" is harmless, but a wrong "yes" would lose
+// somebody a room.
+//
+// It gathers a set of rooms, and gives up as soon as one is free. If it gets to the end, then:
+// - Every offer that the first party accepts has a gathered room.
+// - So has every offer that's accepted by a party with one gathered room.
+// - Every offer that's accepted by a family with two gathered rooms has two.
+// However those parties move, they need as many gathered rooms as they have now, which is all of
+// them. That leaves none for the first party, so a "yes" is safe.
 pub fn is_hopeless(market: Market, given: Allocation, windows: [Window], first: Turn) -> Bool {
   var queue: List<Turn> = [first], next = 0, is_gathered = List.filled(market.room_count, false)
-  var scanned: List<Size> = List.filled(2 * market.offers.size, 0)
+
+  // Parties of a kind carry on from where the others got to in their list. But a scan that gathered
+  // one room of each pair won't do for a family that needs two, so the two are kept apart.
+  var scanned_for_one: List<Size> = List.filled(market.offers.size, 0)
+  var scanned_for_two: List<Size> = List.filled(market.offers.size, 0)
   while queue.get(next) is some(turn) {
     next += 1
     kind = market.requests[turn].kind
-    has_two = market.needs_a_pair(turn)
+
+    // A family is queued for each of its rooms, so it's seen again once its second is gathered.
+    has_two_gathered = market.is_offered_pairs(turn)
       and given.promises[turn] is some(own)
       and own.rooms.ends().all(room => is_gathered[room])
-    list = 2 * kind + if has_two { 1 } else { 0 }
-    for at in scanned[list]..windows[turn] {
+    edit scanned = if has_two_gathered { scanned_for_two[kind] } else { scanned_for_one[kind] }
+    for at in scanned..windows[turn] {
       rooms = market.offers[kind][at].rooms
-      if not has_two and rooms.ends().any(room => is_gathered[room]) { continue }
-      wanted = if has_two { rooms } else { Rooms { first: scarcer(given, rooms) } }
+      if not has_two_gathered and rooms.ends().any(room => is_gathered[room]) { continue }
+      wanted = if has_two_gathered { rooms } else { Rooms { first: scarcer(given, rooms) } }
       for room in wanted.ends() {
         if replace(edit is_gathered[room], true) { continue }
         queue.push(given.promised_to[room] else return false)
       }
     }
 
-    scanned[list] = max(scanned[list], windows[turn])
+    scanned = max(scanned, windows[turn])
   }
 
   true
 }
 
-// Of two rooms, the one whose party is served first is likelier to be in short supply.
+// Of two rooms, the one whose party is served first is likelier to be in short supply. This is a
+// guess that may be tuned, since `is_hopeless` is safe with either room.
 fn scarcer(given: Allocation, rooms: Rooms) -> RoomId {
   rooms.ends().min_by(room => given.promised_to[room] else given.promises.size)
     else panic("there's always a first room")

@@ -36,7 +36,7 @@ pub fn Contest.new(market: Market) -> Contest {
 // Returns the blocked step to take, or none to give up.
 pub fn Contest.choose(edit self, market: Market, given: Allocation, chains: Chains) -> Step? {
   if @is_spent() { return none }
-  step = try if market.needs_a_pair((try chains.blocked.first()).turn) {
+  step = try if market.is_offered_pairs((try chains.blocked.first()).turn) {
     @choose_pair(market, given, chains)
   } else {
     @choose_room(market, chains)
@@ -83,7 +83,7 @@ fn Contest.price(self, market: Market, given: Allocation, room: RoomId) -> Int {
   history = @rooms[room]
   upheaval = match given.promised_to[room] {
     none => 0
-    some(rival) => if market.needs_a_pair(rival) { 3 } else { 1 }
+    some(rival) => if market.is_offered_pairs(rival) { 3 } else { 1 }
   }
 
   history.shortages + history.families_turned_out + upheaval
@@ -93,7 +93,7 @@ fn Contest.note_turning_out(edit self, market: Market, given: Allocation, taken:
   for room in taken.list() {
     @rooms[room].has_been_fought_for = true
     rival = given.promised_to[room] else continue
-    if not market.needs_a_pair(rival) { continue }
+    if not market.is_offered_pairs(rival) { continue }
     if @rooms[room].families_turned_out == 0 { @pairs += 1 } else { @repeats += 1 }
     lost = given.promises[rival] else panic("that room is promised to this party")
     for half in lost.rooms.ends() { @rooms[half].families_turned_out += 1 }

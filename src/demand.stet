@@ -161,8 +161,9 @@ pub fn Market.without(self, is_barred: [Bool]) -> Market {
 
 pub fn Market.offers_for(self, turn: Turn) -> [Offer] { @offers[@requests[turn].kind] }
 
-// Whether the party's offers are pairs of rooms.
-pub fn Market.needs_a_pair(self, turn: Turn) -> Bool {
+// This tells a family from a single guest, so long as it has an offer. That's all the search needs,
+// since a party with none is never promised a room, and so is never in anybody's way.
+pub fn Market.is_offered_pairs(self, turn: Turn) -> Bool {
   @offers_for(turn).first()?.rooms.second is not none
 }
 

@@ -96,7 +96,7 @@ fn Search.after_contest(self, market: Market, first: Turn) -> Search? {
     last = try (found.to_free_rooms else contest.choose(market, search.given, found))
     for loser in reverse search.move_along(market, found, last) {
       // Families are placed last, so that the prices show what the single guests need by then.
-      if market.needs_a_pair(loser) { unplaced.insert(0, loser) } else { unplaced.push(loser) }
+      if market.is_offered_pairs(loser) { unplaced.insert(0, loser) } else { unplaced.push(loser) }
     }
   }
 
