@@ -107,12 +107,30 @@ pub fn Suggestion.rooms_dropped(self, forecast: Forecast) -> Int {
   @left_over.count(room => not forecast.left_over.has(room))
 }
 
-fn Suggestion.cost(self, forecast: Forecast, turn: Turn) -> [Int; 6] {
+// Costs are compared a field at a time, from the top, and the lowest is suggested. The rule is that
+// the least waiting for everybody wins, where having no room is worse than any wait, and that of
+// two changes with the same waits the one that leaves fewer rooms over wins. That fixes the first
+// two fields, and that `rooms_left_over` comes before `handovers`. The other tie-breaks may be
+// tuned.
+data Cost {
+  parties_without_rooms: Int,
+  total_wait: Int,
+  parties_worse_off: Int,
+  own_wait: Int,
+  rooms_left_over: Int,
+  handovers: Int,  // rooms that go to another attendant
+}
+
+Cost is Ordered
+
+fn Suggestion.cost(self, forecast: Forecast, turn: Turn) -> Cost {
   rota = forecast.situation.house.rota
-  without_rooms = @waits.count(wait => wait is none)
-  total_wait = @waits.filter_map(wait => wait).sum()
-  worse_off = @worse_off(forecast).size
-  own_wait = @waits[turn] else panic("a suggestion gets its party a room")
-  handovers = @moves.count(move => rota.attendant_for(move.room) != rota.attendant_at(move.place))
-  [without_rooms, total_wait, worse_off, own_wait, @left_over.size, handovers]
+  Cost {
+    parties_without_rooms: @waits.count(wait => wait is none),
+    total_wait: @waits.filter_map(wait => wait).sum(),
+    parties_worse_off: @worse_off(forecast).size,
+    own_wait: @waits[turn] else panic("a suggestion gets its party a room"),
+    rooms_left_over: @left_over.size,
+    handovers: @moves.count(move => rota.attendant_for(move.room) != rota.attendant_at(move.place)),
+  }
 }

@@ -11,6 +11,22 @@ import ./demand { Market }
 import ./offers { Rooms }
 import ./plan { RoomId }
 
+// All of these figures may be tuned. They trade speed against how often a way to place a party is
+// missed, and no proved rule rests on them. But a change can alter which rooms are promised, so
+// measure README.md's misses and speeds again. There has to be some limit, or a contest that can't
+// be won would never end.
+const most_pairs_in_a_small_contest = 8
+const repeats_for_each_pair = 32
+const repeats_in_a_large_contest = 64
+
+// What it adds to a room's price to turn its party out. A family is harder to move than two single
+// guests, so its pair costs more than theirs.
+const price_of_moving_a_guest = 1
+const price_of_moving_a_family = 3
+
+// How much luck it takes to make up for one point of price. So the first tries go by price alone.
+const luck_per_price = 2
+
 data History {
   shortages: Int = 0,
   families_turned_out: Int = 0,
@@ -22,10 +38,13 @@ data History {
 // One attempt to place a party.
 pub type Contest {
   rooms: List<History>,
-  // How often a family has been turned out of rooms for the first time, and how often again.
-  pairs: Int = 0,
+  // Each time that a family is turned out of a room, one of these goes up. It's a repeat if a
+  // family has lost that room before. So the first roughly counts the pairs that are being fought
+  // over.
+  first_turnings_out: Int = 0,
   repeats: Int = 0,
-  // The seed is fixed, so that the same day always gives the same board.
+  // Any seed would do, but it has to be fixed. Otherwise two boards could promise different rooms,
+  // and a suggestion might not give the waits that its trial did.
   lots: random.Rng = random.new(0),
 }
 
@@ -49,7 +68,13 @@ pub fn Contest.choose(edit self, market: Market, given: Allocation, chains: Chai
 // The hotel's size doesn't come into this. A contest over many pairs is costly, and has so many
 // ways out that it seldom needs a repeat, while one over a few may have just one.
 fn Contest.is_spent(self) -> Bool {
-  @repeats > if @pairs <= 8 { 32 * @pairs } else { 64 }
+  is_small = @first_turnings_out <= most_pairs_in_a_small_contest
+  @repeats
+    > if is_small {
+      repeats_for_each_pair * @first_turnings_out
+    } else {
+      repeats_in_a_large_contest
+    }
 }
 
 // This grows with the repeats, or a contest could go round in circles and never try the right pair.
@@ -74,16 +99,19 @@ fn Contest.choose_pair(edit self, market: Market, given: Allocation, chains: Cha
     .filter(step => not step.offer(market).rooms.ends().any(room => @rooms[room].is_for_singles))
     .min_by(step => {
       price = step.offer(market).rooms.ends().sum(room => @price(market, given, room))
-      2 * price + @luck()
+      luck_per_price * price + @luck()
     })
 }
 
-// A family is harder to move than two single guests.
 fn Contest.price(self, market: Market, given: Allocation, room: RoomId) -> Int {
   history = @rooms[room]
   upheaval = match given.promised_to[room] {
     none => 0
-    some(rival) => if market.is_offered_pairs(rival) { 3 } else { 1 }
+    some(rival) => if market.is_offered_pairs(rival) {
+      price_of_moving_a_family
+    } else {
+      price_of_moving_a_guest
+    }
   }
 
   history.shortages + history.families_turned_out + upheaval
@@ -94,7 +122,7 @@ fn Contest.note_turning_out(edit self, market: Market, given: Allocation, taken:
     @rooms[room].has_been_fought_for = true
     rival = given.promised_to[room] else continue
     if not market.is_offered_pairs(rival) { continue }
-    if @rooms[room].families_turned_out == 0 { @pairs += 1 } else { @repeats += 1 }
+    if @rooms[room].families_turned_out == 0 { @first_turnings_out += 1 } else { @repeats += 1 }
     lost = given.promises[rival] else panic("that room is promised to this party")
     for half in lost.rooms.ends() { @rooms[half].families_turned_out += 1 }
   }
