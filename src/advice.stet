@@ -1,7 +1,6 @@
 // Picks the change in cleaning order to suggest for a wait.
 import ./demand { Turn }
 import ./forecast { Forecast, Outcome, Wait }
-import ./plan { RoomId }
 import ./reorderings { Effort }
 import ./rota { Move }
 
@@ -9,16 +8,9 @@ import ./rota { Move }
 const enough_trials = 24
 const most_trials = 300
 
-// `waits` is what each request's wait would become, and `left_over` all that would be left over.
-pub type Suggestion {
-  pub readonly moves: List<Move>,
-  pub readonly waits: List<Wait>,
-  pub readonly left_over: List<RoomId>,
-}
+pub type Suggestion { pub readonly moves: List<Move>, pub readonly outcome: Outcome }
   // A room is only moved to somebody who would finish it.
-  claim every move in @moves { not @left_over.has(move.room) }
-
-spec fn Suggestion.outcome(self) -> Outcome { Outcome { waits: @waits, left_over: @left_over } }
+  claim every move in @moves { not @outcome.left_over.has(move.room) }
 
 // Looks for the change that shortens one party's wait and is best for the whole lobby. It goes a
 // trial at a time, so that the screen of a large hotel can answer keys in between.
@@ -41,14 +33,14 @@ pub fn Inquiry.is_over(self) -> Bool {
 pub fn Inquiry.step(edit self, forecast: Forecast) {
   // Whatever it takes as the best has the outcome that it says, and shortens this party's.
   claim if @best is some(suggestion) and not identical(@best, old @best) {
-    forecast.outcome_of(suggestion.moves) == suggestion.outcome()
-      and suggestion.waits[@turn] is some(after)
+    forecast.outcome_of(suggestion.moves) == suggestion.outcome
+      and suggestion.outcome.waits[@turn] is some(after)
       and if forecast.wait(@turn) is some(before) { after < before }
   }
 
   // Nobody who is served earlier loses their room.
   claim if @best is some(suggestion) and not identical(@best, old @best) {
-    keeps_rooms_before(@turn, forecast.waits, suggestion.waits)
+    keeps_rooms_before(@turn, forecast.waits, suggestion.outcome.waits)
   }
 
   moves = @proposals.get(@tried) else return @widen(forecast)
@@ -66,17 +58,19 @@ fn Inquiry.widen(edit self, forecast: Forecast) {
 // This is the only way to make a Suggestion.
 fn try_out(forecast: Forecast, turn: Turn, moves: [Move]) -> Suggestion? {
   claim if result is some(suggestion) {
-    forecast.outcome_of(suggestion.moves) == suggestion.outcome()
-      and suggestion.waits[turn] is some(after)
+    forecast.outcome_of(suggestion.moves) == suggestion.outcome
+      and suggestion.outcome.waits[turn] is some(after)
       and if forecast.wait(turn) is some(before) { after < before }
   }
 
-  claim if result is some(suggestion) { keeps_rooms_before(turn, forecast.waits, suggestion.waits) }
+  claim if result is some(suggestion) {
+    keeps_rooms_before(turn, forecast.waits, suggestion.outcome.waits)
+  }
 
-  Outcome { waits, left_over } = try forecast.outcome_of(moves)
-  if moves.any(move => left_over.has(move.room)) { return none }
-  if not is_shorter(waits[turn], forecast.wait(turn)) { return none }
-  suggestion = Suggestion { moves, waits, left_over }
+  outcome = try forecast.outcome_of(moves)
+  if moves.any(move => outcome.left_over.has(move.room)) { return none }
+  if not is_shorter(outcome.waits[turn], forecast.wait(turn)) { return none }
+  suggestion = Suggestion { moves, outcome }
   if suggestion.stranded(forecast).any(other => other < turn) { none } else { suggestion }
 }
 
@@ -93,18 +87,18 @@ fn is_shorter(wait: Wait, other: Wait) -> Bool {
 
 // Lists the parties that would wait longer, or lose their rooms.
 pub fn Suggestion.worse_off(self, forecast: Forecast) -> List<Turn> {
-  turns: List<Turn> = List.filled_by(@waits.size, turn => turn)
-  turns.filter(turn => is_shorter(forecast.wait(turn), @waits[turn]))
+  turns: List<Turn> = List.filled_by(@outcome.waits.size, turn => turn)
+  turns.filter(turn => is_shorter(forecast.wait(turn), @outcome.waits[turn]))
 }
 
 // Lists the parties that have a room, and would have none.
 pub fn Suggestion.stranded(self, forecast: Forecast) -> List<Turn> {
-  @worse_off(forecast).filter(turn => @waits[turn] is none)
+  @worse_off(forecast).filter(turn => @outcome.waits[turn] is none)
 }
 
 // Counts the rooms that would be left over, and aren't now.
 pub fn Suggestion.rooms_dropped(self, forecast: Forecast) -> Int {
-  @left_over.count(room => not forecast.left_over.has(room))
+  @outcome.left_over.count(room => not forecast.left_over.has(room))
 }
 
 // Costs are compared a field at a time, from the top, and the lowest is suggested. The rule is that
@@ -126,11 +120,11 @@ Cost is Ordered
 fn Suggestion.cost(self, forecast: Forecast, turn: Turn) -> Cost {
   rota = forecast.situation.house.rota
   Cost {
-    parties_without_rooms: @waits.count(wait => wait is none),
-    total_wait: @waits.filter_map(wait => wait).sum(),
+    parties_without_rooms: @outcome.waits.count(wait => wait is none),
+    total_wait: @outcome.waits.filter_map(wait => wait).sum(),
     parties_worse_off: @worse_off(forecast).size,
-    own_wait: @waits[turn] else panic("a suggestion gets its party a room"),
-    rooms_left_over: @left_over.size,
+    own_wait: @outcome.waits[turn] else panic("a suggestion gets its party a room"),
+    rooms_left_over: @outcome.left_over.size,
     handovers: @moves.count(move => rota.attendant_for(move.room) != rota.attendant_at(move.place)),
   }
 }

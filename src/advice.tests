@@ -16,7 +16,7 @@ fn suggest(forecast: Forecast, turn: Turn) -> Suggestion? {
 fn advice(lines: Str, log: Str = "") -> Text {
   plan = hotel(lines)
   suggestion = suggest(at_noon(plan, log), plan.parties.size - 1) else return "nothing"
-  waits = suggestion.waits.filter_map(wait => wait)
+  waits = suggestion.outcome.waits.filter_map(wait => wait)
   "{log_wording.describe(plan, :moved(suggestion.moves))} {waits}"
 }
 

@@ -1,7 +1,7 @@
 // Everything that the screen shows. It follows from the plan, the log and the clock alone.
 import ./corrections
 import ./demand { Turn }
-import ./forecast { Forecast, Wait }
+import ./forecast { Forecast }
 import ./house { Entry, Event, House }
 import ./log_file { Journal, Record, Warning }
 import ./log_wording
@@ -22,9 +22,6 @@ pub type Board {
   pub readonly to_correct: List<Warning>,
 }
 
-// The parties in the order that they're served, how long each waits, and the left-over rooms.
-pub data Outlook { parties: List<PartyId>, waits: List<Wait>, left_over: List<RoomId> }
-
 pub fn Board.new(take plan: Plan, journal: Journal, now: Minute) -> Board {
   // So all that's claimed of a forecast is true of the board, for the entries that count.
   claim identical(result.plan, old plan)
@@ -33,7 +30,7 @@ pub fn Board.new(take plan: Plan, journal: Journal, now: Minute) -> Board {
 
   // Whatever the clock says, a party is off the board just when a line checks it in to a real room.
   claim every party in 0..result.plan.parties.size {
-    result.outlook().parties.has(party)
+    result.queue().has(party)
       == not any record in journal.records { house.checks_in(record.entry.event, party) }
   } by {
     every_check_in_counts(journal.records, now, party)
@@ -153,12 +150,9 @@ pub fn Board.later_checkout(self, room: RoomId) -> Minute {
 
 pub fn Board.house(self) -> read House { @forecast.situation.house }
 
-pub fn Board.outlook(self) -> Outlook {
-  Outlook {
-    parties: @forecast.market.requests.map(request => request.party),
-    waits: @forecast.waits,
-    left_over: @forecast.left_over,
-  }
+// Lists the parties in the order that they're served.
+pub fn Board.queue(self) -> List<PartyId> {
+  @forecast.market.requests.map(request => request.party)
 }
 
 pub fn Board.party_id(self, turn: Turn) -> PartyId { @forecast.market.requests[turn].party }

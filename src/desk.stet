@@ -2,8 +2,7 @@
 import io
 import zone { Zone }
 import ./advice { Suggestion }
-import ./board { Board, Outlook }
-import ./demand { Turn }
+import ./board { Board }
 import ./house { Entry, Event }
 import ./log_file { Journal }
 import ./log_wording
@@ -29,7 +28,7 @@ data Inputs { plan: Plan, log: Text, clock: Minute }
 type Action =
   | record(Event)
   | give_more_time(RoomId)
-  | follow(Suggestion, promised: Outlook, stranded: List<Turn>)
+  | follow(Suggestion, made_for: Frozen<Board>)
   | undo(Written)
 
 // `copies` is how many of the log's entries said the same just after the line was written.
@@ -120,20 +119,14 @@ pub fn Desk.follow(edit self, suggestion: Suggestion) -> Text {
   claim if succeeds and not @is_rehearsal() { is_saved(result) }
 
   // With the line read back, the same parties wait as long as it said, and the rooms that it said
-  // are left over. `draft` checks this.
+  // are left over. `objections.to_suggestion` checks this.
   claim if succeeds {
-    @board.forecast.waits == suggestion.waits
-      and @board.forecast.left_over == suggestion.left_over
-      and @board.outlook().parties == (old @board).outlook().parties
+    @board.forecast.waits == suggestion.outcome.waits
+      and @board.forecast.left_over == suggestion.outcome.left_over
+      and @board.queue() == (old @board).queue()
   }
 
-  promised = Outlook {
-    parties: @board.outlook().parties,
-    waits: suggestion.waits,
-    left_over: suggestion.left_over,
-  }
-
-  line = @append(:follow(suggestion, promised, suggestion.stranded(@board.forecast)))
+  line = @append(:follow(suggestion, @board))
   @remember(line)
   line
 }
@@ -195,21 +188,18 @@ fn Desk.draft(self, action: Action) -> Draft {
   match action {
     :record(event) => @draft_event(event)
     :give_more_time(room) => @draft_event(:leaving(room, @board.later_checkout(room)))
-    :follow(suggestion, promised, stranded) => {
-      draft = @draft_event(:moved(suggestion.moves))
-      if draft.board.forecast.left_over != promised.left_over {
-        fail Trouble { message: "the left-over rooms wouldn't be as suggested" }
-      }
-
-      // Somebody may have been given a room since, which the move would take away again.
-      if draft.board.outlook() == promised and suggestion.stranded(@board.forecast) == stranded {
-        return draft
-      }
-
-      fail Trouble { message: "the waits wouldn't be as suggested" }
-    }
+    :follow(suggestion, made_for) => @draft_suggestion(suggestion, made_for)
     :undo(written) => @draft_undo(written)
   }
+}
+
+fn Desk.draft_suggestion(self, suggestion: Suggestion, made_for: Board) -> Draft {
+  draft = @draft_event(:moved(suggestion.moves))
+  if objections.to_suggestion(suggestion, made_for, @board, draft.board) is some(message) {
+    fail Trouble { message }
+  }
+
+  draft
 }
 
 // An undo strikes out the last entry that says the same, so that has to be ours.
@@ -227,7 +217,7 @@ fn Desk.draft_event(self, event: Event) -> Draft {
   if objections.to_event(@board, event) is some(message) { fail Trouble { message } }
   entry = Entry { at: @board.time_for(event), event }
   draft = @read_back(log_wording.line(@board.plan, entry))
-  if objections.to_outcome(draft.board, entry, draft.line) is some(message) {
+  if objections.to_line(draft.board, entry, draft.line) is some(message) {
     fail Trouble { message }
   }
 

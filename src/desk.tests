@@ -228,7 +228,7 @@ test "a board that's opened after a suggestion was applied shows the waits that 
       _ = desk.follow(suggestion)
       applied += 1
       reopened = Desk.open(sources()).board
-      expect reopened.skipped.is_empty() and reopened.forecast.waits == suggestion.waits
+      expect reopened.skipped.is_empty() and reopened.forecast.waits == suggestion.outcome.waits
     }
   }
 

@@ -1,5 +1,6 @@
 // Decides whether a key may record an event. This is stricter than reading the log, which has to
 // believe what others say they've done.
+import ./advice { Suggestion }
 import ./board { Board }
 import ./house { CheckIn, Entry, Event, House }
 import ./plan { RoomId }
@@ -41,7 +42,7 @@ fn to_check_in(board: Board, check_in: CheckIn) -> Text? {
 }
 
 // Judges a line by the board that the log would give with that line added.
-pub fn to_outcome(after: Board, entry: Entry, line: Str) -> Text? {
+pub fn to_line(after: Board, entry: Entry, line: Str) -> Text? {
   if not after.history.any(record => record.entry == entry) {
     warning = after.skipped.last_where(skipped => skipped.text == line)
       else return "the line would be misread"
@@ -62,6 +63,25 @@ fn shows(house: House, event: Event) -> Bool {
     :arrived(_) | :checked_in(_) | :moved(_) | :hold(_) => true
     :took_break(_) | :back(_) | :off(_, _) => true
   }
+}
+
+// Judges a suggestion by the boards just before and after its line. The log or the minute may have
+// changed since the board that it was made for.
+pub fn to_suggestion(
+  suggestion: Suggestion,
+  made_for: Board,
+  before: Board,
+  after: Board,
+) -> Text? {
+  if after.forecast.left_over != suggestion.outcome.left_over {
+    return "the left-over rooms wouldn't be as suggested"
+  }
+
+  is_as_suggested = after.queue() == made_for.queue()
+    and after.forecast.waits == suggestion.outcome.waits
+    // Somebody may have been given a room since, which the move would take away again.
+    and suggestion.stranded(before.forecast) == suggestion.stranded(made_for.forecast)
+  if is_as_suggested { none } else { "the waits wouldn't be as suggested" }
 }
 
 fn about(board: Board, room: RoomId, fact: Str) -> Text { "{board.plan.number(room)} {fact}" }

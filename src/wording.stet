@@ -91,7 +91,7 @@ pub fn suggestion(board: Board, turn: Turn, advice: Suggestion) -> Text {
   orders = advice.moves
     .chunks_by(move => move.place)
     .map(moves => { order(board, moves.map(move => move.room), moves[0].place) })
-  "{orders.join("; ")} → {wait(advice.waits[turn])}{price(board, advice)}"
+  "{orders.join("; ")} → {wait(advice.outcome.waits[turn])}{price(board, advice)}"
 }
 
 fn price(board: Board, advice: Suggestion) -> Text {
@@ -128,10 +128,10 @@ fn order(board: Board, rooms: [RoomId], place: rota.Place) -> Text {
 pub fn side_effects(board: Board, turn: Turn, advice: Suggestion) -> Text {
   worse_off = advice.worse_off(board.forecast)
   changes = board.ranked
-    .filter(other => other != turn and advice.waits[other] != board.forecast.wait(other))
+    .filter(other => other != turn and advice.outcome.waits[other] != board.forecast.wait(other))
     .sorted_by(other => not worse_off.has(other))
     .map(other => {
-      "{board.party(other).name} {wait(board.forecast.wait(other))} → {wait(advice.waits[other])}"
+      "{board.party(other).name} {wait(board.forecast.wait(other))} → {wait(advice.outcome.waits[other])}"
     })
 
   if changes.is_empty() { return "The change affects nobody else's wait." }
