@@ -99,9 +99,7 @@ pub fn Desk.record(edit self, event: Event) -> Text {
     @board.house().rooms.get(room) is some(:ready(_))
   }
 
-  line = @append(:record(event))
-  @remember(line)
-  line
+  @append_and_remember(:record(event))
 }
 
 // Records a late checkout. Its time is only worked out as the line is drafted, so that it can't cut
@@ -109,9 +107,7 @@ pub fn Desk.record(edit self, event: Event) -> Text {
 pub fn Desk.give_more_time(edit self, room: RoomId) -> Text {
   claim if succeeds and not @is_rehearsal() { is_saved(result) }
 
-  line = @append(:give_more_time(room))
-  @remember(line)
-  line
+  @append_and_remember(:give_more_time(room))
 }
 
 // Records the moves of a suggestion that was made for the current board.
@@ -126,9 +122,7 @@ pub fn Desk.follow(edit self, suggestion: Suggestion) -> Text {
       and @board.queue() == (old @board).queue()
   }
 
-  line = @append(:follow(suggestion, @board))
-  @remember(line)
-  line
+  @append_and_remember(:follow(suggestion, @board))
 }
 
 pub fn Desk.undo(edit self) -> Text {
@@ -140,8 +134,13 @@ pub fn Desk.undo(edit self) -> Text {
   line
 }
 
-fn Desk.remember(edit self, line: Str) {
+// Adds the action's line to the log, and remembers it for `undo`.
+fn Desk.append_and_remember(edit self, action: Action) -> Text {
+  claim if succeeds and not @is_rehearsal() { is_saved(result) }
+
+  line = @append(action)
   @recorded.push(Written { line, copies: @copies_of(line) })
+  line
 }
 
 fn Desk.copies_of(self, line: Str) -> Int { log_file.count_copies(@inputs.plan, @inputs.log, line) }
