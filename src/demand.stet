@@ -115,6 +115,9 @@ fn queue(plan: Plan, presences: [Presence]) -> List<PartyId> {
   })
 }
 
+// Lists all that would suit the party, whether or not it will be ready.
+pub fn Demand.choices_for(self, turn: Turn) -> [Rooms] { @kinds[@requests[turn].kind].choices }
+
 // Says for each room whether some party can't do without it.
 pub fn Demand.vital_rooms(self, statuses: [Status]) -> List<Bool> {
   claim result.size == statuses.size

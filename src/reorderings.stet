@@ -81,7 +81,7 @@ fn ways_to_fit_in_a_room(forecast: Forecast, turn: Turn, effort: Effort) -> List
 
 // Those that suit the party come first. Any other may let a rival give up a room that does.
 fn useful_left_overs(forecast: Forecast, turn: Turn) -> List<RoomId> {
-  choices = forecast.demand.kinds[forecast.market.requests[turn].kind].choices
+  choices = forecast.demand.choices_for(turn)
   suitable = forecast.left_over.filter(room => choices.any(rooms => rooms.has(room)))
   if forecast.market.offers_for(turn).is_empty() { return suitable }
   Set.of(suitable + forecast.left_over).keys()
@@ -140,10 +140,10 @@ fn goals(forecast: Forecast, turn: Turn, effort: Effort) -> List<Goal> {
 // Lists the uncleaned rooms of each choice that would suit the goal but won't be ready in time. The
 // party's own come first, then those that nobody is counting on, and then those needed last.
 fn late_rooms(forecast: Forecast, goal: Goal) -> List<List<RoomId>> {
-  kind = forecast.demand.kinds[forecast.market.requests[goal.turn].kind]
+  choices = forecast.demand.choices_for(goal.turn)
   house = forecast.situation.house
   var found = Set<List<RoomId>>()
-  for choice in kind.choices.sorted_by(rooms => preference(forecast, goal.turn, rooms)) {
+  for choice in choices.sorted_by(rooms => preference(forecast, goal.turn, rooms)) {
     rooms = choice.list().sorted()
     late = rooms.filter(room => not (forecast.ready[room] is some(at) and at <= goal.deadline))
     if late.is_empty() or not late.all(room => house.needs_cleaning(room)) { continue }

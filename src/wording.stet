@@ -77,7 +77,7 @@ pub fn left_over(board: Board, attendant: AttendantId) -> Text? {
 
 pub fn no_room_reason(board: Board, turn: Turn) -> Str {
   forecast = board.forecast
-  choices = forecast.demand.kinds[forecast.market.requests[turn].kind].choices
+  choices = forecast.demand.choices_for(turn)
   if choices.is_empty() { return "Nothing in the plan suits them." }
   if choices.any(rooms => rooms.list().any(room => forecast.left_over.has(room))) {
     return "Whatever suits them is left over, taken, held, needed by an earlier guest or on no list."
