@@ -14,6 +14,7 @@ pub type Board {
   pub readonly plan: Plan,
   pub readonly forecast: Forecast,
   pub readonly ranked: List<Turn>,
+  // What has happened, newest first.
   pub readonly history: List<Record>,
   // Entries whose time hasn't come.
   pending: List<Record>,
@@ -65,6 +66,7 @@ pub fn Board.new(take plan: Plan, journal: Journal, now: Minute) -> Board {
     }
   }
 
+  history.reverse()
   pending = journal.records.filter(record => not has_happened(record.entry, now))
   for record in pending {
     skipped.push(warning(plan, record, "its time hasn't come yet"))

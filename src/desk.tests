@@ -293,7 +293,7 @@ test "each board's undo takes back its own last line and no other" (keys: List<(
       _ = standing.remove(own)
     }
 
-    history = Desk.open(sources()).board.history
+    history = Desk.open(sources()).board.history.reversed()
     expect history.map(record => record.entry.event) == standing.map(line => line.1)
   }
 }

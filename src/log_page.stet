@@ -2,38 +2,54 @@
 // happened, newest first. They all wrap and scroll, since any may be longer than the screen.
 import extra/term_ui as ui
 import ./board { Board }
+import ./house { Entry }
+import ./log_file { Warning }
 import ./log_wording
 import ./minutes
-import ./plan { RoomId }
+import ./plan { Plan, RoomId }
 import ./styles
 
+// These are in the order that they're shown.
+type Section = held | skipped | to_correct | history
+
 pub fn show(board: Board) {
-  count = board.skipped.size + board.to_correct.size + board.history.size
+  held = held_rooms(board)
+  count = Section.all.sum(section => row_count(board, held, section))
   if count == 0 {
     ui.label("Nothing has been logged yet.", style: styles.muted)
   }
 
-  held = held_rooms(board)
-  first_line: Size = if held.is_empty() { 0 } else { 1 }
-  ui.scroll_list("log", first_line + count, item => {
-    row = item - first_line
-    if row < 0 {
-      show_held(held)
-    } else if board.skipped.get(row) is some(line) {
-      ui.text(
-        "Skipped line {line.line_number}, as {line.reason}: {line.text}",
-        style: styles.caution,
-      )
-    } else if board.to_correct.get(row - board.skipped.size) is some(line) {
-      ui.text(
-        "Line {line.line_number} counts, but {line.reason}: {line.text}",
-        style: styles.caution,
-      )
-    } else {
-      entry = board.history[count - 1 - row].entry
-      ui.text("{minutes.show(entry.at)}  {log_wording.describe(board.plan, entry.event)}")
+  ui.scroll_list("log", count, row => {
+    (section, at) = locate(board, held, row)
+    match section {
+      :held => show_held(held)
+      :skipped => show_skipped(board.skipped[at])
+      :to_correct => show_to_correct(board.to_correct[at])
+      :history => show_entry(board.plan, board.history[at].entry)
     }
   })
+}
+
+fn row_count(board: Board, held: Str, section: Section) -> Size {
+  match section {
+    :held => if held.is_empty() { 0 } else { 1 }
+    :skipped => board.skipped.size
+    :to_correct => board.to_correct.size
+    :history => board.history.size
+  }
+}
+
+// Returns a row's section, and its place there. A list of all the rows would have to be built for
+// every frame, however long the log is.
+fn locate(board: Board, held: Str, row: Size) -> (Section, Size) {
+  var at = row
+  for section in Section.all {
+    count = row_count(board, held, section)
+    if at < count { return (section, at) }
+    at -= count
+  }
+
+  panic("every row is in a section")
 }
 
 // A hold outlasts its warning if a family's second room turns out to be a different one.
@@ -53,4 +69,16 @@ fn show_held(numbers: Str) {
     )
     ui.label("", width: :fixed(1))
   })
+}
+
+fn show_skipped(line: Warning) {
+  ui.text("Skipped line {line.line_number}, as {line.reason}: {line.text}", style: styles.caution)
+}
+
+fn show_to_correct(line: Warning) {
+  ui.text("Line {line.line_number} counts, but {line.reason}: {line.text}", style: styles.caution)
+}
+
+fn show_entry(plan: Plan, entry: Entry) {
+  ui.text("{minutes.show(entry.at)}  {log_wording.describe(plan, entry.event)}")
 }
