@@ -1,16 +1,10 @@
 import ./board { Board }
 import ./busy_hotels { busy_hotel, morning_log }
-import ./helpers { at, at_noon, board_at_noon, hotel }
+import ./helpers { at, at_noon, board_at_noon, hotel, suggest }
 import ./log_file
 import ./log_wording
 import ./plain_days { Day }
 import ./plain_shifts { Morning }
-
-fn suggest(forecast: Forecast, turn: Turn) -> Suggestion? {
-  var inquiry = Inquiry(turn)
-  while not inquiry.is_over() { inquiry.step(forecast) }
-  inquiry.best
-}
 
 // Returns the suggestion for the last guest, and the waits that it leads to.
 fn advice(lines: Str, log: Str = "") -> Text {

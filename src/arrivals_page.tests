@@ -2,11 +2,10 @@
 import io
 import system { FakeDisk }
 import tasks
-import time
 import zone { Zone }
 import ./busy_hotels { busy_hotel_lines }
 import ./desk { Desk, Sources }
-import ./helpers { log_text, plan_text }
+import ./helpers { log_text, plan_text, time_until_noon }
 import ./view
 
 with Fs, Disk, FileInfo, FileControl = FakeDisk.new()
@@ -16,7 +15,7 @@ type Guest = Int where 0 <= it < 4
 const names: List<Text> = ["Kim", "Lee", "Ray", "Sam"]
 
 // Sam waits for room 5, and each of the others can check in at once.
-const hotel = """
+const four_guests = """
   room 1: a; room 2: a; room 3: a; room 4:; room 5: b; room 6:; attendant Ana: 4 5
   guest 13:00 Kim: a; guest 13:10 Lee: a; guest 13:20 Ray: a; guest 12:30 Sam: b
   """
@@ -24,7 +23,7 @@ const hotel = """
 type Screen { app: App, session: ui.Session, text: Text = "", marked: Text = "" }
 
 fn open_at_noon(plan: Str, log: Str) -> Screen {
-  _ = tasks.sleep((time.parse("2027-06-01T12:00:00Z") else panic("a time")) - Clock.now())
+  _ = tasks.sleep(time_until_noon())
   io.save("plan", plan_text(plan))
   io.save("log", log_text(log))
   opened = Desk.open(Sources { plan: "plan", log: "log", mode: :live(Zone.new_utc()) })
@@ -73,7 +72,7 @@ fn Screen.line_for(edit self, key: Str) -> Text {
 }
 
 test "a key only acts on the marked guest, and only an arrow marks one" (steps: List<Step>) {
-  var screen = open_at_noon(hotel, "11:00 inspected 1; 11:00 inspected 2; 11:00 inspected 3")
+  var screen = open_at_noon(four_guests, "11:00 inspected 1; 11:00 inspected 2; 11:00 inspected 3")
   var picked: Text? = none
   for step in steps.first_items(16) {
     rows = screen.rows()
@@ -134,9 +133,9 @@ test "with nobody picked, a long list shows from its top, and only an arrow pick
 }
 
 test "a guest who is taken off the plan and put back isn't picked" {
-  var screen = open_at_noon(hotel, "")
+  var screen = open_at_noon(four_guests, "")
   screen.press("\x1b[B")
-  for plan in ["", hotel] {
+  for plan in ["", four_guests] {
     io.save("plan", plan_text(plan))
     screen.hear("")
     expect screen.line_for("l") == "" and screen.text.contains("Not done: pick a guest first")

@@ -1,10 +1,8 @@
 import sim
 import system { FakeDisk }
 import tasks
-import time
-import ./advice { Inquiry }
 import ./busy_hotels { busy_hotel_lines, morning_log }
-import ./helpers { at, hotel, log_text, plan_text }
+import ./helpers { at, hotel, log_text, plan_text, suggest, time_until_noon }
 import ./house { CheckIn }
 
 with Fs, Disk, FileInfo, FileControl = FakeDisk.new()
@@ -18,7 +16,7 @@ fn sources() -> Sources {
 fn write(name: Str, text: Str) { Fs.files[name] = copy text.bytes }
 
 fn open_at_noon() -> Desk {
-  _ = tasks.sleep((time.parse("2027-06-01T12:00:00Z") else panic("a time")) - Clock.now())
+  _ = tasks.sleep(time_until_noon())
   write("plan", plan_text(one_room))
   Desk.open(sources())
 }
@@ -157,19 +155,13 @@ test "nothing is recorded that a line with a later time would override" {
   expect io.read_text("log") == log_text("13:00 {later}")
 }
 
-fn Desk.suggestion(self, turn: Size) -> Suggestion? {
-  var inquiry = Inquiry(turn)
-  while not inquiry.is_over() { inquiry.step(@board.forecast) }
-  inquiry.best
-}
-
 // Lee waits for room 3, which is last on Ana's list.
 fn open_with_a_wait(log: Str) -> (Desk, Suggestion) {
   _ = open_at_noon()
   write("plan", plan_text("room 1:; room 2:; room 3: a; attendant Ana: 1 2 3; guest 12:00 Lee: a"))
   write("log", log_text(log))
   desk = Desk.open(sources())
-  (desk, desk.suggestion(0) else panic("there's no suggestion"))
+  (desk, suggest(desk.board.forecast, 0) else panic("there's no suggestion"))
 }
 
 test "a suggestion isn't applied once another desk has made it untrue" {
@@ -179,7 +171,7 @@ test "a suggestion isn't applied once another desk has made it untrue" {
   expect desk.follow(suggestion) fails Trouble { message: "the waits wouldn't be as suggested" }
   expect io.read_text("log") == log_text("12:00 started 2")
 
-  _ = desk.follow(desk.suggestion(0) else panic("there's no suggestion"))
+  _ = desk.follow(suggest(desk.board.forecast, 0) else panic("there's no suggestion"))
   expect desk.first_wait() == 70
 }
 
@@ -195,7 +187,7 @@ test "a suggestion isn't applied if whoever takes a room has just gone home" {
   rooms = "room 1:; room 2 out 12:20: b; attendant Ana: 1 2; attendant Bo:; shift Bo: 8:00 to 12:30"
   write("plan", plan_text("{rooms}; guest 12:00 Lee: b"))
   var desk = Desk.open(sources())
-  suggestion = desk.suggestion(0) else panic("there's no suggestion")
+  suggestion = suggest(desk.board.forecast, 0) else panic("there's no suggestion")
   io.append_lines("log", log_text("12:00 off Bo"))
   expect desk.follow(suggestion) fails Trouble {
     message: "the left-over rooms wouldn't be as suggested",
@@ -209,7 +201,7 @@ test "a suggestion isn't applied if it would take a room that an earlier guest h
   rooms = "room 1:; room 2:; room 3: b; connect 1 2; attendant Ana: 2 3; shift Ana: 8:00 to 12:30"
   write("plan", plan_text("{rooms}; guest 12:00 Fam: any + any; guest 12:00 Lee: b"))
   var desk = Desk.open(sources())
-  suggestion = desk.suggestion(1) else panic("there's no suggestion")
+  suggestion = suggest(desk.board.forecast, 1) else panic("there's no suggestion")
   io.append_lines("log", log_text("12:00 inspected 1"))
   expect desk.follow(suggestion) fails Trouble { message: "the waits wouldn't be as suggested" }
   expect desk.first_wait() == 40
@@ -224,7 +216,7 @@ test "a board that's opened after a suggestion was applied shows the waits that 
     write("log", log_text(morning_log(hotel(lines))))
     var desk = Desk.open(sources())
     for rank in 0..4 {
-      suggestion = desk.suggestion(desk.board.ranked[rank]) else continue
+      suggestion = suggest(desk.board.forecast, desk.board.ranked[rank]) else continue
       _ = desk.follow(suggestion)
       applied += 1
       reopened = Desk.open(sources()).board

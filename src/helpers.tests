@@ -1,4 +1,8 @@
+// What the tests of several modules share.
+import time
+import ./advice { Inquiry, Suggestion }
 import ./board { Board }
+import ./demand { Turn }
 import ./forecast { Forecast }
 import ./log_file
 import ./minutes { Minute }
@@ -18,6 +22,11 @@ pub fn log_text(lines: Str) -> Text {
     .join("")
 }
 
+// How far the simulated clock has to move to reach noon on that date.
+pub fn time_until_noon() -> Duration {
+  (time.parse("2027-06-01T12:00:00Z") else panic("a time")) - Clock.now()
+}
+
 pub fn hotel(lines: Str) -> Plan { plan_file.parse(plan_text(lines)) }
 
 pub fn at_noon(plan: Plan, log: Str) -> Forecast {
@@ -30,4 +39,11 @@ pub fn at_noon(plan: Plan, log: Str) -> Forecast {
 pub fn board_at_noon(lines: Str, log: Str) -> Board {
   plan = hotel(lines)
   Board(plan, log_file.parse(plan, log_text(log)), at("12:00"))
+}
+
+// Runs an inquiry to its end.
+pub fn suggest(forecast: Forecast, turn: Turn) -> Suggestion? {
+  var inquiry = Inquiry(turn)
+  while not inquiry.is_over() { inquiry.step(forecast) }
+  inquiry.best
 }

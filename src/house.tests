@@ -1,6 +1,6 @@
 import ./plan_file
 
-const hotel = """
+const four_kings = """
   day 2027-01-08
   room 0 out 11:00: king
   room 1: king
@@ -14,7 +14,7 @@ const hotel = """
 // The events are ten minutes apart.
 fn after(events: [Event]) -> House {
   entries = List.filled_by(events.size, at => Entry { at: at * 10, event: events[at] })
-  (house, refusals) = replay(plan_file.parse(hotel), entries)
+  (house, refusals) = replay(plan_file.parse(four_kings), entries)
   expect refusals.all(refusal => refusal is none)
   house
 }

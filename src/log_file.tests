@@ -1,12 +1,12 @@
 import ./log_wording { line, undo_line }
 import ./plan_file
 
-fn hotel() -> Plan {
+fn two_rooms() -> Plan {
   plan_file.parse("day 2027-01-08\nroom 10:\nroom 101:\nattendant Ana B:\nguest 13:00 Ms Lee: any")
 }
 
 fn events(text: Str) -> List<Event> {
-  parse(hotel(), text).records.map(record => record.entry.event)
+  parse(two_rooms(), text).records.map(record => record.entry.event)
 }
 
 test "each kind of line is written as it was read" {
@@ -31,7 +31,8 @@ test "each kind of line is written as it was read" {
     "off Ana B at 17:30",
     "off Ana B at 00:30+1",
   )
-  expect parse(hotel(), text + "\n").records.map(record => line(hotel(), record.entry)) == [text]
+  expect parse(two_rooms(), text + "\n").records.map(record => line(two_rooms(), record.entry))
+    == [text]
 }
 
 test "lines are put in order of time, and those of one minute keep their order" {
@@ -63,7 +64,7 @@ test "a bad line is set aside with its reason, and the rest are read" {
     ("2027-01-08 12:00 moved +", "expected `moved 204 before 201` or `moved 204 to Maria`"),
     ("undo 2027-01-08 12:00 departed 10", "there's no such line to undo"),
   )
-  journal = parse(hotel(), "# a comment\n{text}\n2027-01-08 12:00 departed 10\r\n")
+  journal = parse(two_rooms(), "# a comment\n{text}\n2027-01-08 12:00 departed 10\r\n")
   expect journal.skipped == [Warning { line_number: 2, text, reason }]
   expect journal.records.map(record => (record.line_number, record.entry.event))
     == if text.ends_with("started 10 Bo") {

@@ -1,13 +1,12 @@
 // These tests run the whole program on a simulated machine, and read its screen.
-import time
 import unix { SignalKind }
 import extra/tui
 import server/scenarios {
   CommandResult, HostProcess, becomes_true, run_command, start_command, write_file,
 }
-import ./helpers { log_text, plan_text }
+import ./helpers { log_text, plan_text, time_until_noon }
 
-const hotel = """
+const pair_and_suite = """
   room 101: king; room 102: twin; room 103 out 11:00: suite; connect 101 102
   attendant Ana: 101 102 103
   guest 15:00 Okafors: king + twin; guest 13:15 Lee: suite
@@ -36,8 +35,8 @@ const one_pair = """
 const up = "\x1b[A"
 const down = "\x1b[B"
 
-fn begin_day(log: Str, plan: Str = hotel) {
-  scenarios.move_clock((time.parse("2027-06-01T12:00:00Z") else panic("a time")) - Clock.now())
+fn begin_day(log: Str, plan: Str = pair_and_suite) {
+  scenarios.move_clock(time_until_noon())
   write_file("plan", plan_text(plan))
   write_file("log", log_text(log))
 }

@@ -1,11 +1,9 @@
-import ./helpers { at_noon }
-import ./plan_file
+import ./helpers { at_noon, hotel }
 
 // Only the first of two attendants has been timed.
 fn pace_after(lengths: [Int], delays: [Int]) -> Pace {
-  hotel = plan_file.parse("day 2027-01-08\nattendant Ana:\nattendant Bo:")
   learn(
-    hotel,
+    hotel("attendant Ana:; attendant Bo:"),
     lengths.map(minutes => Timing { attendant: 0, minutes, ended: 720 }),
     delays.map(minutes => Delay { minutes, ended: 720 }),
     720,
@@ -26,7 +24,7 @@ test "a few timings outweigh the plan, and a lunch break doesn't" {
 
 // Returns the minutes of each timing, and Ana's pace.
 fn timed(breaks: Str, log: Str) -> (List<Int>, Int) {
-  noon = at_noon(helpers.hotel("room 1:; room 2:; attendant Ana: 1 2; {breaks}"), log).situation
+  noon = at_noon(hotel("room 1:; room 2:; attendant Ana: 1 2; {breaks}"), log).situation
   (noon.house.timings().map(timing => timing.minutes), noon.pace.cleaning[0])
 }
 

@@ -1,12 +1,9 @@
-import ./advice { Inquiry }
-import ./helpers { board_at_noon }
+import ./helpers { board_at_noon, suggest }
 
 fn advice_for_second_guest(lines: Str) -> (Text, Text) {
   noon =
     board_at_noon("room 1: a; room 2: b; room 3: c; connect 2 3; attendant Ana: 1 2 3; {lines}", "")
-  var inquiry = Inquiry(1)
-  while not inquiry.is_over() { inquiry.step(noon.forecast) }
-  found = inquiry.best else panic("there's no suggestion")
+  found = suggest(noon.forecast, 1) else panic("there's no suggestion")
   (suggestion(noon, 1, found), side_effects(noon, 1, found))
 }
 
@@ -49,9 +46,7 @@ test "an attendant's hours are given as they now stand" {
 // Returns the suggestion for whoever is served first.
 fn advice_for_first_guest(lines: Str) -> Text {
   noon = board_at_noon(lines, "")
-  var inquiry = Inquiry(0)
-  while not inquiry.is_over() { inquiry.step(noon.forecast) }
-  suggestion(noon, 0, inquiry.best else panic("there's no suggestion"))
+  suggestion(noon, 0, suggest(noon.forecast, 0) else panic("there's no suggestion"))
 }
 
 test "a guest who loses their room isn't called delayed" {
