@@ -127,7 +127,7 @@ test "a change never takes the room of a guest who is served earlier" {
   expect advice("{two_rooms_left}; {guests}") == "nothing"
 }
 
-test "that holds with no shifts too, where cleaning 2 would pass G's rooms to F and Lee" {
+test "a room isn't added to a list if that would pass an earlier family's rooms to others" {
   rooms = "room 1: a; room 2: b; room 3: c; connect 1 2; connect 1 3; attendant Ana: 1 3"
   plan = "{rooms}; guest 12:00 F: a + b; guest 12:10 G: a + c; guest 12:20 Lee: c"
   expect at_noon(hotel(plan), "").outcome_of([Move { room: 1, place: :end_of(0) }])?.waits

@@ -71,7 +71,7 @@ test "four families leave the only two kings that connect to two single guests" 
   expect [rooms_of(plan, noon, "B"), rooms_of(plan, noon, "F")].sorted() == ["101", "102"]
 }
 
-test "so do two families, however many other rooms the hotel has" {
+test "two families leave two connecting kings to single guests, however large the hotel is" {
   (count, are_let) = (each(0, 122, 394), each(false, true))
   suites = List.filled_by(count, at => "room S{at}: suite")
   guests = List.filled_by(if are_let { 0 } else { count }, at => "guest 17:00 G{at}: suite")
@@ -112,6 +112,6 @@ test "half of a family's only pair is kept free, however many guests have to mov
     == ["103", "104", "105"]
 }
 
-test "it isn't kept free if somebody would be left without a room" {
+test "half of a family's only pair isn't kept free if somebody would be left without a room" {
   expect rooms_beside_late_pair(late_pair, ["101", "103"], ["Smith", "Jones"]) == ["101", "103"]
 }

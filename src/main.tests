@@ -106,7 +106,7 @@ test "the selection stays with its guest as the list is reordered" with scenario
   })
 }
 
-test "the other pages show the rooms, the attendants and the log" with scenarios {
+test "pages 2 to 4 show the rooms, the attendants and the log" with scenarios {
   scenarios.run(main, autostart: false, () => {
     begin_day("11:30 started 101; 11:50 started 102; 11:55 inspected 103")
     board = open_board()
@@ -224,7 +224,7 @@ test "a signal stops the board, which gives back the screen and keeps its log" w
   })
 }
 
-test "it says why it can't start" with scenarios {
+test "the program says why it can't start" with scenarios {
   scenarios.run(main, autostart: false, () => {
     begin_day("")
     expect run_command("plan log").stderr.contains("can't use the terminal")
@@ -439,7 +439,7 @@ test "a left-over room is counted on every page, and promised to nobody" with sc
   })
 }
 
-test "a late shift begins early if she starts a room, and can't run backwards" with scenarios {
+test "a late shift begins early if a room is started, and can't run backwards" with scenarios {
   scenarios.run(main, autostart: false, () => {
     plan = three_guests.replace("room 101:", "room 101 out 12:45:")
     begin_day("", "{plan}; shift Maria: 13:00 to 16:00")
@@ -465,7 +465,7 @@ test "a break doesn't slow an attendant's pace" with scenarios {
   })
 }
 
-test "page 3 says how long she'd have to stay for her left-over rooms" with scenarios {
+test "page 3 says how long an attendant would have to stay for her left-over rooms" with scenarios {
   scenarios.run(main, autostart: false, () => {
     begin_day("", with_lunch_until("13:59"))
     board = open_board()
@@ -638,7 +638,7 @@ test "a late checkout needs a whole cleaning, even if the room had failed" with 
   })
 }
 
-test "a checkout that's too late for her shift is left over" with scenarios {
+test "a checkout that's too late for its attendant's shift is left over" with scenarios {
   scenarios.run(main, autostart: false, () => {
     begin_day("11:50 leaving 101 at 13:30", "{with_101_due_out()}; shift Maria: 08:00 to 14:00")
     board = open_board()
@@ -782,7 +782,7 @@ test "a line that can't be read comes after the inspection above it, whatever ti
   })
 }
 
-test "its own time still counts against an inspection below it" with scenarios {
+test "a bad line's own time decides whether an inspection below it ends the hold" with scenarios {
   (clock, expected) = each(("12:20", "inspected at 12:30 ready Jones"), ("13:05", "held"))
   is_rehearsal = each(false, true)
   scenarios.run(main, autostart: false, () => {
@@ -790,7 +790,8 @@ test "its own time still counts against an inspection below it" with scenarios {
   })
 }
 
-test "its own time counts in a rehearsal too, before a later inspection above it" with scenarios {
+test "a bad line holds its room in a rehearsal that hasn't reached the inspection above it"
+    with scenarios {
   scenarios.run(main, autostart: false, () => {
     see_102_after("12:00 inspected 102; 14:00 inspected 102; 12:20 failed 102 stain", true, "held")
   })

@@ -47,13 +47,13 @@ test "a cleaning pauses for a break, unless it ends just as that begins" {
     == "12:55 13:25 13:55"
 }
 
-test "after a break or at the start of a shift, she takes the first room that's empty by then" {
+test "after a break or as a shift starts, an attendant takes the first room that's empty by then" {
   plan = "room 1 out 12:45:; room 2:; room 3:; attendant Ana: 1 2 3"
   expect projected("{plan}; {each("shift Ana: 13:00 to 16:00", "break Ana: 12:00 to 13:00")}", "")
     == "13:40 14:10 14:40"
 }
 
-test "a room that she wouldn't finish within her shift has no time, and she tries the next" {
+test "a room that wouldn't be finished within a shift has no time, and the next is tried" {
   expect projected("{three_rooms}; shift Ana: 8:00 to 13:30", "") == "12:40 13:10 13:40"
   expect projected("{three_rooms}; shift Ana: 8:00 to 13:29", "") == "12:40 13:10 -"
   expect projected("{three_rooms}; shift Ana: 8:00 to 12:45", "") == "12:40 - -"
@@ -63,7 +63,7 @@ test "a room that she wouldn't finish within her shift has no time, and she trie
   ) == "12:40 - 12:55"
 }
 
-test "the room in hand is finished after her shift, and in a minute if it's overdue" {
+test "the room in hand is finished after a shift ends, and in a minute if it's overdue" {
   expect projected("{three_rooms}; shift Ana: 8:00 to 11:55", "11:50 started 1") == "12:30 - -"
   on_a_break = "{three_rooms}; break Ana: 11:45 to 12:15"
   expect projected(on_a_break, "11:00 started 1") == "12:11 12:55 13:25"
@@ -81,7 +81,7 @@ test "a logged break replaces a planned one within an hour, and is otherwise 15 
     == "12:55 13:25 13:55"
 }
 
-test "a tie goes to the earlier break, and each is replaced once" {
+test "of two planned breaks as near, the earlier is replaced, and each only once" {
   plan = "{three_rooms}; break Ana: 12:20 to 13:00; break Ana: 11:40 to 11:45"
   expect projected(plan, "12:00 break Ana") == "13:25 13:55 14:25"
   again = "12:00 break Ana; 12:00 back Ana"
@@ -99,13 +99,13 @@ test "coming back or starting a room ends a break, and leaves the later ones" {
   expect projected(plan, "11:44 back Ana; {logged}") == projected(plan, logged)
 }
 
-test "starting a room begins her shift, and doesn't lengthen it" {
+test "starting a room begins a shift, and doesn't lengthen it" {
   plan = "room 1 out 12:45:; room 2:; room 3:; attendant Ana: 1 2 3"
   expect projected("{plan}; shift Ana: 13:00 to 16:00", "11:50 started 2") == "13:30 12:30 13:00"
   expect projected("{plan}; shift Ana: 8:00 to 11:00", "11:50 started 2") == "- 12:30 -"
 }
 
-test "the latest off sets the end of her shift" {
+test "the latest off sets the end of a shift" {
   plan = three_rooms + each("", "; shift Ana: 8:00 to 12:30")
   expect projected(plan, "11:00 off Ana at 18:00; 11:30 off Ana") == "- - -"
   expect projected(plan, "11:30 off Ana at 13:00; 11:00 off Ana") == "12:40 13:10 -"

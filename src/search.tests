@@ -77,7 +77,7 @@ test "nobody waits needlessly in a small hotel that's full of families" {
   expect misses(3000, seed => has_a_wait(small_sold_out_hotel(seed, door_spacing))) == []
 }
 
-test "that's so too when it's part of a large one, whose other pairs are all needed" {
+test "nobody waits needlessly in a wing full of families, when all other pairs are needed" {
   set_time_limit(120s)
   (seeds, suites, kinds) = each((150, 140, 1), (20, 390, 1), (30, 100, 100))
   expect misses(seeds, seed => {

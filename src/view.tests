@@ -180,7 +180,7 @@ test "every held room can be read on page 4, and then the reason, however many t
   panic("the reason never came into view")
 }
 
-test "a long line of the log isn't cut off on page 4 either" {
+test "a long line of the log isn't cut off on page 4" {
   numbers = List.filled_by(12, room => "{101 + room}")
   plan = numbers.map(number => "room {number}:").join(";") + "; attendant Ana:"
   moves = numbers.map(number => "{number} to Ana").join(" + ")
