@@ -1,21 +1,9 @@
 // These tests run the whole program on a simulated machine, and read its screen.
 import unix { SignalKind }
-import extra/tui
-import server/scenarios {
-  CommandResult, HostProcess, becomes_true, run_command, start_command, write_file,
-}
-import ./helpers { log_text, plan_text, time_until_noon }
-
-const pair_and_suite = """
-  room 101: king; room 102: twin; room 103 out 11:00: suite; connect 101 102
-  attendant Ana: 101 102 103
-  guest 15:00 Okafors: king + twin; guest 13:15 Lee: suite
-  """
-
-const one_king = """
-  room 101 out 11:00: king; attendant Maria: 101
-  guest 11:30 Smith: king; guest 12:00 Jones: king
-  """
+import server/scenarios { CommandResult, becomes_true, run_command, write_file }
+import ./helpers { log_text, plan_text }
+import ./scenes/driver { begin_day, down, open_board, press, screen, see, see_times, up }
+import ./scenes/hotels { one_king, smith_checks_in, three_guests, with_101_due_out }
 
 const two_kings = """
   room 101 out 11:00: king; room 102: king; attendant Maria: 101 102
@@ -31,38 +19,6 @@ const one_pair = """
   room 101: king; room 102: twin; connect 101 102; attendant Maria: 101 102
   guest 11:30 Okafor: king + twin; guest 12:00 Jones: twin
   """
-
-const up = "\x1b[A"
-const down = "\x1b[B"
-
-fn begin_day(log: Str, plan: Str = pair_and_suite) {
-  scenarios.move_clock(time_until_noon())
-  write_file("plan", plan_text(plan))
-  write_file("log", log_text(log))
-}
-
-fn open_board(options: Str = "") -> HostProcess {
-  board = start_command("plan log {options}", has_terminal: true)
-  see(board, "Rooms Ready")
-  board
-}
-
-// Runs of spaces become one, so that tests don't depend on the columns' widths.
-fn screen(board: HostProcess) -> Text {
-  var pane = tui.Pane.new(80, 24, 0)
-  _ = pane.push(board.terminal_output().bytes)
-  pane.frame(0).text().lines().map(line => line.words().list().join(" ")).join("\n")
-}
-
-fn see(board: HostProcess, expected: Str) {
-  _ = becomes_true(2s, () => screen(board).contains(expected))
-  expect screen(board).contains(expected)
-}
-
-fn press(board: HostProcess, keys: Str, expected: Str) {
-  board.type_text(keys)
-  see(board, expected)
-}
 
 test "a wait is at the top with its suggestion, until the log says otherwise" with scenarios {
   scenarios.run(main, autostart: false, () => {
@@ -238,8 +194,6 @@ test "the program says why it can't start" with scenarios {
   })
 }
 
-const smith_checks_in = "10:00 started 101; 10:40 inspected 101; 11:30 checked-in 101 Smith"
-
 test "last night's departure doesn't empty the next guest's room" with scenarios {
   earlier = each("", "09:50 departed 101")
   scenarios.run(main, autostart: false, () => {
@@ -388,27 +342,6 @@ test "a check-in that's repeated under the same name isn't warned of" with scena
     see(board, "50 min Jones 12:00 king 101 ~12:50")
     expect not screen(board).contains("Page 4 says why")
   })
-}
-
-const three_guests = """
-  room 101: king; room 102: twin; room 103: suite; attendant Maria: 101 102 103
-  guest 12:00 Smith: king; guest 12:00 Jones: twin; guest 12:00 Lee: suite
-  """
-
-// Checks what page 2 says of 101, 102 and 103, and leaves it open.
-fn see_times(board: HostProcess, times: Str) {
-  shown = ["101", "102", "103"]
-  board.type_text("2")
-  see(board, "Room Has Status")
-  _ = becomes_true(2s, () => shown.map(room => time_of(board, room)).join(", ") == times)
-  expect shown.map(room => time_of(board, room)).join(", ") == times
-}
-
-fn time_of(board: HostProcess, room: Str) -> Text {
-  text = screen(board)
-  row = text.lines().first_where(line => line.starts_with("{room} ")) else panic("it isn't shown")
-  if row.ends_with("left over") { return "left over" }
-  (row.words().first_where(word => word.starts_with("~")) else "~none")[1..]
 }
 
 fn with_lunch_until(end: Str) -> Text {
@@ -578,8 +511,6 @@ test "once o sends an attendant home, her rooms are offered to one who is still 
     see(board, "30 min Smith 12:00 king 101 ~12:30")
   })
 }
-
-fn with_101_due_out() -> Text { three_guests.replace("room 101:", "room 101 out 11:00:") }
 
 test "a late checkout is cleaned after the time last given, or once its guest has left"
     with scenarios {
