@@ -23,6 +23,12 @@ fn open_at_noon() -> Desk {
 
 fn Desk.first_wait(self) -> Int? { @board.forecast.wait(0) }
 
+fn check_in(party: Size) -> Event {
+  :checked_in(CheckIn { rooms: [0], name: if party == 0 { "Lee" } else { "Kim" }, party })
+}
+
+// --- Following the files and the clock ---
+
 test "the board follows the log, the clock and the plan" {
   var desk = open_at_noon()
   desk.refresh()
@@ -77,19 +83,14 @@ test "a log that disappears isn't taken for an empty one" {
   expect not io.exists("log")
 }
 
-fn check_in(party: Size) -> Event {
-  :checked_in(CheckIn { rooms: [0], name: if party == 0 { "Lee" } else { "Kim" }, party })
+test "the plan can't be its own log, since the first key would spoil it" {
+  _ = open_at_noon()
+  expect Desk.open(Sources { ..sources(), log: "./plan" }) fails Trouble {
+    message: "the plan and the log are the same file",
+  }
 }
 
-test "an undo adds a line, and only undoes this board's own" {
-  var desk = open_at_noon()
-  line = desk.record(:inspected(0))
-  io.append_lines("log", log_text("12:00 arrived Kim"))
-  _ = desk.undo()
-  expect desk.undo() fails Trouble { message: "there's nothing to undo" }
-  expect io.read_text("log") == log_text("12:00 inspected 1; 12:00 arrived Kim") + "undo {line}\n"
-  expect desk.board.house().rooms == [:dirty]
-}
+// --- Recording an event ---
 
 test "writing after half a line doesn't make it count" {
   write("log", log_text("11:00 inspected 1").trim())
@@ -97,37 +98,6 @@ test "writing after half a line doesn't make it count" {
   _ = desk.record(:arrived(0))
   reopened = Desk.open(sources())
   expect reopened.board.house().rooms == [:dirty] and reopened.board.history.size == 1
-}
-
-fn tries_check_in(take desk: Desk, party: Size) -> Bool {
-  _ = desk.record(check_in(party)) catch _ { return false }
-  true
-}
-
-test "a room isn't let again after the clock is set back" {
-  write("log", log_text("11:00 inspected 1; 13:00 {each("checked-in 1 Lee", "failed 1")}"))
-  expect not tries_check_in(open_at_noon(), 1)
-}
-
-test "of two boards that let one room at once, just one succeeds" {
-  write("log", log_text("11:00 inspected 1"))
-  desk = open_at_noon()
-  parties: List<Size> = [0, 1]
-  expect tasks.map(parties, party => tries_check_in(desk, party)).count(is_in => is_in) == 1
-}
-
-test "whatever fails, a room is let at most once, and what was acknowledged is kept" {
-  morning = log_text("11:00 inspected 1")
-  io.save("log", morning)
-  desk = open_at_noon()
-  parties: List<Size> = [0, 1]
-  outcomes = simulate(() => tasks.map(parties, party => tries_check_in(desk, party)))
-  Disk.restart(Sim.below(9))
-
-  log = io.read("log").utf8_lossy()
-  events = log_file.parse(desk.board.plan, log).records.map(record => record.entry.event)
-  expect log.starts_with(morning) and events.size <= 2
-  for party, is_in in outcomes { expect not is_in or events.has(check_in(party)) }
 }
 
 test "nothing is recorded before the plan's day, since it would be skipped" {
@@ -154,6 +124,136 @@ test "nothing is recorded that a line with a later time would override" {
   expect desk.record(event) fails Trouble { message: "a line that's dated later would override it" }
   expect io.read_text("log") == log_text("13:00 {later}")
 }
+
+test "a failure isn't overridden by an inspection that was already in the log" {
+  write("log", log_text("11:30 started 1; 12:20 inspected 1"))
+  var desk = open_at_noon()
+  _ = desk.record(:failed(0))
+  _ = tasks.sleep(30m)
+  desk.refresh()
+  expect desk.board.house().rooms == [:dirty]
+}
+
+test "no line that's already in the log puts a failed or let room back on offer" {
+  (clock, other) =
+    (each("12:03", "12:06", "19:00"), each("departed", "vacated", "started", "inspected", "failed"))
+  write("log", log_text("11:00 inspected 1; {clock} {other} 1"))
+  var desk = open_at_noon()
+  event = each(Event.failed(0), check_in(0))
+  _ = desk.record(event) catch _ {
+    expect desk.board.house().rooms[0] is not :ready(_)
+    return
+  }
+
+  _ = tasks.sleep(each(0s, 2m, 8h))
+  desk.refresh()
+  status = desk.board.house().rooms[0]
+  expect if event is :failed(_) { status is not :ready(_) } else { status is :taken(_) }
+}
+
+test "a departure isn't recorded for a room that another desk has just let" {
+  _ = open_at_noon()
+  write("plan", plan_text("room 1 out 11:00:"))
+  var desk = Desk.open(sources())
+  write("log", log_text("12:00 checked-in 1 Smith"))
+  expect desk.record(:departed(0)) fails Trouble { message: "1 is checked in" }
+  expect desk.board.house().rooms == [:taken("Smith")]
+}
+
+// --- Letting a room just once ---
+
+fn tries_check_in(take desk: Desk, party: Size) -> Bool {
+  _ = desk.record(check_in(party)) catch _ { return false }
+  true
+}
+
+test "a room isn't let again after the clock is set back" {
+  write("log", log_text("11:00 inspected 1; 13:00 {each("checked-in 1 Lee", "failed 1")}"))
+  expect not tries_check_in(open_at_noon(), 1)
+}
+
+test "a room isn't let after a line about it that can't be read" {
+  write(
+    "log",
+    log_text("11:00 inspected 1") + each(
+      log_text("11:30 failed 1 hair in the bath"),
+      log_text("11:30 started 1 Temp"),
+      log_text("11:30 checked-in 1 Smith").trim(),
+      log_text("11:30 checked-in 9 1 Smiths"),
+      "11:30 failed 1\n",
+    ),
+  )
+  expect not tries_check_in(open_at_noon(), 0)
+}
+
+test "of two boards that let one room at once, just one succeeds" {
+  write("log", log_text("11:00 inspected 1"))
+  desk = open_at_noon()
+  parties: List<Size> = [0, 1]
+  expect tasks.map(parties, party => tries_check_in(desk, party)).count(is_in => is_in) == 1
+}
+
+test "whatever fails, a room is let at most once, and what was acknowledged is kept" {
+  morning = log_text("11:00 inspected 1")
+  io.save("log", morning)
+  desk = open_at_noon()
+  parties: List<Size> = [0, 1]
+  outcomes = simulate(() => tasks.map(parties, party => tries_check_in(desk, party)))
+  Disk.restart(Sim.below(9))
+
+  log = io.read("log").utf8_lossy()
+  events = log_file.parse(desk.board.plan, log).records.map(record => record.entry.event)
+  expect log.starts_with(morning) and events.size <= 2
+  for party, is_in in outcomes { expect not is_in or events.has(check_in(party)) }
+}
+
+// --- Giving a guest more time ---
+
+test "more time is added to what another desk has just given" {
+  var desk = open_at_noon()
+  write("log", log_text("12:00 leaving 1 at 23:45"))
+  expect desk.give_more_time(0) == "2027-06-01 12:00 leaving 1 at 00:15+1"
+}
+
+fn gives_more_time(take desk: Desk) -> Text { desk.give_more_time(0) }
+
+test "boards that give one guest more time at once each add 30 minutes" {
+  desks = List.filled(3, open_at_noon())
+  _ = tasks.map(desks, desk => gives_more_time(desk))
+  expect io.read_text("log")
+    == log_text("12:00 leaving 1 at 12:30; 12:00 leaving 1 at 13:00; 12:00 leaving 1 at 13:30")
+}
+
+test "more time isn't given for a room that another desk has just let" {
+  var desk = open_at_noon()
+  write("log", log_text("12:00 checked-in 1 Kim"))
+  expect desk.give_more_time(0) fails Trouble { message: "1 is checked in" }
+  expect io.read_text("log") == log_text("12:00 checked-in 1 Kim")
+}
+
+test "more time isn't given beyond the last time that a line can say" {
+  write("log", log_text("11:00 leaving 1 at 23:30+1"))
+  var desk = open_at_noon()
+  expect desk.give_more_time(0) fails Trouble {
+    message: "the line would be skipped, as `00:00+2` isn't a time such as 17:30",
+  }
+
+  expect io.read_text("log") == log_text("11:00 leaving 1 at 23:30+1")
+}
+
+test "no line that's already in the log empties a room whose guest is given more time" {
+  (clock, other) =
+    (each("12:03", "12:06", "19:00"), each("departed", "vacated", "started", "inspected", "failed"))
+  write("log", log_text("11:00 leaving 1 at 14:00; {clock} {other} 1"))
+  var desk = open_at_noon()
+  _ = desk.give_more_time(0)
+  given = copy desk.board.house().rooms
+  _ = tasks.sleep(8h)
+  desk.refresh()
+  expect given is [:occupied(_)] and desk.board.house().rooms == given
+}
+
+// --- Applying a suggestion ---
 
 // Lee waits for room 3, which is last on Ana's list.
 fn open_with_a_wait(log: Str) -> (Desk, Suggestion) {
@@ -227,18 +327,16 @@ test "a board that's opened after a suggestion was applied shows the waits that 
   expect applied > 15
 }
 
-test "a room isn't let after a line about it that can't be read" {
-  write(
-    "log",
-    log_text("11:00 inspected 1") + each(
-      log_text("11:30 failed 1 hair in the bath"),
-      log_text("11:30 started 1 Temp"),
-      log_text("11:30 checked-in 1 Smith").trim(),
-      log_text("11:30 checked-in 9 1 Smiths"),
-      "11:30 failed 1\n",
-    ),
-  )
-  expect not tries_check_in(open_at_noon(), 0)
+// --- Undoing a line ---
+
+test "an undo adds a line, and only undoes this board's own" {
+  var desk = open_at_noon()
+  line = desk.record(:inspected(0))
+  io.append_lines("log", log_text("12:00 arrived Kim"))
+  _ = desk.undo()
+  expect desk.undo() fails Trouble { message: "there's nothing to undo" }
+  expect io.read_text("log") == log_text("12:00 inspected 1; 12:00 arrived Kim") + "undo {line}\n"
+  expect desk.board.house().rooms == [:dirty]
 }
 
 test "an undo doesn't strike out another board's failure" {
@@ -288,90 +386,4 @@ test "each board's undo takes back its own last line and no other" (keys: List<(
     history = Desk.open(sources()).board.history.reversed()
     expect history.map(record => record.entry.event) == standing.map(line => line.1)
   }
-}
-
-test "the plan can't be its own log, since the first key would spoil it" {
-  _ = open_at_noon()
-  expect Desk.open(Sources { ..sources(), log: "./plan" }) fails Trouble {
-    message: "the plan and the log are the same file",
-  }
-}
-
-test "a failure isn't overridden by an inspection that was already in the log" {
-  write("log", log_text("11:30 started 1; 12:20 inspected 1"))
-  var desk = open_at_noon()
-  _ = desk.record(:failed(0))
-  _ = tasks.sleep(30m)
-  desk.refresh()
-  expect desk.board.house().rooms == [:dirty]
-}
-
-test "no line that's already in the log puts a failed or let room back on offer" {
-  (clock, other) =
-    (each("12:03", "12:06", "19:00"), each("departed", "vacated", "started", "inspected", "failed"))
-  write("log", log_text("11:00 inspected 1; {clock} {other} 1"))
-  var desk = open_at_noon()
-  event = each(Event.failed(0), check_in(0))
-  _ = desk.record(event) catch _ {
-    expect desk.board.house().rooms[0] is not :ready(_)
-    return
-  }
-
-  _ = tasks.sleep(each(0s, 2m, 8h))
-  desk.refresh()
-  status = desk.board.house().rooms[0]
-  expect if event is :failed(_) { status is not :ready(_) } else { status is :taken(_) }
-}
-
-test "a departure isn't recorded for a room that another desk has just let" {
-  _ = open_at_noon()
-  write("plan", plan_text("room 1 out 11:00:"))
-  var desk = Desk.open(sources())
-  write("log", log_text("12:00 checked-in 1 Smith"))
-  expect desk.record(:departed(0)) fails Trouble { message: "1 is checked in" }
-  expect desk.board.house().rooms == [:taken("Smith")]
-}
-
-test "more time is added to what another desk has just given" {
-  var desk = open_at_noon()
-  write("log", log_text("12:00 leaving 1 at 23:45"))
-  expect desk.give_more_time(0) == "2027-06-01 12:00 leaving 1 at 00:15+1"
-}
-
-fn gives_more_time(take desk: Desk) -> Text { desk.give_more_time(0) }
-
-test "boards that give one guest more time at once each add 30 minutes" {
-  desks = List.filled(3, open_at_noon())
-  _ = tasks.map(desks, desk => gives_more_time(desk))
-  expect io.read_text("log")
-    == log_text("12:00 leaving 1 at 12:30; 12:00 leaving 1 at 13:00; 12:00 leaving 1 at 13:30")
-}
-
-test "more time isn't given for a room that another desk has just let" {
-  var desk = open_at_noon()
-  write("log", log_text("12:00 checked-in 1 Kim"))
-  expect desk.give_more_time(0) fails Trouble { message: "1 is checked in" }
-  expect io.read_text("log") == log_text("12:00 checked-in 1 Kim")
-}
-
-test "more time isn't given beyond the last time that a line can say" {
-  write("log", log_text("11:00 leaving 1 at 23:30+1"))
-  var desk = open_at_noon()
-  expect desk.give_more_time(0) fails Trouble {
-    message: "the line would be skipped, as `00:00+2` isn't a time such as 17:30",
-  }
-
-  expect io.read_text("log") == log_text("11:00 leaving 1 at 23:30+1")
-}
-
-test "no line that's already in the log empties a room whose guest is given more time" {
-  (clock, other) =
-    (each("12:03", "12:06", "19:00"), each("departed", "vacated", "started", "inspected", "failed"))
-  write("log", log_text("11:00 leaving 1 at 14:00; {clock} {other} 1"))
-  var desk = open_at_noon()
-  _ = desk.give_more_time(0)
-  given = copy desk.board.house().rooms
-  _ = tasks.sleep(8h)
-  desk.refresh()
-  expect given is [:occupied(_)] and desk.board.house().rooms == given
 }
