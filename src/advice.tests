@@ -16,6 +16,8 @@ fn advice(lines: Str, log: Str = "") -> Text {
 
 const floor = "room 1: a; room 2: b; room 3: c; room 4: d; connect 3 4; attendant Ana: 1 2 3 4"
 
+// --- Which change is suggested ---
+
 test "a room is moved up no further than it needs to be" {
   expect advice("{floor}; guest 13:15 Lee: d") == "moved 4 before 2 [0]"
   expect advice("{floor}; guest 12:15 Lee: d") == "moved 4 before 1 [25]"
@@ -63,6 +65,62 @@ test "nothing is suggested if no order would help" {
   expect advice("{floor}; guest 12:00 Lee: a", each("", "11:55 started 1")) == "nothing"
   expect advice("{floor}; guest 12:00 Lee: suite") == "nothing"
 }
+
+// --- When there isn't time for every room or guest ---
+
+const two_rooms_left = "{floor}; shift Ana: 8:00 to 13:00"
+
+test "a change never takes the room of a guest who is served earlier" {
+  guests = "guest 12:00 Kim: a; guest 12:00 Ray: b; guest 12:00 Lee: c"
+  expect advice("{two_rooms_left}; {guests}") == "nothing"
+}
+
+test "a room isn't added to a list if that would pass an earlier family's rooms to others" {
+  rooms = "room 1: a; room 2: b; room 3: c; connect 1 2; connect 1 3; attendant Ana: 1 3"
+  plan = "{rooms}; guest 12:00 F: a + b; guest 12:10 G: a + c; guest 12:20 Lee: c"
+  expect at_noon(hotel(plan), "").outcome_of([Move { room: 1, place: :end_of(0) }])?.waits
+    == [some(100), none, some(50)]
+  expect advice(plan) == "nothing"
+}
+
+test "a room isn't got out of the way by giving it to somebody who won't finish it" {
+  rooms = "room 1:; room 2 out 12:20: b; attendant Ana: 1 2; attendant Bo:"
+  expect advice("{rooms}; shift Bo: 8:00 to 12:30; guest 12:00 Lee: b") == "moved 1 to Bo [60]"
+  expect advice("{rooms}; shift Bo: 8:00 to 12:29; guest 12:00 Lee: b") == "nothing"
+}
+
+test "of two changes with the same waits, the one that leaves less over is suggested" {
+  rooms = "room 1:; room 2: b; attendant Ana: 1 2; shift Ana: 8:00 to 12:30; attendant Bo:"
+  expect advice("{rooms}; guest 12:00 Lee: b") == "moved 2 to Bo [40]"
+}
+
+test "those who can't help in time don't crowd out one who can" {
+  hours = each(
+    "shift X: 6:00 to 11:00",
+    "shift X: 6:00 to 12:20",
+    "shift X: 18:00 to 23:00",
+    "break X: 11:30 to 15:00",
+    "break X: 12:10 to 15:00",
+  )
+  others = List.filled_by(6, at => "attendant X:; {hours}".replace("X", "X{at}")).join(";")
+  rooms = "room 1:; room 2: b; room 3:; room 4:; attendant Ana: 1 2; {others}; attendant Bo: 3 4"
+  log = "11:45 started 3; 11:50 started 1{each("", "; 12:00 off Ana")}"
+  expect advice("{rooms}; guest 12:00 Lee: b", log) == "moved 2 before 4 [55]"
+}
+
+test "a room that nobody needs is left over instead, though promised ones follow it" {
+  expect advice("{two_rooms_left}; guest 12:00 Kim: b; guest 12:00 Lee: c")
+    == "moved 2 before 1 + 3 before 1 [40, 70]"
+}
+
+test "a room is handed over to make time for one that the helper can't wait for" {
+  rooms = "room 1: a; room 2 out 12:20: b; attendant Ana: 1 2; attendant Bo:"
+  shifts = "shift Ana: 8:00 to 12:50; shift Bo: 8:00 to 12:30"
+  expect advice("{rooms}; {shifts}; guest 12:00 Kim: a; guest 12:00 Lee: b")
+    == "moved 1 to Bo [40, 60]"
+}
+
+// --- How often a change that would help is missed ---
 
 fn can_one_move_help(noon: Forecast, turn: Turn) -> Bool {
   jobs = noon.situation.house.rota.jobs
@@ -118,58 +176,6 @@ test "on random days, a move that gets a party a room is never missed, and few o
 
   expect missed.count(wait => wait is none) == 0
   expect waits > 2000 and missed.size * 200 <= waits
-}
-
-const two_rooms_left = "{floor}; shift Ana: 8:00 to 13:00"
-
-test "a change never takes the room of a guest who is served earlier" {
-  guests = "guest 12:00 Kim: a; guest 12:00 Ray: b; guest 12:00 Lee: c"
-  expect advice("{two_rooms_left}; {guests}") == "nothing"
-}
-
-test "a room isn't added to a list if that would pass an earlier family's rooms to others" {
-  rooms = "room 1: a; room 2: b; room 3: c; connect 1 2; connect 1 3; attendant Ana: 1 3"
-  plan = "{rooms}; guest 12:00 F: a + b; guest 12:10 G: a + c; guest 12:20 Lee: c"
-  expect at_noon(hotel(plan), "").outcome_of([Move { room: 1, place: :end_of(0) }])?.waits
-    == [some(100), none, some(50)]
-  expect advice(plan) == "nothing"
-}
-
-test "a room isn't got out of the way by giving it to somebody who won't finish it" {
-  rooms = "room 1:; room 2 out 12:20: b; attendant Ana: 1 2; attendant Bo:"
-  expect advice("{rooms}; shift Bo: 8:00 to 12:30; guest 12:00 Lee: b") == "moved 1 to Bo [60]"
-  expect advice("{rooms}; shift Bo: 8:00 to 12:29; guest 12:00 Lee: b") == "nothing"
-}
-
-test "of two changes with the same waits, the one that leaves less over is suggested" {
-  rooms = "room 1:; room 2: b; attendant Ana: 1 2; shift Ana: 8:00 to 12:30; attendant Bo:"
-  expect advice("{rooms}; guest 12:00 Lee: b") == "moved 2 to Bo [40]"
-}
-
-test "those who can't help in time don't crowd out one who can" {
-  hours = each(
-    "shift X: 6:00 to 11:00",
-    "shift X: 6:00 to 12:20",
-    "shift X: 18:00 to 23:00",
-    "break X: 11:30 to 15:00",
-    "break X: 12:10 to 15:00",
-  )
-  others = List.filled_by(6, at => "attendant X:; {hours}".replace("X", "X{at}")).join(";")
-  rooms = "room 1:; room 2: b; room 3:; room 4:; attendant Ana: 1 2; {others}; attendant Bo: 3 4"
-  log = "11:45 started 3; 11:50 started 1{each("", "; 12:00 off Ana")}"
-  expect advice("{rooms}; guest 12:00 Lee: b", log) == "moved 2 before 4 [55]"
-}
-
-test "a room that nobody needs is left over instead, though promised ones follow it" {
-  expect advice("{two_rooms_left}; guest 12:00 Kim: b; guest 12:00 Lee: c")
-    == "moved 2 before 1 + 3 before 1 [40, 70]"
-}
-
-test "a room is handed over to make time for one that the helper can't wait for" {
-  rooms = "room 1: a; room 2 out 12:20: b; attendant Ana: 1 2; attendant Bo:"
-  shifts = "shift Ana: 8:00 to 12:50; shift Bo: 8:00 to 12:30"
-  expect advice("{rooms}; {shifts}; guest 12:00 Kim: a; guest 12:00 Lee: b")
-    == "moved 1 to Bo [40, 60]"
 }
 
 // Whether the moves help this party, are all finished, and take no room from anybody ahead of it.
