@@ -23,6 +23,30 @@ test "a wait is at the top with its suggestion, until the log says otherwise" wi
   })
 }
 
+const example_plan: [u8] = embed "../../example/plan.txt"
+const example_log: [u8] = embed "../../example/log.txt"
+
+test "the example in README.md runs as shown" with scenarios {
+  scenarios.run(main.main, autostart: false, () => {
+    write_file("plan", example_plan)
+    write_file("log", example_log)
+    board = open_board("--at 12:00")
+    at_first = """
+      Wait Guest Due Needs Room When
+      100 min Mrs Whitlock 12:50 accessible 108 ~14:30 ┃
+      ↳ Maria cleans 108 before 105 → 22 min ┃
+      89 min Nguyen family 14:00 king + twin 207+208 ~15:29 ┃
+      ↳ Dmitri cleans 207 and 208 before 205 → 19 min ┃
+      """
+    see(board, at_first)
+    press(board, down, "The change affects nobody else's wait.")
+    press(board, "a", "Rehearsed: 2027-01-08 12:00 moved 108 before 105")
+    see(board, "\n22 min Mrs Whitlock 12:50 accessible 108 ~13:12")
+    press(board, "u", at_first)
+    press(board, "+", "2027-01-08 12:05")
+  })
+}
+
 test "a suggestion is worked out again whenever the board changes" with scenarios {
   scenarios.run(main.main, autostart: false, () => {
     begin_day("")
