@@ -108,10 +108,16 @@ fn Journal.add(edit self, plan: Plan, line: Line, line_number: Int) {
     }
     :unreadable(reason) => {
       @skipped.push(Warning { line_number, text: line.text, reason })
-      stated = if parse_stamp(plan, line.text.words().list()) is :at(at) { some(at) } else { none }
+      stated = usable_time(plan, line.text)
       @records.append(holds.for_line(plan, line.text, line_number, stated, @records))
     }
   }
+}
+
+// This doesn't list all the words, since a long log may begin with many earlier days.
+fn usable_time(plan: Plan, line: Str) -> Minute? {
+  (day, clock) = (try line.words().get(0), try line.words().get(1))
+  if parse_stamp(plan, [day, clock]) is :at(at) { at } else { none }
 }
 
 fn read_lines(plan: Plan, text: Str) -> List<Line> {
