@@ -68,11 +68,14 @@ pub fn Contest.choose(edit self, market: Market, given: Allocation, chains: Chai
 // The hotel's size doesn't come into this. A contest over many pairs is costly, and has so many
 // ways out that it seldom needs a repeat, while one over a few may have just one.
 fn Contest.is_spent(self) -> Bool {
-  if @first_turnings_out > most_pairs_in_a_small_contest {
-    return @repeats > repeats_in_a_large_contest
+  is_small = @first_turnings_out <= most_pairs_in_a_small_contest
+  limit = if is_small {
+    repeats_for_each_pair * @first_turnings_out
+  } else {
+    repeats_in_a_large_contest
   }
 
-  @repeats > repeats_for_each_pair * @first_turnings_out
+  @repeats > limit
 }
 
 // This grows with the repeats, or a contest could go round in circles and never try the right pair.
